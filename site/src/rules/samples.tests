@@ -1,0 +1,29 @@
+// Complaints for the rules' tests.
+import ./complaint { Complaint, Fold, Reading }
+import ./garment { Seam, Side, Spot, Zone }
+import ./length { Quarters }
+
+pub fn tight(zone: Zone, quarters: Quarters, folds: [(Seam, Side, Fold)]) -> Complaint {
+  var readings = Map<Spot, Reading>()
+  for (seam, side, fold) in folds { readings[Spot { seam, side }] = :measured(fold) }
+  Complaint { zone, direction: :let_out, quarters, readings }
+}
+
+// A complaint about a zone whose seams are the center back and the two sides.
+pub fn tight_body(
+  zone: Zone,
+  quarters: Quarters,
+  back: Fold,
+  left: Fold,
+  right: Fold,
+) -> Complaint {
+  tight(zone, quarters, [
+    (:center_back, :middle, back),
+    (:side, :left, left),
+    (:side, :right, right),
+  ])
+}
+
+pub fn loose(zone: Zone, quarters: Quarters) -> Complaint {
+  Complaint { zone, direction: :take_in, quarters }
+}

@@ -1,0 +1,110 @@
+// Spreads one change across seams. The claims on Spread are the brief's rules about cloth.
+import ./complaint { Complaint, step }
+import ./garment { Seam, Side, Spot, Zone, shape_limit }
+import ./length { Sixteenths, quarter_inch }
+
+// A new line of stitches, `distance` away from the old one.
+pub data Pin { spot: Spot, distance: Sixteenths }
+
+pub type Spread { pub readonly complaint: Complaint, pub readonly pins: List<Pin> }
+  // No seam is let out beyond its spare cloth.
+  claim every pin in @pins { has_cloth_for(@complaint, pin) }
+  // Nor is any line pinned twice, which would use its cloth twice.
+  claim are_distinct(@pins)
+  // Left and right change equally.
+  claim every seam: Seam { moved(@pins, seam, :left) == moved(@pins, seam, :right) }
+  // The seams' changes add up to exactly what was asked for, on each arm or leg if there are two.
+  claim @pins.sum(pin => gain(@complaint.zone, :left, pin)) == @complaint.quarters * quarter_inch
+  claim @pins.sum(pin => gain(@complaint.zone, :right, pin)) == @complaint.quarters * quarter_inch
+  // Every pin is in a seam that suits the complaint, and moves it the way that was asked.
+  claim every pin in @pins { suits(@complaint, pin) }
+
+spec fn has_cloth_for(complaint: Complaint, pin: Pin) -> Bool {
+  if complaint.direction == :take_in { return true }
+  some(:measured(fold)) = complaint.readings.get(pin.spot) else return false
+  fold - pin.distance >= pin.spot.seam.must_keep
+}
+
+spec fn are_distinct(pins: [Pin]) -> Bool {
+  every later in 0..pins.size {
+    every earlier in 0..later { pins[earlier].spot != pins[later].spot }
+  }
+}
+
+spec fn suits(complaint: Complaint, pin: Pin) -> Bool {
+  pin.distance > 0
+    and shape_limit(complaint.zone, pin.spot.seam, complaint.direction) > 0
+    and pin.spot.seam.is_pair == (pin.spot.side != :middle)
+}
+
+spec fn moved(pins: [Pin], seam: Seam, side: Side) -> Int {
+  pins.sum(pin => if pin.spot.seam == seam and pin.spot.side == side { pin.distance } else { 0 })
+}
+
+// What a pin adds to a tape that's around the body, or else on the arm, leg or hem of one side.
+spec fn gain(zone: Zone, side: Side, pin: Pin) -> Int {
+  is_on_side = pin.spot.side == side or pin.spot.side == :middle
+  match zone.measure {
+    :body => 2 * pin.distance
+    :limb => if is_on_side { 2 * pin.distance } else { 0 }
+    :length => if is_on_side { pin.distance } else { 0 }
+  }
+}
+
+// Spreads the whole change over `seams`, or returns none if they haven't room for it.
+pub fn Spread.over(complaint: Complaint, seams: [Seam]) -> Spread? {
+  claim (result is none) == (rooms(complaint, seams).sum() < complaint.quarters)
+  claim if result is some(spread) { identical(spread.complaint, complaint) }
+
+  shares = try share_out(complaint.quarters, rooms(complaint, seams))
+  var pins = List<Pin>()
+  for at, seam in Seam.all {
+    invariant every pin in pins { has_cloth_for(complaint, pin) and suits(complaint, pin) }
+    invariant are_distinct(pins) and every pin in pins { Int(pin.spot.seam) < at }
+    invariant every other: Seam { moved(pins, other, :left) == moved(pins, other, :right) }
+    invariant pins.sum(pin => gain(complaint.zone, :left, pin)) == shares[..at].sum() * quarter_inch
+    invariant pins.sum(pin => gain(complaint.zone, :right, pin))
+      == shares[..at].sum() * quarter_inch
+
+    if shares[at] == 0 { continue }
+    distance = shares[at] * step(complaint.zone.measure, seam.is_pair)
+    if seam.is_pair {
+      pins.push(Pin { spot: Spot { seam, side: :left }, distance })
+      pins.push(Pin { spot: Spot { seam, side: :right }, distance })
+    } else {
+      pins.push(Pin { spot: Spot { seam, side: :middle }, distance })
+    }
+  }
+
+  Spread { complaint, pins }
+}
+
+// The room in each of `Seam.all`, which is 0 for those that are to be left alone.
+fn rooms(complaint: Complaint, seams: [Seam]) -> List<Int> {
+  Seam.all.map(seam => if seams.has(seam) { complaint.room(seam) } else { 0 })
+}
+
+// Shares out a total in proportion to the room that each has, as nearly as whole numbers allow.
+fn share_out(total: Int, rooms: [Int]) -> List<Int>? {
+  proved require total >= 0 and every room in rooms { room >= 0 }
+  claim (result is none) == (rooms.sum() < total)
+  claim if result is some(shares) {
+    shares.size == rooms.size
+      and shares.sum() == total
+      and every at in 0..rooms.size { 0 <= shares[at] <= rooms[at] }
+  }
+
+  var shares = List<Int>(), unshared = total, room_left = rooms.sum()
+  if room_left < total { return none }
+  for at, room in rooms {
+    invariant 0 <= unshared <= room_left and room_left == rooms[at..].sum()
+    invariant shares.size == at and shares.sum() + unshared == total
+
+    share = if room == 0 { 0 } else { unshared * room / room_left }
+    shares.push(share)
+    unshared -= share
+    room_left -= room
+  }
+
+  shares
+}

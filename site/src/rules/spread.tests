@@ -1,0 +1,40 @@
+import ./samples { loose, tight, tight_body }
+
+fn pinned(complaint: Complaint, seams: [Seam] = Seam.all) -> Text? {
+  spread = try Spread.over(complaint, seams)
+  spread.pins.map(pin => "{pin.spot.side.name} {pin.spot.seam.name} {pin.distance}").join(", ")
+}
+
+test "each seam gives twice what it's moved by, down to the last of its spare cloth" {
+  // The spare is 4, 4 and 4 sixteenths, which gives 24, or six quarters.
+  expect pinned(tight_body(:jacket_waist, 6, 10, 10, 10))
+    == "middle center_back 4, left side 4, right side 4"
+  expect pinned(tight_body(:jacket_waist, 7, 10, 10, 10)) is none
+}
+
+test "the side with less cloth limits both" {
+  expect pinned(tight_body(:jacket_waist, 2, 6, 16, 8)) == "left side 2, right side 2"
+  expect pinned(tight_body(:jacket_waist, 3, 6, 16, 8)) is none
+  expect pinned(tight_body(:jacket_waist, 3, 6, 8, 16)) is none
+}
+
+test "a pair isn't let out until both sides are measured" {
+  expect pinned(tight(:jacket_waist, 1, [(:side, :left, 16)])) is none
+}
+
+test "seams share a change in proportion to their room" {
+  expect pinned(loose(:skirt_waist, 4))
+    == "middle center_back 2, left side 2, right side 2, left dart 1, right dart 1"
+  expect pinned(loose(:skirt_waist, 4), seams: [:side]) == "left side 4, right side 4"
+}
+
+test "each leg gets the whole change, and so does each hem" {
+  expect pinned(loose(:trouser_thighs, 4), seams: [:inseam]) == "left inseam 8, right inseam 8"
+  expect pinned(loose(:trouser_legs, 4)) == "left leg_hem 16, right leg_hem 16"
+  expect pinned(loose(:dress_length, 4)) == "middle hem 16"
+}
+
+test "plenty of cloth doesn't let a seam lose its shape" {
+  expect pinned(tight_body(:jacket_chest, 6, 32, 32, 32)) is not none
+  expect pinned(tight_body(:jacket_chest, 7, 32, 32, 32)) is none
+}

@@ -1,5 +1,6 @@
 // Complaints for the rules' tests.
 import ./complaint { Complaint, Fold, Reading }
+import ./feature { Answers, Feature, Question, choices }
 import ./garment { Seam, Side, Spot, Zone }
 import ./length { Quarters }
 
@@ -26,4 +27,12 @@ pub fn tight_body(
 
 pub fn loose(zone: Zone, quarters: Quarters) -> Complaint {
   Complaint { zone, direction: :take_in, quarters }
+}
+
+// Answers every question, with its first and plainest choice unless one of `features` answers it.
+pub fn made_with(features: [Feature]) -> Answers {
+  Map.of(Question.all, question => {
+    offered = choices(question)
+    (question, features.first_where(it => offered.has(it)) else offered[0])
+  })
 }

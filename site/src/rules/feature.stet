@@ -1,0 +1,50 @@
+// The questions about how a garment is made, and so what may be in the way.
+import ./garment { Zone }
+
+pub type Question = cloth | lining | vents | zipper | cuffs | leg_hems
+
+// The answers.
+pub table Feature | label: Str {
+  everyday_cloth  | "Wool, cotton or a blend"
+  delicate_cloth  | "Silk, satin or velvet"
+  leather         | "Leather or suede"
+  beaded_cloth    | "Beaded"
+  unlined         | "No lining"
+  lined           | "Lined"
+  no_vent         | "No vent"
+  center_vent     | "Center vent"
+  side_vents      | "Side vents"
+  no_zipper       | "No zipper"
+  back_zipper     | "Back zipper"
+  side_zipper     | "Side zipper"
+  plain_cuffs     | "No buttons"
+  cuff_buttons    | "Buttons just for show"
+  buttonholes     | "Working buttonholes"
+  plain_hems      | "Plain hems"
+  cuffed_hems     | "Turned-up cuffs"
+  unsure          | "Not sure"
+}
+
+// A question that's missing hasn't been answered yet.
+pub type Answers = Map<Question, Feature>
+
+pub table choices(question: Question) -> List<Feature> {
+  :cloth    => [:everyday_cloth, :delicate_cloth, :leather, :beaded_cloth, :unsure]
+  :lining   => [:unlined, :lined, :unsure]
+  :vents    => [:no_vent, :center_vent, :side_vents, :unsure]
+  :zipper   => [:no_zipper, :back_zipper, :side_zipper, :unsure]
+  :cuffs    => [:plain_cuffs, :cuff_buttons, :buttonholes, :unsure]
+  :leg_hems => [:plain_hems, :cuffed_hems, :unsure]
+}
+
+// A question is only asked if its answer could matter to a zone that's being altered.
+pub table matters(question: Question, zone: Zone) -> Bool {
+  :cloth or :lining | _                              => true
+  :vents            | :jacket_hips or :skirt_hips or :dress_hips => true
+  :vents            | :skirt_length or :dress_length => true
+  :zipper           | :skirt_waist or :skirt_hips    => true
+  :zipper           | :dress_bust or :dress_waist or :dress_hips => true
+  :cuffs            | :jacket_sleeves                => true
+  :leg_hems         | :trouser_legs                  => true
+  _                 | _                              => false
+}

@@ -1,0 +1,58 @@
+// Prices the work that a set of changes needs.
+import ./feature { Answers }
+import ./garment { Zone }
+import ./spread { Spread }
+import ./work { Work }
+
+pub type Dollars = Decimal(2)
+pub type Price = Dollars where 0 <= it <= 9999, "Enter a price from 0 to 9,999."
+
+// Work that the shop hasn't given a price of its own has the usual one.
+pub data Prices { own: Map<Work, Price> = Map() }
+
+pub fn Prices.price(self, work: Work) -> Price {
+  @own.get(work) else Dollars.units(100 * Int(work.usual_dollars))
+}
+
+// `zones` are those whose changes need this work.
+pub data Charge { key work: Work, price: Price, zones: List<Zone> }
+
+pub type Quote { pub readonly charges: List<Charge> }
+
+pub fn Quote.new(spreads: [Spread], answers: Answers, prices: Prices) -> Quote {
+  // Work is charged once however many changes need it, and not at all if none does.
+  claim every work: Work {
+    times_charged(work, result.charges) == times_due(work, spreads, answers)
+  }
+
+  claim every charge in result.charges { charge.price == prices.price(charge.work) }
+
+  var charges = List<Charge>()
+  for at, work in Work.all {
+    invariant every other: Work {
+      times_charged(other, charges)
+        == if Int(other) < at { times_due(other, spreads, answers) } else { 0 }
+    }
+
+    causes = spreads.filter(spread => work.is_needed_for(spread, answers))
+    if causes.is_empty() { continue }
+    zones = causes.map(spread => spread.complaint.zone)
+    charges.push(Charge { work, price: prices.price(work), zones })
+  }
+
+  Quote { charges }
+}
+
+spec fn times_charged(work: Work, charges: [Charge]) -> Int {
+  charges.count(charge => charge.work == work)
+}
+
+spec fn times_due(work: Work, spreads: [Spread], answers: Answers) -> Int {
+  if spreads.any(spread => work.is_needed_for(spread, answers)) { 1 } else { 0 }
+}
+
+pub fn Quote.total(self) -> Dollars {
+  claim result.units == @charges.sum(charge => charge.price.units)
+
+  Dollars.units(@charges.sum(charge => charge.price.units))
+}

@@ -2,8 +2,8 @@
 import ./garment { Direction, Seam, Spot, Zone, shape_limit }
 import ./length { Quarters, Sixteenths }
 
-// The deepest fold that can be entered is four inches.
-pub const max_fold = 64
+// Seven inches, which is enough for the largest change that can be asked for.
+pub const max_fold = 112
 pub type Fold = Int where 0 <= it <= max_fold
 
 // What the clerk found inside a seam: the cloth from the stitches to the nearer cut edge.

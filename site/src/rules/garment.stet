@@ -35,6 +35,11 @@ pub table Zone   | garment: Garment | label: Str      | measure: Measure {
 
 pub fn Garment.zones(self) -> List<Zone> { Zone.all.filter(zone => zone.garment == self) }
 
+// The table lists the zones around a garment's body together, from the top down.
+pub fn Zone.is_next_to(self, other: Zone) -> Bool {
+  @measure == :body and other.measure == :body and (Int(self) - Int(other)).abs() == 1
+}
+
 // `must_keep` is the cloth that has to stay folded inside, or the stitches would pull out.
 pub table Seam | label: Str          | is_pair: Bool | must_keep: Sixteenths {
   center_back  | "center back seam"  | false         | 6

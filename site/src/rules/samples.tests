@@ -1,7 +1,8 @@
-// Complaints for the rules' tests.
+// Complaints and jobs for the rules' tests.
 import ./complaint { Complaint, Fold, Reading }
 import ./feature { Answers, Feature, Question, choices }
 import ./garment { Seam, Side, Spot, Zone }
+import ./job { Entry, Job }
 import ./length { Quarters }
 
 pub fn tight(zone: Zone, quarters: Quarters, folds: [(Seam, Side, Fold)]) -> Complaint {
@@ -35,4 +36,15 @@ pub fn made_with(features: [Feature]) -> Answers {
     offered = choices(question)
     (question, features.first_where(it => offered.has(it)) else offered[0])
   })
+}
+
+pub fn job_with(complaints: [Complaint], features: [Feature] = []) -> Job {
+  entries = Map.of(
+    complaints,
+    it => (
+      it.zone,
+      Entry { direction: it.direction, quarters: it.quarters, readings: it.readings },
+    ),
+  )
+  Job { garment: complaints[0].zone.garment, entries, answers: made_with(features) }
 }

@@ -53,7 +53,7 @@ spec fn gain(zone: Zone, side: Side, pin: Pin) -> Int {
 
 // Spreads the whole change over `seams`, or returns none if they haven't room for it.
 pub fn Spread.over(complaint: Complaint, seams: [Seam]) -> Spread? {
-  claim (result is none) == (rooms(complaint, seams).sum() < complaint.quarters)
+  claim (result is not none) == has_room(complaint, seams)
   claim if result is some(spread) { identical(spread.complaint, complaint) }
 
   shares = try share_out(complaint.quarters, rooms(complaint, seams))
@@ -77,6 +77,10 @@ pub fn Spread.over(complaint: Complaint, seams: [Seam]) -> Spread? {
   }
 
   Spread { complaint, pins }
+}
+
+pub fn has_room(complaint: Complaint, seams: [Seam]) -> Bool {
+  rooms(complaint, seams).sum() >= complaint.quarters
 }
 
 // The room in each of `Seam.all`, which is 0 for those that are to be left alone.

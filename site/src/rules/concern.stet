@@ -1,0 +1,109 @@
+// The reasons why a clerk can't just say yes.
+import ./complaint { Complaint, max_fold }
+import ./feature { Feature, Question, matters }
+import ./garment { Direction, Seam, Zone, shape_limit }
+import ./job { Job }
+import ./spread { has_room }
+
+// Working buttonholes can't be moved, so the cuff can only go this many quarter inches from them.
+const most_beside_buttonholes = 2
+
+// A seam can swing this many quarter inches from out to in, between one zone and the next.
+const most_swing = 8
+
+// It's `unfinished` while the clerk still has something to measure or answer.
+pub type Verdict = yes | ask | unfinished | no
+
+pub table Concern           | verdict: Verdict | stops_pinning: Bool {
+  short_of_cloth(most: Int) | :no              | true
+  needle_holes              | :no              | true
+  unmeasured                | :unfinished      | true
+  unanswered(Question)      | :unfinished      | false
+  hidden_cloth              | :ask             | true
+  needs_recut               | :ask             | true
+  near_buttonholes          | :ask             | true
+  swings_against(Zone)      | :ask             | false
+  may_show_marks            | :ask             | false
+  specialist_cloth          | :ask             | false
+  unsure(Question)          | :ask             | false
+}
+
+pub fn concerns_about(complaint: Complaint, job: Job) -> List<Concern> {
+  claim has_room(complaint, Seam.all) or not result.is_empty()
+
+  var concerns = List<Concern>()
+  if not has_room(complaint, Seam.all) { concerns.push(why_no_room(complaint)) }
+  concerns
+    + about_features(complaint, job)
+    + about_neighbors(complaint, job)
+    + about_gaps(complaint.zone, job)
+}
+
+pub fn verdict_on(concerns: [Concern]) -> Verdict {
+  claim (result == :yes) == concerns.is_empty()
+
+  if concerns.is_empty() { return :yes }
+  if concerns.any(concern => concern.verdict == :no) { return :no }
+  if concerns.any(concern => concern.verdict == :unfinished) { :unfinished } else { :ask }
+}
+
+// It's only a no if the cloth would fall short however deep the unknown folds turned out to be.
+fn why_no_room(complaint: Complaint) -> Concern {
+  if complaint.direction == :take_in { return :needs_recut }
+
+  seams = complaint.seams()
+  most_cloth = seams.sum(seam => complaint.cloth(seam, max_fold))
+  if most_cloth < complaint.quarters { return :short_of_cloth(most_cloth) }
+  if seams.any(seam => seam.spots().any(spot => not complaint.readings.has(spot))) {
+    return :unmeasured
+  }
+
+  most_room = seams.sum(
+    seam => min(complaint.cloth(seam, max_fold), shape_limit(complaint.zone, seam, :let_out))
+  )
+  if most_room < complaint.quarters { :needs_recut } else { :hidden_cloth }
+}
+
+fn about_features(complaint: Complaint, job: Job) -> List<Concern> {
+  var concerns = List<Concern>()
+  if about_cloth(job.answers.get(:cloth), complaint.direction) is some(concern) {
+    concerns.push(concern)
+  }
+
+  has_buttonholes = matters(:cuffs, complaint.zone) and job.answers.get(:cuffs) == :buttonholes
+  if has_buttonholes and complaint.quarters > most_beside_buttonholes {
+    concerns.push(:near_buttonholes)
+  }
+
+  concerns
+}
+
+table about_cloth(cloth: Feature?, direction: Direction) -> Concern? {
+  some(:leather)                        | :let_out => :needle_holes
+  some(:leather) or some(:beaded_cloth) | _        => :specialist_cloth
+  some(:delicate_cloth)                 | :let_out => :may_show_marks
+  _                                     | _        => none
+}
+
+fn about_neighbors(complaint: Complaint, job: Job) -> List<Concern> {
+  job.complaints()
+    .filter(other => swings_too_far(complaint, other))
+    .map(other => Concern.swings_against(other.zone))
+}
+
+fn swings_too_far(one: Complaint, other: Complaint) -> Bool {
+  one.zone.is_next_to(other.zone)
+    and one.direction != other.direction
+    and one.quarters + other.quarters > most_swing
+}
+
+fn about_gaps(zone: Zone, job: Job) -> List<Concern> {
+  Question.all
+    .filter(question => matters(question, zone))
+    .filter_map(question => about_gap(question, job))
+}
+
+fn about_gap(question: Question, job: Job) -> Concern? {
+  answer = job.answers.get(question) else return :unanswered(question)
+  if answer == :unsure { :unsure(question) } else { none }
+}

@@ -43,11 +43,11 @@ pub fn Quote.new(spreads: [Spread], answers: Answers, prices: Prices) -> Quote {
   Quote { charges }
 }
 
-spec fn times_charged(work: Work, charges: [Charge]) -> Int {
+pub spec fn times_charged(work: Work, charges: [Charge]) -> Int {
   charges.count(charge => charge.work == work)
 }
 
-spec fn times_due(work: Work, spreads: [Spread], answers: Answers) -> Int {
+pub spec fn times_due(work: Work, spreads: [Spread], answers: Answers) -> Int {
   if spreads.any(spread => work.is_needed_for(spread, answers)) { 1 } else { 0 }
 }
 

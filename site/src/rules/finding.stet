@@ -1,0 +1,60 @@
+// The answer to one complaint.
+import ./complaint { Complaint }
+import ./concern { Concern, Verdict, concerns_about, verdict_on }
+import ./garment { Seam }
+import ./job { Job }
+import ./length { Quarters }
+import ./spread { Spread, has_room }
+
+// `offer` is a smaller change that can be made, if the trouble is the size of this one.
+pub type Finding {
+  pub readonly complaint: Complaint,
+  pub readonly concerns: List<Concern>,
+  pub readonly verdict: Verdict,
+  pub readonly spread: Spread?,
+  pub readonly offer: Quarters?,
+}
+  // A customer who's told yes gets pins, and one who's told no has none to pay for.
+  claim if @verdict == :yes { @spread is not none }
+  claim if @verdict == :no { @spread is none }
+  // The pins are for the change that was asked for, and the cloth that was measured.
+  claim if @spread is some(spread) { identical(spread.complaint, @complaint) }
+
+// Uses the `preferred` seams if they have room, so a slip in choosing them can't break a promise.
+pub fn Finding.new(complaint: Complaint, job: Job, preferred: [Seam]) -> Finding {
+  claim identical(result.complaint, complaint)
+
+  concerns = concerns_about(complaint, job)
+  verdict = verdict_on(concerns)
+  var spread: Spread? = none
+  if can_be_pinned(concerns) {
+    spread =
+      Spread.over(complaint, if has_room(complaint, preferred) { preferred } else { Seam.all })
+  }
+
+  offer = if concerns.any(is_about_size) { largest_possible(complaint, job) } else { none }
+  Finding { complaint, concerns, verdict, spread, offer }
+}
+
+pub fn can_be_pinned(concerns: [Concern]) -> Bool {
+  not concerns.any(concern => concern.stops_pinning)
+}
+
+fn is_about_size(concern: Concern) -> Bool {
+  concern is :short_of_cloth(_)
+    | :hidden_cloth
+    | :needs_recut
+    | :near_buttonholes
+    | :swings_against(_)
+}
+
+fn largest_possible(complaint: Complaint, job: Job) -> Quarters? {
+  var smaller = copy complaint
+  for quarters in reverse 1..complaint.quarters {
+    smaller.quarters = quarters
+    concerns = concerns_about(smaller, job)
+    if can_be_pinned(concerns) and not concerns.any(is_about_size) { return quarters }
+  }
+
+  none
+}

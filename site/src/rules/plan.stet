@@ -1,0 +1,70 @@
+// Turns a whole interview into an answer, pins and a quote.
+import ./complaint { Complaint }
+import ./concern { Verdict, concerns_about }
+import ./finding { Finding, can_be_pinned }
+import ./garment { Seam, Zone }
+import ./job { Job }
+import ./quote { Prices, Quote, times_charged, times_due }
+import ./spread { Spread }
+import ./work { Work }
+
+pub type Plan { pub readonly findings: List<Finding>, pub readonly quote: Quote }
+
+pub fn Plan.new(job: Job, prices: Prices) -> Plan {
+  // Each complaint is answered, and the quote is for just those that get pins.
+  claim result.findings.size == job.complaints().size
+  claim every at, finding in result.findings { identical(finding.complaint, job.complaints()[at]) }
+  claim every work: Work {
+    pinned = result.findings.filter_map(finding => finding.spread)
+    times_charged(work, result.quote.charges) == times_due(work, pinned, job.answers)
+  }
+
+  cheapest = cheapest_spreads(job, prices)
+  findings =
+    job.complaints().map(complaint => Finding(complaint, job, seams_at(complaint.zone, cheapest)))
+  Plan {
+    findings,
+    quote: Quote(findings.filter_map(finding => finding.spread), job.answers, prices),
+  }
+}
+
+// The whole job has no answer until each of its complaints has one.
+pub fn Plan.verdict(self) -> Verdict {
+  claim (result == :yes)
+    == (@findings.size > 0 and every finding in @findings { finding.verdict == :yes })
+
+  if @findings.is_empty() or @has(:unfinished) { return :unfinished }
+  if @has(:no) { :no } else if @has(:ask) { :ask } else { :yes }
+}
+
+pub fn Plan.has(self, verdict: Verdict) -> Bool {
+  @findings.any(finding => finding.verdict == verdict)
+}
+
+// Work is shared between zones, so their seams have to be chosen together. No garment has a hundred
+// ways to choose them, so this tries them all. At the same price, it takes the gentler change.
+fn cheapest_spreads(job: Job, prices: Prices) -> List<Spread> {
+  var combinations: List<List<Spread>> = [[]]
+  for complaint in job.complaints() {
+    if not can_be_pinned(concerns_about(complaint, job)) { continue }
+    ways = subsets(complaint.seams()).filter_map(seams => Spread.over(complaint, seams))
+    combinations = combinations.flat_map(chosen => ways.map(way => chosen + [way]))
+  }
+
+  combinations.min_by(
+    spreads => (Quote(spreads, job.answers, prices).total(), spreads.sum(longest_move))
+  ) else panic("a complaint that can be pinned has at least one way")
+}
+
+fn subsets(seams: [Seam]) -> List<List<Seam>> {
+  var found: List<List<Seam>> = [[]]
+  for seam in seams { found += found.map(others => others + [seam]) }
+  found
+}
+
+fn longest_move(spread: Spread) -> Int { spread.pins.map(pin => pin.distance).max() else 0 }
+
+fn seams_at(zone: Zone, spreads: [Spread]) -> List<Seam> {
+  spread = spreads.first_where(it => it.complaint.zone == zone) else return []
+  spread.pins.map(pin => pin.spot.seam)
+}

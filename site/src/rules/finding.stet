@@ -36,6 +36,11 @@ pub fn Finding.new(complaint: Complaint, job: Job, preferred: [Seam]) -> Finding
   Finding { complaint, concerns, verdict, spread, offer }
 }
 
+// The concerns that are worth telling. Once it's a no, the lesser ones no longer matter.
+pub fn Finding.reasons(self) -> List<Concern> {
+  @concerns.filter(concern => @verdict != :no or concern.verdict == :no)
+}
+
 pub fn can_be_pinned(concerns: [Concern]) -> Bool {
   not concerns.any(concern => concern.stops_pinning)
 }

@@ -1,0 +1,18 @@
+// What a clerk does and sees, for the page's tests.
+import test_tabs { BrowserTab, css }
+
+// The texts that match a selector, with plain spaces in place of those that don't break.
+pub fn shown(tab: BrowserTab, selector: Str) -> List<Text> {
+  tab.texts(css(selector)).map(text => text.replace("\u{a0}", " "))
+}
+
+pub fn headline(tab: BrowserTab) -> Text { shown(tab, ".result .headline h2").join("") }
+
+pub fn click_each(tab: BrowserTab, labels: [Str]) {
+  for label in labels { tab.click(label) }
+}
+
+// This takes an inch from a lined jacket's center back, which is a yes at $30.
+pub fn take_in_waist(tab: BrowserTab) {
+  click_each(tab, ["Waist: Too loose", "Wool, cotton or a blend", "Lined"])
+}

@@ -1,0 +1,47 @@
+// The answer for the whole job, and for each complaint.
+import icons { Icon }
+import ../rules/finding { Finding }
+import ../rules/garment { Zone }
+import ../rules/length { Quarters, quarter_inches }
+import ../rules/plan { Plan }
+import ../words/answer_words { change_label, explain, verdict_label, what_to_say }
+
+pub view Headline(plan: Plan) {
+  live verdict = plan.verdict()
+
+  <div class="headline" role="status" data-verdict={@verdict.name}>
+    match @verdict {
+      :yes => <Icon name={icons.circle_check}/>
+      :ask => <Icon name={icons.phone}/>
+      :unfinished => <Icon name={icons.ruler}/>
+      :no => <Icon name={icons.circle_x}/>
+    }
+    <div>
+      <h2>{verdict_label(@verdict)}</h2>
+      <p>{what_to_say(plan)}</p>
+    </div>
+  </div>
+}
+
+pub view Findings(plan: Plan, on.settle: (Zone, Quarters)) {
+  for finding in plan.findings key finding.complaint.zone {
+    <FindingCard finding={finding}>
+      if finding.offer is some(offer) {
+        <button on.click={on.settle((finding.complaint.zone, offer))}>
+          "Settle for {quarter_inches(offer)}"
+        </button>
+      }
+    </FindingCard>
+  }
+}
+
+pub view FindingCard(finding: Finding, children: view()) {
+  <article class="finding" data-verdict={finding.verdict.name}>
+    <header>
+      <h3>{change_label(finding.complaint)}</h3>
+      <span class="verdict">{verdict_label(finding.verdict)}</span>
+    </header>
+    for at, concern in finding.reasons() key at { <p class="reason">{explain(concern)}</p> }
+    children()
+  </article>
+}

@@ -1,0 +1,18 @@
+.counter {
+  display: grid;
+  grid-template-columns: minmax(0, 1fr);
+  align-items: start;
+  gap: 2rem 2.5rem;
+}
+
+.result {
+  overflow: clip;
+  border: 1px solid var(--border);
+  border-radius: 0.9rem;
+  background: var(--card);
+  box-shadow: 0 12px 32px -18px rgb(51 41 28 / 45%);
+}
+
+@media (min-width: 60rem) {
+  .counter { grid-template-columns: minmax(0, 1fr) minmax(0, 1fr); }
+}

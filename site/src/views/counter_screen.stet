@@ -1,0 +1,14 @@
+// The interview, with its answer beside it.
+import ../counter
+import ./answer { Findings, Headline }
+import ./interview { Interview }
+
+pub view CounterScreen() {
+  <div class="counter">
+    <Interview/>
+    <section class="result" aria-label="Answer">
+      <Headline plan={counter.plan}/>
+      <Findings plan={counter.plan} on.settle={counter.set_amount(value.0, value.1)}/>
+    </section>
+  </div>
+}

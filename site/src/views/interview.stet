@@ -1,0 +1,57 @@
+// The questions, in the order in which a clerk asks them. Each appears once it matters.
+import ../counter
+import ../rules/feature { Question, choices }
+import ../rules/garment { Garment }
+import ../words/interview_words { question_label }
+import ./chips { Chip }
+import ./fit { FitRow }
+
+pub view Interview() {
+  <div class="interview">
+    <Step title="What have they brought in?">
+      <div class="garments" role="radiogroup" aria-label="Garment">
+        for garment in Garment.all {
+          <Chip
+            group="garment"
+            label={garment.label}
+            is_chosen={counter.job.garment == garment}
+            on.choose={counter.choose_garment(garment)}
+          />
+        }
+      </div>
+    </Step>
+    <Step title="Where does it pull or sag?">
+      <div class="zones">
+        for zone in counter.job.garment.zones() { <FitRow zone={zone}/> }
+      </div>
+    </Step>
+    if not counter.job.questions().is_empty() {
+      <Step title="Is anything in the way?">
+        for question in counter.job.questions() { <FeatureQuestion question={question}/> }
+      </Step>
+    }
+  </div>
+}
+
+view Step(title: Str, children: view()) {
+  <section class="step">
+    <h2>{title}</h2>
+    children()
+  </section>
+}
+
+view FeatureQuestion(question: Question) {
+  <fieldset>
+    <legend>{question_label(question)}</legend>
+    <div class="choices">
+      for feature in choices(question) {
+        <Chip
+          group="question-{question.name}"
+          label={feature.label}
+          is_chosen={counter.job.answers.get(question) == feature}
+          on.choose={counter.answer(question, feature)}
+        />
+      }
+    </div>
+  </fieldset>
+}

@@ -1,0 +1,69 @@
+// How an answer is put, in words that the clerk can say to the customer.
+import ../rules/complaint { Complaint }
+import ../rules/concern { Concern, Verdict }
+import ../rules/feature { Question }
+import ../rules/garment { Direction, Measure }
+import ../rules/length { quarter_inches }
+import ../rules/plan { Plan }
+import ./interview_words { zone_in_sentence }
+
+pub table verdict_label(verdict: Verdict) -> Str {
+  :yes        => "Yes"
+  :ask        => "Ask the tailor"
+  :unfinished => "No answer yet"
+  :no         => "No"
+}
+
+pub fn what_to_say(plan: Plan) -> Str {
+  match plan.verdict() {
+    :unfinished if plan.findings.is_empty() => "Start by asking where it pulls or sags."
+    :unfinished => "There's a little more to check before you promise anything."
+    :yes => "“We can alter this. Let me pin it for you.”"
+    :ask => "“Our tailor needs to see this before we promise.”"
+    :no if plan.has(:yes) => "“We can't do all of it, but we can do part.”"
+    :no if plan.has(:ask) => "“We can't do all of it, and I'd have to ask about the rest.”"
+    :no if plan.findings.any(it => it.offer is not none) =>
+      "“It won't go that far, but it may go part of the way.”"
+    :no => "“I'm sorry, this can't be altered that way.”"
+  }
+}
+
+pub table verb(measure: Measure, direction: Direction) -> Str {
+  :length | :let_out => "let down"
+  :length | :take_in => "take up"
+  _       | :let_out => "let out"
+  _       | :take_in => "take in"
+}
+
+pub fn change_label(complaint: Complaint) -> Text {
+  zone = complaint.zone
+  suffix = if zone.measure == :limb { " each" } else { "" }
+  "{zone.label}: {verb(zone.measure, complaint.direction)} {quarter_inches(complaint.quarters)}{suffix}"
+}
+
+pub fn explain(concern: Concern) -> Text {
+  match concern {
+    :short_of_cloth(0) => "There's no spare cloth that can be used."
+    :short_of_cloth(most) => "The spare cloth gives {quarter_inches(most)} at most."
+    :needle_holes => "Leather keeps its old needle holes, so it can't be let out."
+    :unmeasured => "Measure the cloth that's folded inside."
+    :unanswered(question) => "Answer the question about the {subject(question)}."
+    :hidden_cloth => "It depends on cloth that you couldn't get at."
+    :needs_recut => "That's more than it can take and keep its shape, so it would need recutting."
+    :near_buttonholes =>
+      "Buttonholes can't be moved, so this may have to be done from the shoulder."
+    :swings_against(zone) => "This goes sharply against the change at the {zone_in_sentence(zone)}."
+    :may_show_marks => "The old stitch lines may show in this cloth."
+    :specialist_cloth => "Leather and beading are special work, which the tailor has to price."
+    :unsure(question) => "The tailor needs to check the {subject(question)}."
+  }
+}
+
+table subject(question: Question) -> Str {
+  :cloth    => "cloth"
+  :lining   => "lining"
+  :vents    => "vents"
+  :zipper   => "zipper"
+  :cuffs    => "cuffs"
+  :leg_hems => "legs' hems"
+}

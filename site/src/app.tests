@@ -1,5 +1,5 @@
 import test_tabs { css, open_tab }
-import ./clerk { click_each, headline, shown, take_in_waist }
+import ./clerk { click_each, headline, let_out_waist, shown, take_in_waist }
 
 with test_tabs
 
@@ -45,4 +45,40 @@ test "another garment doesn't inherit the last one's answers" {
   take_in_waist(tab)
   click_each(tab, ["Trousers", "Waist: Too loose"])
   expect headline(tab) == "No answer yet" and not tab.is_checked("Lined")
+}
+
+test "each fold says how much of its spare cloth the change uses" {
+  tab = open_tab("/")
+  let_out_waist(tab, `5/8"`, `1"`, `1/2"`)
+  expect headline(tab) == "Yes"
+  expect shown(tab, ".gauge small")
+    == [`Uses 1/4" of 1/4" spare`, `Uses 1/8" of 5/8" spare`, `Uses 1/8" of 1/8" spare`]
+}
+
+test "too little cloth is a no, with the most that it can give" {
+  tab = open_tab("/")
+  let_out_waist(tab, `1/4"`, `1"`, `1/2"`)
+  expect headline(tab) == "No"
+  expect shown(tab, ".reason") == [`The spare cloth gives 1/2" at most.`]
+  expect shown(tab, ".gauge small") == ["Nothing to spare", `5/8" spare`, `1/8" spare`]
+  tab.click(`Settle for 1/2"`)
+  expect headline(tab) == "Yes" and shown(tab, "output") == [`1/2"`]
+}
+
+test "a yes is withdrawn with the measurement that it rested on" {
+  tab = open_tab("/")
+  let_out_waist(tab, `5/8"`, `1"`, `1/2"`)
+  tab.type("Waist: Right side seam", "Can't get at it")
+  expect headline(tab) == "Ask the tailor"
+  tab.type("Waist: Right side seam", "Not measured")
+  expect headline(tab) == "No answer yet"
+}
+
+test "measurements outlast a slip of the finger, and belong to their own zone" {
+  tab = open_tab("/")
+  let_out_waist(tab, `5/8"`, `1"`, `1/2"`)
+  tab.click("Waist: Fits")
+  expect tab.count(css(".fold")) == 0
+  click_each(tab, ["Waist: Too tight", "Chest: Too tight"])
+  expect shown(tab, ".finding .verdict") == ["No answer yet", "Yes"]
 }

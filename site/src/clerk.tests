@@ -16,3 +16,11 @@ pub fn click_each(tab: BrowserTab, labels: [Str]) {
 pub fn take_in_waist(tab: BrowserTab) {
   click_each(tab, ["Waist: Too loose", "Wool, cotton or a blend", "Lined"])
 }
+
+// This asks for an inch more at a lined jacket's waist, and measures its seams.
+pub fn let_out_waist(tab: BrowserTab, back: Str, left: Str, right: Str) {
+  click_each(tab, ["Waist: Too tight", "Wool, cotton or a blend", "Lined"])
+  tab.type("Waist: Center back seam", back)
+  tab.type("Waist: Left side seam", left)
+  tab.type("Waist: Right side seam", right)
+}

@@ -17,3 +17,8 @@ pub fn set_direction(zone: Zone, direction: Direction?) { @job.entry(zone).direc
 pub fn set_amount(zone: Zone, quarters: Quarters) { @job.entry(zone).quarters = quarters }
 
 pub fn answer(question: Question, feature: Feature) { @job.answers[question] = feature }
+
+pub fn set_reading(zone: Zone, spot: Spot, reading: Reading?) {
+  edit readings = @job.entry(zone).readings
+  if reading is some(found) { readings[spot] = found } else { _ = readings.swap_remove(spot) }
+}

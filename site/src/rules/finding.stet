@@ -1,9 +1,9 @@
 // The answer to one complaint.
 import ./complaint { Complaint }
 import ./concern { Concern, Verdict, concerns_about, verdict_on }
-import ./garment { Seam }
+import ./garment { Seam, Spot }
 import ./job { Job }
-import ./length { Quarters }
+import ./length { Quarters, Sixteenths }
 import ./spread { Spread, has_room }
 
 // `offer` is a smaller change that can be made, if the trouble is the size of this one.
@@ -39,6 +39,12 @@ pub fn Finding.new(complaint: Complaint, job: Job, preferred: [Seam]) -> Finding
 // The concerns that are worth telling. Once it's a no, the lesser ones no longer matter.
 pub fn Finding.reasons(self) -> List<Concern> {
   @concerns.filter(concern => @verdict != :no or concern.verdict == :no)
+}
+
+// How far a line of stitches moves, which is 0 if it's left alone.
+pub fn Finding.distance_at(self, spot: Spot) -> Sixteenths {
+  spread = @spread else return 0
+  spread.pins.first_where(pin => pin.spot == spot)?.distance else 0
 }
 
 pub fn can_be_pinned(concerns: [Concern]) -> Bool {

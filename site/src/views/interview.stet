@@ -5,8 +5,11 @@ import ../rules/garment { Garment }
 import ../words/interview_words { question_label }
 import ./chips { Chip }
 import ./fit { FitRow }
+import ./folds { Folds, HowToMeasure }
 
 pub view Interview() {
+  live to_let_out = counter.plan.findings.filter(it => it.complaint.direction == :let_out)
+
   <div class="interview">
     <Step title="What have they brought in?">
       <div class="garments" role="radiogroup" aria-label="Garment">
@@ -25,6 +28,12 @@ pub view Interview() {
         for zone in counter.job.garment.zones() { <FitRow zone={zone}/> }
       </div>
     </Step>
+    if not @to_let_out.is_empty() {
+      <Step title="How much cloth is folded inside?">
+        <HowToMeasure/>
+        for finding in @to_let_out key finding.complaint.zone { <Folds finding={finding}/> }
+      </Step>
+    }
     if not counter.job.questions().is_empty() {
       <Step title="Is anything in the way?">
         for question in counter.job.questions() { <FeatureQuestion question={question}/> }

@@ -25,3 +25,7 @@ h3 { font-size: 1.15rem; }
 }
 
 .reason { color: var(--tone); }
+.pins { margin: 0; padding: 0; }
+.pins li { display: flex; justify-content: space-between; gap: 1rem; margin: 0; }
+.sum { display: grid; margin-inline-start: auto; text-align: end; }
+.sum strong { font-size: 1.4rem; line-height: 1.2; }

@@ -4,7 +4,10 @@ import ../rules/finding { Finding }
 import ../rules/garment { Zone }
 import ../rules/length { Quarters, quarter_inches }
 import ../rules/plan { Plan }
+import ../rules/spread { Spread }
 import ../words/answer_words { change_label, explain, verdict_label, what_to_say }
+import ../words/pin_words { effect_label, move_label, seams_label }
+import ../words/quote_words { money, total_label }
 
 pub view Headline(plan: Plan) {
   live verdict = plan.verdict()
@@ -20,6 +23,11 @@ pub view Headline(plan: Plan) {
       <h2>{verdict_label(@verdict)}</h2>
       <p>{what_to_say(plan)}</p>
     </div>
+    if not plan.quote.charges.is_empty() {
+      <p class="sum">
+        <small>{total_label(plan)}</small><strong>{money(plan.quote.total())}</strong>
+      </p>
+    }
   </div>
 }
 
@@ -42,6 +50,19 @@ pub view FindingCard(finding: Finding, children: view()) {
       <span class="verdict">{verdict_label(finding.verdict)}</span>
     </header>
     for at, concern in finding.reasons() key at { <p class="reason">{explain(concern)}</p> }
+    if finding.spread is some(spread) { <PinList spread={spread}/> }
     children()
   </article>
+}
+
+// A pair is pinned alike, so it takes one line.
+view PinList(spread: Spread) {
+  <ul class="pins">
+    for pin in spread.pins.filter(it => it.spot.side != :right) key pin.spot.seam {
+      <li>
+        <span>"{seams_label(pin)}, " <strong>{move_label(pin, spread.complaint)}</strong></span>
+        <span class="muted">" {effect_label(pin, spread.complaint)}"</span>
+      </li>
+    }
+  </ul>
 }

@@ -2,6 +2,7 @@
 import ../counter
 import ./answer { Findings, Headline }
 import ./interview { Interview }
+import ./receipt { Receipt }
 
 pub view CounterScreen() {
   <div class="counter">
@@ -9,6 +10,7 @@ pub view CounterScreen() {
     <section class="result" aria-label="Answer">
       <Headline plan={counter.plan}/>
       <Findings plan={counter.plan} on.settle={counter.set_amount(value.0, value.1)}/>
+      <Receipt plan={counter.plan}/>
     </section>
   </div>
 }

@@ -1,0 +1,28 @@
+// How the pins are put.
+import ../rules/complaint { Complaint, step }
+import ../rules/garment { Direction, Measure }
+import ../rules/length { inches, quarter_inches }
+import ../rules/spread { Pin }
+import ./interview_words { spot_label }
+
+// Such as `1/4" out`.
+pub fn move_label(pin: Pin, complaint: Complaint) -> Text {
+  "{inches(pin.distance)} {way(complaint.zone.measure, complaint.direction)}"
+}
+
+// The next two describe a pin together with its twin on the other side, if it has one.
+pub fn seams_label(pin: Pin) -> Text {
+  if pin.spot.seam.is_pair { "Each {pin.spot.seam.label}" } else { spot_label(pin.spot) }
+}
+
+pub fn effect_label(pin: Pin, complaint: Complaint) -> Text {
+  amount = quarter_inches(pin.distance / step(complaint.zone.measure, pin.spot.seam.is_pair))
+  if complaint.direction == :let_out { "adds {amount}" } else { "removes {amount}" }
+}
+
+table way(measure: Measure, direction: Direction) -> Str {
+  :length | :let_out => "down"
+  :length | :take_in => "up"
+  _       | :let_out => "out"
+  _       | :take_in => "in"
+}

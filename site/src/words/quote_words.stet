@@ -1,0 +1,32 @@
+// How a quote is put.
+import locale
+import ../rules/garment { Zone }
+import ../rules/plan { Plan }
+import ../rules/quote { Charge, Dollars }
+import ./interview_words { zone_in_sentence }
+
+pub fn money(amount: Dollars) -> Text { locale.money(amount, "USD") }
+
+pub fn total_label(plan: Plan) -> Str {
+  if plan.verdict() == :unfinished {
+    "So far"
+  } else if plan.has(:ask) {
+    "Estimate"
+  } else {
+    "Total"
+  }
+}
+
+pub fn why_charged(charge: Charge) -> Text {
+  zones = zone_list(charge.zones)
+  if charge.zones.size > 1 { return "Shared by the {zones}, and charged once" }
+  if charge.work.is_extra { "Follows from the {zones}" } else { "For the {zones}" }
+}
+
+pub fn zone_list(zones: [Zone]) -> Text {
+  var names = zones.map(zone_in_sentence)
+  last = names.pop() else return ""
+  if names.is_empty() { last } else { "{names.join(", ")} and {last}" }
+}
+
+expect zone_list([:dress_bust, :dress_waist, :dress_hips]) == "bust, waist and hips"

@@ -9,6 +9,7 @@
   white-space: nowrap;
 }
 
+.choice:has(:global(svg)) { flex-direction: column; align-items: center; gap: 0.3rem; padding: 0.6rem 0.3rem 0.4rem; border-radius: 0.75rem; }
 .choice:hover { border-color: var(--primary); }
 .choice:has(:focus-visible) { outline: 2px solid var(--ring); outline-offset: 2px; }
 

@@ -1,5 +1,6 @@
 // The interview, with its answer beside it.
 import ../counter
+import ../drawing/diagram { Diagram }
 import ./answer { Findings, Headline }
 import ./interview { Interview }
 import ./receipt { Receipt }
@@ -9,6 +10,7 @@ pub view CounterScreen() {
     <Interview/>
     <section class="result" aria-label="Answer">
       <Headline plan={counter.plan}/>
+      <Diagram job={counter.job}/>
       <Findings plan={counter.plan} on.settle={counter.set_amount(value.0, value.1)}/>
       <Receipt plan={counter.plan}/>
     </section>

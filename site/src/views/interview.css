@@ -17,7 +17,8 @@ h2::before {
 }
 
 .zones { border: 1px solid var(--border); border-radius: 0.75rem; background: var(--card); }
-.garments, .choices { display: flex; flex-wrap: wrap; gap: 0.4rem; }
+.garments { display: grid; grid-template-columns: repeat(4, minmax(0, 1fr)); gap: 0.5rem; }
+.choices { display: flex; flex-wrap: wrap; gap: 0.4rem; }
 
 fieldset { margin: 0; padding: 0; border: 0; }
 legend { margin-bottom: 0.4rem; padding: 0; font-size: 1em; font-weight: 600; }

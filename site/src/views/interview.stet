@@ -1,5 +1,6 @@
 // The questions, in the order in which a clerk asks them. Each appears once it matters.
 import ../counter
+import ../drawing/sketch { Thumbnail }
 import ../rules/feature { Question, choices }
 import ../rules/garment { Garment }
 import ../words/interview_words { question_label }
@@ -19,7 +20,9 @@ pub view Interview() {
             label={garment.label}
             is_chosen={counter.job.garment == garment}
             on.choose={counter.choose_garment(garment)}
-          />
+          >
+            <Thumbnail garment={garment}/>
+          </Chip>
         }
       </div>
     </Step>

@@ -1,5 +1,7 @@
-import test_tabs { css, open_tab }
-import ../clerk { click_each }
+import test_tabs { BrowserTab, css, open_tab }
+import ../clerk { click_each, let_out_waist, shown }
+import ../rules/garment { Garment, Seam, shape_limit }
+import ../words/interview_words { complaint_label }
 
 with test_tabs
 
@@ -10,4 +12,61 @@ test "the diagram shows the garment, and what the interview has found on it" {
   expect tab.attribute(css(".diagram .detail"), "data-feature") == "side_zipper"
   click_each(tab, ["No zipper", "Center vent"])
   expect tab.attribute(css(".diagram .detail"), "data-feature") == "center_vent"
+}
+
+test "each seam's tag has its own distance, and the sides mirror each other" {
+  tab = open_tab("/")
+  let_out_waist(tab, `5/8"`, `1"`, `1/2"`)
+  expect shown(tab, ".mark.let_out .tag") == [`1/4" out`, `1/8" out`, `1/8" out`]
+  places = ["middle", "left", "right"].filter_map(
+    side => tab.attribute(css("[data-side={side}] .tag"), "transform")
+  )
+  expect places == ["translate(0 243)", "translate(-66 243)", "translate(66 243)"]
+}
+
+test "a change that can't be pinned is marked, but gets no tags" {
+  tab = open_tab("/")
+  tab.click("Waist: Too tight")
+  expect shown(tab, ".doubt, .tag") == ["?", "?", "?"]
+  tab.click("Leather or suede")
+  expect shown(tab, ".doubt, .tag") == ["✕", "✕", "✕"]
+}
+
+test "hems are chalked above the edge to go up, and below it to go down" {
+  tab = open_tab("/")
+  tab.set_reduced_motion(true)
+  click_each(tab, ["Trousers", "Leg length: Too long"])
+  expect shown(tab, ".tag") == [`1" up`, `1" up`]
+  expect chalk_below_edge(tab) == [false, false]
+
+  tab.click("Leg length: Too short")
+  tab.type("Leg length: Left leg hem", `2"`)
+  tab.type("Leg length: Right leg hem", `2"`)
+  expect shown(tab, ".tag") == [`1" down`, `1" down`]
+  expect chalk_below_edge(tab) == [true, true]
+}
+
+fn chalk_below_edge(tab: BrowserTab) -> List<Bool> {
+  leg = tab.bounding_boxes(css(".diagram .piece"))[0]
+  tab.bounding_boxes(css(".chalk")).map(chalk => chalk.y + chalk.height / 2.0 > leg.y + leg.height)
+}
+
+test "no tag covers another, even with every seam pinned" {
+  set_time_limit(120s)
+  tab = open_tab("/")
+  tab.set_reduced_motion(true)
+  for garment in Garment.all {
+    tab.click(garment.label)
+    for zone in garment.zones() {
+      tab.click("{zone.label}: {complaint_label(zone.measure, :take_in)}")
+      tab.type(
+        "{zone.label}: by how much",
+        "{Seam.all.sum(seam => shape_limit(zone, seam, :take_in))}",
+      )
+    }
+
+    tags = tab.bounding_boxes(css(".tag rect"))
+    expect tags.size == [15, 12, 9, 12][Int(garment)]
+    for at, tag in tags { expect not tags[..at].any(other => other.overlaps(tag)) }
+  }
 }

@@ -9,7 +9,7 @@ pub fn pattern_of(garment: Garment) -> Pattern {
   match garment {
     :jacket => Pattern {
       pieces: [
-        "M100 52Q122 60 132 102L166 200L192 308L146 320L120 222L94 132Z",
+        "M100 52Q122 60 132 102L166 200L192 308L146 320L120 222L94 132L85 90Z",
         "M0 32L28 26L100 52Q90 92 95 132Q84 196 87 228Q90 280 101 345Q50 356 0 356",
         "M0 15Q14 15 25 11L35 33Q18 42 0 42",
       ],
@@ -25,14 +25,12 @@ pub fn pattern_of(garment: Garment) -> Pattern {
       seams: "M0 12V150M66 26Q83 70 85 116L87 200L84 346M0 140Q12 164 21 200L38 346",
     }
     :skirt => Pattern {
-      pieces: ["M0 46H104Q132 110 136 190L132 328Q66 336 0 336", "M0 28H101L104 46H0"],
-      seams: "M0 28V336M98 46Q125 110 129 190L125 328M52 46L60 135",
+      pieces: ["M0 46H104Q132 110 136 190L132 332H0", "M0 28H101L104 46H0"],
+      seams: "M0 28V332M98 46Q125 110 129 190L125 332M52 46L60 135",
     }
     :dress => Pattern {
-      pieces: [
-        "M0 34Q30 34 38 10L66 16Q64 58 96 68Q94 110 84 150Q106 200 114 240L132 334Q66 346 0 346",
-      ],
-      seams: "M0 34V346M90 67Q88 110 78 150Q100 200 107 240L125 335M40 100V205",
+      pieces: ["M0 34Q30 34 38 10L66 16Q64 58 96 68Q94 110 84 150Q106 200 114 240L132 340H0"],
+      seams: "M0 34V340M90 67Q88 110 78 150Q100 200 107 240L125 340M40 100V205",
     }
   }
 }
@@ -44,12 +42,12 @@ pub table detail_of(garment: Garment, feature: Feature) -> Str? {
   :jacket   | :cuff_buttons => "M170 288h1M168 279h1M166 270h1M-170 288h-1M-168 279h-1M-166 270h-1"
   :jacket   | :buttonholes  => "M171 288l-11 3M169 279l-11 3M167 270l-11 3M-171 288l11 3M-169 279l11 3M-167 270l11 3"
   :trousers | :cuffed_hems  => "M30 328H90M-30 328H-90"
-  :skirt    | :center_vent  => "M0 336V262L12 273V336"
-  :skirt    | :side_vents   => "M125 328L127 262M-125 328L-127 262"
+  :skirt    | :center_vent  => "M0 332V262L12 273V332"
+  :skirt    | :side_vents   => "M125 332L127 262M-125 332L-127 262"
   :skirt    | :back_zipper  => "M-4 46V160H4V46"
   :skirt    | :side_zipper  => "M-98 46Q120 100 127 160H-119Q112 100 -90 46"
-  :dress    | :center_vent  => "M0 346V286L11 296V346"
-  :dress    | :side_vents   => "M125 335L115 282M-125 335L-115 282"
+  :dress    | :center_vent  => "M0 340V286L11 296V340"
+  :dress    | :side_vents   => "M125 340L115 282M-125 340L-115 282"
   :dress    | :back_zipper  => "M-4 35V222H4V35"
   :dress    | :side_zipper  => "M-89 80L-78 150L-101 218H-93L-70 150L-81 80Z"
   _         | _             => none

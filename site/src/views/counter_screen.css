@@ -15,4 +15,5 @@
 
 @media (min-width: 60rem) {
   .counter { grid-template-columns: minmax(0, 1fr) minmax(0, 1fr); }
+  .result { position: sticky; top: 1rem; max-height: calc(100dvh - 2rem); overflow-y: auto; }
 }

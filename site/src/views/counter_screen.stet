@@ -10,7 +10,7 @@ pub view CounterScreen() {
     <Interview/>
     <section class="result" aria-label="Answer">
       <Headline plan={counter.plan}/>
-      <Diagram job={counter.job}/>
+      <Diagram job={counter.job} plan={counter.plan}/>
       <Findings plan={counter.plan} on.settle={counter.set_amount(value.0, value.1)}/>
       <Receipt plan={counter.plan}/>
     </section>

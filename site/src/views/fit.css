@@ -45,7 +45,7 @@ output { width: 4rem; font-size: 1.15rem; font-weight: 700; text-align: center; 
   background: linear-gradient(var(--ink) 0 0) top / 2px 1rem no-repeat;
 }
 
-.tape input { position: absolute; inset: 0; width: 100%; height: 100%; margin: 0; padding: 0; background: none; appearance: none; cursor: ew-resize; }
+.tape input { position: absolute; inset: 0; width: 100%; height: 100%; margin: 0; padding: 0; border-radius: 0; background: none; appearance: none; cursor: ew-resize; }
 .tape input::-webkit-slider-runnable-track { height: 100%; background: none; }
 .tape input::-moz-range-track { background: none; }
 

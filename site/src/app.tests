@@ -9,9 +9,10 @@ test "there's no answer until every question that matters has one" {
   tab.click("Hips: Too loose")
   expect shown(tab, "legend")
     == ["What's it made of?", "Is there a lining?", "Are there vents or slits at the hem?"]
+  expect tab.is_visible("Still to check: the material, lining and vents.")
   click_each(tab, ["Wool, cotton or a blend", "Lined"])
   expect headline(tab) == "No answer yet"
-  expect shown(tab, ".reason") == ["Answer the question about the vents."]
+  expect tab.is_visible("Still to check: the vents.") and shown(tab, ".reason") == []
   tab.click("No vent")
   expect headline(tab) == "Yes" and shown(tab, ".finding h3") == [`Hips: take in 1"`]
   tab.click("Hips: Fits")
@@ -71,7 +72,7 @@ test "a yes is withdrawn with the measurement that it rested on" {
   tab.type("Waist: Right side seam", "Can't get at it")
   expect headline(tab) == "Ask the tailor"
   tab.type("Waist: Right side seam", "Not measured")
-  expect headline(tab) == "No answer yet"
+  expect headline(tab) == "No answer yet" and tab.is_visible("Still to check: the folds.")
 }
 
 test "measurements outlast a slip of the finger, and belong to their own zone" {

@@ -37,8 +37,10 @@ pub fn Finding.new(complaint: Complaint, job: Job, preferred: [Seam]) -> Finding
 }
 
 // The concerns that are worth telling. Once it's a no, the lesser ones no longer matter.
+// An unanswered question holds up the whole garment, so it's told there.
 pub fn Finding.reasons(self) -> List<Concern> {
-  @concerns.filter(concern => @verdict != :no or concern.verdict == :no)
+  if @verdict == :no { return @concerns.filter(concern => concern.verdict == :no) }
+  @concerns.filter(concern => concern is not :unanswered(_))
 }
 
 // How far a line of stitches moves, which is 0 if it's left alone.

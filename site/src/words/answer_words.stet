@@ -5,7 +5,7 @@ import ../rules/feature { Question }
 import ../rules/garment { Direction, Measure }
 import ../rules/length { quarter_inches }
 import ../rules/plan { Plan }
-import ./interview_words { zone_in_sentence }
+import ./interview_words { listed, zone_in_sentence }
 
 pub table verdict_label(verdict: Verdict) -> Str {
   :yes        => "Yes"
@@ -14,10 +14,10 @@ pub table verdict_label(verdict: Verdict) -> Str {
   :no         => "No"
 }
 
-pub fn what_to_say(plan: Plan) -> Str {
+pub fn what_to_say(plan: Plan) -> Text {
   match plan.verdict() {
     :unfinished if plan.findings.is_empty() => "Start by asking where it pulls or sags."
-    :unfinished => "There's a little more to check before you promise anything."
+    :unfinished => "Still to check: the {listed(left_to_check(plan))}."
     :yes => "“We can alter this. Let me pin it for you.”"
     :ask => "“Our tailor needs to see this before we promise.”"
     :no if plan.has(:yes) => "“We can't do all of it, but we can do part.”"
@@ -26,6 +26,17 @@ pub fn what_to_say(plan: Plan) -> Str {
       "“It won't go that far, but it may go part of the way.”"
     :no => "“I'm sorry, this can't be altered that way.”"
   }
+}
+
+fn left_to_check(plan: Plan) -> List<Text> {
+  concerns = plan.findings.filter(it => it.verdict == :unfinished).flat_map(it => it.concerns)
+  var subjects = List<Text>()
+  if concerns.has(:unmeasured) { subjects.push("folds") }
+  for question in Question.all {
+    if concerns.has(:unanswered(question)) { subjects.push(subject(question)) }
+  }
+
+  subjects
 }
 
 pub table verb(measure: Measure, direction: Direction) -> Str {
@@ -60,7 +71,7 @@ pub fn explain(concern: Concern) -> Text {
 }
 
 table subject(question: Question) -> Str {
-  :cloth    => "cloth"
+  :cloth    => "material"
   :lining   => "lining"
   :vents    => "vents"
   :zipper   => "zipper"

@@ -36,4 +36,11 @@ pub fn spot_label(spot: Spot) -> Text {
 
 pub fn zone_in_sentence(zone: Zone) -> Text { zone.label.lower_ascii() }
 
+pub fn listed(names: [Text]) -> Text {
+  if names.size < 2 { return names.join("") }
+  "{names[..names.size - 1].join(", ")} and {names[names.size - 1]}"
+}
+
+expect listed(["bust", "waist", "hips"]) == "bust, waist and hips"
+
 fn capitalized(text: Str) -> Text { text[..1].upper_ascii() + text[1..] }

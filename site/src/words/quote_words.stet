@@ -3,7 +3,7 @@ import locale
 import ../rules/garment { Zone }
 import ../rules/plan { Plan }
 import ../rules/quote { Charge, Dollars }
-import ./interview_words { zone_in_sentence }
+import ./interview_words { listed, zone_in_sentence }
 
 pub fn money(amount: Dollars) -> Text { locale.money(amount, "USD") }
 
@@ -23,10 +23,4 @@ pub fn why_charged(charge: Charge) -> Text {
   if charge.work.is_extra { "Follows from the {zones}" } else { "For the {zones}" }
 }
 
-pub fn zone_list(zones: [Zone]) -> Text {
-  var names = zones.map(zone_in_sentence)
-  last = names.pop() else return ""
-  if names.is_empty() { last } else { "{names.join(", ")} and {last}" }
-}
-
-expect zone_list([:dress_bust, :dress_waist, :dress_hips]) == "bust, waist and hips"
+pub fn zone_list(zones: [Zone]) -> Text { listed(zones.map(zone_in_sentence)) }

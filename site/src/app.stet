@@ -1,4 +1,5 @@
 import icons { Icon }
+import widgets/toasts
 import ./views/counter_screen { CounterScreen }
 
 view Page() {
@@ -6,4 +7,5 @@ view Page() {
     <h1><Icon name={icons.scissors}/>"Can This Be Altered?"</h1>
   </header>
   <main><CounterScreen/></main>
+  <toasts.ToastList/>
 }

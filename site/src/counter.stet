@@ -1,4 +1,6 @@
 // The interview that's under way.
+import storage
+import widgets/toasts
 import ./rules/complaint { Reading }
 import ./rules/feature { Feature, Question }
 import ./rules/garment { Direction, Garment, Spot, Zone }
@@ -7,18 +9,43 @@ import ./rules/length { Quarters }
 import ./rules/plan { Plan }
 import ./rules/quote { Prices }
 
-pub var job = Job {}
+// Each tab has an interview of its own, which outlasts a reload.
+live saved = storage.slot("interview", Job {}, area: :tab)
+
+pub live job = @saved.value
 pub live plan = Plan(@job, Prices {})
 
-pub fn choose_garment(garment: Garment) { @job = Job { garment } }
+pub fn choose_garment(garment: Garment) { begin(Job { garment }) }
 
-pub fn set_direction(zone: Zone, direction: Direction?) { @job.entry(zone).direction = direction }
+pub fn set_direction(zone: Zone, direction: Direction?) {
+  @saved.change(it => it.entry(zone).direction = direction)
+}
 
-pub fn set_amount(zone: Zone, quarters: Quarters) { @job.entry(zone).quarters = quarters }
+pub fn set_amount(zone: Zone, quarters: Quarters) {
+  @saved.change(it => it.entry(zone).quarters = quarters)
+}
 
-pub fn answer(question: Question, feature: Feature) { @job.answers[question] = feature }
+pub fn answer(question: Question, feature: Feature) {
+  @saved.change(it => it.answers[question] = feature)
+}
 
 pub fn set_reading(zone: Zone, spot: Spot, reading: Reading?) {
-  edit readings = @job.entry(zone).readings
-  if reading is some(found) { readings[spot] = found } else { _ = readings.swap_remove(spot) }
+  @saved.change(it => {
+    edit readings = it.entry(zone).readings
+    if reading is some(found) { readings[spot] = found } else { _ = readings.swap_remove(spot) }
+  })
+}
+
+// Puts another interview on the counter. Undo swaps the two, so that it can't lose work either.
+pub action begin(next: Job) {
+  overlap if running
+
+  var incoming = copy next
+  loop {
+    outgoing = @saved.value
+    @saved.set(incoming)
+    if outgoing.entries.is_empty() { return }
+    if not await toasts.show_with_button("The last interview was cleared.", "Undo") { return }
+    incoming = outgoing
+  }
 }

@@ -20,7 +20,7 @@ pub view Marks(finding: Finding) {
       </g>
     }
   } else {
-    for at, spot in complaint.seams().flat_map(seam => seam.spots()) key at {
+    for at, spot in complaint.spots() key at {
       place = place_of(complaint.zone, spot) else continue
       <g class="doubt {finding.verdict.name}" transform="translate({place.x} {place.y})">
         <circle r="10"/>

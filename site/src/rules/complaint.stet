@@ -1,4 +1,5 @@
 // What's wrong with one zone, and how much of that each seam has room to mend.
+import json { Json }
 import ./garment { Direction, Seam, Spot, Zone, shape_limit }
 import ./length { Quarters, Sixteenths }
 
@@ -8,6 +9,7 @@ pub type Fold = Int where 0 <= it <= max_fold
 
 // What the clerk found inside a seam: the cloth from the stitches to the nearer cut edge.
 pub type Reading = hidden | measured(Fold)
+Reading is Json
 
 // A spot that has no reading hasn't been looked at yet.
 pub data Complaint {
@@ -18,6 +20,8 @@ pub data Complaint {
 }
 
 pub fn Complaint.seams(self) -> List<Seam> { @zone.seams(@direction) }
+
+pub fn Complaint.spots(self) -> List<Spot> { @zone.spots(@direction) }
 
 pub fn Complaint.fold(self, spot: Spot) -> Fold? {
   if @readings.get(spot) is some(:measured(fold)) { fold } else { none }

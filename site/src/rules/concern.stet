@@ -54,9 +54,7 @@ fn why_no_room(complaint: Complaint) -> Concern {
   seams = complaint.seams()
   most_cloth = seams.sum(seam => complaint.cloth(seam, max_fold))
   if most_cloth < complaint.quarters { return :short_of_cloth(most_cloth) }
-  if seams.any(seam => seam.spots().any(spot => not complaint.readings.has(spot))) {
-    return :unmeasured
-  }
+  if complaint.spots().any(spot => not complaint.readings.has(spot)) { return :unmeasured }
 
   most_room = seams.sum(
     seam => min(complaint.cloth(seam, max_fold), shape_limit(complaint.zone, seam, :let_out))

@@ -1,7 +1,9 @@
 // The questions about how a garment is made, and so what may be in the way.
+import json { Json }
 import ./garment { Zone }
 
 pub type Question = cloth | lining | vents | zipper | cuffs | leg_hems
+Question is Json
 
 // The answers.
 pub table Feature | label: Str {
@@ -24,6 +26,8 @@ pub table Feature | label: Str {
   cuffed_hems     | "Turned-up cuffs"
   unsure          | "Not sure"
 }
+
+Feature is Json
 
 // A question that's missing hasn't been answered yet.
 pub type Answers = Map<Question, Feature>

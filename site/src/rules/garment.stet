@@ -1,4 +1,5 @@
 // What the shop knows about garments: where each can fit badly, and which seams can mend that.
+import json { Json }
 import ./length { Sixteenths }
 
 pub table Garment | label: Str {
@@ -8,8 +9,11 @@ pub table Garment | label: Str {
   dress           | "Dress"
 }
 
+Garment is Json
+
 // A hem is let down or taken up, which for the cloth is the same as letting out or taking in.
 pub type Direction = let_out | take_in
+Direction is Json
 
 // A zone is measured around the body, around each arm or leg, or down to a hem.
 pub type Measure = body | limb | length
@@ -33,6 +37,8 @@ pub table Zone   | garment: Garment | label: Str      | measure: Measure {
   dress_length   | :dress           | "Length"        | :length
 }
 
+Zone is Json
+
 pub fn Garment.zones(self) -> List<Zone> { Zone.all.filter(zone => zone.garment == self) }
 
 // The table lists the zones around a garment's body together, from the top down.
@@ -53,13 +59,16 @@ pub table Seam | label: Str          | is_pair: Bool | must_keep: Sixteenths {
   hem          | "hem"               | false         | 8
 }
 
+Seam is Json
+
 // Left and right are the wearer's.
 pub type Side = left | middle | right
+Side is Json
 
 // One line of stitches that a clerk can put a finger on.
-pub data Spot { seam: Seam, side: Side }
+pub data Spot is Json { seam: Seam, side: Side }
 
-pub fn Seam.spots(self) -> List<Spot> {
+fn Seam.spots(self) -> List<Spot> {
   if not @is_pair { return [Spot { seam: self, side: :middle }] }
   [Spot { seam: self, side: :left }, Spot { seam: self, side: :right }]
 }
@@ -91,6 +100,10 @@ pub table shape_limit(zone: Zone, seam: Seam, direction: Direction) -> Int {
 
 pub fn Zone.seams(self, direction: Direction) -> List<Seam> {
   Seam.all.filter(seam => shape_limit(self, seam, direction) > 0)
+}
+
+pub fn Zone.spots(self, direction: Direction) -> List<Spot> {
+  @seams(direction).flat_map(seam => seam.spots())
 }
 
 // Whatever the complaint, there's a seam to try.

@@ -1,17 +1,18 @@
 // All that the interview has found out about one garment.
+import json { Json }
 import ./complaint { Complaint, Reading }
 import ./feature { Answers, Question, matters }
 import ./garment { Direction, Garment, Spot, Zone }
 import ./length { Quarters }
 
 // A zone that fits has no direction. It keeps its measurements, in case the customer thinks again.
-pub data Entry {
+pub data Entry is Json {
   direction: Direction? = none,
   quarters: Quarters = 4,
   readings: Map<Spot, Reading> = Map(),
 }
 
-pub data Job {
+pub data Job is Json {
   garment: Garment = :jacket,
   entries: Map<Zone, Entry> = Map(),
   answers: Answers = Map(),

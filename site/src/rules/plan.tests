@@ -52,7 +52,7 @@ fn random_job(garment: Garment, seed: u32) -> Job {
     edit entry = job.entry(zone)
     entry.direction = if rng.below(3) == 0 { :take_in } else { :let_out }
     entry.quarters = 1 + rng.below(6)
-    for spot in zone.seams(:let_out).flat_map(seam => seam.spots()) {
+    for spot in zone.spots(:let_out) {
       entry.readings[spot] = if rng.below(8) == 0 { :hidden } else { :measured(rng.below(24)) }
     }
   }

@@ -31,7 +31,7 @@ pub view HowToMeasure() {
 pub view Folds(finding: Finding) {
   <div class="folds">
     <h3>{finding.complaint.zone.label}</h3>
-    for at, spot in finding.complaint.seams().flat_map(seam => seam.spots()) key at {
+    for at, spot in finding.complaint.spots() key at {
       <FoldRow complaint={finding.complaint} spot={spot} used={finding.distance_at(spot)}/>
     }
   </div>

@@ -3,6 +3,7 @@ import ../counter
 import ../drawing/sketch { Thumbnail }
 import ../rules/feature { Question, choices }
 import ../rules/garment { Garment }
+import ../rules/job { Job }
 import ../words/interview_words { question_label }
 import ./chips { Chip }
 import ./fit { FitRow }
@@ -41,6 +42,9 @@ pub view Interview() {
       <Step title="Is anything in the way?">
         for question in counter.job.questions() { <FeatureQuestion question={question}/> }
       </Step>
+    }
+    if not counter.job.entries.is_empty() {
+      <button class="ghost start-over" on.click={counter.begin(Job {})}>"Start over"</button>
     }
   </div>
 }

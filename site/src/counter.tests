@@ -1,0 +1,48 @@
+import test_tabs { open_tab }
+import ./clerk { click_each, headline, let_out_waist, shown, take_in_waist }
+
+with test_tabs
+
+test "the examples give a yes, a no and a question for the tailor" {
+  (label, verdict, total) = each(
+    ("A jacket that won't button", "Yes", "Total $127.00"),
+    ("Trousers a size too small", "No", "Total $20.00"),
+    ("A bridesmaid's satin dress", "Ask the tailor", "Estimate $77.00"),
+  )
+  tab = open_tab("/")
+  tab.click(label)
+  expect headline(tab) == verdict and shown(tab, ".total") == [total]
+}
+
+test "an interview outlasts a reload, and stays in its own tab" {
+  tab = open_tab("/")
+  let_out_waist(tab, `5/8"`, `1"`, `1/2"`)
+  tab.reload()
+  expect shown(tab, ".total") == ["Total $63.00"] and tab.is_checked("Lined")
+  expect headline(open_tab("/")) == "No answer yet"
+}
+
+test "an interview that's cleared by mistake can be brought back" {
+  tab = open_tab("/")
+  take_in_waist(tab)
+  tab.click(each("Start over", "Dress"))
+  expect headline(tab) == "No answer yet"
+  tab.click("Undo")
+  expect headline(tab) == "Yes" and tab.is_checked("Jacket") and not tab.is_visible("Undo")
+}
+
+test "undoing doesn't lose what was entered since" {
+  tab = open_tab("/")
+  take_in_waist(tab)
+  click_each(tab, ["Dress", "Bust: Too loose", "Undo"])
+  expect shown(tab, ".finding h3") == [`Waist: take in 1"`]
+  tab.click("Undo")
+  expect shown(tab, ".finding h3") == [`Bust: take in 1"`]
+}
+
+test "the interview still works if the browser can't save it" {
+  tab = open_tab("/")
+  tab.set_storage_full(true)
+  take_in_waist(tab)
+  expect headline(tab) == "Yes"
+}

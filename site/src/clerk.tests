@@ -1,5 +1,5 @@
 // What a clerk does and sees, for the page's tests.
-import test_tabs { BrowserTab, css }
+import test_tabs { BrowserTab, css, role }
 
 // The texts that match a selector, with plain spaces in place of those that don't break.
 pub fn shown(tab: BrowserTab, selector: Str) -> List<Text> {
@@ -23,4 +23,12 @@ pub fn let_out_waist(tab: BrowserTab, back: Str, left: Str, right: Str) {
   tab.type("Waist: Center back seam", back)
   tab.type("Waist: Left side seam", left)
   tab.type("Waist: Right side seam", right)
+}
+
+pub fn go_to(tab: BrowserTab, screen: Str) { tab.click(role(:tab, screen)) }
+
+pub fn set_price(tab: BrowserTab, work: Str, price: Str) {
+  go_to(tab, "Prices")
+  tab.type(role(:field, work), price)
+  go_to(tab, "Counter")
 }

@@ -7,13 +7,13 @@ import ./rules/garment { Direction, Garment, Spot, Zone }
 import ./rules/job { Job }
 import ./rules/length { Quarters }
 import ./rules/plan { Plan }
-import ./rules/quote { Prices }
+import ./shop
 
 // Each tab has an interview of its own, which outlasts a reload.
 live saved = storage.slot("interview", Job {}, area: :tab)
 
 pub live job = @saved.value
-pub live plan = Plan(@job, Prices {})
+pub live plan = Plan(@job, shop.prices)
 
 pub fn choose_garment(garment: Garment) { begin(Job { garment }) }
 

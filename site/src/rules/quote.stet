@@ -1,4 +1,5 @@
 // Prices the work that a set of changes needs.
+import json { Json }
 import ./feature { Answers }
 import ./garment { Zone }
 import ./spread { Spread }
@@ -8,7 +9,7 @@ pub type Dollars = Decimal(2)
 pub type Price = Dollars where 0 <= it <= 9999, "Enter a price from 0 to 9,999."
 
 // Work that the shop hasn't given a price of its own has the usual one.
-pub data Prices { own: Map<Work, Price> = Map() }
+pub data Prices is Json { own: Map<Work, Price> = Map() }
 
 pub fn Prices.price(self, work: Work) -> Price {
   @own.get(work) else Dollars.units(100 * Int(work.usual_dollars))

@@ -1,4 +1,5 @@
 // The tailor's jobs, and which of them a pin sets off.
+import json { Json }
 import ./complaint { Complaint }
 import ./feature { Answers, Feature, Question, matters }
 import ./garment { Seam, Zone }
@@ -33,6 +34,8 @@ pub table Work   | label: Str                      | is_extra: Bool | usual_doll
   leg_cuffs      | "Remake the turned-up cuffs"    | true           | 6
   press          | "Press out the old creases"     | true           | 5
 }
+
+Work is Json
 
 pub fn Work.is_needed_for(self, spread: Spread, answers: Answers) -> Bool {
   spread.pins.any(pin => sets_off(pin, self, spread.complaint, answers))

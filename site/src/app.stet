@@ -2,37 +2,36 @@ import icons { Icon }
 import widgets/dialog
 import widgets/tabs
 import widgets/toasts
+import ./screens { Screen }
+import ./shop
 import ./views/counter_screen { CounterScreen }
 import ./views/prices_screen { PricesScreen }
-
-table Screen | label: Str {
-  counter    | "Counter"
-  prices     | "Prices"
-}
+import ./views/ticket { TicketDialog }
 
 view Page() {
-  var screen = Screen.counter
-
   <header class="masthead">
     <h1><Icon name={icons.scissors}/>"Can This Be Altered?"</h1>
     <tabs.Tabs
       id="screens"
       aria-label="Screens"
       items={Screen.all}
-      selected={@screen}
-      on.select={@screen = value}
+      selected={screens.current}
+      on.select={screens.show(value)}
     >
       view label(item) { {item.label} }
     </tabs.Tabs>
   </header>
   <main>
     <tabs.Panel id="screens">
-      match @screen {
+      match screens.current {
         :counter => <CounterScreen/>
         :prices => <PricesScreen/>
       }
     </tabs.Panel>
   </main>
+  if screens.open_ticket is some(number) and shop.tickets.get(number) is some(ticket) {
+    <TicketDialog number={number} ticket={ticket}/>
+  }
   <dialog.ConfirmDialog/>
   <toasts.ToastList/>
 }

@@ -32,3 +32,8 @@ pub fn set_price(tab: BrowserTab, work: Str, price: Str) {
   tab.type(role(:field, work), price)
   go_to(tab, "Counter")
 }
+
+pub fn write_ticket(tab: BrowserTab, name: Str) {
+  tab.type("Customer's name", name)
+  click_each(tab, ["Write the ticket", "Close"])
+}

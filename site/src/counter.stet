@@ -1,50 +1,70 @@
 // The interview that's under way.
+import json { Json }
 import storage
 import widgets/toasts
+import ./rules/book { Customer, Ticket }
 import ./rules/complaint { Reading }
 import ./rules/feature { Feature, Question }
 import ./rules/garment { Direction, Garment, Spot, Zone }
 import ./rules/job { Job }
 import ./rules/length { Quarters }
 import ./rules/plan { Plan }
+import ./screens
 import ./shop
 
+data Draft is Json { job: Job = Job {}, customer: Customer = Customer {} }
+
 // Each tab has an interview of its own, which outlasts a reload.
-live saved = storage.slot("interview", Job {}, area: :tab)
+live saved = storage.slot("interview", Draft {}, area: :tab)
 
-pub live job = @saved.value
+pub live job = @saved.value.job
+pub live customer = @saved.value.customer
 pub live plan = Plan(@job, shop.prices)
+pub live has_answer = @plan.verdict() != :unfinished
 
-pub fn choose_garment(garment: Garment) { begin(Job { garment }) }
+pub fn begin(next: Job) { put_on_counter(Draft { job: next }) }
+
+pub fn choose_garment(garment: Garment) {
+  put_on_counter(Draft { ..@saved.value, job: Job { garment } })
+}
 
 pub fn set_direction(zone: Zone, direction: Direction?) {
-  @saved.change(it => it.entry(zone).direction = direction)
+  @saved.change(it => it.job.entry(zone).direction = direction)
 }
 
 pub fn set_amount(zone: Zone, quarters: Quarters) {
-  @saved.change(it => it.entry(zone).quarters = quarters)
+  @saved.change(it => it.job.entry(zone).quarters = quarters)
 }
 
 pub fn answer(question: Question, feature: Feature) {
-  @saved.change(it => it.answers[question] = feature)
+  @saved.change(it => it.job.answers[question] = feature)
 }
 
 pub fn set_reading(zone: Zone, spot: Spot, reading: Reading?) {
   @saved.change(it => {
-    edit readings = it.entry(zone).readings
+    edit readings = it.job.entry(zone).readings
     if reading is some(found) { readings[spot] = found } else { _ = readings.swap_remove(spot) }
   })
 }
 
-// Puts another interview on the counter. Undo swaps the two, so that it can't lose work either.
-pub action begin(next: Job) {
+pub fn set_customer(changed: Customer) { @saved.change(it => it.customer = changed) }
+
+// Files the interview, and clears the counter for the next customer.
+pub fn write_ticket() {
+  if not @has_answer { return }
+  screens.show_ticket(shop.add_ticket(Ticket(Clock.now(), @customer, @job, shop.prices)))
+  @saved.set(Draft {})
+}
+
+// Undo swaps the two interviews, so that it can't lose work either.
+action put_on_counter(next: Draft) {
   overlap if running
 
   var incoming = copy next
   loop {
     outgoing = @saved.value
     @saved.set(incoming)
-    if outgoing.entries.is_empty() { return }
+    if outgoing.job.entries.is_empty() { return }
     if not await toasts.show_with_button("The last interview was cleared.", "Undo") { return }
     incoming = outgoing
   }

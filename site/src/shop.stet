@@ -1,12 +1,17 @@
 // What the shop keeps from one day to the next. Every tab shares it.
 import storage
+import ./rules/book { Book, Ticket }
 import ./rules/quote { Price, Prices }
 import ./rules/work { Work }
 
 live saved_prices = storage.slot("prices", Prices {})
+live saved_book = storage.slot("tickets", Book(), area: :unsent)  // This area outlasts a crash.
 
 pub live prices = @saved_prices.value
+pub live tickets = @saved_book.value.tickets
 
 pub fn set_price(work: Work, price: Price) { @saved_prices.change(it => it.own[work] = price) }
 
 pub fn reset_prices() { @saved_prices.set(Prices {}) }
+
+pub fn add_ticket(ticket: Ticket) -> Int { @saved_book.change(it => it.add(ticket)) }

@@ -1,4 +1,5 @@
 // The reasons why a clerk can't just say yes.
+import json { Json }
 import ./complaint { Complaint, max_fold }
 import ./feature { Feature, Question, matters }
 import ./garment { Direction, Seam, Zone, shape_limit }
@@ -13,6 +14,7 @@ const most_swing = 8
 
 // It's `unfinished` while the clerk still has something to measure or answer.
 pub type Verdict = yes | ask | unfinished | no
+Verdict is Json
 
 pub table Concern           | verdict: Verdict | stops_pinning: Bool {
   short_of_cloth(most: Int) | :no              | true

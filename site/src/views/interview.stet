@@ -8,6 +8,7 @@ import ../words/interview_words { question_label }
 import ./chips { Chip }
 import ./fit { FitRow }
 import ./folds { Folds, HowToMeasure }
+import ./ticket_form { TicketForm }
 
 pub view Interview() {
   live to_let_out = counter.plan.findings.filter(it => it.complaint.direction == :let_out)
@@ -42,6 +43,7 @@ pub view Interview() {
       <Step title="Is anything in the way?">
         for question in counter.job.questions() { <FeatureQuestion question={question}/> }
       </Step>
+      <Step title="Whose is it?"><TicketForm/></Step>
     }
     if not counter.job.entries.is_empty() {
       <button class="ghost start-over" on.click={counter.begin(Job {})}>"Start over"</button>

@@ -70,7 +70,7 @@ pub fn explain(concern: Concern) -> Text {
   }
 }
 
-table subject(question: Question) -> Str {
+pub table subject(question: Question) -> Str {
   :cloth    => "material"
   :lining   => "lining"
   :vents    => "vents"

@@ -43,4 +43,4 @@ pub fn listed(names: [Text]) -> Text {
 
 expect listed(["bust", "waist", "hips"]) == "bust, waist and hips"
 
-fn capitalized(text: Str) -> Text { text[..1].upper_ascii() + text[1..] }
+pub fn capitalized(text: Str) -> Text { text[..1].upper_ascii() + text[1..] }

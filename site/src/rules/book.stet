@@ -1,0 +1,64 @@
+// The tickets that have been written.
+import json { Json }
+import ./concern { Verdict }
+import ./job { Job }
+import ./plan { Plan }
+import ./quote { Dollars, Prices }
+
+pub data Customer is Json { name: Text = "", phone: Text = "", note: Text = "" }
+
+// A ticket keeps the prices that it was quoted at. It keeps its verdict and total too, so that a
+// long list of tickets needn't plan each one again.
+pub data Ticket is Json {
+  written: Moment,
+  customer: Customer,
+  job: Job,
+  prices: Prices,
+  verdict: Verdict,
+  total: Dollars,
+}
+
+pub fn Ticket.new(written: Moment, customer: Customer, job: Job, prices: Prices) -> Ticket {
+  plan = Plan(job, prices)
+  Ticket { written, customer, job, prices, verdict: plan.verdict(), total: plan.quote.total() }
+}
+
+pub type Book { pub readonly tickets: Map<Int, Ticket> = Map(), last_number: Int = 0 }
+  claim every number, _ in @tickets { number <= @last_number }
+
+pub Book is Json
+
+pub fn Book.new() -> Book { Book {} }
+
+// Returns the ticket's number. None is given twice, since the first may still be on a garment.
+pub fn Book.add(edit self, ticket: Ticket) -> Int {
+  claim result > old @last_number and not (old @tickets).has(result)
+
+  number = @last_number + 1
+  @put(number, ticket)
+  number
+}
+
+// Replaces a ticket, or puts back one that was removed.
+pub fn Book.put(edit self, number: Int, ticket: Ticket) {
+  claim @last_number >= old @last_number
+
+  @tickets[number] = ticket
+  @last_number = max(@last_number, number)
+}
+
+pub fn Book.remove(edit self, number: Int) -> Ticket? {
+  claim @last_number == old @last_number
+
+  @tickets.swap_remove(number)
+}
+
+test "a removed ticket's number isn't given again" {
+  ticket = Ticket(Moment.epoch(), Customer {}, Job {}, Prices {})
+  var book = Book()
+  expect book.add(ticket) == 1
+  expect book.add(ticket) == 2
+  expect book.remove(2) == ticket
+  book.put(1, ticket)
+  expect book.add(ticket) == 3
+}

@@ -1,0 +1,59 @@
+// A ticket, as it's printed and pinned to the garment.
+import icons { Icon }
+import locale
+import widgets/dialog
+import ../drawing/diagram { Diagram }
+import ../rules/book { Ticket }
+import ../rules/plan { Plan }
+import ../screens
+import ../words/ticket_words { answers_given, customer_name, folds_found }
+import ./answer { FindingCard, Headline }
+import ./receipt { Receipt }
+
+pub view TicketDialog(number: Int, ticket: Ticket) {
+  <dialog.Dialog class="ticket" aria-label="Ticket {number}" on.close={screens.close_ticket()}>
+    <div class="top">
+      <div>
+        <h2>"No. {number} · {customer_name(ticket.customer)}"</h2>
+        <p class="facts muted">
+          <span>{ticket.job.garment.label}</span>
+          if locale.local_date(ticket.written) is some(day) { <span>{locale.date(day)}</span> }
+          if not ticket.customer.phone.is_blank() { <span>{ticket.customer.phone}</span> }
+        </p>
+      </div>
+      <div class="row buttons">
+        <button class="primary" on.click={Window.print()}>
+          <Icon name={icons.printer}/>"Print"
+        </button>
+        <button autofocus on.click={screens.close_ticket()}>"Close"</button>
+      </div>
+    </div>
+    <Sheet ticket={ticket}/>
+  </dialog.Dialog>
+}
+
+view Sheet(ticket: Ticket) {
+  live plan = Plan(ticket.job, ticket.prices)
+
+  <Headline plan={@plan}/>
+  <div class="halves">
+    <div>
+      <Diagram job={ticket.job} plan={@plan}/>
+      <div class="notes">
+        <h3>"For the tailor"</h3>
+        for line in answers_given(ticket.job) { <p>{line}</p> }
+        if not ticket.customer.note.is_blank() { <p class="note">{ticket.customer.note}</p> }
+      </div>
+    </div>
+    <div>
+      for finding in @plan.findings key finding.complaint.zone {
+        <FindingCard finding={finding}>
+          if finding.complaint.direction == :let_out {
+            <small class="found muted">{folds_found(finding.complaint)}</small>
+          }
+        </FindingCard>
+      }
+      <Receipt plan={@plan}/>
+    </div>
+  </div>
+}

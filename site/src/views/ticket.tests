@@ -1,0 +1,44 @@
+import test_tabs { open_tab }
+import ../clerk { headline, let_out_waist, shown, take_in_waist, write_ticket }
+
+with test_tabs
+
+test "a ticket has all that the tailor needs, and the counter is cleared" {
+  tab = open_tab("/")
+  let_out_waist(tab, `1"`, "Can't get at it", "Not measured")
+  tab.type("Customer's name", "Ada Okafor")
+  tab.type("Phone", "555 0142")
+  tab.type("Note for the tailor", "Wedding on Saturday")
+  tab.click("Write the ticket")
+
+  expect shown(tab, ".ticket h2") == ["No. 1 · Ada Okafor", "Yes"]
+  expect shown(tab, ".ticket .facts span").last() == "555 0142"
+  expect shown(tab, ".ticket .tag") == [`1/2" out`]
+  expect shown(tab, ".ticket .total") == ["Total $35.00"]
+  expect shown(tab, ".ticket .notes p")
+    == ["Material: Wool, cotton or a blend", "Lining: Lined", "Wedding on Saturday"]
+  expect shown(tab, ".ticket .found") == [
+    `Folded inside: center back seam 1", left side seam out of reach, right side seam not measured.`,
+  ]
+
+  tab.click("Close")
+  expect headline(tab) == "No answer yet"
+  take_in_waist(tab)
+  expect tab.value("Customer's name") == ""
+}
+
+test "a ticket can't be written before there's an answer" {
+  tab = open_tab("/")
+  tab.click("Waist: Too tight")
+  tab.press_in("Customer's name", "enter")
+  expect tab.is_disabled("Write the ticket") and shown(tab, ".ticket h2") == []
+}
+
+test "two clerks who are interviewing at once get different numbers" {
+  (first, second) = (open_tab("/"), open_tab("/"))
+  take_in_waist(first)
+  take_in_waist(second)
+  write_ticket(first, "Ada")
+  second.click("Write the ticket")
+  expect shown(second, ".ticket h2") == ["No. 2 · No name", "Yes"]
+}

@@ -7,6 +7,7 @@ import ./shop
 import ./views/counter_screen { CounterScreen }
 import ./views/prices_screen { PricesScreen }
 import ./views/ticket { TicketDialog }
+import ./views/tickets_screen { TicketsScreen }
 
 view Page() {
   <header class="masthead">
@@ -25,6 +26,7 @@ view Page() {
     <tabs.Panel id="screens">
       match screens.current {
         :counter => <CounterScreen/>
+        :tickets => <TicketsScreen/>
         :prices => <PricesScreen/>
       }
     </tabs.Panel>

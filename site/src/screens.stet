@@ -2,6 +2,7 @@
 
 pub table Screen | label: Str {
   counter        | "Counter"
+  tickets        | "Tickets"
   prices         | "Prices"
 }
 

@@ -1,5 +1,6 @@
 // What the shop keeps from one day to the next. Every tab shares it.
 import storage
+import widgets/toasts
 import ./rules/book { Book, Ticket }
 import ./rules/quote { Price, Prices }
 import ./rules/work { Work }
@@ -15,3 +16,14 @@ pub fn set_price(work: Work, price: Price) { @saved_prices.change(it => it.own[w
 pub fn reset_prices() { @saved_prices.set(Prices {}) }
 
 pub fn add_ticket(ticket: Ticket) -> Int { @saved_book.change(it => it.add(ticket)) }
+
+pub fn put_ticket(number: Int, ticket: Ticket) { @saved_book.change(it => it.put(number, ticket)) }
+
+pub action remove_ticket(number: Int) {
+  overlap if running
+
+  ticket = @saved_book.change(it => it.remove(number)) else return
+  if await toasts.show_with_button("Ticket {number} was removed.", "Undo") {
+    put_ticket(number, ticket)
+  }
+}

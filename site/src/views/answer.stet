@@ -1,5 +1,6 @@
 // The answer for the whole job, and for each complaint.
 import icons { Icon }
+import ../rules/concern { Verdict }
 import ../rules/finding { Finding }
 import ../rules/garment { Zone }
 import ../rules/length { Quarters, quarter_inches }
@@ -47,12 +48,16 @@ pub view FindingCard(finding: Finding, children: view()) {
   <article class="finding" data-verdict={finding.verdict.name}>
     <header>
       <h3>{change_label(finding.complaint)}</h3>
-      <span class="verdict">{verdict_label(finding.verdict)}</span>
+      <VerdictBadge verdict={finding.verdict}/>
     </header>
     for at, concern in finding.reasons() key at { <p class="reason">{explain(concern)}</p> }
     if finding.spread is some(spread) { <PinList spread={spread}/> }
     children()
   </article>
+}
+
+pub view VerdictBadge(verdict: Verdict) {
+  <span class="verdict" data-verdict={verdict.name}>{verdict_label(verdict)}</span>
 }
 
 // A pair is pinned alike, so it takes one line.

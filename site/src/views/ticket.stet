@@ -6,6 +6,7 @@ import ../drawing/diagram { Diagram }
 import ../rules/book { Ticket }
 import ../rules/plan { Plan }
 import ../screens
+import ../shop
 import ../words/ticket_words { answers_given, customer_name, folds_found }
 import ./answer { FindingCard, Headline }
 import ./receipt { Receipt }
@@ -22,6 +23,15 @@ pub view TicketDialog(number: Int, ticket: Ticket) {
         </p>
       </div>
       <div class="row buttons">
+        <button
+          class="ghost"
+          on.click={
+            screens.close_ticket()
+            shop.remove_ticket(number)
+          }
+        >
+          "Remove"
+        </button>
         <button class="primary" on.click={Window.print()}>
           <Icon name={icons.printer}/>"Print"
         </button>

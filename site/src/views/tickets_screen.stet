@@ -1,0 +1,79 @@
+// The tickets, for the tailor to go through when they're back.
+import fields
+import locale
+import time
+import extra/data_table { DataTable, FilterOption, column }
+import ../rules/book { Ticket }
+import ../rules/concern { Verdict }
+import ../rules/quote { Dollars }
+import ../screens
+import ../shop
+import ../words/answer_words { verdict_label }
+import ../words/quote_words { money, zone_list }
+import ../words/ticket_words { customer_name }
+import ./answer { VerdictBadge }
+
+data Row {
+  number: Int,
+  customer: Text,
+  phone: Text,
+  job: Text,
+  day: time.Date?,
+  verdict: Verdict,
+  total: Dollars,
+}
+
+pub Row is fields.Fields
+
+fn row_for(number: Int, ticket: Ticket) -> Row {
+  zones = ticket.job.complaints().map(complaint => complaint.zone)
+  Row {
+    number,
+    customer: customer_name(ticket.customer),
+    phone: ticket.customer.phone,
+    job: "{ticket.job.garment.label}: {zone_list(zones)}",
+    day: locale.local_date(ticket.written),
+    verdict: ticket.verdict,
+    total: ticket.total,
+  }
+}
+
+pub view TicketsScreen() {
+  live answers = [Verdict.yes, Verdict.ask, Verdict.no].map(it => FilterOption {
+    value: it.name,
+    label: verdict_label(it),
+  })
+
+  live columns = [
+    column("number", "No.", width: 88),
+    column("customer", "Customer"),
+    column("phone", "Phone"),
+    column("job", "Job", cell_class: "wrap"),
+    column("day", "Written"),
+    column("verdict", "Answer", options: @answers),
+    column("total", "Quote"),
+  ]
+  live rows = shop.tickets.map((number, ticket) => row_for(number, ticket))
+  live table = data_table.table(@rows, row => "{row.number}", @columns, default_sort: "-number")
+
+  <DataTable
+    table={@table}
+    label="Tickets"
+    empty="No tickets yet. Finish an interview at the counter to write one."
+  >
+    view cell(row, field) {
+      match field {
+        "customer" => <button
+          class="link row-link"
+          aria-label="{row.customer}, ticket {row.number}"
+          on.click={screens.show_ticket(row.number)}
+        >
+          {row.customer}
+        </button>
+        "verdict" => <VerdictBadge verdict={row.verdict}/>
+        "total" => "{money(row.total)}"
+        else => "{@table.cell_text(row, field)}"
+      }
+    }
+  </DataTable>
+}

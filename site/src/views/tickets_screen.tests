@@ -1,0 +1,53 @@
+import test_tabs { BrowserTab, becomes_true, css, open_tab }
+import ../clerk { click_each, go_to, set_price, shown, take_in_waist, write_ticket }
+
+with test_tabs
+
+fn two_tickets() -> BrowserTab {
+  tab = open_tab("/")
+  take_in_waist(tab)
+  write_ticket(tab, "Ada")
+  tab.click("A bridesmaid's satin dress")
+  write_ticket(tab, "Bea")
+  go_to(tab, "Tickets")
+  tab
+}
+
+// Each row, without its phone number and date.
+fn listed(tab: BrowserTab) -> List<Text> {
+  shown(tab, "tbody tr > :not(:nth-child(3), :nth-child(5))").chunks(5).map(row => row.join(" | "))
+}
+
+const ada = "1 | Ada | Jacket: waist | Yes | $30.00"
+const bea = "2 | Bea | Dress: bust, waist and length | Ask the tailor | $77.00"
+
+test "with no tickets, the list says how to write one" {
+  tab = open_tab("/")
+  go_to(tab, "Tickets")
+  expect tab.screen().contains("No tickets yet.")
+}
+
+test "tickets are kept, newest first, and can be searched" {
+  tab = two_tickets()
+  tab.reload()
+  go_to(tab, "Tickets")
+  expect listed(tab) == [bea, ada]
+  tab.type(css("input[type=search]"), "ada")
+  expect becomes_true(2s, () => listed(tab) == [ada])
+}
+
+test "a ticket keeps the prices that it was quoted at" {
+  tab = two_tickets()
+  set_price(tab, "Open and close the lining", "20")
+  go_to(tab, "Tickets")
+  tab.click("Ada, ticket 1")
+  expect shown(tab, ".ticket .total") == ["Total $30.00"]
+}
+
+test "a removed ticket can be brought back" {
+  tab = two_tickets()
+  click_each(tab, ["Ada, ticket 1", "Remove"])
+  expect listed(tab) == [bea]
+  tab.click("Undo")
+  expect listed(tab) == [bea, ada]
+}

@@ -9,17 +9,27 @@ import ./rules/garment { Direction, Garment, Spot, Zone }
 import ./rules/job { Job }
 import ./rules/length { Quarters }
 import ./rules/plan { Plan }
+import ./rules/quote { Prices }
 import ./screens
 import ./shop
 
-data Draft is Json { job: Job = Job {}, customer: Customer = Customer {} }
+// A ticket that's brought back to the counter keeps its number, its date and its prices.
+data Original is Json { number: Int, written: Moment, prices: Prices }
+
+data Draft is Json {
+  job: Job = Job {},
+  customer: Customer = Customer {},
+  original: Original? = none,
+}
 
 // Each tab has an interview of its own, which outlasts a reload.
 live saved = storage.slot("interview", Draft {}, area: :tab)
 
 pub live job = @saved.value.job
 pub live customer = @saved.value.customer
-pub live plan = Plan(@job, shop.prices)
+pub live revised_number = @saved.value.original?.number
+live prices = @saved.value.original?.prices else shop.prices
+pub live plan = Plan(@job, @prices)
 pub live has_answer = @plan.verdict() != :unfinished
 
 pub fn begin(next: Job) { put_on_counter(Draft { job: next }) }
@@ -52,8 +62,22 @@ pub fn set_customer(changed: Customer) { @saved.change(it => it.customer = chang
 // Files the interview, and clears the counter for the next customer.
 pub fn write_ticket() {
   if not @has_answer { return }
-  screens.show_ticket(shop.add_ticket(Ticket(Clock.now(), @customer, @job, shop.prices)))
+  ticket = Ticket(@saved.value.original?.written else Clock.now(), @customer, @job, @prices)
+  if @revised_number is some(number) {
+    shop.put_ticket(number, ticket)
+    screens.show_ticket(number)
+  } else {
+    screens.show_ticket(shop.add_ticket(ticket))
+  }
+
   @saved.set(Draft {})
+}
+
+pub fn revise(number: Int, ticket: Ticket) {
+  original = Original { number, written: ticket.written, prices: ticket.prices }
+  put_on_counter(Draft { job: ticket.job, customer: ticket.customer, original })
+  screens.close_ticket()
+  screens.show(:counter)
 }
 
 // Undo swaps the two interviews, so that it can't lose work either.

@@ -23,3 +23,4 @@ h2::before {
 fieldset { margin: 0; padding: 0; border: 0; }
 legend { margin-bottom: 0.4rem; padding: 0; font-size: 1em; font-weight: 600; }
 .start-over { justify-self: start; }
+.revising { padding: 0.6rem 0.9rem; border-radius: 0.75rem; background: var(--tape); color: var(--ink); }

@@ -14,6 +14,12 @@ pub view Interview() {
   live to_let_out = counter.plan.findings.filter(it => it.complaint.direction == :let_out)
 
   <div class="interview">
+    if counter.revised_number is some(number) {
+      <div class="revising row">
+        <span>"You're revising ticket {number}, at the prices that it was quoted."</span>
+        <button class="small end" on.click={counter.begin(Job {})}>"Stop revising"</button>
+      </div>
+    }
     <Step title="What have they brought in?">
       <div class="garments" role="radiogroup" aria-label="Garment">
         for garment in Garment.all {

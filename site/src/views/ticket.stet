@@ -2,6 +2,7 @@
 import icons { Icon }
 import locale
 import widgets/dialog
+import ../counter
 import ../drawing/diagram { Diagram }
 import ../rules/book { Ticket }
 import ../rules/plan { Plan }
@@ -32,6 +33,7 @@ pub view TicketDialog(number: Int, ticket: Ticket) {
         >
           "Remove"
         </button>
+        <button class="ghost" on.click={counter.revise(number, ticket)}>"Revise"</button>
         <button class="primary" on.click={Window.print()}>
           <Icon name={icons.printer}/>"Print"
         </button>

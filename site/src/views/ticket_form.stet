@@ -31,7 +31,13 @@ pub view TicketForm() {
       ></textarea>
     </label>
     <div class="row">
-      <button class="primary" disabled={not counter.has_answer}>"Write the ticket"</button>
+      <button class="primary" disabled={not counter.has_answer}>
+        if counter.revised_number is some(number) {
+          "Update ticket {number}"
+        } else {
+          "Write the ticket"
+        }
+      </button>
       if not counter.has_answer {
         <small class="muted">"Finish the questions above first."</small>
       }

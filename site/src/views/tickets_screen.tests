@@ -51,3 +51,27 @@ test "a removed ticket can be brought back" {
   tab.click("Undo")
   expect listed(tab) == [bea, ada]
 }
+
+test "a revised ticket keeps its number and its prices, and the next customer gets neither" {
+  tab = two_tickets()
+  set_price(tab, "Open and close the lining", "20")
+  go_to(tab, "Tickets")
+  click_each(tab, ["Ada, ticket 1", "Revise", "Chest: Too loose", "Update ticket 1", "Close"])
+  take_in_waist(tab)
+  write_ticket(tab, "Cy")
+  go_to(tab, "Tickets")
+  expect listed(tab) == [
+    "3 | Cy | Jacket: waist | Yes | $38.00",
+    bea,
+    "1 | Ada | Jacket: chest and waist | Yes | $40.00",
+  ]
+}
+
+test "a revision that's given up leaves the ticket alone" {
+  tab = two_tickets()
+  click_each(tab, ["Ada, ticket 1", "Revise", "Chest: Too loose", "Stop revising"])
+  take_in_waist(tab)
+  expect tab.is_visible("Write the ticket")
+  go_to(tab, "Tickets")
+  expect listed(tab) == [bea, ada]
+}

@@ -15,7 +15,10 @@
   --no: light-dark(#ad2a22, #ff9a90);
 }
 
-body { background: var(--paper); }
+@media screen {
+  :root, body { background: var(--paper); }
+}
+
 h1, h2, h3 { margin: 0; font-family: var(--font-heading); letter-spacing: 0; }
 p, figure { margin: 0; }
 

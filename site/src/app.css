@@ -21,3 +21,7 @@ h1 {
   color: var(--primary-text);
   font-size: 1.75rem;
 }
+
+@media print {
+  :global(body:has(dialog[open])) :is(.masthead, main) { display: none; }
+}

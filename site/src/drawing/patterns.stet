@@ -10,8 +10,8 @@ pub fn pattern_of(garment: Garment) -> Pattern {
     :jacket => Pattern {
       pieces: [
         "M100 52Q122 60 132 102L166 200L192 308L146 320L120 222L94 132L85 90Z",
-        "M0 32L28 26L100 52Q90 92 95 132Q84 196 87 228Q90 280 101 345Q50 356 0 356",
-        "M0 15Q14 15 25 11L35 33Q18 42 0 42",
+        "M0 42L28 26L100 52Q90 92 95 132Q84 196 87 228Q90 280 101 345Q50 356 0 356",
+        "M-1 15Q14 15 25 11L35 33Q18 42 -1 42",
       ],
       seams: "M0 42V356M93 98Q70 104 68 130L62 210L68 290L73 350M108 62L152 204L178 311M99 130L130 220L155 317",
     }

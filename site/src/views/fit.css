@@ -19,7 +19,7 @@ output { width: 4rem; font-size: 1.15rem; font-weight: 700; text-align: center; 
    one cell wide, so that it stops on the ticks. */
 .tape {
   position: relative;
-  flex: 1 1 16rem;
+  flex: 1 1 12rem;
   height: 2.5rem;
   container-type: inline-size;
   border-radius: 0.2rem;
@@ -72,5 +72,5 @@ output { width: 4rem; font-size: 1.15rem; font-weight: 700; text-align: center; 
 }
 
 @media (max-width: 30rem) {
-  .directions { flex-basis: 100%; }
+  .directions, .tape { flex-basis: 100%; }
 }

@@ -9,12 +9,12 @@ test "the pins add up to each change, and the quote charges shared work once" {
   click_each(tab, ["Upper arms: Too loose", "Upper arms: less"])
   expect shown(tab, ".pins li") == [
     `Center back seam, 1/4" out adds 1/2"`,
-    `Each side seam, 1/8" out adds 1/2"`,
+    `Each side seam, 1/8" out the pair adds 1/2"`,
     `Each outer sleeve seam, 3/8" in removes 3/4"`,
   ]
   expect shown(tab, ".receipt li :is(.work, small, .price)").chunks(3).map(row => row.join(" | "))
     == [
-      "Open and close the lining | Shared by the waist and upper arms, and charged once | $12.00",
+      "Open and close the lining | Once for the waist and upper arms | $12.00",
       "Resew the center back seam | For the waist | $18.00",
       "Resew both side seams | For the waist | $28.00",
       "Resew both outer sleeve seams | For the upper arms | $22.00",

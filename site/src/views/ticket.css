@@ -1,13 +1,14 @@
-.ticket { width: min(66rem, 100vw - 1rem); max-width: none; gap: 0; padding: 0; background: var(--card); overflow-wrap: anywhere; }
+.ticket { width: min(66rem, 100vw - 1rem); max-width: none; gap: 0; padding: 0; background: var(--card); }
 .ticket > :global(*) { margin: 0; }
 .top { display: flex; flex-wrap: wrap; align-items: center; justify-content: space-between; gap: 0.75rem; padding: 1rem 1.25rem; }
 h2 { font-size: 1.5rem; }
+h2, .facts, .note { overflow-wrap: anywhere; }
 .facts { display: flex; flex-wrap: wrap; column-gap: 1rem; }
 .halves { display: grid; grid-template-columns: repeat(auto-fit, minmax(min(20rem, 100%), 1fr)); }
 .notes { display: grid; gap: 0.2rem; padding: 0.85rem 1.25rem; }
 .note { margin-top: 0.4rem; padding-inline-start: 0.6rem; border-inline-start: 3px solid var(--tape); white-space: pre-line; }
 
 @media print {
-  .ticket { width: 100%; font-size: 12px; }
+  .ticket { width: 100%; }
   .buttons { display: none; }
 }

@@ -1,4 +1,4 @@
-import test_tabs { open_tab }
+import test_tabs { css, open_tab }
 import ../clerk { headline, let_out_waist, shown, take_in_waist, write_ticket }
 
 with test_tabs
@@ -41,4 +41,14 @@ test "two clerks who are interviewing at once get different numbers" {
   write_ticket(first, "Ada")
   second.click("Write the ticket")
   expect shown(second, ".ticket h2") == ["No. 2 · No name", "Yes"]
+}
+
+test "a printed ticket has neither its buttons nor the page behind it" {
+  tab = open_tab("/")
+  take_in_waist(tab)
+  tab.click("Write the ticket")
+  expect tab.is_visible("Print") and tab.is_visible(css(".interview"))
+  tab.set_printing(true)
+  expect not tab.is_visible("Print") and not tab.is_visible(css(".interview"))
+  expect shown(tab, ".ticket .total") == ["Total $30.00"]
 }

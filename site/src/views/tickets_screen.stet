@@ -56,24 +56,27 @@ pub view TicketsScreen() {
   live rows = shop.tickets.map((number, ticket) => row_for(number, ticket))
   live table = data_table.table(@rows, row => "{row.number}", @columns, default_sort: "-number")
 
-  <DataTable
-    table={@table}
-    label="Tickets"
-    empty="No tickets yet. Finish an interview at the counter to write one."
-  >
-    view cell(row, field) {
-      match field {
-        "customer" => <button
-          class="link row-link"
-          aria-label="{row.customer}, ticket {row.number}"
-          on.click={screens.show_ticket(row.number)}
-        >
-          {row.customer}
-        </button>
-        "verdict" => <VerdictBadge verdict={row.verdict}/>
-        "total" => "{money(row.total)}"
-        else => "{@table.cell_text(row, field)}"
+  <div class="card">
+    <DataTable
+      table={@table}
+      label="Tickets"
+      empty="No tickets yet. Finish an interview at the counter to write one."
+    >
+      view cell(row, field) {
+        match field {
+          "customer" => <button
+            class="link row-link"
+            aria-label="{row.customer}, ticket {row.number}"
+            on.click={screens.show_ticket(row.number)}
+          >
+            {row.customer}
+          </button>
+          "day" => if row.day is some(day) { "{locale.date(day)}" }
+          "verdict" => <VerdictBadge verdict={row.verdict}/>
+          "total" => "{money(row.total)}"
+          else => "{@table.cell_text(row, field)}"
+        }
       }
-    }
-  </DataTable>
+    </DataTable>
+  </div>
 }

@@ -17,7 +17,12 @@ pub fn seams_label(pin: Pin) -> Text {
 
 pub fn effect_label(pin: Pin, complaint: Complaint) -> Text {
   amount = quarter_inches(pin.distance / step(complaint.zone.measure, pin.spot.seam.is_pair))
-  if complaint.direction == :let_out { "adds {amount}" } else { "removes {amount}" }
+  effect = if complaint.direction == :let_out { "adds {amount}" } else { "removes {amount}" }
+  if pin.spot.seam.is_pair and complaint.zone.measure == :body {
+    "the pair {effect}"
+  } else {
+    effect
+  }
 }
 
 table way(measure: Measure, direction: Direction) -> Str {

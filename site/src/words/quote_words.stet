@@ -19,7 +19,7 @@ pub fn total_label(plan: Plan) -> Str {
 
 pub fn why_charged(charge: Charge) -> Text {
   zones = zone_list(charge.zones)
-  if charge.zones.size > 1 { return "Shared by the {zones}, and charged once" }
+  if charge.zones.size > 1 { return "Once for the {zones}" }
   if charge.work.is_extra { "Follows from the {zones}" } else { "For the {zones}" }
 }
 

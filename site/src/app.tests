@@ -1,5 +1,5 @@
 import test_tabs { css, open_tab }
-import ./clerk { click_each, headline, let_out_waist, shown, take_in_waist }
+import ./clerk { click_each, go_to, headline, let_out_waist, shown, take_in_waist }
 
 with test_tabs
 
@@ -82,4 +82,33 @@ test "measurements outlast a slip of the finger, and belong to their own zone" {
   expect tab.count(css(".fold")) == 0
   click_each(tab, ["Waist: Too tight", "Chest: Too tight"])
   expect shown(tab, ".finding .verdict") == ["No answer yet", "Yes"]
+}
+
+test "on a phone, the answer stays in sight and nothing runs off the side" {
+  set_time_limit(120s)
+  tab = open_tab("/")
+  tab.resize(360, 740)
+  let_out_waist(tab, `5/8"`, `1"`, `1/2"`)
+  expect shown(tab, ".answer-bar :is(.verdict, strong)") == ["Yes", "$63.00"]
+  expect 0.0 < tab.bounding_box(css(".answer-bar")).y < 700.0
+  expect not tab.overflows_horizontally(css("html"))
+  tab.click("See why")
+  expect -1.0 < tab.bounding_box(css(".result")).y < 200.0
+
+  tab.click("Write the ticket")
+  expect not tab.overflows_horizontally(css(".ticket"))
+  tab.click("Close")
+  for screen in ["Tickets", "Prices"] {
+    go_to(tab, screen)
+    expect not tab.overflows_horizontally(css("html"))
+  }
+}
+
+test "no run of clicks makes the page panic" {
+  set_time_limit(120s)
+  tab = open_tab("/")
+  tab.click(
+    each("A jacket that won't button", "Trousers a size too small", "A bridesmaid's satin dress")
+  )
+  tab.run_random_steps(80)
 }

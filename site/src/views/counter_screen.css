@@ -13,6 +13,22 @@
   box-shadow: 0 12px 32px -18px rgb(51 41 28 / 45%);
 }
 
+.answer-bar {
+  position: sticky;
+  bottom: 0.5rem;
+  display: flex;
+  align-items: center;
+  gap: 0.75rem;
+  margin-top: 1rem;
+  padding: 0.5rem 0.75rem;
+  border: 1px solid var(--border);
+  border-radius: 0.75rem;
+  background: var(--card);
+  box-shadow: 0 4px 18px rgb(0 0 0 / 25%);
+}
+
+.answer-bar button { margin-inline-start: auto; }
+
 .examples { display: flex; flex-wrap: wrap; gap: 0.5rem; padding: 1rem 1.25rem; }
 .examples p { flex-basis: 100%; }
 .examples button { flex: 1 1 8rem; height: auto; padding-block: 0.5rem; white-space: normal; }
@@ -20,4 +36,6 @@
 @media (min-width: 60rem) {
   .counter { grid-template-columns: minmax(0, 1fr) minmax(0, 1fr); }
   .result { position: sticky; top: 1rem; max-height: calc(100dvh - 2rem); overflow-y: auto; }
+  .result > :global(.headline) { position: sticky; top: 0; z-index: 1; }
+  .answer-bar { display: none; }
 }

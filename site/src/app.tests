@@ -89,7 +89,7 @@ test "on a phone, the answer stays in sight and nothing runs off the side" {
   tab = open_tab("/")
   tab.resize(360, 740)
   let_out_waist(tab, `5/8"`, `1"`, `1/2"`)
-  expect shown(tab, ".answer-bar :is(.verdict, strong)") == ["Yes", "$63.00"]
+  expect shown(tab, ".answer-bar :is(.verdict, strong)") == ["Yes", "Total $63.00"]
   expect 0.0 < tab.bounding_box(css(".answer-bar")).y < 700.0
   expect not tab.overflows_horizontally(css("html"))
   tab.click("See why")

@@ -7,20 +7,22 @@ import ./quote { Dollars, Prices }
 
 pub data Customer is Json { name: Text = "", phone: Text = "", note: Text = "" }
 
-// A ticket keeps the prices that it was quoted at. It keeps its verdict and total too, so that a
-// long list of tickets needn't plan each one again.
+// A ticket keeps the prices that it was quoted at. It keeps its verdicts and total too, so that
+// a long list of tickets needn't plan each one again.
 pub data Ticket is Json {
   written: Moment,
   customer: Customer,
   job: Job,
   prices: Prices,
-  verdict: Verdict,
-  total: Dollars,
+  verdicts: List<Verdict>,
+  total: Dollars?,
 }
 
 pub fn Ticket.new(written: Moment, customer: Customer, job: Job, prices: Prices) -> Ticket {
   plan = Plan(job, prices)
-  Ticket { written, customer, job, prices, verdict: plan.verdict(), total: plan.quote.total() }
+  verdicts = Verdict.all.filter(verdict => plan.has(verdict))
+  total = if plan.quote.charges.is_empty() { none } else { some(plan.quote.total()) }
+  Ticket { written, customer, job, prices, verdicts, total }
 }
 
 pub type Book { pub readonly tickets: Map<Int, Ticket> = Map(), last_number: Int = 0 }

@@ -2,7 +2,7 @@
 import ../counter
 import ../drawing/diagram { Diagram }
 import ../examples { Example }
-import ../words/quote_words { money }
+import ../words/quote_words { money, total_label }
 import ./answer { Findings, Headline, VerdictBadge }
 import ./interview { Interview }
 import ./receipt { Receipt }
@@ -28,7 +28,7 @@ view AnswerBar() {
   <div class="answer-bar">
     <VerdictBadge verdict={counter.plan.verdict()}/>
     if not counter.plan.quote.charges.is_empty() {
-      <strong>{money(counter.plan.quote.total())}</strong>
+      <strong>"{total_label(counter.plan)} {money(counter.plan.quote.total())}"</strong>
     }
     <button on.click={Window.scroll_to("answer")}>"See why"</button>
   </div>

@@ -9,6 +9,6 @@ h2, .facts, .note { overflow-wrap: anywhere; }
 .note { margin-top: 0.4rem; padding-inline-start: 0.6rem; border-inline-start: 3px solid var(--tape); white-space: pre-line; }
 
 @media print {
-  .ticket { width: 100%; }
+  .ticket { width: 100%; zoom: 0.8; }
   .buttons { display: none; }
 }

@@ -19,8 +19,8 @@ data Row {
   phone: Text,
   job: Text,
   day: time.Date?,
-  verdict: Verdict,
-  total: Dollars,
+  verdicts: List<Verdict>,
+  total: Dollars?,
 }
 
 pub Row is fields.Fields
@@ -33,7 +33,7 @@ fn row_for(number: Int, ticket: Ticket) -> Row {
     phone: ticket.customer.phone,
     job: "{ticket.job.garment.label}: {zone_list(zones)}",
     day: locale.local_date(ticket.written),
-    verdict: ticket.verdict,
+    verdicts: ticket.verdicts,
     total: ticket.total,
   }
 }
@@ -50,7 +50,7 @@ pub view TicketsScreen() {
     column("phone", "Phone"),
     column("job", "Job", cell_class: "wrap"),
     column("day", "Written"),
-    column("verdict", "Answer", options: @answers),
+    column("verdicts", "Answers", sortable: false, options: @answers),
     column("total", "Quote"),
   ]
   live rows = shop.tickets.map((number, ticket) => row_for(number, ticket))
@@ -72,8 +72,8 @@ pub view TicketsScreen() {
             {row.customer}
           </button>
           "day" => if row.day is some(day) { "{locale.date(day)}" }
-          "verdict" => <VerdictBadge verdict={row.verdict}/>
-          "total" => "{money(row.total)}"
+          "verdicts" => for verdict in row.verdicts { <VerdictBadge verdict={verdict}/> " " }
+          "total" => if row.total is some(total) { "{money(total)}" } else { "Not priced" }
           else => "{@table.cell_text(row, field)}"
         }
       }

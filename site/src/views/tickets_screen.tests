@@ -19,7 +19,7 @@ fn listed(tab: BrowserTab) -> List<Text> {
 }
 
 const ada = "1 | Ada | Jacket: waist | Yes | $30.00"
-const bea = "2 | Bea | Dress: bust, waist and length | Ask the tailor | $77.00"
+const bea = "2 | Bea | Dress: bust, waist and length | Yes Ask the tailor | $77.00"
 
 test "with no tickets, the list says how to write one" {
   tab = open_tab("/")
@@ -74,4 +74,17 @@ test "a revision that's given up leaves the ticket alone" {
   expect tab.is_visible("Write the ticket")
   go_to(tab, "Tickets")
   expect listed(tab) == [bea, ada]
+}
+
+test "the tailor finds a question even on a ticket that's partly a no, and it doesn't look free" {
+  tab = two_tickets()
+  go_to(tab, "Counter")
+  click_each(tab, ["Waist: Too tight", "Upper arms: Too loose", "Leather or suede", "Lined"])
+  tab.type("Upper arms: by how much", "12")
+  write_ticket(tab, "Cy")
+  go_to(tab, "Tickets")
+  tab.click("Filter by Answers")
+  tab.click(css("[role=menuitemcheckbox], [role=option], label", showing: "Ask the tailor"))
+  expect listed(tab)
+    == ["3 | Cy | Jacket: waist and upper arms | Ask the tailor No | Not priced", bea]
 }

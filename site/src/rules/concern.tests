@@ -1,4 +1,5 @@
 import ./garment { Spot }
+import ./length { Quarters }
 import ./samples { job_with, loose, tight, tight_body }
 
 fn concerns(complaint: Complaint, features: [Feature] = []) -> List<Concern> {
@@ -70,4 +71,26 @@ test "a no needs no more answers, but a question for the tailor does" {
   expect verdict_on([:unanswered(:lining), :needle_holes]) == :no
   expect verdict_on([:needs_recut, :unanswered(:lining)]) == :unfinished
   expect verdict_on([:needs_recut]) == :ask
+}
+
+// Up to an inch and a half, which is past the point where more cloth stops helping a waist.
+type Depth = Int where 0 <= it <= 24
+
+test "the answer agrees with trying every way to pin a waist" (
+  quarters: Quarters,
+  back: Depth,
+  left: Depth,
+  right: Depth,
+) {
+  var has_cloth = false, keeps_shape = false
+  for back_move in 0..=max(0, back - 6) {
+    for side_move in 0..=max(0, min(left, right) - 6) {
+      if 2 * back_move + 4 * side_move != 4 * quarters { continue }
+      has_cloth = true
+      if back_move <= 8 and side_move <= 8 { keeps_shape = true }
+    }
+  }
+
+  expected: Verdict = if keeps_shape { :yes } else if has_cloth { :ask } else { :no }
+  expect verdict_on(concerns(tight_body(:jacket_waist, quarters, back, left, right))) == expected
 }

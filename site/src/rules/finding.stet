@@ -20,20 +20,24 @@ pub type Finding {
   // The pins are for the change that was asked for, and the cloth that was measured.
   claim if @spread is some(spread) { identical(spread.complaint, @complaint) }
 
-// Uses the `preferred` seams if they have room, so a slip in choosing them can't break a promise.
 pub fn Finding.new(complaint: Complaint, job: Job, preferred: [Seam]) -> Finding {
   claim identical(result.complaint, complaint)
 
   concerns = concerns_about(complaint, job)
   verdict = verdict_on(concerns)
-  var spread: Spread? = none
-  if can_be_pinned(concerns) {
-    spread =
-      Spread.over(complaint, if has_room(complaint, preferred) { preferred } else { Seam.all })
-  }
-
+  prove if verdict == :yes { can_be_pinned(concerns) and has_room(complaint, Seam.all) }
+  spread = if can_be_pinned(concerns) { spread_preferring(complaint, preferred) } else { none }
   offer = if concerns.any(is_about_size) { largest_possible(complaint, job) } else { none }
   Finding { complaint, concerns, verdict, spread, offer }
+}
+
+// Uses the `preferred` seams if they have room, so a slip in choosing them can't break a promise.
+fn spread_preferring(complaint: Complaint, preferred: [Seam]) -> Spread? {
+  claim if has_room(complaint, Seam.all) { result is not none }
+  claim if result is some(spread) { identical(spread.complaint, complaint) }
+
+  if Spread.over(complaint, preferred) is some(spread) { return spread }
+  Spread.over(complaint, Seam.all)
 }
 
 // The concerns that are worth telling. Once it's a no, the lesser ones no longer matter.

@@ -38,6 +38,15 @@ pub table Work   | label: Str                      | is_extra: Bool | usual_doll
 Work is Json
 
 pub fn Work.is_needed_for(self, spread: Spread, answers: Answers) -> Bool {
+  // Nobody pays for a lining that isn't there, and the shop never opens one for nothing.
+  claim if result and self is :open_lining | :vent_lining | :hem_lining {
+    answers.get(:lining) == :lined
+  }
+
+  claim if self == :open_lining and answers.get(:lining) == :lined {
+    result == (spread.complaint.zone.measure != :length)
+  }
+
   spread.pins.any(pin => sets_off(pin, self, spread.complaint, answers))
 }
 

@@ -25,7 +25,6 @@ pub fn Finding.new(complaint: Complaint, job: Job, preferred: [Seam]) -> Finding
 
   concerns = concerns_about(complaint, job)
   verdict = verdict_on(concerns)
-  prove if verdict == :yes { can_be_pinned(concerns) and has_room(complaint, Seam.all) }
   spread = if can_be_pinned(concerns) { spread_preferring(complaint, preferred) } else { none }
   offer = if concerns.any(is_about_size) { largest_possible(complaint, job) } else { none }
   Finding { complaint, concerns, verdict, spread, offer }

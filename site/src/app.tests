@@ -112,3 +112,11 @@ test "no run of clicks makes the page panic" {
   )
   tab.run_random_steps(80)
 }
+
+test "a fold's bar is split into what's kept, what's used and what's left" {
+  tab = open_tab("/")
+  let_out_waist(tab, `1"`, "Not measured", "Not measured")
+  sixteenth = tab.bounding_box(css(".bar")).width / 16.0
+  expect tab.bounding_boxes(css(".bar span")).map(part => (part.width / sixteenth).round())
+    == [6.0, 8.0, 2.0]
+}

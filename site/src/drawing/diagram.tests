@@ -70,3 +70,12 @@ test "no tag covers another, even with every seam pinned" {
     for at, tag in tags { expect not tags[..at].any(other => other.overlaps(tag)) }
   }
 }
+
+test "the left pins are on the left, and lean the other way from the right ones" {
+  tab = open_tab("/")
+  click_each(tab, ["Upper arms: Too loose", "Upper arms: less"])
+  expect tab.attribute(css("[data-side=left] .line"), "transform")
+    == "translate(-126 124) rotate(17) scale(-1 1)"
+  expect tab.attribute(css("[data-side=right] .line"), "transform")
+    == "translate(126 124) rotate(-17) scale(1 1)"
+}

@@ -1,4 +1,4 @@
-import test_tabs { css, open_tab }
+import test_tabs { css, open_tab, wait }
 import ../clerk { headline, let_out_waist, shown, take_in_waist, write_ticket }
 
 with test_tabs
@@ -51,4 +51,16 @@ test "a printed ticket has neither its buttons nor the page behind it" {
   tab.set_printing(true)
   expect not tab.is_visible("Print") and not tab.is_visible(css(".interview"))
   expect shown(tab, ".ticket .total") == ["Total $30.00"]
+}
+
+test "a ticket that's revised days later keeps its date" {
+  tab = open_tab("/")
+  take_in_waist(tab)
+  tab.click("Write the ticket")
+  facts = shown(tab, ".ticket .facts span")
+  expect facts.size == 2
+  wait(72h)
+  tab.click("Revise")
+  tab.click("Update ticket 1")
+  expect shown(tab, ".ticket .facts span") == facts
 }

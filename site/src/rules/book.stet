@@ -35,6 +35,7 @@ pub fn Book.new() -> Book { Book {} }
 // Returns the ticket's number. None is given twice, since the first may still be on a garment.
 pub fn Book.add(edit self, ticket: Ticket) -> Int {
   claim result > old @last_number and not (old @tickets).has(result)
+  claim @last_number == result and @tickets.has(result)
 
   number = @last_number + 1
   @put(number, ticket)

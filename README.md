@@ -27,7 +27,8 @@ It's written in Stet, whose pages are experimental. It has only been tried in Ch
 These are proved for every input.
 
 - **No seam is let out beyond its spare cloth.** It's only let out where it has been measured, and it always keeps 3/8" folded inside, or 1/2" for a hem (`spread.stet`).
-- **Left and right seams change equally** (`spread.stet`).
+- No pin moves a seam past its limit in the table below (`spread.stet`).
+- **Left and right seams change equally.** Only the center back and a skirt's or dress's hem are pinned alone (`spread.stet`).
 - **The seam changes add up exactly to the promised change,** around the body or on each arm or leg (`spread.stet`). A complaint that gets a yes always has those pins, and one that gets a no has none (`finding.stet`).
 - **Shared work is charged once.** A piece of work is on the quote once if any pinned change needs it, and otherwise not at all. It's at the listed price, and the total is the sum of the charges (`quote.stet`, `plan.stet`).
 - Lining work is only charged for a lined garment, and opening the lining is always charged when a seam of one is pinned, other than a hem (`work.stet`).
@@ -51,6 +52,21 @@ These are only tested.
 - Otherwise it's a **yes**. Only a no can come before all the questions that matter have been answered. Measuring can stop once there's enough cloth, though measuring the rest may find a cheaper seam.
 - A quote covers only the changes that are pinned, and says which it leaves out. It's an estimate if anything is waiting for the tailor.
 - A ticket keeps its prices, even when it's revised. Its pins are worked out again when it's opened, so a change to the tailoring rules reaches old tickets. If two tabs revise one ticket, the later save wins.
+
+### How far a line of stitches may move
+
+| Where | Limits |
+|-|-|
+| Jacket's chest | center back 1/4", sides 1/4" |
+| Jacket's waist or hips | center back 1/2", sides 1/2" |
+| Upper arms | outer seam 3/8", inner seam 1/4" |
+| Trousers' waist | center back 1", sides 1/4" |
+| Seat | center back 1/2", sides 1/4" |
+| Thighs | inseam 1/2", side 1/4" |
+| Bust | center back 1/4", sides 3/8" |
+| Skirt's or dress's waist | center back 1/2", sides 1/2", darts 1/4" |
+| Skirt's or dress's hips | center back 1/2", sides 1/2" |
+| Hems | sleeves 2", legs 5", a skirt or a dress 6" |
 
 ## The code
 

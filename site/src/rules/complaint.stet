@@ -2,6 +2,7 @@
 import json { Json }
 import ./garment { Direction, Seam, Spot, Zone, shape_limit }
 import ./length { Quarters, Sixteenths }
+import ./rulebook { least_fold }
 
 // Seven inches, which is enough for the largest change that can be asked for.
 pub const max_fold = 112
@@ -28,7 +29,14 @@ pub fn Complaint.fold(self, spot: Spot) -> Fold? {
 }
 
 // Cloth that nobody has measured is never counted on.
-pub fn Complaint.spare(self, spot: Spot) -> Sixteenths { @spare_assuming(spot, 0) }
+pub fn Complaint.spare(self, spot: Spot) -> Sixteenths {
+  claim result == match @readings.get(spot) {
+    some(:measured(fold)) => max(0, fold - least_fold(spot.seam))
+    else => 0
+  }
+
+  @spare_assuming(spot, 0)
+}
 
 fn Complaint.spare_assuming(self, spot: Spot, unknown: Fold) -> Sixteenths {
   max(0, (@fold(spot) else unknown) - spot.seam.must_keep)

@@ -1,7 +1,8 @@
 // Spreads one change across seams. The claims on Spread are the brief's rules about cloth.
 import ./complaint { Complaint, step }
-import ./garment { Seam, Side, Spot, Zone, shape_limit }
-import ./length { Sixteenths, quarter_inch }
+import ./garment { Seam, Side, Spot, Zone }
+import ./length { Sixteenths }
+import ./rulebook { furthest, has_line, is_length, is_limb, least_fold, quarter }
 
 // A new line of stitches, `distance` away from the old one.
 pub data Pin { spot: Spot, distance: Sixteenths }
@@ -14,15 +15,16 @@ pub type Spread { pub readonly complaint: Complaint, pub readonly pins: List<Pin
   // Left and right change equally.
   claim every seam: Seam { moved(@pins, seam, :left) == moved(@pins, seam, :right) }
   // The seams' changes add up to exactly what was asked for, on each arm or leg if there are two.
-  claim @pins.sum(pin => gain(@complaint.zone, :left, pin)) == @complaint.quarters * quarter_inch
-  claim @pins.sum(pin => gain(@complaint.zone, :right, pin)) == @complaint.quarters * quarter_inch
-  // Every pin is in a seam that suits the complaint, and moves it the way that was asked.
+  claim @pins.sum(pin => gain(@complaint.zone, :left, pin)) == @complaint.quarters * quarter
+  claim @pins.sum(pin => gain(@complaint.zone, :right, pin)) == @complaint.quarters * quarter
+  // Every pin is on a line that the garment has, and moves it the way that was asked, but no
+  // further than its limit.
   claim every pin in @pins { suits(@complaint, pin) }
 
 spec fn has_cloth_for(complaint: Complaint, pin: Pin) -> Bool {
   if complaint.direction == :take_in { return true }
   some(:measured(fold)) = complaint.readings.get(pin.spot) else return false
-  fold - pin.distance >= pin.spot.seam.must_keep
+  fold - pin.distance >= least_fold(pin.spot.seam)
 }
 
 spec fn are_distinct(pins: [Pin]) -> Bool {
@@ -32,9 +34,8 @@ spec fn are_distinct(pins: [Pin]) -> Bool {
 }
 
 spec fn suits(complaint: Complaint, pin: Pin) -> Bool {
-  pin.distance > 0
-    and shape_limit(complaint.zone, pin.spot.seam, complaint.direction) > 0
-    and pin.spot.seam.is_pair == (pin.spot.side != :middle)
+  0 < pin.distance <= furthest(complaint.zone, pin.spot.seam, complaint.direction)
+    and has_line(pin.spot.seam, pin.spot.side)
 }
 
 spec fn moved(pins: [Pin], seam: Seam, side: Side) -> Int {
@@ -44,11 +45,11 @@ spec fn moved(pins: [Pin], seam: Seam, side: Side) -> Int {
 // What a pin adds to a tape that's around the body, or else on the arm, leg or hem of one side.
 spec fn gain(zone: Zone, side: Side, pin: Pin) -> Int {
   is_on_side = pin.spot.side == side or pin.spot.side == :middle
-  match zone.measure {
-    :body => 2 * pin.distance
-    :limb => if is_on_side { 2 * pin.distance } else { 0 }
-    :length => if is_on_side { pin.distance } else { 0 }
+  if is_length(zone) {
+    return if is_on_side { pin.distance } else { 0 }
   }
+
+  if is_on_side or not is_limb(zone) { 2 * pin.distance } else { 0 }
 }
 
 // Spreads the whole change over `seams`, or returns none if they haven't room for it.
@@ -62,9 +63,8 @@ pub fn Spread.over(complaint: Complaint, seams: [Seam]) -> Spread? {
     invariant every pin in pins { has_cloth_for(complaint, pin) and suits(complaint, pin) }
     invariant are_distinct(pins) and every pin in pins { Int(pin.spot.seam) < at }
     invariant every other: Seam { moved(pins, other, :left) == moved(pins, other, :right) }
-    invariant pins.sum(pin => gain(complaint.zone, :left, pin)) == shares[..at].sum() * quarter_inch
-    invariant pins.sum(pin => gain(complaint.zone, :right, pin))
-      == shares[..at].sum() * quarter_inch
+    invariant pins.sum(pin => gain(complaint.zone, :left, pin)) == shares[..at].sum() * quarter
+    invariant pins.sum(pin => gain(complaint.zone, :right, pin)) == shares[..at].sum() * quarter
 
     if shares[at] == 0 { continue }
     distance = shares[at] * step(complaint.zone.measure, seam.is_pair)

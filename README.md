@@ -32,6 +32,7 @@ These are proved for every input.
 - **The seam changes add up exactly to the promised change,** around the body or on each arm or leg (`spread.stet`). A complaint that gets a yes always has those pins, and one that gets a no has none (`finding.stet`).
 - **Shared work is charged once.** A piece of work is on the quote once if any pinned change needs it, and otherwise not at all. It's at the listed price, and the total is the sum of the charges (`quote.stet`, `plan.stet`).
 - Lining work is only charged for a lined garment, and opening the lining is always charged when a seam of one is pinned, other than a hem (`work.stet`).
+- Each complaint about the garment is taken up once, as it was entered, and the questions are just those listed below (`job.stet`).
 - The whole job is a yes only if every complaint is (`plan.stet`).
 - A new ticket's number is higher than any that its book has given before (`book.stet`).
 
@@ -46,6 +47,7 @@ These are only tested.
 
 - Changes are asked for in quarter inches, up to 6". Pins are placed to a sixteenth. A seam joins two pieces, so moving it 1/8" changes the fit by 1/4".
 - Each seam has a limit beyond which the garment loses its shape. Darts are only taken in.
+- It always asks about the material and the lining. It asks about vents for any hips, and for a skirt's or dress's length; the zipper for a skirt's or dress's bust, waist or hips; the cuffs for a sleeve's length; and the hems for a leg's length.
 - Of the sets of seams that have room, it takes the cheapest for the whole job, and shares the change among them in proportion to their room.
 - It's a **no** if the cloth would fall short however deep the unknown folds were, or if leather would be let out.
 - It's **ask the tailor** if the change is past the seams' limits or depends on a seam that can't be reached. So is a change of over 1/2" beside working buttonholes, and one that goes over 2" against its neighbor's. So are letting out silk, satin or velvet, any other work on leather or beading, and any "Not sure".

@@ -19,6 +19,20 @@ test "there's no answer until every question that matters has one" {
   expect headline(tab) == "No answer yet" and shown(tab, ".finding h3") == []
 }
 
+test "a dress's vents are asked about for its length, and their work is quoted" {
+  tab = open_tab("/")
+  click_each(tab, ["Dress", "Length: Too long", "Wool, cotton or a blend", "Lined"])
+  expect tab.is_visible("Still to check: the vents.")
+  tab.click("Side vents")
+  expect shown(tab, ".receipt .work") == [
+    "Sew a new hem",
+    "Rebuild both side vents",
+    "Refit the lining at the vents",
+    "Rehem the lining",
+  ]
+  expect shown(tab, ".total") == ["Total $65.00"]
+}
+
 test "the tape and its buttons set the amount, and stop at its ends" {
   tab = open_tab("/")
   click_each(tab, ["Waist: Too loose", "Waist: more"])

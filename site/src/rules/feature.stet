@@ -52,3 +52,9 @@ pub table matters(question: Question, zone: Zone) -> Bool {
   :leg_hems         | :trouser_legs                  => true
   _                 | _                              => false
 }
+
+test "each answer belongs to one question, and a clerk can always be unsure" {
+  feature = each(Feature.all)
+  offering = Question.all.count(question => choices(question).has(feature))
+  expect offering == if feature == :unsure { Question.all.size } else { 1 }
+}

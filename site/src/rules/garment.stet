@@ -1,6 +1,7 @@
 // What the shop knows about garments: where each can fit badly, and which seams can mend that.
 import json { Json }
 import ./length { Sixteenths }
+import ./rulebook { garment_of }
 
 pub table Garment | label: Str {
   jacket          | "Jacket"
@@ -39,7 +40,11 @@ pub table Zone   | garment: Garment | label: Str      | measure: Measure {
 
 Zone is Json
 
-pub fn Garment.zones(self) -> List<Zone> { Zone.all.filter(zone => zone.garment == self) }
+pub fn Garment.zones(self) -> List<Zone> {
+  claim result == Zone.all.filter(zone => garment_of(zone) == self)
+
+  Zone.all.filter(zone => zone.garment == self)
+}
 
 // The table lists the zones around a garment's body together, from the top down.
 pub fn Zone.is_next_to(self, other: Zone) -> Bool {

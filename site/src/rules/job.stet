@@ -4,6 +4,7 @@ import ./complaint { Complaint, Reading }
 import ./feature { Answers, Question, matters }
 import ./garment { Direction, Garment, Spot, Zone }
 import ./length { Quarters }
+import ./rulebook { garment_of, is_asked }
 
 // A zone that fits has no direction. It keeps its measurements, in case the customer thinks again.
 pub data Entry is Json {
@@ -21,6 +22,14 @@ pub data Job is Json {
 pub fn Job.entry(edit self, zone: Zone) -> edit Entry { @entries.get_or_insert(zone, Entry {}) }
 
 pub fn Job.complaint(self, zone: Zone) -> Complaint? {
+  claim (result is not none) == (@entries.get(zone)?.direction is not none)
+  claim if result is some(complaint) and @entries.get(zone) is some(entry) {
+    complaint.zone == zone
+      and entry.direction == complaint.direction
+      and complaint.quarters == entry.quarters
+      and identical(complaint.readings, entry.readings)
+  }
+
   entry = try @entries.get(zone)
   Complaint {
     zone,
@@ -32,10 +41,29 @@ pub fn Job.complaint(self, zone: Zone) -> Complaint? {
 
 // The complaints, from the top of the garment down.
 pub fn Job.complaints(self) -> List<Complaint> {
+  // None is made up, and none is dropped.
+  claim every complaint in result {
+    garment_of(complaint.zone) == @garment
+      and identical(@complaint(complaint.zone), some(complaint))
+  }
+
+  claim every zone: Zone {
+    is_made = garment_of(zone) == @garment and @complaint(zone) is not none
+    result.any(complaint => complaint.zone == zone) == is_made
+  }
+
+  // Each zone is visited once, in order.
+  spec zones = Zone.all.filter(zone => garment_of(zone) == @garment)
+  claim identical(result, zones.filter_map(zone => @complaint(zone)))
+
   @garment.zones().filter_map(zone => @complaint(zone))
 }
 
 pub fn Job.questions(self) -> List<Question> {
+  claim every question: Question {
+    result.has(question) == @complaints().any(complaint => is_asked(question, complaint.zone))
+  }
+
   complaints = @complaints()
   Question.all.filter(question => complaints.any(complaint => matters(question, complaint.zone)))
 }

@@ -2,7 +2,8 @@
 //
 // This repeats the code's tables on purpose. It reads none of their columns, and the page calls
 // nothing here, so a rule can't change unless it's changed in both places.
-import ./garment { Direction, Seam, Side, Zone }
+import ./feature { Question }
+import ./garment { Direction, Garment, Seam, Side, Zone }
 
 // Lengths are in sixteenths of an inch.
 pub const quarter = 4
@@ -44,4 +45,22 @@ pub table furthest(zone: Zone, seam: Seam, direction: Direction) -> Int {
   :skirt_hips or :dress_hips     | :center_back or :side     | _        => 8
   :skirt_length or :dress_length | :hem                      | _        => 96
   _                              | _                         | _        => 0
+}
+
+pub table garment_of(zone: Zone) -> Garment {
+  :jacket_chest or :jacket_waist or :jacket_hips or :jacket_arms or :jacket_sleeves => :jacket
+  :trouser_waist or :trouser_seat or :trouser_thighs or :trouser_legs               => :trousers
+  :skirt_waist or :skirt_hips or :skirt_length                                      => :skirt
+  :dress_bust or :dress_waist or :dress_hips or :dress_length                       => :dress
+}
+
+pub fn is_asked(question: Question, zone: Zone) -> Bool {
+  is_skirted = garment_of(zone) is :skirt | :dress
+  match question {
+    :cloth | :lining => true
+    :vents => zone is :jacket_hips | :skirt_hips | :dress_hips or (is_skirted and is_length(zone))
+    :zipper => is_skirted and not is_length(zone)
+    :cuffs => zone == :jacket_sleeves
+    :leg_hems => zone == :trouser_legs
+  }
 }

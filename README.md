@@ -31,14 +31,13 @@ These are proved for every input.
 - **Left and right seams change equally.** Only the center back and a skirt's or dress's hem are pinned alone (`spread.stet`).
 - **The seam changes add up exactly to the promised change,** around the body or on each arm or leg (`spread.stet`). A complaint that gets a yes always has those pins, and one that gets a no has none (`finding.stet`).
 - **Shared work is charged once.** A piece of work is on the quote once if any pinned change needs it, and otherwise not at all. It's at the listed price, and the total is the sum of the charges (`quote.stet`, `plan.stet`).
-- Lining work is only charged for a lined garment, and opening the lining is always charged when a seam of one is pinned, other than a hem (`work.stet`).
+- Each change sets off just the work that's listed below. So lining work is only charged for a lined garment, and opening the lining is always charged when a seam of one is pinned, other than a hem (`work.stet`).
 - Each complaint about the garment is taken up once, as it was entered, and the questions are just those listed below (`job.stet`).
 - The whole job is a yes only if every complaint is (`plan.stet`).
 - A new ticket's number is higher than any that its book has given before (`book.stet`).
 
 These are only tested.
 
-- Which other work each change sets off.
 - When the answer is a no or a question for the tailor, and what smaller change is offered. For a jacket's waist, that's compared with trying every way to pin it.
 - That the cheapest seams are chosen.
 - All that the page itself does: taking down the answers, showing the figures and the diagram, saving and the printout's contents. No real printer has been tried.
@@ -69,6 +68,22 @@ These are only tested.
 | Skirt's or dress's waist | center back 1/2", sides 1/2", darts 1/4" |
 | Skirt's or dress's hips | center back 1/2", sides 1/2" |
 | Hems | sleeves 2", legs 5", a skirt or a dress 6" |
+
+### The work that follows
+
+Each seam or hem that's pinned is resewn. These go with it.
+
+| Work | When |
+|-|-|
+| Open the lining | a seam of a lined garment moves |
+| Rehem the lining | a hem of a lined garment moves |
+| Open the waistband | the waist of trousers or a skirt changes |
+| Reset the zipper | its seam moves, in a zone where it's asked about |
+| Rebuild a vent, and refit any lining there | its seam or the hem moves, in a zone where it's asked about |
+| Move the buttons, or work around the buttonholes | a sleeve that has them changes length |
+| Remake turned-up cuffs | a leg that has them changes length |
+| Face the hem | letting it down leaves under 1" folded |
+| Press | anything is let out or down |
 
 ## The code
 

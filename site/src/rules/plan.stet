@@ -19,6 +19,8 @@ pub fn Plan.new(job: Job, prices: Prices) -> Plan {
     times_charged(work, result.quote.charges) == times_due(work, pinned, job.answers)
   }
 
+  claim every charge in result.quote.charges { charge.price == prices.price(charge.work) }
+
   cheapest = cheapest_spreads(job, prices)
   findings =
     job.complaints().map(complaint => Finding(complaint, job, seams_at(complaint.zone, cheapest)))

@@ -2,6 +2,7 @@
 import json { Json }
 import ./feature { Answers }
 import ./garment { Zone }
+import ./rulebook { is_due }
 import ./spread { Spread }
 import ./work { Work }
 
@@ -12,6 +13,12 @@ pub type Price = Dollars where 0 <= it <= 9999, "Enter a price from 0 to 9,999."
 pub data Prices is Json { own: Map<Work, Price> = Map() }
 
 pub fn Prices.price(self, work: Work) -> Price {
+  claim if @own.get(work) is some(own) {
+    result == own
+  } else {
+    result.units == 100 * work.usual_dollars
+  }
+
   @own.get(work) else Dollars.units(100 * Int(work.usual_dollars))
 }
 
@@ -27,6 +34,9 @@ pub fn Quote.new(spreads: [Spread], answers: Answers, prices: Prices) -> Quote {
   }
 
   claim every charge in result.charges { charge.price == prices.price(charge.work) }
+
+  // The reason that's given for a charge names just the zones that need it.
+  claim every charge in result.charges { names_its_causes(charge, spreads, answers) }
 
   var charges = List<Charge>()
   for at, work in Work.all {
@@ -49,7 +59,12 @@ pub spec fn times_charged(work: Work, charges: [Charge]) -> Int {
 }
 
 pub spec fn times_due(work: Work, spreads: [Spread], answers: Answers) -> Int {
-  if spreads.any(spread => work.is_needed_for(spread, answers)) { 1 } else { 0 }
+  if spreads.any(spread => is_due(work, spread.complaint, spread.pins, answers)) { 1 } else { 0 }
+}
+
+spec fn names_its_causes(charge: Charge, spreads: [Spread], answers: Answers) -> Bool {
+  causes = spreads.filter(spread => is_due(charge.work, spread.complaint, spread.pins, answers))
+  charge.zones == causes.map(spread => spread.complaint.zone)
 }
 
 pub fn Quote.total(self) -> Dollars {

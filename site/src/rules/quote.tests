@@ -48,6 +48,13 @@ test "a zipper is only reset if its own seam moves" {
   expect work_for(waist, :dart, [:back_zipper]) == [:darts]
 }
 
+test "a vent that's filed under the zipper isn't charged as one" {
+  spread = Spread.over(loose(:skirt_hips, 1), [:center_back]) else panic("no room")
+  var answers = made_with([])
+  answers[:zipper] = :center_vent
+  expect Quote([spread], answers, Prices {}).charges.map(charge => charge.work) == [:center_back]
+}
+
 test "a waist with a band needs it opened" {
   zone = each(Zone.trouser_waist, Zone.skirt_waist)
   expect work_for(loose(zone, 2), :side, []) == [:open_waistband, :side_seams]

@@ -2,8 +2,11 @@
 //
 // This repeats the code's tables on purpose. It reads none of their columns, and the page calls
 // nothing here, so a rule can't change unless it's changed in both places.
-import ./feature { Question }
+import ./complaint { Complaint }
+import ./feature { Answers, Feature, Question }
 import ./garment { Direction, Garment, Seam, Side, Zone }
+import ./spread { Pin }
+import ./work { Work }
 
 // Lengths are in sixteenths of an inch.
 pub const quarter = 4
@@ -63,4 +66,50 @@ pub fn is_asked(question: Question, zone: Zone) -> Bool {
     :cuffs => zone == :jacket_sleeves
     :leg_hems => zone == :trouser_legs
   }
+}
+
+// Whether a change that's pinned this way needs a piece of work.
+pub fn is_due(work: Work, complaint: Complaint, pins: [Pin], answers: Answers) -> Bool {
+  zone = complaint.zone
+  is_let_out = complaint.direction == :let_out
+  is_lined = answers.get(:lining) == :lined
+  (vents, zipper) = (answer_for(zone, :vents, answers), answer_for(zone, :zipper, answers))
+  meets_center_vent = vents == :center_vent and (moves(pins, :center_back) or moves(pins, :hem))
+  meets_side_vents = vents == :side_vents and (moves(pins, :side) or moves(pins, :hem))
+
+  match work {
+    :center_back => moves(pins, :center_back)
+    :side_seams => moves(pins, :side)
+    :darts => moves(pins, :dart)
+    :outer_sleeves => moves(pins, :outer_sleeve)
+    :inner_sleeves => moves(pins, :inner_sleeve)
+    :inseams => moves(pins, :inseam)
+    :sleeve_hems => zone == :jacket_sleeves
+    :leg_hems => zone == :trouser_legs
+    :hem => zone is :skirt_length | :dress_length
+    :open_lining => is_lined and not is_length(zone)
+    :hem_lining => is_lined and is_length(zone)
+    :open_waistband => zone is :trouser_waist | :skirt_waist
+    :face_hem => is_let_out and pins.any(pin => is_hem_under_an_inch(pin, complaint))
+    :zipper => (zipper == :back_zipper and moves(pins, :center_back))
+      or (zipper == :side_zipper and moves(pins, :side))
+    :center_vent => meets_center_vent
+    :side_vents => meets_side_vents
+    :vent_lining => is_lined and (meets_center_vent or meets_side_vents)
+    :cuff_buttons => answer_for(zone, :cuffs, answers) == :cuff_buttons
+    :buttonholes => answer_for(zone, :cuffs, answers) == :buttonholes
+    :leg_cuffs => answer_for(zone, :leg_hems, answers) == :cuffed_hems
+    :press => is_let_out
+  }
+}
+
+fn answer_for(zone: Zone, question: Question, answers: Answers) -> Feature? {
+  if is_asked(question, zone) { answers.get(question) } else { none }
+}
+
+fn moves(pins: [Pin], seam: Seam) -> Bool { pins.any(pin => pin.spot.seam == seam) }
+
+fn is_hem_under_an_inch(pin: Pin, complaint: Complaint) -> Bool {
+  some(:measured(fold)) = complaint.readings.get(pin.spot) else return false
+  is_hem(pin.spot.seam) and pin.distance > fold - 4 * quarter
 }

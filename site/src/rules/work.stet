@@ -4,6 +4,7 @@ import ./complaint { Complaint }
 import ./feature { Answers, Feature, Question, matters }
 import ./garment { Seam, Zone }
 import ./length { inch }
+import ./rulebook { is_due, is_length }
 import ./spread { Pin, Spread }
 
 // A hem that's left with a shallower fold than this needs a strip of other cloth behind it.
@@ -38,13 +39,15 @@ pub table Work   | label: Str                      | is_extra: Bool | usual_doll
 Work is Json
 
 pub fn Work.is_needed_for(self, spread: Spread, answers: Answers) -> Bool {
+  claim result == is_due(self, spread.complaint, spread.pins, answers)
+
   // Nobody pays for a lining that isn't there, and the shop never opens one for nothing.
   claim if result and self is :open_lining | :vent_lining | :hem_lining {
     answers.get(:lining) == :lined
   }
 
   claim if self == :open_lining and answers.get(:lining) == :lined {
-    result == (spread.complaint.zone.measure != :length)
+    result == not is_length(spread.complaint.zone)
   }
 
   spread.pins.any(pin => sets_off(pin, self, spread.complaint, answers))
@@ -56,7 +59,7 @@ fn sets_off(pin: Pin, work: Work, complaint: Complaint, answers: Answers) -> Boo
   is_let_out = complaint.direction == :let_out
   is_lined = found_at(zone, :lining, answers) == :lined
   vents = found_at(zone, :vents, answers)
-  meets_vent = is_in_seam(vents, seam)
+  meets_vent = is_vent_in(vents, seam)
 
   match work {
     :center_back => seam == :center_back
@@ -72,7 +75,7 @@ fn sets_off(pin: Pin, work: Work, complaint: Complaint, answers: Answers) -> Boo
     :hem_lining => is_lined and is_hem
     :open_waistband => zone is :trouser_waist | :skirt_waist
     :face_hem => is_hem and is_let_out and leaves_shallow_hem(pin, complaint)
-    :zipper => is_in_seam(found_at(zone, :zipper, answers), seam)
+    :zipper => is_zipper_in(found_at(zone, :zipper, answers), seam)
     :center_vent => meets_vent and vents == :center_vent
     :side_vents => meets_vent and vents == :side_vents
     :vent_lining => meets_vent and is_lined
@@ -88,12 +91,16 @@ fn found_at(zone: Zone, question: Question, answers: Answers) -> Feature? {
   if matters(question, zone) { answers.get(question) } else { none }
 }
 
-table is_in_seam(found: Feature?, seam: Seam) -> Bool {
+table is_vent_in(vents: Feature?, seam: Seam) -> Bool {
   some(:center_vent) | :center_back or :hem => true
   some(:side_vents)  | :side or :hem        => true
-  some(:back_zipper) | :center_back         => true
-  some(:side_zipper) | :side                => true
   _                  | _                    => false
+}
+
+table is_zipper_in(zipper: Feature?, seam: Seam) -> Bool {
+  some(:back_zipper) | :center_back => true
+  some(:side_zipper) | :side        => true
+  _                  | _            => false
 }
 
 fn leaves_shallow_hem(pin: Pin, complaint: Complaint) -> Bool {

@@ -1,5 +1,6 @@
 // What's wrong with one zone, and how much of that each seam has room to mend.
 import json { Json }
+import ./deserved { is_in_zone, room_in }
 import ./garment { Direction, Seam, Spot, Zone, shape_limit }
 import ./length { Quarters, Sixteenths }
 import ./rulebook { least_fold }
@@ -22,7 +23,11 @@ pub data Complaint {
 
 pub fn Complaint.seams(self) -> List<Seam> { @zone.seams(@direction) }
 
-pub fn Complaint.spots(self) -> List<Spot> { @zone.spots(@direction) }
+pub fn Complaint.spots(self) -> List<Spot> {
+  claim every spot: Spot { result.has(spot) == is_in_zone(spot, self) }
+
+  @zone.spots(@direction)
+}
 
 pub fn Complaint.fold(self, spot: Spot) -> Fold? {
   if @readings.get(spot) is some(:measured(fold)) { fold } else { none }
@@ -67,6 +72,8 @@ pub fn Complaint.cloth(self, seam: Seam, unknown: Fold) -> Int {
 
 // The quarter inches that a seam is sure to be able to take.
 pub fn Complaint.room(self, seam: Seam) -> Int {
+  claim result == room_in(self, seam, 0)
+
   limit = shape_limit(@zone, seam, @direction)
   match @direction {
     :let_out => min(limit, @cloth(seam, 0))

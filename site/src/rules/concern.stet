@@ -1,9 +1,11 @@
 // The reasons why a clerk can't just say yes.
 import json { Json }
 import ./complaint { Complaint, max_fold }
+import ./deserved { cloth_in, fits, is_deserved, swings, room_in, plenty }
 import ./feature { Feature, Question, matters }
 import ./garment { Direction, Seam, Zone, shape_limit }
 import ./job { Job }
+import ./length { max_quarters }
 import ./spread { has_room }
 
 // Working buttonholes can't be moved, so the cuff can only go this many quarter inches from them.
@@ -33,12 +35,15 @@ pub table Concern           | verdict: Verdict | stops_pinning: Bool {
 pub fn concerns_about(complaint: Complaint, job: Job) -> List<Concern> {
   claim has_room(complaint, Seam.all) or not result.is_empty()
 
+  // Each reason that's given is true, and none that's true is left out.
+  claim every concern: Concern { result.has(concern) == is_deserved(concern, complaint, job) }
+
   var concerns = List<Concern>()
   if not has_room(complaint, Seam.all) { concerns.push(why_no_room(complaint)) }
   concerns
     + about_features(complaint, job)
     + about_neighbors(complaint, job)
-    + about_gaps(complaint.zone, job)
+    + about_gaps(complaint, job)
 }
 
 pub fn verdict_on(concerns: [Concern]) -> Verdict {
@@ -51,8 +56,12 @@ pub fn verdict_on(concerns: [Concern]) -> Verdict {
 
 // It's only a no if the cloth would fall short however deep the unknown folds turned out to be.
 fn why_no_room(complaint: Complaint) -> Concern {
+  proved require not fits(complaint)
+  claim result == deserved.why_it_does_not_fit(complaint)
+
   if complaint.direction == :take_in { return :needs_recut }
 
+  proof deepest_folds_are_plenty(complaint, Seam.all)
   seams = complaint.seams()
   most_cloth = seams.sum(seam => complaint.cloth(seam, max_fold))
   if most_cloth < complaint.quarters { return :short_of_cloth(most_cloth) }
@@ -61,10 +70,24 @@ fn why_no_room(complaint: Complaint) -> Concern {
   most_room = seams.sum(
     seam => min(complaint.cloth(seam, max_fold), shape_limit(complaint.zone, seam, :let_out))
   )
+  prove most_room == deserved.most_room(complaint, plenty)
+  prove not deserved.is_short_of_cloth(complaint)
+  prove every spot: garment.Spot {
+    if deserved.is_in_zone(spot, complaint) {
+      complaint.spots().has(spot) and complaint.readings.has(spot)
+    }
+  }
+
+  prove not deserved.needs_measuring(complaint)
   if most_room < complaint.quarters { :needs_recut } else { :hidden_cloth }
 }
 
 fn about_features(complaint: Complaint, job: Job) -> List<Concern> {
+  claim every concern: Concern {
+    is_feature = concern is :needle_holes | :specialist_cloth | :may_show_marks | :near_buttonholes
+    result.has(concern) == (is_feature and is_deserved(concern, complaint, job))
+  }
+
   var concerns = List<Concern>()
   if about_cloth(job.answers.get(:cloth), complaint.direction) is some(concern) {
     concerns.push(concern)
@@ -86,24 +109,65 @@ table about_cloth(cloth: Feature?, direction: Direction) -> Concern? {
 }
 
 fn about_neighbors(complaint: Complaint, job: Job) -> List<Concern> {
+  claim every concern: Concern {
+    result.has(concern) == (concern is :swings_against(_) and is_deserved(concern, complaint, job))
+  }
+
   job.complaints()
     .filter(other => swings_too_far(complaint, other))
     .map(other => Concern.swings_against(other.zone))
 }
 
 fn swings_too_far(one: Complaint, other: Complaint) -> Bool {
+  claim result == swings(one, other)
+
   one.zone.is_next_to(other.zone)
     and one.direction != other.direction
     and one.quarters + other.quarters > most_swing
 }
 
-fn about_gaps(zone: Zone, job: Job) -> List<Concern> {
+fn about_gaps(complaint: Complaint, job: Job) -> List<Concern> {
+  claim every concern: Concern {
+    is_gap = concern is :unanswered(_) | :unsure(_)
+    result.has(concern) == (is_gap and is_deserved(concern, complaint, job))
+  }
+
   Question.all
-    .filter(question => matters(question, zone))
+    .filter(question => matters(question, complaint.zone))
     .filter_map(question => about_gap(question, job))
 }
 
 fn about_gap(question: Question, job: Job) -> Concern? {
   answer = job.answers.get(question) else return :unanswered(question)
   if answer == :unsure { :unsure(question) } else { none }
+}
+
+// Supposing that each unknown fold is `max_fold` deep comes to the same as supposing that it has
+// plenty to spare, for any change that can be asked for.
+proof fn deepest_folds_are_plenty(complaint: Complaint, seams: [Seam]) {
+  require complaint.direction == :let_out
+
+  spec suitable = seams.filter(seam => shape_limit(complaint.zone, seam, complaint.direction) > 0)
+  spec cloth = suitable.sum(seam => complaint.cloth(seam, max_fold))
+  claim cloth >= 0
+  claim min(cloth, max_quarters) == min(seams.sum(seam => cloth_in(complaint, seam)), max_quarters)
+  claim seams.sum(seam => room_in(complaint, seam, plenty)) == suitable.sum(
+    seam => min(complaint.cloth(seam, max_fold), shape_limit(complaint.zone, seam, :let_out))
+  )
+
+  if seams.last() is some(last) {
+    deepest_fold_is_plenty(complaint, last)
+    deepest_folds_are_plenty(complaint, seams[..seams.size - 1])
+  }
+}
+
+proof fn deepest_fold_is_plenty(complaint: Complaint, seam: Seam) {
+  require complaint.direction == :let_out
+
+  spec cloth = complaint.cloth(seam, max_fold)
+  spec limit = shape_limit(complaint.zone, seam, :let_out)
+  claim cloth >= 0 and limit >= 0
+  claim room_in(complaint, seam, plenty) == min(cloth, limit)
+  claim min(cloth_in(complaint, seam), max_quarters)
+    == if limit > 0 { min(cloth, max_quarters) } else { 0 }
 }

@@ -1,5 +1,6 @@
 // Spreads one change across seams. The claims on Spread are the brief's rules about cloth.
 import ./complaint { Complaint, step }
+import ./deserved { fits }
 import ./garment { Seam, Side, Spot, Zone }
 import ./length { Sixteenths }
 import ./rulebook { furthest, has_line, is_length, is_limb, least_fold, quarter }
@@ -80,6 +81,8 @@ pub fn Spread.over(complaint: Complaint, seams: [Seam]) -> Spread? {
 }
 
 pub fn has_room(complaint: Complaint, seams: [Seam]) -> Bool {
+  claim if seams == Seam.all { result == fits(complaint) }
+
   rooms(complaint, seams).sum() >= complaint.quarters
 }
 

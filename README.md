@@ -33,12 +33,13 @@ These are proved for every input.
 - **Shared work is charged once.** A piece of work is on the quote once if any pinned change needs it, and otherwise not at all. It's at the listed price, and the total is the sum of the charges (`quote.stet`, `plan.stet`).
 - Each change sets off just the work that's listed below. So lining work is only charged for a lined garment, and opening the lining is always charged when a seam of one is pinned, other than a hem (`work.stet`).
 - Each complaint about the garment is taken up once, as it was entered, and the questions are just those listed below (`job.stet`).
+- Each complaint gets the answer that's set out below, with all the reasons that are true and no others (`deserved.stet`, `plan.stet`).
 - The whole job is a yes only if every complaint is (`plan.stet`).
 - A new ticket's number is higher than any that its book has given before (`book.stet`).
 
 These are only tested.
 
-- When the answer is a no or a question for the tailor, and what smaller change is offered. For a jacket's waist, that's compared with trying every way to pin it.
+- What smaller change is offered.
 - That the cheapest seams are chosen.
 - All that the page itself does: taking down the answers, showing the figures and the diagram, saving and the printout's contents. No real printer has been tried.
 

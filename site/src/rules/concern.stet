@@ -1,7 +1,7 @@
 // The reasons why a clerk can't just say yes.
 import json { Json }
 import ./complaint { Complaint, max_fold }
-import ./deserved { cloth_in, fits, is_deserved, swings, room_in, plenty }
+import ./deserved { are_the_concerns, cloth_in, fits, is_deserved, swings, room_in, plenty }
 import ./feature { Feature, Question, matters }
 import ./garment { Direction, Seam, Zone, shape_limit }
 import ./job { Job }
@@ -34,9 +34,7 @@ pub table Concern           | verdict: Verdict | stops_pinning: Bool {
 
 pub fn concerns_about(complaint: Complaint, job: Job) -> List<Concern> {
   claim has_room(complaint, Seam.all) or not result.is_empty()
-
-  // Each reason that's given is true, and none that's true is left out.
-  claim every concern: Concern { result.has(concern) == is_deserved(concern, complaint, job) }
+  claim are_the_concerns(result, complaint, job)
 
   var concerns = List<Concern>()
   if not has_room(complaint, Seam.all) { concerns.push(why_no_room(complaint)) }

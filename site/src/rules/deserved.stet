@@ -25,6 +25,14 @@ pub spec fn verdict_due(complaint: Complaint, job: Job) -> Verdict {
   if is_plain { :yes } else { :ask }
 }
 
+// Each reason that's given is true, and none that's true is left out.
+pub spec fn are_the_concerns(concerns: [Concern], complaint: Complaint, job: Job) -> Bool {
+  opaque
+  every concern: Concern {
+    concerns.has(concern) == is_deserved(concern, complaint, job)
+  }
+}
+
 pub spec fn is_deserved(concern: Concern, complaint: Complaint, job: Job) -> Bool {
   match concern {
     :short_of_cloth(_) | :unmeasured | :hidden_cloth | :needs_recut =>
@@ -159,10 +167,24 @@ table zone_below(zone: Zone) -> Zone? {
   _              => none
 }
 
-spec fn is_open(question: Question, complaint: Complaint, job: Job) -> Bool {
+pub spec fn is_open(question: Question, complaint: Complaint, job: Job) -> Bool {
   is_asked(question, complaint.zone) and not job.answers.has(question)
 }
 
-spec fn is_unsure(question: Question, complaint: Complaint, job: Job) -> Bool {
+pub spec fn is_unsure(question: Question, complaint: Complaint, job: Job) -> Bool {
   is_asked(question, complaint.zone) and job.answers.get(question) == :unsure
+}
+
+pub proof fn room_needs_cloth(complaint: Complaint) {
+  claim not (fits(complaint) and is_short_of_cloth(complaint))
+
+  if complaint.direction == :let_out {
+    prove every seam: Seam { room_in(complaint, seam, 0) <= cloth_in(complaint, seam) }
+    prove most_room(complaint, 0) <= most_cloth(complaint)
+  }
+}
+
+pub proof fn a_concern_rules_out_yes(concern: Concern, complaint: Complaint, job: Job) {
+  require is_deserved(concern, complaint, job)
+  claim verdict_due(complaint, job) != :yes
 }

@@ -1,6 +1,8 @@
 // The answer to one complaint.
 import ./complaint { Complaint }
 import ./concern { Concern, Verdict, concerns_about, verdict_on }
+import ./deserved { gets_pins, are_the_concerns, verdict_due }
+import ./feature { Question }
 import ./garment { Seam, Spot }
 import ./job { Job }
 import ./length { Quarters, Sixteenths }
@@ -22,8 +24,12 @@ pub type Finding {
 
 pub fn Finding.new(complaint: Complaint, job: Job, preferred: [Seam]) -> Finding {
   claim identical(result.complaint, complaint)
+  claim result.verdict == verdict_due(complaint, job)
+  claim (result.spread is not none) == gets_pins(complaint, job)
+  claim are_the_concerns(result.concerns, complaint, job)
 
   concerns = concerns_about(complaint, job)
+  proof concerns_decide(concerns, complaint, job)
   verdict = verdict_on(concerns)
   spread = if can_be_pinned(concerns) { spread_preferring(complaint, preferred) } else { none }
   offer = if concerns.any(is_about_size) { largest_possible(complaint, job) } else { none }
@@ -73,4 +79,37 @@ fn largest_possible(complaint: Complaint, job: Job) -> Quarters? {
   }
 
   none
+}
+
+proof fn concerns_decide(concerns: [Concern], complaint: Complaint, job: Job) {
+  require are_the_concerns(concerns, complaint, job)
+  claim verdict_on(concerns) == verdict_due(complaint, job)
+  claim can_be_pinned(concerns) == gets_pins(complaint, job)
+
+  deserved.room_needs_cloth(complaint)
+  prove every concern in concerns { deserved.is_deserved(concern, complaint, job) }
+  prove deserved.fits(complaint) or concerns.has(deserved.why_it_does_not_fit(complaint))
+  prove concerns.has(:needle_holes) == deserved.is_deserved(:needle_holes, complaint, job)
+  prove concerns.has(:near_buttonholes) == deserved.is_deserved(:near_buttonholes, complaint, job)
+  prove concerns.has(:may_show_marks) == deserved.is_deserved(:may_show_marks, complaint, job)
+  prove concerns.has(:specialist_cloth) == deserved.is_deserved(:specialist_cloth, complaint, job)
+  prove every question: Question {
+    concerns.has(:unanswered(question)) == deserved.is_open(question, complaint, job)
+  }
+
+  prove every question: Question {
+    concerns.has(:unsure(question)) == deserved.is_unsure(question, complaint, job)
+  }
+
+  prove every other in job.complaints() {
+    if deserved.swings(complaint, other) { concerns.has(:swings_against(other.zone)) }
+  }
+
+  prove every concern in concerns { verdict_due(complaint, job) != :yes } by {
+    deserved.a_concern_rules_out_yes(concern, complaint, job)
+  }
+
+  prove concerns.any(concern => concern.verdict == :no) == (verdict_due(complaint, job) == :no)
+  if concerns.first() is some(first) { deserved.a_concern_rules_out_yes(first, complaint, job) }
+  prove concerns.is_empty() == (verdict_due(complaint, job) == :yes)
 }

@@ -1,6 +1,7 @@
 // Turns a whole interview into an answer, pins and a quote.
 import ./complaint { Complaint }
 import ./concern { Verdict, concerns_about }
+import ./deserved { are_the_concerns, gets_pins, verdict_due }
 import ./finding { Finding, can_be_pinned }
 import ./garment { Seam, Zone }
 import ./job { Job }
@@ -21,6 +22,13 @@ pub fn Plan.new(job: Job, prices: Prices) -> Plan {
 
   claim every charge in result.quote.charges { charge.price == prices.price(charge.work) }
 
+  // Each gets the answer that it deserves, whatever the prices are.
+  claim every finding in result.findings {
+    finding.verdict == verdict_due(finding.complaint, job)
+      and (finding.spread is not none) == gets_pins(finding.complaint, job)
+      and are_the_concerns(finding.concerns, finding.complaint, job)
+  }
+
   cheapest = cheapest_spreads(job, prices)
   findings =
     job.complaints().map(complaint => Finding(complaint, job, seams_at(complaint.zone, cheapest)))
@@ -34,6 +42,10 @@ pub fn Plan.new(job: Job, prices: Prices) -> Plan {
 pub fn Plan.verdict(self) -> Verdict {
   claim (result == :yes)
     == (@findings.size > 0 and every finding in @findings { finding.verdict == :yes })
+  spec is_finished = @findings.size > 0
+    and every finding in @findings { finding.verdict != :unfinished }
+  claim (result != :unfinished) == is_finished
+  claim (result == :no) == (is_finished and any finding in @findings { finding.verdict == :no })
 
   if @findings.is_empty() or @has(:unfinished) { return :unfinished }
   if @has(:no) { :no } else if @has(:ask) { :ask } else { :yes }

@@ -34,6 +34,7 @@ These are proved for every input.
 - Each change sets off just the work that's listed below. So lining work is only charged for a lined garment, and opening the lining is always charged when a seam of one is pinned, other than a hem (`work.stet`).
 - Each complaint about the garment is taken up once, as it was entered, and the questions are just those listed below (`job.stet`).
 - Each complaint gets the answer that's set out below, with all the reasons that are true and no others (`deserved.stet`, `plan.stet`).
+- A no for want of cloth means that no pins at all could make the change. Nobody is sent to the tailor over the size of a change that some pins could make within the limits and the measured cloth (`fairness.stet`).
 - The whole job is a yes only if every complaint is (`plan.stet`).
 - A new ticket's number is higher than any that its book has given before (`book.stet`).
 

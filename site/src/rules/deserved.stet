@@ -113,7 +113,7 @@ pub spec fn room_in(complaint: Complaint, seam: Seam, unknown: Int) -> Int {
 }
 
 // How much the fit changes when a seam, or both of a pair, moves by `distance`.
-spec fn change_from(zone: Zone, seam: Seam, distance: Int) -> Int {
+pub spec fn change_from(zone: Zone, seam: Seam, distance: Int) -> Int {
   if is_length(zone) { return distance }
   if is_limb(zone) or has_line(seam, :middle) { 2 * distance } else { 4 * distance }
 }

@@ -22,29 +22,29 @@ pub type Spread { pub readonly complaint: Complaint, pub readonly pins: List<Pin
   // further than its limit.
   claim every pin in @pins { suits(@complaint, pin) }
 
-spec fn has_cloth_for(complaint: Complaint, pin: Pin) -> Bool {
+pub spec fn has_cloth_for(complaint: Complaint, pin: Pin) -> Bool {
   if complaint.direction == :take_in { return true }
   some(:measured(fold)) = complaint.readings.get(pin.spot) else return false
   fold - pin.distance >= least_fold(pin.spot.seam)
 }
 
-spec fn are_distinct(pins: [Pin]) -> Bool {
+pub spec fn are_distinct(pins: [Pin]) -> Bool {
   every later in 0..pins.size {
     every earlier in 0..later { pins[earlier].spot != pins[later].spot }
   }
 }
 
-spec fn suits(complaint: Complaint, pin: Pin) -> Bool {
+pub spec fn suits(complaint: Complaint, pin: Pin) -> Bool {
   0 < pin.distance <= furthest(complaint.zone, pin.spot.seam, complaint.direction)
     and has_line(pin.spot.seam, pin.spot.side)
 }
 
-spec fn moved(pins: [Pin], seam: Seam, side: Side) -> Int {
+pub spec fn moved(pins: [Pin], seam: Seam, side: Side) -> Int {
   pins.sum(pin => if pin.spot.seam == seam and pin.spot.side == side { pin.distance } else { 0 })
 }
 
 // What a pin adds to a tape that's around the body, or else on the arm, leg or hem of one side.
-spec fn gain(zone: Zone, side: Side, pin: Pin) -> Int {
+pub spec fn gain(zone: Zone, side: Side, pin: Pin) -> Int {
   is_on_side = pin.spot.side == side or pin.spot.side == :middle
   if is_length(zone) {
     return if is_on_side { pin.distance } else { 0 }

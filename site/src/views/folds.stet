@@ -88,6 +88,11 @@ fn depths(measure: Measure) -> List<Int> {
   List.filled_by(deepest / interval + 1, at => at * interval)
 }
 
+// rules/fairness.stet relies on this. Odd sixteenths on two seams of an arm could add up to a
+// quarter inch that the rules wouldn't find.
+expect depths(each(Measure.body, Measure.limb)).all(depth => depth % 2 == 0)
+expect depths(:length).all(depth => depth % 4 == 0)
+
 fn option_for(reading: Reading?) -> Text {
   match reading {
     none => ""

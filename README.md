@@ -35,12 +35,12 @@ These are proved for every input.
 - Each complaint about the garment is taken up once, as it was entered, and the questions are just those listed below (`job.stet`).
 - Each complaint gets the answer that's set out below, with all the reasons that are true and no others (`deserved.stet`, `plan.stet`).
 - A no for want of cloth means that no pins at all could make the change. Nobody is sent to the tailor over the size of a change that some pins could make within the limits and the measured cloth (`fairness.stet`).
+- If a change is too large, the offer is the largest smaller one that can be pinned with what has been measured, and doesn't go too far against a neighbor (`finding.stet`).
 - The whole job is a yes only if every complaint is (`plan.stet`).
 - A new ticket's number is higher than any that its book has given before (`book.stet`).
 
 These are only tested.
 
-- What smaller change is offered.
 - That the cheapest seams are chosen.
 - All that the page itself does: taking down the answers, showing the figures and the diagram, saving and the printout's contents. No real printer has been tried.
 

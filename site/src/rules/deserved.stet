@@ -5,6 +5,7 @@ import ./concern { Concern, Verdict }
 import ./feature { Question }
 import ./garment { Seam, Side, Spot, Zone }
 import ./job { Job }
+import ./length { Quarters }
 import ./rulebook { furthest, has_line, is_asked, is_length, is_limb, least_fold, quarter }
 
 // Six inches of spare cloth, which is as good as any amount, since no change is larger.
@@ -53,6 +54,34 @@ pub spec fn gets_pins(complaint: Complaint, job: Job) -> Bool {
   fits(complaint)
     and not lets_out_leather(complaint, job)
     and not is_near_buttonholes(complaint, job)
+}
+
+// If the trouble is a change's size, the offer is the largest change that's free of it.
+pub spec fn is_the_offer(offer: Quarters?, complaint: Complaint, job: Job) -> Bool {
+  opaque
+  if is_too_large(complaint, job) { is_the_most(offer, complaint, job) } else { offer is none }
+}
+
+pub spec fn is_the_most(offer: Quarters?, complaint: Complaint, job: Job) -> Bool {
+  if offer is some(most) and (most >= complaint.quarters or not can_offer(most, complaint, job)) {
+    return false
+  }
+
+  every larger: Quarters {
+    if Int(offer else 0) < larger < complaint.quarters { not can_offer(larger, complaint, job) }
+  }
+}
+
+pub spec fn can_offer(quarters: Quarters, complaint: Complaint, job: Job) -> Bool {
+  opaque
+  smaller = Complaint { ..complaint, quarters }
+  gets_pins(smaller, job) and not has_swing(smaller, job)
+}
+
+pub spec fn is_too_large(complaint: Complaint, job: Job) -> Bool {
+  not (fits(complaint) or needs_measuring(complaint))
+    or is_near_buttonholes(complaint, job)
+    or has_swing(complaint, job)
 }
 
 // Whether the seams have room for the change, without counting on a fold that isn't known.

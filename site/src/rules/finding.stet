@@ -1,7 +1,9 @@
 // The answer to one complaint.
 import ./complaint { Complaint }
 import ./concern { Concern, Verdict, concerns_about, verdict_on }
-import ./deserved { gets_pins, are_the_concerns, verdict_due }
+import ./deserved {
+  are_the_concerns, can_offer, gets_pins, is_the_most, is_the_offer, is_too_large, verdict_due,
+}
 import ./feature { Question }
 import ./garment { Seam, Spot }
 import ./job { Job }
@@ -27,6 +29,7 @@ pub fn Finding.new(complaint: Complaint, job: Job, preferred: [Seam]) -> Finding
   claim result.verdict == verdict_due(complaint, job)
   claim (result.spread is not none) == gets_pins(complaint, job)
   claim are_the_concerns(result.concerns, complaint, job)
+  claim is_the_offer(result.offer, complaint, job)
 
   concerns = concerns_about(complaint, job)
   proof concerns_decide(concerns, complaint, job)
@@ -48,6 +51,16 @@ fn spread_preferring(complaint: Complaint, preferred: [Seam]) -> Spread? {
 // The concerns that are worth telling. Once it's a no, the lesser ones no longer matter.
 // An unanswered question holds up the whole garment, so it's told there.
 pub fn Finding.reasons(self) -> List<Concern> {
+  claim every concern: Concern {
+    is_told = if @verdict == :no {
+      concern is :short_of_cloth(_) | :needle_holes
+    } else {
+      concern is not :unanswered(_)
+    }
+
+    result.has(concern) == (is_told and @concerns.has(concern))
+  }
+
   if @verdict == :no { return @concerns.filter(concern => concern.verdict == :no) }
   @concerns.filter(concern => concern is not :unanswered(_))
 }
@@ -71,10 +84,20 @@ fn is_about_size(concern: Concern) -> Bool {
 }
 
 fn largest_possible(complaint: Complaint, job: Job) -> Quarters? {
+  claim is_the_most(result, complaint, job)
+
   var smaller = copy complaint
   for quarters in reverse 1..complaint.quarters {
+    invariant identical(smaller, Complaint { ..complaint, quarters: smaller.quarters })
+    invariant every larger: Quarters {
+      if quarters <= larger < complaint.quarters { not can_offer(larger, complaint, job) }
+    }
+
     smaller.quarters = quarters
     concerns = concerns_about(smaller, job)
+    proof concerns_decide(concerns, smaller, job)
+    prove can_offer(quarters, complaint, job)
+      == (can_be_pinned(concerns) and not concerns.any(is_about_size))
     if can_be_pinned(concerns) and not concerns.any(is_about_size) { return quarters }
   }
 
@@ -85,6 +108,7 @@ proof fn concerns_decide(concerns: [Concern], complaint: Complaint, job: Job) {
   require are_the_concerns(concerns, complaint, job)
   claim verdict_on(concerns) == verdict_due(complaint, job)
   claim can_be_pinned(concerns) == gets_pins(complaint, job)
+  claim concerns.any(is_about_size) == is_too_large(complaint, job)
 
   deserved.room_needs_cloth(complaint)
   prove every concern in concerns { deserved.is_deserved(concern, complaint, job) }

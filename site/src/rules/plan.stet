@@ -1,7 +1,7 @@
 // Turns a whole interview into an answer, pins and a quote.
 import ./complaint { Complaint }
 import ./concern { Verdict, concerns_about }
-import ./deserved { are_the_concerns, gets_pins, verdict_due }
+import ./deserved { are_the_concerns, gets_pins, is_the_offer, verdict_due }
 import ./finding { Finding, can_be_pinned }
 import ./garment { Seam, Zone }
 import ./job { Job }
@@ -27,6 +27,7 @@ pub fn Plan.new(job: Job, prices: Prices) -> Plan {
     finding.verdict == verdict_due(finding.complaint, job)
       and (finding.spread is not none) == gets_pins(finding.complaint, job)
       and are_the_concerns(finding.concerns, finding.complaint, job)
+      and is_the_offer(finding.offer, finding.complaint, job)
   }
 
   cheapest = cheapest_spreads(job, prices)

@@ -4,6 +4,7 @@ import ./concern { Verdict }
 import ./job { Job }
 import ./plan { Plan }
 import ./quote { Dollars, Prices }
+import ./work { Work }
 
 pub data Customer is Json { name: Text = "", phone: Text = "", note: Text = "" }
 
@@ -19,10 +20,24 @@ pub data Ticket is Json {
 }
 
 pub fn Ticket.new(written: Moment, customer: Customer, job: Job, prices: Prices) -> Ticket {
+  claim result.written == written and result.customer == customer and identical(result.job, job)
+
+  // Every price is written down, so that a change to the usual ones can't reach the ticket.
+  claim every work: Work { result.prices.own.get(work) == prices.price(work) }
+
+  // The list of tickets has the answers and the total that were given at the counter.
+  spec quoted = Plan(job, prices)
+  claim every verdict: Verdict {
+    result.verdicts.has(verdict) == any finding in quoted.findings { finding.verdict == verdict }
+  }
+
+  claim result.total
+    == if quoted.quote.charges.is_empty() { none } else { some(quoted.quote.total()) }
+
   plan = Plan(job, prices)
   verdicts = Verdict.all.filter(verdict => plan.has(verdict))
   total = if plan.quote.charges.is_empty() { none } else { some(plan.quote.total()) }
-  Ticket { written, customer, job, prices, verdicts, total }
+  Ticket { written, customer, job, prices: prices.in_full(), verdicts, total }
 }
 
 pub type Book { pub readonly tickets: Map<Int, Ticket> = Map(), last_number: Int = 0 }

@@ -22,6 +22,22 @@ pub fn Prices.price(self, work: Work) -> Price {
   @own.get(work) else Dollars.units(100 * Int(work.usual_dollars))
 }
 
+// The same prices, with the usual ones written down too.
+pub fn Prices.in_full(self) -> Prices {
+  claim every work: Work { result.own.get(work) == @price(work) }
+
+  var own = Map<Work, Price>()
+  for at, work in Work.all {
+    invariant every done: Work {
+      if Int(done) < at { own.get(done) == @price(done) }
+    }
+
+    own[work] = @price(work)
+  }
+
+  Prices { own }
+}
+
 // `zones` are those whose changes need this work.
 pub data Charge { key work: Work, price: Price, zones: List<Zone> }
 

@@ -31,6 +31,12 @@ test "the shop's own price replaces the usual one" {
   expect quote_for([(loose(:dress_length, 2), :hem)], [:lined], prices: prices).total() == 29.95
 }
 
+// The first version's tickets saved only the shop's own prices, so changing these reprices them.
+test "the sample prices are those that the first tickets were quoted at" {
+  expect Work.all.map(work => Prices {}.price(work))
+    == [12, 10, 18, 28, 20, 22, 24, 20, 24, 14, 22, 12, 16, 15, 26, 7, 10, 8, 14, 6, 5]
+}
+
 test "a vent is only rebuilt if its own seam moves beside it, and then its lining follows" {
   hips = loose(:jacket_hips, 2)
   expect work_for(hips, :center_back, [:center_vent]) == [:center_back, :center_vent]

@@ -44,6 +44,22 @@ test "a ticket keeps the prices that it was quoted at" {
   expect shown(tab, ".ticket .total") == ["Total $30.00"]
 }
 
+const first_book: Str = embed "first_book.json"
+
+test "a book that the first version saved still has its pins, its prices and its last number" {
+  tab = open_tab("/")
+  tab.store(:unsent, "tickets", first_book)
+  go_to(tab, "Tickets")
+  tab.click("Ada, ticket 1")
+  expect shown(tab, ".ticket :is(.tag, .total)") == [`1/2" out`, "Total $37.50"]
+  click_each(tab, ["Revise", "Update ticket 1", "Close"])
+  take_in_waist(tab)
+  write_ticket(tab, "Cy")
+  go_to(tab, "Tickets")
+  expect listed(tab)
+    == ["3 | Cy | Jacket: waist | Yes | $30.00", "1 | Ada | Jacket: waist | Yes | $37.50"]
+}
+
 test "a removed ticket can be brought back" {
   tab = two_tickets()
   click_each(tab, ["Ada, ticket 1", "Remove"])

@@ -42,6 +42,8 @@ pub fn Ticket.new(written: Moment, customer: Customer, job: Job, prices: Prices)
 
 pub type Book { pub readonly tickets: Map<Int, Ticket> = Map(), last_number: Int = 0 }
   claim every number, _ in @tickets { number <= @last_number }
+  // It never forgets a number that it has given, even in a method that's added later.
+  claim every method { @last_number >= old @last_number }
 
 pub Book is Json
 
@@ -51,6 +53,8 @@ pub fn Book.new() -> Book { Book {} }
 pub fn Book.add(edit self, ticket: Ticket) -> Int {
   claim result > old @last_number and not (old @tickets).has(result)
   claim @last_number == result and @tickets.has(result)
+  claim identical(@tickets.get(result), some(ticket))
+    and keeps_others(result, old @tickets, @tickets)
 
   number = @last_number + 1
   @put(number, ticket)
@@ -59,7 +63,8 @@ pub fn Book.add(edit self, ticket: Ticket) -> Int {
 
 // Replaces a ticket, or puts back one that was removed.
 pub fn Book.put(edit self, number: Int, ticket: Ticket) {
-  claim @last_number >= old @last_number
+  claim identical(@tickets.get(number), some(ticket))
+    and keeps_others(number, old @tickets, @tickets)
 
   @tickets[number] = ticket
   @last_number = max(@last_number, number)
@@ -67,8 +72,16 @@ pub fn Book.put(edit self, number: Int, ticket: Ticket) {
 
 pub fn Book.remove(edit self, number: Int) -> Ticket? {
   claim @last_number == old @last_number
+  claim identical(result, (old @tickets).get(number))
+  claim not @tickets.has(number) and keeps_others(number, old @tickets, @tickets)
 
   @tickets.swap_remove(number)
+}
+
+spec fn keeps_others(number: Int, earlier: Map<Int, Ticket>, later: Map<Int, Ticket>) -> Bool {
+  every other: Int {
+    other == number or identical(later.get(other), earlier.get(other))
+  }
 }
 
 test "a removed ticket's number isn't given again" {

@@ -1,5 +1,5 @@
 import test_tabs { css, open_tab, wait }
-import ../clerk { headline, let_out_waist, shown, take_in_waist, write_ticket }
+import ../clerk { click_each, headline, let_out_waist, shown, take_in_waist, write_ticket }
 
 with test_tabs
 
@@ -41,6 +41,24 @@ test "two clerks who are interviewing at once get different numbers" {
   write_ticket(first, "Ada")
   second.click("Write the ticket")
   expect shown(second, ".ticket h2") == ["No. 2 · No name", "Yes"]
+}
+
+test "a removed ticket's number isn't given again, even after a reload" {
+  tab = open_tab("/")
+  take_in_waist(tab)
+  click_each(tab, ["Write the ticket", "Remove"])
+  tab.reload()
+  take_in_waist(tab)
+  tab.click("Write the ticket")
+  expect shown(tab, ".ticket h2") == ["No. 2 · No name", "Yes"]
+}
+
+test "the clerk is told if a ticket couldn't be saved, and can still print it" {
+  tab = open_tab("/")
+  take_in_waist(tab)
+  tab.set_storage_full(true)
+  tab.click("Write the ticket")
+  expect tab.screen().contains("couldn't be saved") and tab.is_visible("Print")
 }
 
 test "a printed ticket has neither its buttons nor the page behind it" {

@@ -83,6 +83,23 @@ test "a revised ticket keeps its number and its prices, and the next customer ge
   ]
 }
 
+test "if two tabs revise a ticket, the later save wins, and no other ticket is lost" {
+  first = two_tickets()
+  second = open_tab("/")
+  go_to(second, "Tickets")
+  click_each(first, ["Ada, ticket 1", "Revise", "Chest: Too loose"])
+  click_each(second, ["Ada, ticket 1", "Revise", "No lining", "Update ticket 1", "Close"])
+  take_in_waist(second)
+  write_ticket(second, "Cy")
+  click_each(first, ["Update ticket 1", "Close"])
+  go_to(second, "Tickets")
+  expect listed(second) == [
+    "3 | Cy | Jacket: waist | Yes | $30.00",
+    bea,
+    "1 | Ada | Jacket: chest and waist | Yes | $40.00",
+  ]
+}
+
 test "a revision that's given up leaves the ticket alone" {
   tab = two_tickets()
   click_each(tab, ["Ada, ticket 1", "Revise", "Chest: Too loose", "Stop revising"])

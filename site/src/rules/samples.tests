@@ -1,9 +1,11 @@
 // Complaints and jobs for the rules' tests.
+import random
 import ./complaint { Complaint, Fold, Reading }
 import ./feature { Answers, Feature, Question, choices }
-import ./garment { Seam, Side, Spot, Zone }
+import ./garment { Garment, Seam, Side, Spot, Zone }
 import ./job { Entry, Job }
-import ./length { Quarters }
+import ./length { Quarters, max_quarters }
+import ./rulebook { is_hem }
 
 pub fn tight(zone: Zone, quarters: Quarters, folds: [(Seam, Side, Fold)]) -> Complaint {
   var readings = Map<Spot, Reading>()
@@ -47,4 +49,37 @@ pub fn job_with(complaints: [Complaint], features: [Feature] = []) -> Job {
     ),
   )
   Job { garment: complaints[0].zone.garment, entries, answers: made_with(features) }
+}
+
+// Any complaint that the page could take down, though it leans toward small changes and folds.
+pub fn random_complaint(zone: Zone, edit rng: random.Rng) -> Complaint {
+  var complaint = loose(zone, 1 + mostly_below(6, max_quarters, edit rng))
+  if rng.below(4) > 0 { complaint.direction = :let_out }
+  for spot in zone.spots(:let_out) {
+    fold = if is_hem(spot.seam) { 4 * mostly_below(10, 29, edit rng) } else { 2 * mostly_below(9, 25, edit rng) }
+    match rng.below(8) {
+      0 => continue
+      1 => complaint.readings[spot] = :hidden
+      else => complaint.readings[spot] = :measured(fold)
+    }
+  }
+
+  complaint
+}
+
+fn mostly_below(usual: Int, limit: Int, edit rng: random.Rng) -> Int {
+  bound = if rng.below(3) == 0 { limit } else { usual }
+  rng.below(bound)
+}
+
+// A complaint about every zone, and an answer to every question.
+pub fn random_interview(garment: Garment, edit rng: random.Rng) -> Job {
+  var complaints = List<Complaint>()
+  for zone in garment.zones() { complaints.push(random_complaint(zone, edit rng)) }
+  var job = job_with(complaints)
+  for question in Question.all {
+    job.answers[question] = choices(question)[rng.below(choices(question).size)]
+  }
+
+  job
 }

@@ -91,7 +91,8 @@ fn rooms(complaint: Complaint, seams: [Seam]) -> List<Int> {
   Seam.all.map(seam => if seams.has(seam) { complaint.room(seam) } else { 0 })
 }
 
-// Shares out a total in proportion to the room that each has, as nearly as whole numbers allow.
+// Shares out a total in proportion to the room that each has. Each share is rounded down, and those
+// that come after it make up the difference.
 fn share_out(total: Int, rooms: [Int]) -> List<Int>? {
   proved require total >= 0 and every room in rooms { room >= 0 }
   claim (result is none) == (rooms.sum() < total)

@@ -1,4 +1,6 @@
-import ./samples { loose, tight, tight_body }
+import random
+import ./complaint { Fold }
+import ./samples { loose, random_complaint, tight, tight_body }
 
 fn pinned(complaint: Complaint, seams: [Seam] = Seam.all) -> Text? {
   spread = try Spread.over(complaint, seams)
@@ -26,6 +28,28 @@ test "seams share a change in proportion to their room" {
   expect pinned(loose(:skirt_waist, 4))
     == "middle center_back 2, left side 2, right side 2, left dart 1, right dart 1"
   expect pinned(loose(:skirt_waist, 4), seams: [:side]) == "left side 4, right side 4"
+}
+
+test "each seam's share is within a quarter inch of its proportion" (zone: Zone, seed: u32) {
+  var rng = random.new(seed)
+  complaint = random_complaint(zone, edit rng)
+  spread = Spread.over(complaint, Seam.all) else return
+  all_room = Seam.all.sum(seam => complaint.room(seam))
+  for seam in Seam.all {
+    distance = spread.pins.first_where(pin => pin.spot.seam == seam)?.distance else 0
+    share = distance / step(zone.measure, seam.is_pair)
+    expect (share * all_room - complaint.quarters * complaint.room(seam)).abs() < all_room
+  }
+}
+
+test "trousers aren't let out to the cut edge" {
+  inseams: List<(Seam, Side, Fold)> = [(:inseam, :left, 8), (:inseam, :right, 8)]
+  expect pinned(tight(:trouser_thighs, 1, inseams)) == "left inseam 2, right inseam 2"
+  expect pinned(tight(:trouser_thighs, 2, inseams)) is none
+
+  hems: List<(Seam, Side, Fold)> = [(:leg_hem, :left, 12), (:leg_hem, :right, 12)]
+  expect pinned(tight(:trouser_legs, 1, hems)) == "left leg_hem 4, right leg_hem 4"
+  expect pinned(tight(:trouser_legs, 2, hems)) is none
 }
 
 test "each leg gets the whole change, and so does each hem" {

@@ -8,6 +8,8 @@ import ./job { Job }
 import ./length { max_quarters }
 import ./spread { has_room }
 
+part proofs/concern
+
 // Working buttonholes can't be moved, so the cuff can only go this many quarter inches from them.
 const most_beside_buttonholes = 2
 
@@ -68,15 +70,9 @@ fn why_no_room(complaint: Complaint) -> Concern {
   most_room = seams.sum(
     seam => min(complaint.cloth(seam, max_fold), shape_limit(complaint.zone, seam, :let_out))
   )
+  proof nothing_is_left_to_measure(complaint)
   prove most_room == deserved.most_room(complaint, plenty)
   prove not deserved.is_short_of_cloth(complaint)
-  prove every spot: garment.Spot {
-    if deserved.is_in_zone(spot, complaint) {
-      complaint.spots().has(spot) and complaint.readings.has(spot)
-    }
-  }
-
-  prove not deserved.needs_measuring(complaint)
   if most_room < complaint.quarters { :needs_recut } else { :hidden_cloth }
 }
 
@@ -138,34 +134,4 @@ fn about_gaps(complaint: Complaint, job: Job) -> List<Concern> {
 fn about_gap(question: Question, job: Job) -> Concern? {
   answer = job.answers.get(question) else return :unanswered(question)
   if answer == :unsure { :unsure(question) } else { none }
-}
-
-// Supposing that each unknown fold is `max_fold` deep comes to the same as supposing that it has
-// plenty to spare, for any change that can be asked for.
-proof fn deepest_folds_are_plenty(complaint: Complaint, seams: [Seam]) {
-  require complaint.direction == :let_out
-
-  spec suitable = seams.filter(seam => shape_limit(complaint.zone, seam, complaint.direction) > 0)
-  spec cloth = suitable.sum(seam => complaint.cloth(seam, max_fold))
-  claim cloth >= 0
-  claim min(cloth, max_quarters) == min(seams.sum(seam => cloth_in(complaint, seam)), max_quarters)
-  claim seams.sum(seam => room_in(complaint, seam, plenty)) == suitable.sum(
-    seam => min(complaint.cloth(seam, max_fold), shape_limit(complaint.zone, seam, :let_out))
-  )
-
-  if seams.last() is some(last) {
-    deepest_fold_is_plenty(complaint, last)
-    deepest_folds_are_plenty(complaint, seams[..seams.size - 1])
-  }
-}
-
-proof fn deepest_fold_is_plenty(complaint: Complaint, seam: Seam) {
-  require complaint.direction == :let_out
-
-  spec cloth = complaint.cloth(seam, max_fold)
-  spec limit = shape_limit(complaint.zone, seam, :let_out)
-  claim cloth >= 0 and limit >= 0
-  claim room_in(complaint, seam, plenty) == min(cloth, limit)
-  claim min(cloth_in(complaint, seam), max_quarters)
-    == if limit > 0 { min(cloth, max_quarters) } else { 0 }
 }

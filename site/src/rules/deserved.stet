@@ -203,17 +203,3 @@ pub spec fn is_open(question: Question, complaint: Complaint, job: Job) -> Bool 
 pub spec fn is_unsure(question: Question, complaint: Complaint, job: Job) -> Bool {
   is_asked(question, complaint.zone) and job.answers.get(question) == :unsure
 }
-
-pub proof fn room_needs_cloth(complaint: Complaint) {
-  claim not (fits(complaint) and is_short_of_cloth(complaint))
-
-  if complaint.direction == :let_out {
-    prove every seam: Seam { room_in(complaint, seam, 0) <= cloth_in(complaint, seam) }
-    prove most_room(complaint, 0) <= most_cloth(complaint)
-  }
-}
-
-pub proof fn a_concern_rules_out_yes(concern: Concern, complaint: Complaint, job: Job) {
-  require is_deserved(concern, complaint, job)
-  claim verdict_due(complaint, job) != :yes
-}

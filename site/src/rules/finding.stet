@@ -10,6 +10,8 @@ import ./job { Job }
 import ./length { Quarters, Sixteenths }
 import ./spread { Spread, has_room }
 
+part proofs/finding
+
 // `offer` is a smaller change that can be made, if the trouble is the size of this one.
 pub type Finding {
   pub readonly complaint: Complaint,
@@ -88,7 +90,7 @@ fn largest_possible(complaint: Complaint, job: Job) -> Quarters? {
 
   var smaller = copy complaint
   for quarters in reverse 1..complaint.quarters {
-    invariant identical(smaller, Complaint { ..complaint, quarters: smaller.quarters })
+    // It counts down, so the first change that will do is the largest.
     invariant every larger: Quarters {
       if quarters <= larger < complaint.quarters { not can_offer(larger, complaint, job) }
     }
@@ -96,44 +98,8 @@ fn largest_possible(complaint: Complaint, job: Job) -> Quarters? {
     smaller.quarters = quarters
     concerns = concerns_about(smaller, job)
     proof concerns_decide(concerns, smaller, job)
-    prove can_offer(quarters, complaint, job)
-      == (can_be_pinned(concerns) and not concerns.any(is_about_size))
     if can_be_pinned(concerns) and not concerns.any(is_about_size) { return quarters }
   }
 
   none
-}
-
-proof fn concerns_decide(concerns: [Concern], complaint: Complaint, job: Job) {
-  require are_the_concerns(concerns, complaint, job)
-  claim verdict_on(concerns) == verdict_due(complaint, job)
-  claim can_be_pinned(concerns) == gets_pins(complaint, job)
-  claim concerns.any(is_about_size) == is_too_large(complaint, job)
-
-  deserved.room_needs_cloth(complaint)
-  prove every concern in concerns { deserved.is_deserved(concern, complaint, job) }
-  prove deserved.fits(complaint) or concerns.has(deserved.why_it_does_not_fit(complaint))
-  prove concerns.has(:needle_holes) == deserved.is_deserved(:needle_holes, complaint, job)
-  prove concerns.has(:near_buttonholes) == deserved.is_deserved(:near_buttonholes, complaint, job)
-  prove concerns.has(:may_show_marks) == deserved.is_deserved(:may_show_marks, complaint, job)
-  prove concerns.has(:specialist_cloth) == deserved.is_deserved(:specialist_cloth, complaint, job)
-  prove every question: Question {
-    concerns.has(:unanswered(question)) == deserved.is_open(question, complaint, job)
-  }
-
-  prove every question: Question {
-    concerns.has(:unsure(question)) == deserved.is_unsure(question, complaint, job)
-  }
-
-  prove every other in job.complaints() {
-    if deserved.swings(complaint, other) { concerns.has(:swings_against(other.zone)) }
-  }
-
-  prove every concern in concerns { verdict_due(complaint, job) != :yes } by {
-    deserved.a_concern_rules_out_yes(concern, complaint, job)
-  }
-
-  prove concerns.any(concern => concern.verdict == :no) == (verdict_due(complaint, job) == :no)
-  if concerns.first() is some(first) { deserved.a_concern_rules_out_yes(first, complaint, job) }
-  prove concerns.is_empty() == (verdict_due(complaint, job) == :yes)
 }

@@ -56,7 +56,12 @@ pub fn random_complaint(zone: Zone, edit rng: random.Rng) -> Complaint {
   var complaint = loose(zone, 1 + mostly_below(6, max_quarters, edit rng))
   if rng.below(4) > 0 { complaint.direction = :let_out }
   for spot in zone.spots(:let_out) {
-    fold = if is_hem(spot.seam) { 4 * mostly_below(10, 29, edit rng) } else { 2 * mostly_below(9, 25, edit rng) }
+    fold = if is_hem(spot.seam) {
+      4 * mostly_below(10, 29, edit rng)
+    } else {
+      2 * mostly_below(9, 25, edit rng)
+    }
+
     match rng.below(8) {
       0 => continue
       1 => complaint.readings[spot] = :hidden

@@ -20,41 +20,52 @@ It's written in Stet, whose pages are experimental. It has only been tried in Ch
 ## Open questions for the owner
 
 - **No tailor has checked the tailoring.** The brief gives no numbers, so the limits below, the follow-on work and the sample prices are our own. They're in `garment.stet`, `concern.stet` and `work.stet`, in site/src/rules. The proofs show that the page keeps to them, and not that they're good tailoring.
+- A change that goes over 2" against its neighbor's is sent to the tailor even if the neighbor's is a no, and so won't be made. Should it be a yes? Marking the neighbor "Fits" lifts the question.
 - Lengths are in inches and prices in dollars, with no tax. Does any shop need others?
 
 ## The rules that it keeps
 
-These are proved for every input.
+### Proved
 
-- **No seam is let out beyond its spare cloth.** It's only let out where it has been measured, and it always keeps 3/8" folded inside, or 1/2" for a hem (`spread.stet`).
+These hold for every interview and price list.
+
+- **No seam is let out beyond its spare cloth.** It's only let out where it has been measured, and it then keeps 3/8" folded inside, or 1/2" for a hem (`spread.stet`).
 - No pin moves a seam past its limit in the table below (`spread.stet`).
 - **Left and right seams change equally.** Only the center back and a skirt's or dress's hem are pinned alone (`spread.stet`).
-- **The seam changes add up exactly to the promised change,** around the body or on each arm or leg (`spread.stet`). A complaint that gets a yes always has those pins, and one that gets a no has none (`finding.stet`).
+- **The seam changes add up exactly to the promised change,** around the body or on each arm, leg or hem (`spread.stet`). A complaint that gets a yes always has those pins, and one that gets a no has none (`finding.stet`).
 - **Shared work is charged once.** A piece of work is on the quote once if any pinned change needs it, and otherwise not at all. It's at the listed price, and the total is the sum of the charges (`quote.stet`, `plan.stet`).
 - Each change sets off just the work that's listed below. So lining work is only charged for a lined garment, and opening the lining is always charged when a seam of one is pinned, other than a hem (`work.stet`).
-- Each complaint about the garment is taken up once, as it was entered, and the questions are just those listed below (`job.stet`).
-- Each complaint gets the answer that's set out below, with all the reasons that are true and no others (`deserved.stet`, `plan.stet`).
-- A no for want of cloth means that no pins at all could make the change. Nobody is sent to the tailor over the size of a change that some pins could make within the limits and the measured cloth (`fairness.stet`).
+- Each complaint about the garment is answered once, as it was recorded, and the questions are just those listed below (`job.stet`, `plan.stet`).
+- Each complaint gets the yes, no or ask that's set out below, for all the reasons that are true and no others (`concern.stet`, `finding.stet`, `plan.stet`).
+- A no for want of cloth means that no equal pins in that zone's seams could make the change, whatever the unknown folds hold. "It would need recutting" means that none could within the limits. And if some could with only the measured cloth, neither the cloth nor the limits hold the change up (`fairness.stet`).
 - If a change is too large, the offer is the largest smaller one that can be pinned with what has been measured, and doesn't go too far against a neighbor (`finding.stet`).
-- The whole job is a yes only if every complaint is (`plan.stet`).
-- A new ticket's number is higher than any that its book has given before (`book.stet`).
+- The whole job has an answer once every complaint has one. It's a yes if all of them are, a no if any is, and otherwise a question for the tailor (`plan.stet`).
+- A new ticket records every price, and the answers and total that were given. Its number is higher than any that its book has given before. Adding, replacing or removing a ticket leaves the others alone (`book.stet`).
 
-These are only tested.
+### Where the proofs stop
 
-- That the cheapest seams are chosen.
-- All that the page itself does: taking down the answers, showing the figures and the diagram, saving and the printout's contents. No real printer has been tried.
+- The claims take their figures from `rulebook.stet` and `deserved.stet`, which repeat the rules below without reading the code's tables. To change a rule, change the code, those files and this README. Only a reader can check that the README agrees with them.
+- `fairness.stet` covers the folds that the page offers, which are eighths of an inch for a seam and quarters for a hem. That it offers no others is tested. With finer ones, an arm or a thigh could be refused a quarter inch that it has cloth for.
+- They're about plans that get finished. That planning never panics is only tested. Its sums and indexes, and that a change which can be pinned has some choice of seams, are checked as it runs.
+- They end at the plan and the book, and say nothing about what's drawn or saved. If the browser loses a save, its ticket is lost and its number can be given again. The page warns when storage is full, but not if two tabs save within a few milliseconds of each other.
+
+### Only tested
+
+- That the cheapest seams are chosen. Whole jobs at random prices are compared with a plain search of every way to pin them. That search also checks the answers and offers in all sixteen zones (`search.tests`).
+- That seams share a change in proportion to their room.
+- All that the page itself does: taking down the answers, writing lengths, wording the answer, showing the figures and the diagram, calling a quote an estimate, saying what it leaves out, saving, revising and the printout's contents. No real printer has been tried.
 
 ## How it decides
 
 - Changes are asked for in quarter inches, up to 6". Pins are placed to a sixteenth. A seam joins two pieces, so moving it 1/8" changes the fit by 1/4".
 - Each seam has a limit beyond which the garment loses its shape. Darts are only taken in.
 - It always asks about the material and the lining. It asks about vents for any hips, and for a skirt's or dress's length; the zipper for a skirt's or dress's bust, waist or hips; the cuffs for a sleeve's length; and the hems for a leg's length.
-- Of the sets of seams that have room, it takes the cheapest for the whole job, and shares the change among them in proportion to their room.
+- Of the sets of seams that have room, it takes the cheapest for the whole job, and shares the change among them in whole quarter inches. Each share is within a quarter inch of its proportion of the room.
 - It's a **no** if the cloth would fall short however deep the unknown folds were, or if leather would be let out.
-- It's **ask the tailor** if the change is past the seams' limits or depends on a seam that can't be reached. So is a change of over 1/2" beside working buttonholes, and one that goes over 2" against its neighbor's. So are letting out silk, satin or velvet, any other work on leather or beading, and any "Not sure".
+- It's **ask the tailor** if the change is past the seams' limits or depends on a seam that can't be reached. So is a change of over 1/2" beside working buttonholes, and one that goes over 2" against its neighbor's: one zone is let out and the next one up or down the body is taken in, by over 2" between them. So are letting out silk, satin or velvet, any other work on leather or beading, and any "Not sure".
 - Otherwise it's a **yes**. Only a no can come before all the questions that matter have been answered. Measuring can stop once there's enough cloth, though measuring the rest may find a cheaper seam.
 - A quote covers only the changes that are pinned, and says which it leaves out. It's an estimate if anything is waiting for the tailor.
-- A ticket keeps its prices, even when it's revised. Its pins are worked out again when it's opened, so a change to the tailoring rules reaches old tickets. If two tabs revise one ticket, the later save wins.
+- A ticket keeps its prices, even when it's revised. Its pins are worked out again when it's opened, so a change to the tailoring rules reaches old tickets. Tickets from the page's first version saved only the shop's own prices, so a change to the sample prices reaches those. If two tabs revise one ticket, the later save wins.
 
 ### How far a line of stitches may move
 
@@ -89,7 +100,7 @@ Each seam or hem that's pinned is resewn. These go with it.
 
 ## The code
 
-In site/src, `rules/` has the rules, with no state or views. `counter.stet`, `shop.stet` and `screens.stet` have the state. `words/` has the sentences, `drawing/` the diagram, and `views/` the rest of the page.
+In site/src, `rules/` has the rules, with no state or views. There, `rulebook.stet`, `deserved.stet`, `fairness.stet` and `proofs/` only serve claims and tests. The page mustn't call them, or one slip would change both a rule and its check. `counter.stet`, `shop.stet` and `screens.stet` have the state. `words/` has the sentences, `drawing/` the diagram, and `views/` the rest of the page.
 
 It uses Stet's look, icons, tabs, dialog, toasts and data_table. These parts were left:
 

@@ -79,3 +79,10 @@ test "the left pins are on the left, and lean the other way from the right ones"
   expect tab.attribute(css("[data-side=right] .line"), "transform")
     == "translate(126 124) rotate(-17) scale(1 1)"
 }
+
+test "a skirt's side zipper stays at its side" {
+  tab = open_tab("/")
+  click_each(tab, ["Skirt", "Hips: Too loose", "Side zipper"])
+  (mat, zipper) = (tab.bounding_box(css(".diagram svg")), tab.bounding_box(css(".diagram .detail")))
+  expect zipper.x + zipper.width < mat.x + mat.width / 2.0
+}

@@ -1,5 +1,6 @@
-import test_tabs { BrowserTab, css, open_tab }
+import test_tabs { BoundingBox, BrowserTab, css, open_tab }
 import ../clerk { click_each, let_out_waist, shown }
+import ../rules/feature { Feature, Question, choices, matters }
 import ../rules/garment { Garment, Seam, shape_limit }
 import ../words/interview_words { complaint_label }
 
@@ -85,4 +86,42 @@ test "a skirt's side zipper stays at its side" {
   click_each(tab, ["Skirt", "Hips: Too loose", "Side zipper"])
   (mat, zipper) = (tab.bounding_box(css(".diagram svg")), tab.bounding_box(css(".diagram .detail")))
   expect zipper.x + zipper.width < mat.x + mat.width / 2.0
+}
+
+type Position = center_back | left_side | both_sides | astray
+
+table proper_position(feature: Feature) -> Position? {
+  :center_vent or :back_zipper => :center_back
+  :side_zipper                 => :left_side
+  :side_vents or :cuff_buttons or :buttonholes or :cuffed_hems => :both_sides
+  _                            => none
+}
+
+fn position_on(mat: BoundingBox, detail: BoundingBox) -> Position {
+  is_narrow = detail.width < mat.width / 10.0
+  off_center = (detail.x + detail.width / 2.0 - mat.x) / mat.width - 0.5
+  if is_narrow and off_center.abs() < 0.02 { return :center_back }
+  if is_narrow and -0.3 < off_center < -0.1 { return :left_side }
+  if off_center.abs() < 0.001 { :both_sides } else { :astray }
+}
+
+test "every vent, zipper and cuff is drawn where the garment has it" {
+  set_time_limit(120s)
+  garment = each(Garment.all)
+  tab = open_tab("/")
+  tab.click(garment.label)
+  for zone in garment.zones() {
+    tab.click("{zone.label}: {complaint_label(zone.measure, :take_in)}")
+  }
+
+  for question in Question.all.filter(it => garment.zones().any(zone => matters(it, zone))) {
+    for feature in choices(question) {
+      position = proper_position(feature) else continue
+      tab.click(feature.label)
+      (mat, detail) =
+        (tab.bounding_box(css(".diagram svg")), tab.bounding_box(css(".diagram .detail")))
+      expect position_on(mat, detail) == position
+      tab.click(choices(question)[0].label)
+    }
+  }
 }

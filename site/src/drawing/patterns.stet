@@ -45,7 +45,7 @@ pub table detail_of(garment: Garment, feature: Feature) -> Str? {
   :skirt    | :center_vent  => "M0 332V262L12 273V332"
   :skirt    | :side_vents   => "M125 332L127 262M-125 332L-127 262"
   :skirt    | :back_zipper  => "M-4 46V160H4V46"
-  :skirt    | :side_zipper  => "M-98 46Q120 100 127 160H-119Q112 100 -90 46"
+  :skirt    | :side_zipper  => "M-98 46Q-120 100 -127 160H-119Q-112 100 -90 46"
   :dress    | :center_vent  => "M0 340V286L11 296V340"
   :dress    | :side_vents   => "M125 340L115 282M-125 340L-115 282"
   :dress    | :back_zipper  => "M-4 35V222H4V35"

@@ -121,3 +121,32 @@ test "the tailor finds a question even on a ticket that's partly a no, and it do
   expect listed(tab)
     == ["3 | Cy | Jacket: waist and upper arms | Ask the tailor No | Not priced", bea]
 }
+
+const revised_ada = "Ada | Jacket: chest and waist | Yes | $40.00"
+
+test "undoing a removal doesn't erase a revision that was saved meanwhile" {
+  tab = two_tickets()
+  click_each(tab, ["Ada, ticket 1", "Revise", "Chest: Too loose"])
+  go_to(tab, "Tickets")
+  click_each(tab, ["Ada, ticket 1", "Remove"])
+  go_to(tab, "Counter")
+  click_each(tab, ["Update ticket 1", "Close", "Undo"])
+  go_to(tab, "Tickets")
+  expect listed(tab) == ["3 | Ada | Jacket: waist | Yes | $30.00", bea, "1 | {revised_ada}"]
+}
+
+test "a revision doesn't erase another customer's ticket that has since been given its number" {
+  (first, second) = (open_tab("/"), open_tab("/"))
+  take_in_waist(first)
+  first.type("Customer's name", "Ada")
+  first.set_storage_full(true)
+  click_each(first, ["Write the ticket", "Revise"])
+  first.set_storage_full(false)
+  first.click("Chest: Too loose")
+  first.reload()
+  take_in_waist(second)
+  write_ticket(second, "Cy")
+  first.click("Update ticket 1")
+  go_to(second, "Tickets")
+  expect listed(second) == ["2 | {revised_ada}", "1 | Cy | Jacket: waist | Yes | $30.00"]
+}

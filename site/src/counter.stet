@@ -14,7 +14,8 @@ import ./screens
 import ./shop
 
 // A ticket that's brought back to the counter keeps its number, its date and its prices.
-data Original is Json { number: Int, written: Moment, prices: Prices }
+// `seen` is the ticket as it then was, which earlier versions of the page didn't record.
+data Original is Json { number: Int, written: Moment, prices: Prices, seen: Ticket? = none }
 
 data Draft is Json {
   job: Job = Job {},
@@ -64,7 +65,7 @@ pub fn write_ticket() {
   if not @has_answer { return }
   ticket = Ticket(@saved.value.original?.written else Clock.now(), @customer, @job, @prices)
   if @revised_number is some(number) {
-    shop.put_ticket(number, ticket)
+    shop.put_ticket(number, ticket, @saved.value.original?.seen)
     screens.show_ticket(number)
   } else {
     screens.show_ticket(shop.add_ticket(ticket))
@@ -74,7 +75,7 @@ pub fn write_ticket() {
 }
 
 pub fn revise(number: Int, ticket: Ticket) {
-  original = Original { number, written: ticket.written, prices: ticket.prices }
+  original = Original { number, written: ticket.written, prices: ticket.prices, seen: ticket }
   put_on_counter(Draft { job: ticket.job, customer: ticket.customer, original })
   screens.close_ticket()
   screens.show(:counter)

@@ -17,13 +17,15 @@ pub fn reset_prices() { @saved_prices.set(Prices {}) }
 
 pub fn add_ticket(ticket: Ticket) -> Int { @saved_book.change(it => it.add(ticket)) }
 
-pub fn put_ticket(number: Int, ticket: Ticket) { @saved_book.change(it => it.put(number, ticket)) }
+pub fn put_ticket(number: Int, ticket: Ticket, seen: Ticket?) {
+  @saved_book.change(it => it.put(number, ticket, seen))
+}
 
 pub action remove_ticket(number: Int) {
   overlap if running
 
   ticket = @saved_book.change(it => it.remove(number)) else return
   if await toasts.show_with_button("Ticket {number} was removed.", "Undo") {
-    put_ticket(number, ticket)
+    put_ticket(number, ticket, none)
   }
 }

@@ -44,6 +44,10 @@ pub type Book { pub readonly tickets: Map<Int, Ticket> = Map(), last_number: Int
   claim every number, _ in @tickets { number <= @last_number }
   // It never forgets a number that it has given, even in a method that's added later.
   claim every method { @last_number >= old @last_number }
+  // Only these two can take a ticket out, and each says which.
+  claim every method except [put, remove] {
+    every number, ticket in old @tickets { identical(@tickets.get(number), some(ticket)) }
+  }
 
 pub Book is Json
 
@@ -56,13 +60,19 @@ pub fn Book.add(edit self, ticket: Ticket) -> Int {
   claim identical(@tickets.get(result), some(ticket))
     and keeps_others(result, old @tickets, @tickets)
 
-  number = @last_number + 1
-  @put(number, ticket)
-  number
+  @last_number += 1
+  @tickets[@last_number] = ticket
+  @last_number
 }
 
-// Replaces a ticket, or puts back one that was removed.
-pub fn Book.put(edit self, number: Int, ticket: Ticket) {
+// Replaces a ticket, or puts back one that was removed. `seen` is what the clerk last saw under its
+// number.
+pub fn Book.put(edit self, number: Int, ticket: Ticket, seen: Ticket?) {
+  // No ticket is lost but the one that the clerk meant to replace.
+  claim every at, earlier in old @tickets {
+    (at == number and seen == earlier) or identical(@tickets.get(at), some(earlier))
+  }
+
   claim identical(@tickets.get(number), some(ticket))
     and keeps_others(number, old @tickets, @tickets)
 
@@ -90,6 +100,6 @@ test "a removed ticket's number isn't given again" {
   expect book.add(ticket) == 1
   expect book.add(ticket) == 2
   expect book.remove(2) == ticket
-  book.put(1, ticket)
+  book.put(1, ticket, ticket)
   expect book.add(ticket) == 3
 }

@@ -40,7 +40,7 @@ These hold for every interview and price list.
 - A no for want of cloth means that no equal pins in that zone's seams could make the change, whatever the unknown folds hold. "It would need recutting" means that none could within the limits. And if some could with only the measured cloth, neither the cloth nor the limits hold the change up (`fairness.stet`).
 - If a change is too large, the offer is the largest smaller one that can be pinned with what has been measured, and doesn't go too far against a neighbor (`finding.stet`).
 - The whole job has an answer once every complaint has one. It's a yes if all of them are, a no if any is, and otherwise a question for the tailor (`plan.stet`).
-- A new ticket records every price, and the answers and total that were given. Its number is higher than any that its book has given before. Adding, replacing or removing a ticket leaves the others alone (`book.stet`).
+- A new ticket records every price, and the answers and total that were given. Its number is higher than any that its book has given before. Adding, replacing or removing a ticket leaves the others alone, and a ticket is only replaced if it's still the one that the clerk saw (`book.stet`). Remembering which one they saw is only tested.
 
 ### Where the proofs stop
 
@@ -65,7 +65,8 @@ These hold for every interview and price list.
 - It's **ask the tailor** if the change is past the seams' limits or depends on a seam that can't be reached. So is a change of over 1/2" beside working buttonholes, and one that goes over 2" against its neighbor's: one zone is let out and the next one up or down the body is taken in, by over 2" between them. So are letting out silk, satin or velvet, any other work on leather or beading, and any "Not sure".
 - Otherwise it's a **yes**. Only a no can come before all the questions that matter have been answered. Measuring can stop once there's enough cloth, though measuring the rest may find a cheaper seam.
 - A quote covers only the changes that are pinned, and says which it leaves out. It's an estimate if anything is waiting for the tailor.
-- A ticket keeps its prices, even when it's revised. Its pins are worked out again when it's opened, so a change to the tailoring rules reaches old tickets. Tickets from the page's first version saved only the shop's own prices, so a change to the sample prices reaches those. If two tabs revise one ticket, the later save wins.
+- A ticket keeps its prices, even when it's revised. Its pins are worked out again when it's opened, so a change to the tailoring rules reaches old tickets. Tickets from the page's first version saved only the shop's own prices, so a change to the sample prices reaches those.
+- If a ticket has changed since a revision of it began, or its number is in use when its removal is undone, both tickets are kept. The later one gets a new number, and the clerk is told.
 
 ### How far a line of stitches may move
 

@@ -64,13 +64,13 @@ pub fn set_customer(changed: Customer) { @saved.change(it => it.customer = chang
 pub fn write_ticket() {
   if not @has_answer { return }
   ticket = Ticket(@saved.value.original?.written else Clock.now(), @customer, @job, @prices)
-  if @revised_number is some(number) {
-    shop.put_ticket(number, ticket, @saved.value.original?.seen)
-    screens.show_ticket(number)
+  number = if @saved.value.original is some(original) {
+    shop.put_ticket(original.number, ticket, original.seen)
   } else {
-    screens.show_ticket(shop.add_ticket(ticket))
+    shop.add_ticket(ticket)
   }
 
+  screens.show_ticket(number)
   @saved.set(Draft {})
 }
 

@@ -17,8 +17,17 @@ pub fn reset_prices() { @saved_prices.set(Prices {}) }
 
 pub fn add_ticket(ticket: Ticket) -> Int { @saved_book.change(it => it.add(ticket)) }
 
-pub fn put_ticket(number: Int, ticket: Ticket, seen: Ticket?) {
-  @saved_book.change(it => it.put(number, ticket, seen))
+pub fn put_ticket(number: Int, ticket: Ticket, seen: Ticket?) -> Int {
+  given = @saved_book.change(it => it.put(number, ticket, seen))
+  if given != number {
+    toasts.show(
+      "Ticket {number} has changed meanwhile, so this one is now ticket {given}. Check them both.",
+      kind: :warning,
+      duration: 0s,
+    )
+  }
+
+  given
 }
 
 pub action remove_ticket(number: Int) {
@@ -26,6 +35,6 @@ pub action remove_ticket(number: Int) {
 
   ticket = @saved_book.change(it => it.remove(number)) else return
   if await toasts.show_with_button("Ticket {number} was removed.", "Undo") {
-    put_ticket(number, ticket, none)
+    _ = put_ticket(number, ticket, none)
   }
 }

@@ -65,19 +65,23 @@ pub fn Book.add(edit self, ticket: Ticket) -> Int {
   @last_number
 }
 
-// Replaces a ticket, or puts back one that was removed. `seen` is what the clerk last saw under its
-// number.
-pub fn Book.put(edit self, number: Int, ticket: Ticket, seen: Ticket?) {
+// Replaces a ticket, or puts back one that was removed, and returns its number. `seen` is what the
+// clerk last saw under `number`. If something else is there now, this ticket gets a new number.
+pub fn Book.put(edit self, number: Int, ticket: Ticket, seen: Ticket?) -> Int {
   // No ticket is lost but the one that the clerk meant to replace.
   claim every at, earlier in old @tickets {
     (at == number and seen == earlier) or identical(@tickets.get(at), some(earlier))
   }
 
-  claim identical(@tickets.get(number), some(ticket))
-    and keeps_others(number, old @tickets, @tickets)
+  spec found = (old @tickets).get(number)
+  claim if found is none or found == seen { result == number } else { result > old @last_number }
+  claim identical(@tickets.get(result), some(ticket))
+    and keeps_others(result, old @tickets, @tickets)
 
+  if @tickets.get(number) is some(current) and seen != current { return @add(ticket) }
   @tickets[number] = ticket
   @last_number = max(@last_number, number)
+  number
 }
 
 pub fn Book.remove(edit self, number: Int) -> Ticket? {
@@ -100,6 +104,6 @@ test "a removed ticket's number isn't given again" {
   expect book.add(ticket) == 1
   expect book.add(ticket) == 2
   expect book.remove(2) == ticket
-  book.put(1, ticket, ticket)
+  expect book.put(1, ticket, ticket) == 1
   expect book.add(ticket) == 3
 }

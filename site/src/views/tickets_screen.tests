@@ -83,7 +83,7 @@ test "a revised ticket keeps its number and its prices, and the next customer ge
   ]
 }
 
-test "if two tabs revise a ticket, the later save wins, and no other ticket is lost" {
+test "if two tabs revise a ticket, both revisions are kept, and the later clerk is told" {
   first = two_tickets()
   second = open_tab("/")
   go_to(second, "Tickets")
@@ -91,13 +91,27 @@ test "if two tabs revise a ticket, the later save wins, and no other ticket is l
   click_each(second, ["Ada, ticket 1", "Revise", "No lining", "Update ticket 1", "Close"])
   take_in_waist(second)
   write_ticket(second, "Cy")
-  click_each(first, ["Update ticket 1", "Close"])
+  first.click("Update ticket 1")
+  expect shown(first, ".ticket h2") == ["No. 4 · Ada", "Yes"]
+  expect first.screen().contains("Ticket 1 has changed meanwhile, so this one is now ticket 4.")
   go_to(second, "Tickets")
   expect listed(second) == [
+    "4 | Ada | Jacket: chest and waist | Yes | $40.00",
     "3 | Cy | Jacket: waist | Yes | $30.00",
     bea,
-    "1 | Ada | Jacket: chest and waist | Yes | $40.00",
+    "1 | Ada | Jacket: waist | Yes | $18.00",
   ]
+}
+
+test "a revision keeps its number through a reload, and through other tabs' saves" {
+  tab = two_tickets()
+  click_each(tab, ["Bea, ticket 2", "Revise"])
+  other = open_tab("/")
+  take_in_waist(other)
+  write_ticket(other, "Cy")
+  if each(false, true) { tab.reload() }
+  tab.click("Update ticket 2")
+  expect shown(tab, ".ticket h2") == ["No. 2 · Bea", "Ask the tailor"]
 }
 
 test "a revision that's given up leaves the ticket alone" {

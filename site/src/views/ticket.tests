@@ -82,3 +82,11 @@ test "a ticket that's revised days later keeps its date" {
   tab.click("Update ticket 1")
   expect shown(tab, ".ticket .facts span") == facts
 }
+
+test "an interview stays on the counter if its ticket couldn't be saved" {
+  tab = open_tab("/")
+  take_in_waist(tab)
+  tab.set_storage_full(true)
+  write_ticket(tab, "Ada")
+  expect headline(tab) == "Yes"
+}

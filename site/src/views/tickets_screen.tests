@@ -164,3 +164,44 @@ test "a revision doesn't erase another customer's ticket that has since been giv
   go_to(second, "Tickets")
   expect listed(second) == ["2 | {revised_ada}", "1 | Cy | Jacket: waist | Yes | $30.00"]
 }
+
+type Sequel = nothing | another_try | reload | other_tab_saves
+
+test "whatever follows a failed save, the work can be filed from the counter, and just once" {
+  (is_revision, sequel) = (each(false, true), each(Sequel.all))
+  tab = open_tab("/")
+  take_in_waist(tab)
+  if is_revision { click_each(tab, ["Write the ticket", "Revise"]) }
+  tab.click("Chest: Too loose")
+  tab.type("Customer's name", "Ada")
+  tab.set_storage_full(true)
+  file_ada(tab)
+  if sequel == :another_try { file_ada(tab) }
+  tab.set_storage_full(false)
+  if sequel == :other_tab_saves {
+    other = open_tab("/")
+    take_in_waist(other)
+    write_ticket(other, "Cy")
+  }
+
+  if sequel is :reload | :other_tab_saves { tab.reload() }
+  file_ada(tab)
+  expect not tab.is_visible("Customer's name")
+
+  tailor = open_tab("/")
+  go_to(tailor, "Tickets")
+  cy = "Cy | Jacket: waist | Yes | $30.00"
+  expected: List<Text> = match sequel {
+    :other_tab_saves if is_revision => ["2 | {cy}", "1 | {revised_ada}"]
+    :other_tab_saves => ["2 | {revised_ada}", "1 | {cy}"]
+    else => ["1 | {revised_ada}"]
+  }
+
+  expect listed(tailor) == expected
+}
+
+fn file_ada(tab: BrowserTab) {
+  expect tab.is_visible("Customer's name") and tab.value("Customer's name") == "Ada"
+  tab.press_in("Customer's name", "enter")
+  tab.click("Close")
+}

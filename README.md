@@ -47,7 +47,7 @@ These hold for every interview and price list.
 - The claims take their figures from `rulebook.stet` and `deserved.stet`, which repeat the rules below without reading the code's tables. To change a rule, change the code, those files and this README. Only a reader can check that the README agrees with them.
 - `fairness.stet` covers the folds that the page offers, which are eighths of an inch for a seam and quarters for a hem. That it offers no others is tested. With finer ones, an arm or a thigh could be refused a quarter inch that it has cloth for.
 - They're about plans that get finished. That planning never panics is only tested. Its sums and indexes, and that a change which can be pinned has some choice of seams, are checked as it runs.
-- They end at the plan and the book, and say nothing about what's drawn or saved. If the browser loses a save, its ticket is lost and its number can be given again. The page warns when storage is full, but not if two tabs save within a few milliseconds of each other.
+- They end at the plan and the book, and say nothing about what's drawn or saved. If a save fails, the page warns and keeps the interview on the counter, but that ticket's number can be given again. If two tabs save within a few milliseconds of each other, both give the same number, and one ticket is lost with no warning.
 
 ### Only tested
 

@@ -17,6 +17,10 @@ import ./shop
 // `seen` is the ticket as it then was, which earlier versions of the page didn't record.
 data Original is Json { number: Int, written: Moment, prices: Prices, seen: Ticket? = none }
 
+fn Original.new(number: Int, ticket: Ticket) -> Original {
+  Original { number, written: ticket.written, prices: ticket.prices, seen: ticket }
+}
+
 data Draft is Json {
   job: Job = Job {},
   customer: Customer = Customer {},
@@ -60,7 +64,7 @@ pub fn set_reading(zone: Zone, spot: Spot, reading: Reading?) {
 
 pub fn set_customer(changed: Customer) { @saved.change(it => it.customer = changed) }
 
-// Files the interview, and clears the counter for the next customer.
+// Files the interview, and once that's saved, clears the counter for the next customer.
 pub fn write_ticket() {
   if not @has_answer { return }
   ticket = Ticket(@saved.value.original?.written else Clock.now(), @customer, @job, @prices)
@@ -71,11 +75,16 @@ pub fn write_ticket() {
   }
 
   screens.show_ticket(number)
-  @saved.set(Draft {})
+  if shop.are_tickets_saved {
+    @saved.set(Draft {})
+  } else if @revised_number != number {
+    // The next try mustn't make a second ticket.
+    @saved.change(it => it.original = Original(number, ticket))
+  }
 }
 
 pub fn revise(number: Int, ticket: Ticket) {
-  original = Original { number, written: ticket.written, prices: ticket.prices, seen: ticket }
+  original = Original(number, ticket)
   put_on_counter(Draft { job: ticket.job, customer: ticket.customer, original })
   screens.close_ticket()
   screens.show(:counter)

@@ -70,15 +70,19 @@ pub fn Book.add(edit self, ticket: Ticket) -> Int {
 pub fn Book.put(edit self, number: Int, ticket: Ticket, seen: Ticket?) -> Int {
   // No ticket is lost but the one that the clerk meant to replace.
   claim every at, earlier in old @tickets {
-    (at == number and seen == earlier) or identical(@tickets.get(at), some(earlier))
+    (at == number and seen == earlier) or @tickets.get(at) == earlier
   }
 
   spec found = (old @tickets).get(number)
-  claim if found is none or found == seen { result == number } else { result > old @last_number }
+  spec is_own = found is none or found == seen or found == ticket
+  claim if is_own { result == number } else { result > old @last_number }
   claim identical(@tickets.get(result), some(ticket))
     and keeps_others(result, old @tickets, @tickets)
 
-  if @tickets.get(number) is some(current) and seen != current { return @add(ticket) }
+  if @tickets.get(number) is some(current) and seen != current and ticket != current {
+    return @add(ticket)
+  }
+
   @tickets[number] = ticket
   @last_number = max(@last_number, number)
   number

@@ -10,5 +10,5 @@ h2, .facts, .note { overflow-wrap: anywhere; }
 
 @media print {
   .ticket { width: 100%; zoom: 0.8; }
-  .buttons { display: none; }
+  .buttons, .unsaved { display: none; }
 }

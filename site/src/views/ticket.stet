@@ -40,6 +40,12 @@ pub view TicketDialog(number: Int, ticket: Ticket) {
         <button autofocus on.click={screens.close_ticket()}>"Close"</button>
       </div>
     </div>
+    if not shop.are_tickets_saved {
+      <p class="alert danger unsaved" role="alert">
+        "The latest tickets aren't saved, so print this one. Then reload the page, remove some old "
+        "tickets to make room, and file it again from the counter."
+      </p>
+    }
     <Sheet ticket={ticket}/>
   </dialog.Dialog>
 }

@@ -59,6 +59,11 @@ test "the clerk is told if a ticket couldn't be saved, and can still print it" {
   tab.set_storage_full(true)
   tab.click("Write the ticket")
   expect tab.screen().contains("couldn't be saved") and tab.is_visible("Print")
+  expect tab.has_text(css(".ticket"), "The latest tickets aren't saved")
+
+  tab.set_storage_full(false)
+  click_each(tab, ["Close", "Update ticket 1"])
+  expect not tab.has_text(css(".ticket"), "The latest tickets aren't saved")
 }
 
 test "a printed ticket has neither its buttons nor the page behind it" {

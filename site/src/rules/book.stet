@@ -79,10 +79,8 @@ pub fn Book.put(edit self, number: Int, ticket: Ticket, seen: Ticket?) -> Int {
   claim identical(@tickets.get(result), some(ticket))
     and keeps_others(result, old @tickets, @tickets)
 
-  if @tickets.get(number) is some(current) and seen != current and ticket != current {
-    return @add(ticket)
-  }
-
+  current: read Ticket? = @tickets.get(number)
+  if current is not none and current != seen and current != ticket { return @add(ticket) }
   @tickets[number] = ticket
   @last_number = max(@last_number, number)
   number

@@ -46,3 +46,12 @@ test "the interview still works if the browser can't save it" {
   take_in_waist(tab)
   expect headline(tab) == "Yes"
 }
+
+test "a customer who leaves after a change of garment can be cleared from the counter" {
+  tab = open_tab("/")
+  take_in_waist(tab)
+  tab.type("Phone", "555 0142")
+  click_each(tab, ["Dress", "Start over"])
+  take_in_waist(tab)
+  expect tab.value("Phone") == ""
+}

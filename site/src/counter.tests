@@ -1,5 +1,5 @@
-import test_tabs { open_tab }
-import ./clerk { click_each, headline, let_out_waist, shown, take_in_waist }
+import test_tabs { open_tab, role, wait }
+import ./clerk { click_each, go_to, headline, let_out_waist, shown, take_in_waist }
 
 with test_tabs
 
@@ -54,4 +54,24 @@ test "a customer who leaves after a change of garment can be cleared from the co
   click_each(tab, ["Dress", "Start over"])
   take_in_waist(tab)
   expect tab.value("Phone") == ""
+}
+
+test "whatever clears the counter, anything that was typed there can be brought back" {
+  field = each("Customer's name", "Phone", "Note for the tailor")
+  clearing = each("Revise", "A jacket that won't button", "Start over")
+  tab = open_tab("/")
+  take_in_waist(tab)
+  click_each(tab, ["Write the ticket", "Close"])
+  take_in_waist(tab)
+  tab.type(field, "555")
+  tab.click("Dress")
+  wait(1m)
+
+  if clearing == "Revise" {
+    go_to(tab, "Tickets")
+    tab.click("No name, ticket 1")
+  }
+
+  click_each(tab, [clearing, role(:button, "Undo"), "Bust: Too loose"])
+  expect tab.value(field) == "555"
 }

@@ -27,11 +27,15 @@ data Draft is Json {
   original: Original? = none,
 }
 
+// A customer's details count even while their fields are hidden, as after a change of garment.
+fn Draft.is_blank(self) -> Bool { @job.entries.is_empty() and @customer == Customer {} }
+
 // Each tab has an interview of its own, which outlasts a reload.
 live saved = storage.slot("interview", Draft {}, area: :tab)
 
 pub live job = @saved.value.job
 pub live customer = @saved.value.customer
+pub live is_blank = @saved.value.is_blank()
 pub live revised_number = @saved.value.original?.number
 live prices = @saved.value.original?.prices else shop.prices
 pub live plan = Plan(@job, @prices)
@@ -98,7 +102,7 @@ action put_on_counter(next: Draft) {
   loop {
     outgoing = @saved.value
     @saved.set(incoming)
-    if outgoing.job.entries.is_empty() { return }
+    if outgoing.is_blank() { return }
     if not await toasts.show_with_button("The last interview was cleared.", "Undo") { return }
     incoming = outgoing
   }

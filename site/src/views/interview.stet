@@ -51,7 +51,7 @@ pub view Interview() {
       </Step>
       <Step title="Whose is it?"><TicketForm/></Step>
     }
-    if not counter.job.entries.is_empty() {
+    if not counter.is_blank {
       <button class="ghost start-over" on.click={counter.begin(Job {})}>"Start over"</button>
     }
   </div>

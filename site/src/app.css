@@ -22,6 +22,8 @@ h1 {
   font-size: 1.75rem;
 }
 
+.alert { margin-bottom: 1rem; }
+
 @media print {
   :global(body:has(dialog[open])) :is(.masthead, main) { display: none; }
 }

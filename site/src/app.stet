@@ -23,6 +23,18 @@ view Page() {
     </tabs.Tabs>
   </header>
   <main>
+    if shop.are_tickets_unreadable {
+      <p class="alert danger" role="alert">
+        "The saved tickets can't be read. Try reloading the page. Writing a ticket now would set "
+        "them aside, and start again at No. 1."
+      </p>
+    }
+    if shop.are_prices_unreadable {
+      <p class="alert danger" role="alert">
+        "The saved prices can't be read, so new quotes use the sample prices. Try reloading the "
+        "page, or enter yours again."
+      </p>
+    }
     <tabs.Panel id="screens">
       match screens.current {
         :counter => <CounterScreen/>

@@ -11,6 +11,8 @@ live saved_book = storage.slot("tickets", Book(), area: :unsent)  // This area o
 pub live prices = @saved_prices.value
 pub live tickets = @saved_book.value.tickets
 pub live are_tickets_saved = not @saved_book.has_failed
+pub live are_tickets_unreadable = @saved_book.is_unreadable
+pub live are_prices_unreadable = @saved_prices.is_unreadable
 
 pub fn set_price(work: Work, price: Price) { @saved_prices.change(it => it.own[work] = price) }
 

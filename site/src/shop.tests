@@ -8,6 +8,11 @@ test "tickets that can't be read aren't passed off as none" {
   tab.store(:unsent, "tickets", `{"tickets": [[1, {"writ`)
   go_to(tab, "Tickets")
   expect tab.screen().contains("The saved tickets can't be read")
+
+  go_to(tab, "Counter")
+  take_in_waist(tab)
+  write_ticket(tab, "Ada")
+  expect tab.stored(:unsent, "tickets.unread") == `{"tickets": [[1, {"writ`
 }
 
 test "each screen warns of anything of the shop's that can't be read, for as long as it can't" {

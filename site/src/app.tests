@@ -134,3 +134,12 @@ test "a fold's bar is split into what's kept, what's used and what's left" {
   expect tab.bounding_boxes(css(".bar span")).map(part => (part.width / sixteenth).round())
     == [6.0, 8.0, 2.0]
 }
+
+const round_down = "If a fold is between two sizes, choose the smaller."
+
+// Entered as 1 1/2", this hem would be let down 1", though it has only 7/8" to spare.
+test "a clerk who finds 1 3/8 inches in a hem is told to round it down" {
+  tab = open_tab("/")
+  click_each(tab, ["Skirt", "Length: Too short"])
+  expect tab.screen().contains(round_down)
+}

@@ -1,5 +1,7 @@
 import test_tabs { css, open_tab }
 import ./clerk { click_each, go_to, headline, let_out_waist, shown, take_in_waist }
+import ./rules/garment { Direction, Garment }
+import ./words/interview_words { complaint_label }
 
 with test_tabs
 
@@ -142,4 +144,16 @@ test "a clerk who finds 1 3/8 inches in a hem is told to round it down" {
   tab = open_tab("/")
   click_each(tab, ["Skirt", "Length: Too short"])
   expect tab.screen().contains(round_down)
+}
+
+test "wherever a fold is asked for, the clerk is told to round it down" {
+  garment = each(Garment.all)
+  tab = open_tab("/")
+  tab.click(garment.label)
+  for zone in garment.zones() {
+    for direction in [Direction.let_out, Direction.take_in] {
+      tab.click("{zone.label}: {complaint_label(zone.measure, direction)}")
+      expect tab.screen().contains(round_down) == (tab.count(css(".fold select")) > 0)
+    }
+  }
 }

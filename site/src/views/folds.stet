@@ -22,8 +22,8 @@ pub view HowToMeasure() {
     </svg>
     <figcaption>
       "Turn it inside out, and measure from the stitches to the cut edge of the narrower flap. "
-      "For a hem, measure from the fold. A seam has to keep {inches(Seam.side.must_keep)}, "
-      "and a hem {inches(Seam.hem.must_keep)}."
+      "For a hem, measure from the fold. If a fold is between two sizes, choose the smaller. "
+      "A seam has to keep {inches(Seam.side.must_keep)}, and a hem {inches(Seam.hem.must_keep)}."
     </figcaption>
   </figure>
 }

@@ -19,14 +19,18 @@ It's written in Stet, whose pages are experimental. It has only been tried in Ch
 
 ## Open questions for the owner
 
-- **No tailor has checked the tailoring.** The brief gives no numbers, so the limits below, the follow-on work and the sample prices are our own. They're in `garment.stet`, `concern.stet` and `work.stet`, in site/src/rules. The proofs show that the page keeps to them, and not that they're good tailoring.
-- **Only the outer cloth is measured.** A yes takes it that a lining or a waistband has as much to spare, or can be pieced at the quoted price. Should the clerk measure those too, or send them to the tailor?
 - **Should a ticket keep its pins?** They're worked out again when it's opened. So once the tailoring rules change, an old ticket can show other pins and another price than were promised, while the list keeps the old total. Saving the whole plan would stop that, but leave room for fewer tickets. Decide this before changing the rules.
 - A change that goes over 2" against its neighbor's is sent to the tailor even if the neighbor's is a no, and so won't be made. Should it be a yes? Marking the neighbor "Fits" lifts the question.
-- The seat and the thighs share a side seam, but don't count as neighbors. So letting out the seat 2" and taking in each thigh 1 1/2" is a yes. Should it go to the tailor?
-- An interview that has no ticket yet goes when its tab is closed, and one that's cleared can only be brought back for ten seconds. Should the page ask first?
-- The browser has room for about 4,000 tickets. They can only be removed one at a time, and have no backup. Does the shop need an export?
-- Lengths are in inches and prices in dollars, with no tax. Does any shop need others?
+
+## Limits
+
+- **No tailor has checked the figures.** The brief gives no numbers, so the limits below, the follow-on work and the sample prices are our own. They're in `garment.stet`, `concern.stet` and `work.stet`, in site/src/rules. The proofs show that the page keeps to them, and not that they're good tailoring.
+- Only the outer cloth is measured. A lining or a waistband that falls short is pieced at the quoted price, and the customer is told that it may be.
+- Lengths are in inches and prices in dollars, with no tax.
+- Folds are rounded down, which keeps the seam safe, but can make a no of a change that would only just fit.
+- Undo lasts ten seconds, and an interview that has no ticket yet goes when its tab is closed.
+- If two tabs save within a few milliseconds of each other, both give the same number, and one ticket is lost with no warning.
+- The browser has room for about 4,000 tickets. They can only be removed one at a time, and there's no export or backup.
 
 ## The rules that it keeps
 
@@ -51,10 +55,10 @@ These hold for every interview and price list.
 
 - The claims take their figures from `rulebook.stet` and `deserved.stet`, which repeat the rules below without reading the code's tables. To change a rule, change the code, those files and this README. Only a reader can check that the README agrees with them.
 - `fairness.stet` covers the folds that the page offers, which are eighths of an inch for a seam and quarters for a hem. That it offers no others is tested. With finer ones, an arm or a thigh could be refused a quarter inch that it has cloth for.
-- They go by the folds as entered. The clerk is told to round each one down, which keeps the seam safe, but can make a no of a change that would only just fit.
+- They go by the folds as entered. The clerk is told to round each one down.
 - They take any answer but "Not sure" as settling its question. Only the page keeps an answer with its own question, so a material that's edited in storage to "Lined" counts as everyday cloth.
 - They're about plans that get finished. That planning never panics is only tested. Its sums and indexes, and that a change which can be pinned has some choice of seams, are checked as it runs.
-- They end at the plan and the book, and say nothing about what's drawn or saved. If a save fails, the page warns and keeps the interview on the counter, but that ticket's number can be given again. If two tabs save within a few milliseconds of each other, both give the same number, and one ticket is lost with no warning.
+- They end at the plan and the book, and say nothing about what's drawn or saved. If a save fails, the page warns and keeps the interview on the counter, but that ticket's number can be given again.
 
 ### Only tested
 
@@ -69,9 +73,11 @@ These hold for every interview and price list.
 - It always asks about the material and the lining. It asks about vents for any hips, and for a skirt's or dress's length; the zipper for a skirt's or dress's bust, waist or hips; the cuffs for a sleeve's length; and the hems for a leg's length.
 - Of the sets of seams that have room, it takes the cheapest for the whole job, and shares the change among them in whole quarter inches. Each share is within a quarter inch of its proportion of the room.
 - It's a **no** if the cloth would fall short however deep the unknown folds were, or if leather would be let out.
-- It's **ask the tailor** if the change is past the seams' limits or depends on a seam that can't be reached. So is a change of over 1/2" beside working buttonholes, and one that goes over 2" against its neighbor's: one zone is let out and the next one up or down the body is taken in, by over 2" between them. Arms, thighs and lengths have no neighbors. So are letting out silk, satin or velvet, any other work on leather or beading, and any "Not sure".
+- It's **ask the tailor** if the change is past the seams' limits or depends on a seam that can't be reached. So is a change of over 1/2" beside working buttonholes, and one that goes over 2" against its neighbor's: one zone is let out and the next one up or down the body is taken in, by over 2" between them. So are letting out silk, satin or velvet, any other work on leather or beading, and any "Not sure".
+- The seat and the thighs are neighbors, and the seat's change is added to one thigh's. The waist and the thighs aren't. Arms and lengths have no neighbors.
 - Otherwise it's a **yes**. Only a no can come before all the questions that matter have been answered. Measuring can stop once there's enough cloth, though measuring the rest may find a cheaper seam.
 - A quote covers only the changes that are pinned, and says which it leaves out. It's an estimate if anything is waiting for the tailor.
+- If any pinned change lets a lined garment out or down, the answer and the ticket say once that the lining may need a piece of other cloth, at no extra charge. They say the same of the waistband if a pinned change lets out the waist of trousers or a skirt. Neither notice changes an answer or a price.
 - A ticket keeps its prices, even when it's revised. Its pins are worked out again when it's opened, so a change to the tailoring rules reaches old tickets. Tickets from the page's first version saved only the shop's own prices, so a change to the sample prices reaches those.
 - If a ticket has changed since a revision of it began, or its number is in use when its removal is undone, both tickets are kept. The later one gets a new number, and the clerk is told.
 - If the saved tickets or prices can't be read, every screen says so. The next save starts afresh, and keeps the old text in the browser's storage as `tickets.unread` or `prices.unread`.

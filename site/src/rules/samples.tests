@@ -88,3 +88,13 @@ pub fn random_interview(garment: Garment, edit rng: random.Rng) -> Job {
 
   job
 }
+
+// The same, with every seam looked at, so that the whole job has an answer.
+pub fn finished_interview(garment: Garment, seed: u32) -> Job {
+  var rng = random.new(seed), job = random_interview(garment, edit rng)
+  for zone in garment.zones() {
+    for spot in zone.spots(:let_out) { _ = job.entry(zone).readings.get_or_insert(spot, :hidden) }
+  }
+
+  job
+}

@@ -9,6 +9,7 @@ import ./rules/garment { Direction, Garment, Spot, Zone }
 import ./rules/job { Job }
 import ./rules/length { Quarters }
 import ./rules/plan { Plan }
+import ./rules/promise { Promise }
 import ./rules/quote { Prices }
 import ./screens
 import ./shop
@@ -39,6 +40,8 @@ pub live is_blank = @saved.value.is_blank()
 pub live revised_number = @saved.value.original?.number
 live prices = @saved.value.original?.prices else shop.prices
 pub live plan = Plan(@job, @prices)
+pub live promised = Promise(@plan)
+pub live summary = @promised.summary()
 pub live has_answer = @plan.verdict() != :unfinished
 
 pub fn begin(next: Job) { put_on_counter(Draft { job: next }) }

@@ -1,10 +1,10 @@
 // The pinning diagram.
 import ../rules/job { Job }
-import ../rules/plan { Plan }
+import ../rules/promise { Outcome }
 import ./marks { Marks }
 import ./sketch { Sketch }
 
-pub view Diagram(job: Job, plan: Plan) {
+pub view Diagram(job: Job, outcomes: [Outcome]) {
   <figure class="diagram">
     <svg
       viewBox="-230 0 460 390"
@@ -14,11 +14,11 @@ pub view Diagram(job: Job, plan: Plan) {
       <text class="side" x="-218" y="24">"Their left"</text>
       <text class="side" x="218" y="24" text-anchor="end">"Their right"</text>
       <Sketch garment={job.garment} features={job.answers.values()}/>
-      for finding in plan.findings key finding.complaint.zone { <Marks finding={finding}/> }
+      for outcome in outcomes { <Marks outcome={outcome}/> }
     </svg>
     <figcaption>
       "Seen from behind, and not to scale. "
-      if plan.findings.any(it => it.spread is not none and it.complaint.zone.measure != :length) {
+      if outcomes.any(it => not it.pins.is_empty() and it.zone.measure != :length) {
         "Pin inside, through both layers, measuring from the old stitches. “Out” is toward the cut edge."
       }
     </figcaption>

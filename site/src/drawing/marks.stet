@@ -1,6 +1,5 @@
 // The chalk, pins and tags for one complaint.
-import ../rules/complaint { Complaint }
-import ../rules/finding { Finding }
+import ../rules/promise { Outcome }
 import ../rules/spread { Pin }
 import ../words/pin_words { move_label }
 import ./places { Place, place_of }
@@ -8,39 +7,37 @@ import ./places { Place, place_of }
 // Chalk is wider for a larger move, up to this. It isn't to scale, or it would be too thin to see.
 const widest_chalk = 24
 
-pub view Marks(finding: Finding) {
-  complaint = finding.complaint
-
-  if finding.spread is some(spread) {
-    for pin in spread.pins key "{pin.spot.seam.name} {pin.spot.side.name}" {
-      place = place_of(complaint.zone, pin.spot) else continue
-      <g class="mark {complaint.direction.name}" data-side={pin.spot.side.name}>
-        <PinnedLine pin={pin} complaint={complaint} place={place}/>
-        <Tag label={move_label(pin, complaint)} place={place}/>
+pub view Marks(outcome: Outcome) {
+  if not outcome.pins.is_empty() {
+    for pin in outcome.pins key "{pin.spot.seam.name} {pin.spot.side.name}" {
+      place = place_of(outcome.zone, pin.spot) else continue
+      <g class="mark {outcome.direction.name}" data-side={pin.spot.side.name}>
+        <PinnedLine pin={pin} outcome={outcome} place={place}/>
+        <Tag label={move_label(pin, outcome)} place={place}/>
       </g>
     }
   } else {
-    for at, spot in complaint.spots() key at {
-      place = place_of(complaint.zone, spot) else continue
-      <g class="doubt {finding.verdict.name}" transform="translate({place.x} {place.y})">
+    for at, spot in outcome.zone.spots(outcome.direction) key at {
+      place = place_of(outcome.zone, spot) else continue
+      <g class="doubt {outcome.verdict.name}" transform="translate({place.x} {place.y})">
         <circle r="10"/>
         <text y="4.5">
-          if finding.verdict == :no { "✕" } else { "?" }
+          if outcome.verdict == :no { "✕" } else { "?" }
         </text>
       </g>
     }
   }
 }
 
-view PinnedLine(pin: Pin, complaint: Complaint, place: Place) {
+view PinnedLine(pin: Pin, outcome: Outcome, place: Place) {
   reach = place.reach
   width = min(8 + pin.distance, widest_chalk)
   mirror = if pin.spot.side == :left { -1 } else { 1 }
   pins_each_way = max(1, reach / 30)
 
   <g class="line" transform="translate({place.x} {place.y}) rotate({place.turn}) scale({mirror} 1)">
-    if complaint.zone.measure == :length {
-      new_edge = if complaint.direction == :let_out { width } else { -width }
+    if outcome.zone.measure == :length {
+      new_edge = if outcome.direction == :let_out { width } else { -width }
       <path class="chalk" d="M0 {-reach}H{new_edge}V{reach}H0Z"/>
       for at in -pins_each_way..=pins_each_way {
         <Needle x={new_edge} y={at * reach / (pins_each_way + 1)}/>

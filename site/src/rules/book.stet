@@ -3,6 +3,7 @@ import json { Json }
 import ./concern { Verdict }
 import ./job { Job }
 import ./plan { Plan }
+import ./promise { Promise, Summary }
 import ./quote { Dollars, Prices }
 import ./work { Work }
 
@@ -34,9 +35,7 @@ pub fn Ticket.new(written: Moment, customer: Customer, job: Job, prices: Prices)
   claim result.total
     == if quoted.quote.charges.is_empty() { none } else { some(quoted.quote.total()) }
 
-  plan = Plan(job, prices)
-  verdicts = Verdict.all.filter(verdict => plan.has(verdict))
-  total = if plan.quote.charges.is_empty() { none } else { some(plan.quote.total()) }
+  Summary { verdicts, total } = Promise(Plan(job, prices)).summary()
   Ticket { written, customer, job, prices: prices.in_full(), verdicts, total }
 }
 

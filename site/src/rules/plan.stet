@@ -48,12 +48,12 @@ pub fn Plan.verdict(self) -> Verdict {
   claim (result != :unfinished) == is_finished
   claim (result == :no) == (is_finished and any finding in @findings { finding.verdict == :no })
 
-  if @findings.is_empty() or @has(:unfinished) { return :unfinished }
-  if @has(:no) { :no } else if @has(:ask) { :ask } else { :yes }
+  overall(@findings.map(finding => finding.verdict))
 }
 
-pub fn Plan.has(self, verdict: Verdict) -> Bool {
-  @findings.any(finding => finding.verdict == verdict)
+pub fn overall(verdicts: [Verdict]) -> Verdict {
+  if verdicts.is_empty() or verdicts.has(:unfinished) { return :unfinished }
+  if verdicts.has(:no) { :no } else if verdicts.has(:ask) { :ask } else { :yes }
 }
 
 // Work is shared between zones, so their seams have to be chosen together. No garment has a hundred

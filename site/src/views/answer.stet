@@ -1,17 +1,16 @@
 // The answer for the whole job, and for each complaint.
 import icons { Icon }
 import ../rules/concern { Verdict }
-import ../rules/finding { Finding }
 import ../rules/garment { Zone }
 import ../rules/length { Quarters, quarter_inches }
-import ../rules/plan { Plan }
-import ../rules/spread { Spread }
+import ../rules/plan { overall }
+import ../rules/promise { Outcome, Summary }
 import ../words/answer_words { change_label, explain, verdict_label, what_to_say }
 import ../words/pin_words { effect_label, move_label, seams_label }
 import ../words/quote_words { money, total_label }
 
-pub view Headline(plan: Plan) {
-  live verdict = plan.verdict()
+pub view Headline(summary: Summary, outcomes: [Outcome], to_check: [Text] = []) {
+  live verdict = overall(summary.verdicts)
 
   <div class="headline" role="status" data-verdict={@verdict.name}>
     match @verdict {
@@ -22,21 +21,21 @@ pub view Headline(plan: Plan) {
     }
     <div>
       <h2>{verdict_label(@verdict)}</h2>
-      <p>{what_to_say(plan)}</p>
+      <p>{what_to_say(summary.verdicts, outcomes, to_check)}</p>
     </div>
-    if not plan.quote.charges.is_empty() {
+    if summary.total is some(total) {
       <p class="sum">
-        <small>{total_label(plan)}</small><strong>{money(plan.quote.total())}</strong>
+        <small>{total_label(summary.verdicts)}</small><strong>{money(total)}</strong>
       </p>
     }
   </div>
 }
 
-pub view Findings(plan: Plan, on.settle: (Zone, Quarters)) {
-  for finding in plan.findings key finding.complaint.zone {
-    <FindingCard finding={finding}>
-      if finding.offer is some(offer) {
-        <button on.click={on.settle((finding.complaint.zone, offer))}>
+pub view Findings(outcomes: [Outcome], on.settle: (Zone, Quarters)) {
+  for outcome in outcomes {
+    <FindingCard outcome={outcome}>
+      if outcome.offer is some(offer) {
+        <button on.click={on.settle((outcome.zone, offer))}>
           "Settle for {quarter_inches(offer)}"
         </button>
       }
@@ -44,14 +43,14 @@ pub view Findings(plan: Plan, on.settle: (Zone, Quarters)) {
   }
 }
 
-pub view FindingCard(finding: Finding, children: view()) {
-  <article class="finding" data-verdict={finding.verdict.name}>
+pub view FindingCard(outcome: Outcome, children: view()) {
+  <article class="finding" data-verdict={outcome.verdict.name}>
     <header>
-      <h3>{change_label(finding.complaint)}</h3>
-      <VerdictBadge verdict={finding.verdict}/>
+      <h3>{change_label(outcome)}</h3>
+      <VerdictBadge verdict={outcome.verdict}/>
     </header>
-    for at, concern in finding.reasons() key at { <p class="reason">{explain(concern)}</p> }
-    if finding.spread is some(spread) { <PinList spread={spread}/> }
+    for at, concern in outcome.reasons key at { <p class="reason">{explain(concern)}</p> }
+    if not outcome.pins.is_empty() { <PinList outcome={outcome}/> }
     children()
   </article>
 }
@@ -61,12 +60,12 @@ pub view VerdictBadge(verdict: Verdict) {
 }
 
 // A pair is pinned alike, so it takes one line.
-view PinList(spread: Spread) {
+view PinList(outcome: Outcome) {
   <ul class="pins">
-    for pin in spread.pins.filter(it => it.spot.side != :right) key pin.spot.seam {
+    for pin in outcome.pins.filter(it => it.spot.side != :right) key pin.spot.seam {
       <li>
-        <span>"{seams_label(pin)}, " <strong>{move_label(pin, spread.complaint)}</strong></span>
-        <span class="muted">" {effect_label(pin, spread.complaint)}"</span>
+        <span>"{seams_label(pin)}, " <strong>{move_label(pin, outcome)}</strong></span>
+        <span class="muted">" {effect_label(pin, outcome)}"</span>
       </li>
     }
   </ul>

@@ -81,13 +81,13 @@ test "a hem gives just what it's let down by" {
   expect shown(tab, ".gauge small") == [`Uses 1" of 1 1/2" spare`]
 }
 
-const promise = "“We can alter this. Let me pin it for you.”"
+const acceptance = "“We can alter this. Let me pin it for you.”"
 const referral = "“Our tailor needs to see this before we promise.”"
 const refusal = "“I'm sorry, this can't be altered that way.”"
 
 test "the clerk only promises a yes, and is given the reason for anything else" {
   (answer, said, reason) = each(
-    ("No lining", promise, ""),
+    ("No lining", acceptance, ""),
     ("Silk, satin or velvet", referral, "The old stitch lines may show in this cloth."),
     ("Beaded", referral, "Leather and beading are special work, which the tailor has to price."),
     ("Leather or suede", refusal, "Leather keeps its old needle holes, so it can't be let out."),

@@ -2,23 +2,26 @@
 import ../counter
 import ../drawing/diagram { Diagram }
 import ../examples { Example }
+import ../words/answer_words { left_to_check }
 import ../words/quote_words { money, total_label }
 import ./answer { Findings, Headline, VerdictBadge }
 import ./interview { Interview }
 import ./receipt { Receipt }
 
 pub view CounterScreen() {
+  live outcomes = counter.promised.outcomes
+
   <div class="counter">
     <div>
       <Interview/>
-      if not counter.plan.findings.is_empty() { <AnswerBar/> }
+      if not @outcomes.is_empty() { <AnswerBar/> }
     </div>
     <section id="answer" class="result" aria-label="Answer">
-      <Headline plan={counter.plan}/>
-      <Diagram job={counter.job} plan={counter.plan}/>
-      <Findings plan={counter.plan} on.settle={counter.set_amount(value.0, value.1)}/>
-      <Receipt plan={counter.plan}/>
-      if counter.plan.findings.is_empty() { <Examples/> }
+      <Headline summary={counter.summary} outcomes={@outcomes} to_check={left_to_check(counter.plan)}/>
+      <Diagram job={counter.job} outcomes={@outcomes}/>
+      <Findings outcomes={@outcomes} on.settle={counter.set_amount(value.0, value.1)}/>
+      <Receipt promised={counter.promised}/>
+      if @outcomes.is_empty() { <Examples/> }
     </section>
   </div>
 }
@@ -27,8 +30,8 @@ pub view CounterScreen() {
 view AnswerBar() {
   <div class="answer-bar">
     <VerdictBadge verdict={counter.plan.verdict()}/>
-    if not counter.plan.quote.charges.is_empty() {
-      <strong>"{total_label(counter.plan)} {money(counter.plan.quote.total())}"</strong>
+    if counter.summary.total is some(total) {
+      <strong>"{total_label(counter.summary.verdicts)} {money(total)}"</strong>
     }
     <button on.click={Window.scroll_to("answer")}>"See why"</button>
   </div>

@@ -1,15 +1,16 @@
 // The quote, with the reason for each charge.
-import ../rules/plan { Plan }
+import ../rules/promise { Promise }
 import ../words/quote_words { money, total_label, why_charged, zone_list }
 
-pub view Receipt(plan: Plan) {
-  live left_out = plan.findings.filter(it => it.spread is none).map(it => it.complaint.zone)
+pub view Receipt(promised: Promise) {
+  live summary = promised.summary()
+  live left_out = promised.outcomes.filter(it => it.pins.is_empty()).map(it => it.zone)
 
-  if not plan.quote.charges.is_empty() {
+  if @summary.total is some(total) {
     <div class="receipt">
       <h3>"Quote"</h3>
       <ul>
-        for charge in plan.quote.charges {
+        for charge in promised.charges {
           <li>
             <div>
               <span class="work">{charge.work.label}</span>
@@ -19,7 +20,7 @@ pub view Receipt(plan: Plan) {
           </li>
         }
       </ul>
-      <p class="total">"{total_label(plan)} " <span>{money(plan.quote.total())}</span></p>
+      <p class="total">"{total_label(@summary.verdicts)} " <span>{money(total)}</span></p>
       if not @left_out.is_empty() {
         <p class="left-out muted">"This doesn't cover the {zone_list(@left_out)}."</p>
       }

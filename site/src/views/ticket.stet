@@ -6,6 +6,7 @@ import ../counter
 import ../drawing/diagram { Diagram }
 import ../rules/book { Ticket }
 import ../rules/plan { Plan }
+import ../rules/promise { Promise }
 import ../screens
 import ../shop
 import ../words/ticket_words { answers_given, customer_name, folds_found }
@@ -51,12 +52,12 @@ pub view TicketDialog(number: Int, ticket: Ticket) {
 }
 
 view Sheet(ticket: Ticket) {
-  live plan = Plan(ticket.job, ticket.prices)
+  live promised = Promise(Plan(ticket.job, ticket.prices))
 
-  <Headline plan={@plan}/>
+  <Headline summary={@promised.summary()} outcomes={@promised.outcomes}/>
   <div class="halves">
     <div>
-      <Diagram job={ticket.job} plan={@plan}/>
+      <Diagram job={ticket.job} outcomes={@promised.outcomes}/>
       <div class="notes">
         <h3>"For the tailor"</h3>
         for line in answers_given(ticket.job) { <p>{line}</p> }
@@ -64,14 +65,15 @@ view Sheet(ticket: Ticket) {
       </div>
     </div>
     <div>
-      for finding in @plan.findings key finding.complaint.zone {
-        <FindingCard finding={finding}>
-          if finding.complaint.direction == :let_out {
-            <small class="found muted">{folds_found(finding.complaint)}</small>
+      for outcome in @promised.outcomes {
+        <FindingCard outcome={outcome}>
+          if outcome.direction == :let_out
+              and ticket.job.complaint(outcome.zone) is some(complaint) {
+            <small class="found muted">{folds_found(complaint)}</small>
           }
         </FindingCard>
       }
-      <Receipt plan={@plan}/>
+      <Receipt promised={@promised}/>
     </div>
   </div>
 }

@@ -1,10 +1,10 @@
 // How an answer is put, in words that the clerk can say to the customer.
-import ../rules/complaint { Complaint }
 import ../rules/concern { Concern, Verdict }
 import ../rules/feature { Question }
 import ../rules/garment { Direction, Measure }
 import ../rules/length { quarter_inches }
-import ../rules/plan { Plan }
+import ../rules/plan { Plan, overall }
+import ../rules/promise { Outcome }
 import ./interview_words { listed, zone_in_sentence }
 
 pub table verdict_label(verdict: Verdict) -> Str {
@@ -14,21 +14,21 @@ pub table verdict_label(verdict: Verdict) -> Str {
   :no         => "No"
 }
 
-pub fn what_to_say(plan: Plan) -> Text {
-  match plan.verdict() {
-    :unfinished if plan.findings.is_empty() => "Start by asking where it pulls or sags."
-    :unfinished => "Still to check: the {listed(left_to_check(plan))}."
+pub fn what_to_say(verdicts: [Verdict], outcomes: [Outcome], to_check: [Text]) -> Text {
+  match overall(verdicts) {
+    :unfinished if verdicts.is_empty() => "Start by asking where it pulls or sags."
+    :unfinished => "Still to check: the {listed(to_check)}."
     :yes => "“We can alter this. Let me pin it for you.”"
     :ask => "“Our tailor needs to see this before we promise.”"
-    :no if plan.has(:yes) => "“We can't do all of it, but we can do part.”"
-    :no if plan.has(:ask) => "“We can't do all of it, and I'd have to ask about the rest.”"
-    :no if plan.findings.any(it => it.offer is not none) =>
+    :no if verdicts.has(:yes) => "“We can't do all of it, but we can do part.”"
+    :no if verdicts.has(:ask) => "“We can't do all of it, and I'd have to ask about the rest.”"
+    :no if outcomes.any(it => it.offer is not none) =>
       "“It won't go that far, but it may go part of the way.”"
     :no => "“I'm sorry, this can't be altered that way.”"
   }
 }
 
-fn left_to_check(plan: Plan) -> List<Text> {
+pub fn left_to_check(plan: Plan) -> List<Text> {
   concerns = plan.findings.filter(it => it.verdict == :unfinished).flat_map(it => it.concerns)
   var subjects = List<Text>()
   if concerns.has(:unmeasured) { subjects.push("folds") }
@@ -46,10 +46,10 @@ pub table verb(measure: Measure, direction: Direction) -> Str {
   _       | :take_in => "take in"
 }
 
-pub fn change_label(complaint: Complaint) -> Text {
-  zone = complaint.zone
+pub fn change_label(outcome: Outcome) -> Text {
+  zone = outcome.zone
   suffix = if zone.measure == :limb { " each" } else { "" }
-  "{zone.label}: {verb(zone.measure, complaint.direction)} {quarter_inches(complaint.quarters)}{suffix}"
+  "{zone.label}: {verb(zone.measure, outcome.direction)} {quarter_inches(outcome.quarters)}{suffix}"
 }
 
 pub fn explain(concern: Concern) -> Text {

@@ -1,13 +1,14 @@
 // How the pins are put.
-import ../rules/complaint { Complaint, step }
+import ../rules/complaint { step }
 import ../rules/garment { Direction, Measure }
 import ../rules/length { inches, quarter_inches }
+import ../rules/promise { Outcome }
 import ../rules/spread { Pin }
 import ./interview_words { spot_label }
 
 // Such as `1/4" out`.
-pub fn move_label(pin: Pin, complaint: Complaint) -> Text {
-  "{inches(pin.distance)} {way(complaint.zone.measure, complaint.direction)}"
+pub fn move_label(pin: Pin, outcome: Outcome) -> Text {
+  "{inches(pin.distance)} {way(outcome.zone.measure, outcome.direction)}"
 }
 
 // The next two describe a pin together with its twin on the other side, if it has one.
@@ -15,10 +16,10 @@ pub fn seams_label(pin: Pin) -> Text {
   if pin.spot.seam.is_pair { "Each {pin.spot.seam.label}" } else { spot_label(pin.spot) }
 }
 
-pub fn effect_label(pin: Pin, complaint: Complaint) -> Text {
-  amount = quarter_inches(pin.distance / step(complaint.zone.measure, pin.spot.seam.is_pair))
-  effect = if complaint.direction == :let_out { "adds {amount}" } else { "removes {amount}" }
-  if pin.spot.seam.is_pair and complaint.zone.measure == :body {
+pub fn effect_label(pin: Pin, outcome: Outcome) -> Text {
+  amount = quarter_inches(pin.distance / step(outcome.zone.measure, pin.spot.seam.is_pair))
+  effect = if outcome.direction == :let_out { "adds {amount}" } else { "removes {amount}" }
+  if pin.spot.seam.is_pair and outcome.zone.measure == :body {
     "the pair {effect}"
   } else {
     effect

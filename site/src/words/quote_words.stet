@@ -1,16 +1,17 @@
 // How a quote is put.
 import locale
+import ../rules/concern { Verdict }
 import ../rules/garment { Zone }
-import ../rules/plan { Plan }
+import ../rules/plan { overall }
 import ../rules/quote { Charge, Dollars }
 import ./interview_words { listed, zone_in_sentence }
 
 pub fn money(amount: Dollars) -> Text { locale.money(amount, "USD") }
 
-pub fn total_label(plan: Plan) -> Str {
-  if plan.verdict() == :unfinished {
+pub fn total_label(verdicts: [Verdict]) -> Str {
+  if overall(verdicts) == :unfinished {
     "So far"
-  } else if plan.has(:ask) {
+  } else if verdicts.has(:ask) {
     "Estimate"
   } else {
     "Total"

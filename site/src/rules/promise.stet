@@ -1,0 +1,76 @@
+// What a customer is told, as plain values. A Plan has to keep today's rules, and these don't.
+import ./concern { Concern, Verdict }
+import ./finding { Finding }
+import ./garment { Direction, Zone }
+import ./length { Quarters }
+import ./plan { Plan }
+import ./quote { Charge, Dollars }
+import ./spread { Pin }
+
+// The answer to one complaint. It has no pins if the change isn't pinned.
+pub data Outcome {
+  key zone: Zone,
+  direction: Direction,
+  quarters: Quarters,
+  verdict: Verdict,
+  reasons: List<Concern>,
+  offer: Quarters?,
+  pins: List<Pin>,
+}
+
+pub data Promise { outcomes: List<Outcome>, charges: List<Charge> }
+
+// The answers that were given, once each, and the total if anything is charged.
+pub data Summary { verdicts: List<Verdict>, total: Dollars? }
+
+pub fn Promise.new(plan: Plan) -> Promise {
+  claim tells_plan(result, plan)
+
+  Promise { outcomes: plan.findings.map(outcome_of), charges: plan.quote.charges }
+}
+
+fn outcome_of(finding: Finding) -> Outcome {
+  claim tells_finding(result, finding)
+
+  Outcome {
+    zone: finding.complaint.zone,
+    direction: finding.complaint.direction,
+    quarters: finding.complaint.quarters,
+    verdict: finding.verdict,
+    reasons: finding.reasons(),
+    offer: finding.offer,
+    pins: if finding.spread is some(spread) { spread.pins } else { [] },
+  }
+}
+
+pub fn Promise.summary(self) -> Summary {
+  claim every verdict: Verdict {
+    result.verdicts.has(verdict) == any outcome in @outcomes { outcome.verdict == verdict }
+  }
+
+  claim (result.total is none) == @charges.is_empty()
+  claim if result.total is some(total) { total.units == @charges.sum(charge => charge.price.units) }
+
+  cents = @charges.sum(charge => charge.price.units)
+  Summary {
+    verdicts: Verdict.all.filter(verdict => @outcomes.any(outcome => outcome.verdict == verdict)),
+    total: if @charges.is_empty() { none } else { Dollars.units(cents) },
+  }
+}
+
+// Nothing is added to the plan, and nothing is left out.
+pub spec fn tells_plan(promise: Promise, plan: Plan) -> Bool {
+  identical(promise.charges, plan.quote.charges)
+    and promise.outcomes.size == plan.findings.size
+    and every at, finding in plan.findings { tells_finding(promise.outcomes[at], finding) }
+}
+
+spec fn tells_finding(outcome: Outcome, finding: Finding) -> Bool {
+  outcome.zone == finding.complaint.zone
+    and outcome.direction == finding.complaint.direction
+    and outcome.quarters == finding.complaint.quarters
+    and outcome.verdict == finding.verdict
+    and outcome.reasons == finding.reasons()
+    and outcome.offer == finding.offer
+    and if finding.spread is some(spread) { outcome.pins == spread.pins } else { outcome.pins.is_empty() }
+}

@@ -19,7 +19,6 @@ It's written in Stet, whose pages are experimental. It has only been tried in Ch
 
 ## Open questions for the owner
 
-- **Should a ticket keep its pins?** They're worked out again when it's opened. So once the tailoring rules change, an old ticket can show other pins and another price than were promised, while the list keeps the old total. Saving the whole plan would stop that, but leave room for fewer tickets. Decide this before changing the rules.
 - A change that goes over 2" against its neighbor's is sent to the tailor even if the neighbor's is a no, and so won't be made. Should it be a yes? Marking the neighbor "Fits" lifts the question.
 
 ## Limits
@@ -78,7 +77,7 @@ These hold for every interview and price list.
 - Otherwise it's a **yes**. Only a no can come before all the questions that matter have been answered. Measuring can stop once there's enough cloth, though measuring the rest may find a cheaper seam.
 - A quote covers only the changes that are pinned, and says which it leaves out. It's an estimate if anything is waiting for the tailor.
 - If any pinned change lets a lined garment out or down, the answer and the ticket say once that the lining may need a piece of other cloth, at no extra charge. They say the same of the waistband if a pinned change lets out the waist of trousers or a skirt. Neither notice changes an answer or a price.
-- A ticket keeps its prices, even when it's revised. Its pins are worked out again when it's opened, so a change to the tailoring rules reaches old tickets. Tickets from the page's first version saved only the shop's own prices, so a change to the sample prices reaches those.
+- A ticket shows and prints what it said when it was written or last updated: each answer with its reasons and any offer, the pins, the diagram's figures, the notices, the charges and the total. Revising works it out afresh on the counter, by today's rules and at the ticket's own prices. The saved ticket changes only when the clerk updates it.
 - If a ticket has changed since a revision of it began, or its number is in use when its removal is undone, both tickets are kept. The later one gets a new number, and the clerk is told.
 - If the saved tickets or prices can't be read, every screen says so. The next save starts afresh, and keeps the old text in the browser's storage as `tickets.unread` or `prices.unread`.
 

@@ -3,22 +3,27 @@ import json { Json }
 import ./concern { Verdict }
 import ./job { Job }
 import ./plan { Plan }
-import ./promise { Promise, Summary }
+import ./promise { Promise, Summary, tells_plan }
 import ./quote { Dollars, Prices }
 import ./work { Work }
 
 pub data Customer is Json { name: Text = "", phone: Text = "", note: Text = "" }
 
-// A ticket keeps the prices that it was quoted at. It keeps its verdicts and total too, so that
-// a long list of tickets needn't plan each one again.
-pub data Ticket is Json {
-  written: Moment,
-  customer: Customer,
-  job: Job,
-  prices: Prices,
-  verdicts: List<Verdict>,
-  total: Dollars?,
+// A ticket keeps its job and prices for revising, and its verdicts and total for the list. Those
+// from earlier versions of the page have no `promised`.
+pub type Ticket {
+  pub readonly written: Moment,
+  pub readonly customer: Customer,
+  pub readonly job: Job,
+  pub readonly prices: Prices,
+  pub readonly verdicts: List<Verdict>,
+  pub readonly total: Dollars?,
+  pub readonly promised: Promise? = none,
 }
+  // The list has the same answers and total as the ticket itself.
+  claim if @promised is some(kept) { kept.summary() == Summary { verdicts: @verdicts, total: @total } }
+
+pub Ticket is Json
 
 pub fn Ticket.new(written: Moment, customer: Customer, job: Job, prices: Prices) -> Ticket {
   claim result.written == written and result.customer == customer and identical(result.job, job)
@@ -35,8 +40,21 @@ pub fn Ticket.new(written: Moment, customer: Customer, job: Job, prices: Prices)
   claim result.total
     == if quoted.quote.charges.is_empty() { none } else { some(quoted.quote.total()) }
 
-  Summary { verdicts, total } = Promise(Plan(job, prices)).summary()
-  Ticket { written, customer, job, prices: prices.in_full(), verdicts, total }
+  // It keeps all that the customer was told.
+  claim result.promised is some(kept) and tells_plan(kept, quoted)
+
+  promised = Promise(Plan(job, prices))
+  Summary { verdicts, total } = promised.summary()
+  Ticket { written, customer, job, prices: prices.in_full(), verdicts, total, promised }
+}
+
+pub fn Ticket.summary(self) -> Summary { Summary { verdicts: @verdicts, total: @total } }
+
+// What an opened ticket shows. It's only worked out again if it wasn't saved.
+pub fn Ticket.details(self) -> Promise {
+  claim if @promised is some(kept) { identical(result, kept) }
+
+  @promised else Promise(Plan(@job, @prices))
 }
 
 pub type Book { pub readonly tickets: Map<Int, Ticket> = Map(), last_number: Int = 0 }

@@ -34,6 +34,8 @@ pub table Concern           | verdict: Verdict | stops_pinning: Bool {
   unsure(Question)          | :ask             | false
 }
 
+Concern is Json
+
 pub fn concerns_about(complaint: Complaint, job: Job) -> List<Concern> {
   claim has_room(complaint, Seam.all) or not result.is_empty()
   claim are_the_concerns(result, complaint, job)

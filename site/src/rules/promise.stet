@@ -1,4 +1,6 @@
-// What a customer is told, as plain values. A Plan has to keep today's rules, and these don't.
+// What a customer is told, as a ticket saves it. These types mustn't have claims about tailoring, or
+// a ticket couldn't be read once the rules had changed.
+import json { Json }
 import ./concern { Concern, Verdict }
 import ./finding { Finding }
 import ./garment { Direction, Zone }
@@ -8,7 +10,7 @@ import ./quote { Charge, Dollars }
 import ./spread { Pin }
 
 // The answer to one complaint. It has no pins if the change isn't pinned.
-pub data Outcome {
+pub data Outcome is Json {
   key zone: Zone,
   direction: Direction,
   quarters: Quarters,
@@ -18,7 +20,7 @@ pub data Outcome {
   pins: List<Pin>,
 }
 
-pub data Promise { outcomes: List<Outcome>, charges: List<Charge> }
+pub data Promise is Json { outcomes: List<Outcome>, charges: List<Charge> }
 
 // The answers that were given, once each, and the total if anything is charged.
 pub data Summary { verdicts: List<Verdict>, total: Dollars? }

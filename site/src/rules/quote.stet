@@ -41,6 +41,16 @@ pub fn Prices.in_full(self) -> Prices {
 // `zones` are those whose changes need this work.
 pub data Charge { key work: Work, price: Price, zones: List<Zone> }
 
+// It's saved without its fields' names, to leave room for more tickets.
+pub Charge is StandIn {
+  fn stand_in(self) -> (Work, Price, List<Zone>) { (@work, @price, @zones) }
+
+  fn from_stand_in(take saved: (Work, Price, List<Zone>)) -> Charge? {
+    (work, price, zones) = saved
+    Charge { work, price, zones }
+  }
+}
+
 pub type Quote { pub readonly charges: List<Charge> }
 
 pub fn Quote.new(spreads: [Spread], answers: Answers, prices: Prices) -> Quote {

@@ -117,7 +117,7 @@ test "no way to pin a whole job is cheaper, at any prices" (seed: u32) {
     pinned = plan.findings.filter(it => it.spread is not none).map(it => it.complaint)
     expect least_cents(pinned, job, prices) == plan.quote.total().units
 
-    // A ticket is planned again from these when it's opened.
+    // A ticket is planned again from these when it's revised.
     expect Plan(job, prices.in_full()) == plan
   }
 }

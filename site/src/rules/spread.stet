@@ -8,6 +8,16 @@ import ./rulebook { furthest, has_line, is_length, is_limb, least_fold, quarter 
 // A new line of stitches, `distance` away from the old one.
 pub data Pin { spot: Spot, distance: Sixteenths }
 
+// It's saved without its fields' names, to leave room for more tickets.
+pub Pin is StandIn {
+  fn stand_in(self) -> (Seam, Side, Sixteenths) { (@spot.seam, @spot.side, @distance) }
+
+  fn from_stand_in(take saved: (Seam, Side, Sixteenths)) -> Pin? {
+    (seam, side, distance) = saved
+    Pin { spot: Spot { seam, side }, distance }
+  }
+}
+
 pub type Spread { pub readonly complaint: Complaint, pub readonly pins: List<Pin> }
   // No seam is let out beyond its spare cloth.
   claim every pin in @pins { has_cloth_for(@complaint, pin) }

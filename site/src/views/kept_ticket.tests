@@ -1,9 +1,10 @@
 // A ticket goes on saying what it said, whatever would be worked out for it today.
-import json
-import test_tabs { BrowserTab, open_tab }
-import ../clerk { click_each, go_to, shown }
-import ../rules/book { Book }
+import json { Json }
+import test_tabs { BrowserTab, css, open_tab }
+import ../clerk { click_each, go_to, shown, write_ticket }
 import ../rules/garment { Garment }
+import ../rules/job { Job }
+import ../rules/quote { Prices }
 import ../rules/samples { finished_interview }
 import ../rules/work { Work }
 
@@ -11,15 +12,22 @@ with test_tabs
 
 const promised = ":is(.headline, .finding header, .reason, .pins li, .tag, .doubt, .receipt)"
 
+// The book as it's stored, with fields that a test can change.
+data SavedTicket is Json { job: Job, prices: Prices, rest: json.Unknown }
+data SavedBook is Json { tickets: List<(Int, SavedTicket)>, last_number: Int }
+
+fn saved_book(tab: BrowserTab) -> SavedBook {
+  json.decode<SavedBook>(tab.stored(:unsent, "tickets") else panic("nothing was saved"))
+}
+
 // A test can't change the rules, so this changes all that they'd go by: cloth, folds and prices.
 fn change_grounds(tab: BrowserTab, seed: u32) {
-  var book = json.decode<Book>(tab.stored(:unsent, "tickets") else panic("nothing was saved"))
-  var ticket = book.remove(1) else panic("there's no ticket")
+  var book = saved_book(tab)
+  edit ticket = book.tickets[0].1
   other = finished_interview(ticket.job.garment, seed)
   ticket.job.answers = other.answers
   for zone, entry in other.entries { ticket.job.entry(zone).readings = entry.readings }
   for work in Work.all { ticket.prices.own[work] = 1 }
-  _ = book.put(1, ticket, none)
   tab.store(:unsent, "tickets", json.encode(book))
 }
 
@@ -29,12 +37,63 @@ test "a ticket says what the counter said, and its total is the one in the list"
   tab.store(:tab, "interview", json.fill(`{"job": ?}`, finished_interview(garment, seed)))
   tab.reload()
   said = shown(tab, ".result {promised}")
+  offers = shown(tab, ".finding button").map(it => it.replace("Settle for", "Offered instead:"))
   click_each(tab, ["Write the ticket", "Close"])
   change_grounds(tab, seed + 100)
 
   go_to(tab, "Tickets")
   listed_total = shown(tab, "tbody tr > :last-child")
   tab.click("No name, ticket 1")
-  expect shown(tab, ".ticket {promised}") == said
+  expect shown(tab, ".ticket {promised}") == said and shown(tab, ".ticket .offer") == offers
   expect listed_total == [shown(tab, ".ticket .sum strong").first() else "Not priced"]
+}
+
+const promised_book: Str = embed "promised_book.json"
+
+fn expect_side_seams(tab: BrowserTab) {
+  go_to(tab, "Tickets")
+  expect shown(tab, "tbody tr > :last-child") == ["$45.00"]
+  tab.click("Ada, ticket 1")
+  for is_printing in [true, false] {
+    tab.set_printing(is_printing)
+    expect shown(tab, ".ticket :is(.sum strong, .tag, .pins li, .total)") == [
+      "$45.00",
+      `1/4" out`,
+      `1/4" out`,
+      `Each side seam, 1/4" out the pair adds 1"`,
+      "Total $45.00",
+    ]
+  }
+}
+
+test "a ticket keeps pins that today's rules wouldn't choose, until the clerk updates it" {
+  set_time_limit(120s)
+  tab = open_tab("/")
+  tab.store(:unsent, "tickets", promised_book)
+  expect_side_seams(tab)
+  tab.click("Revise")
+  expect shown(tab, ".result :is(.tag, .total)") == [`1/2" out`, "Total $35.00"]
+  tab.click("Stop revising")
+  expect_side_seams(tab)
+  expect tab.stored(:unsent, "tickets") == promised_book
+
+  click_each(tab, ["Revise", "Update ticket 1"])
+  expect shown(tab, ".ticket :is(.tag, .total)") == [`1/2" out`, "Total $35.00"]
+}
+
+test "the browser has room for 2,000 tickets like the first example" {
+  set_time_limit(5m)
+  tab = open_tab("/")
+  _ = tab.bounding_box(css("main"))  // This moves the test to Chromium, whose storage can fill up.
+  tab.click("A jacket that won't button")
+  tab.type("Phone", "555 0142")
+  tab.type("Note for the tailor", "Wedding on Saturday")
+  write_ticket(tab, "Ada Okafor")
+  (_, ticket) = saved_book(tab).tickets[0]
+  book = SavedBook { tickets: List.filled_by(1999, at => (at + 1, ticket)), last_number: 1999 }
+  tab.store(:unsent, "tickets", json.encode(book))
+
+  tab.click("A jacket that won't button")
+  write_ticket(tab, "Bea")
+  expect saved_book(tab).tickets.size == 2000
 }

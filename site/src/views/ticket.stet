@@ -5,8 +5,7 @@ import widgets/dialog
 import ../counter
 import ../drawing/diagram { Diagram }
 import ../rules/book { Ticket }
-import ../rules/plan { Plan }
-import ../rules/promise { Promise }
+import ../rules/length { quarter_inches }
 import ../screens
 import ../shop
 import ../words/ticket_words { answers_given, customer_name, folds_found }
@@ -52,12 +51,12 @@ pub view TicketDialog(number: Int, ticket: Ticket) {
 }
 
 view Sheet(ticket: Ticket) {
-  live promised = Promise(Plan(ticket.job, ticket.prices))
+  live details = ticket.details()
 
-  <Headline summary={@promised.summary()} outcomes={@promised.outcomes}/>
+  <Headline summary={ticket.summary()} outcomes={@details.outcomes}/>
   <div class="halves">
     <div>
-      <Diagram job={ticket.job} outcomes={@promised.outcomes}/>
+      <Diagram job={ticket.job} outcomes={@details.outcomes}/>
       <div class="notes">
         <h3>"For the tailor"</h3>
         for line in answers_given(ticket.job) { <p>{line}</p> }
@@ -65,15 +64,18 @@ view Sheet(ticket: Ticket) {
       </div>
     </div>
     <div>
-      for outcome in @promised.outcomes {
+      for outcome in @details.outcomes {
         <FindingCard outcome={outcome}>
+          if outcome.offer is some(offer) {
+            <p class="offer">"Offered instead: {quarter_inches(offer)}"</p>
+          }
           if outcome.direction == :let_out
               and ticket.job.complaint(outcome.zone) is some(complaint) {
             <small class="found muted">{folds_found(complaint)}</small>
           }
         </FindingCard>
       }
-      <Receipt promised={@promised}/>
+      <Receipt promised={@details}/>
     </div>
   </div>
 }

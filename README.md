@@ -29,7 +29,7 @@ It's written in Stet, whose pages are experimental. It has only been tried in Ch
 - Folds are rounded down, which keeps the seam safe, but can make a no of a change that would only just fit.
 - Undo lasts ten seconds, and an interview that has no ticket yet goes when its tab is closed.
 - If two tabs save within a few milliseconds of each other, both give the same number, and one ticket is lost with no warning.
-- The browser has room for about 4,000 tickets. They can only be removed one at a time, and there's no export or backup.
+- The browser has room for about 2,400 tickets like the first example. They can only be removed one at a time, and there's no export or backup.
 
 ## The rules that it keeps
 
@@ -78,6 +78,7 @@ These hold for every interview and price list.
 - A quote covers only the changes that are pinned, and says which it leaves out. It's an estimate if anything is waiting for the tailor.
 - If any pinned change lets a lined garment out or down, the answer and the ticket say once that the lining may need a piece of other cloth, at no extra charge. They say the same of the waistband if a pinned change lets out the waist of trousers or a skirt. Neither notice changes an answer or a price.
 - A ticket shows and prints what it said when it was written or last updated: each answer with its reasons and any offer, the pins, the diagram's figures, the notices, the charges and the total. Revising works it out afresh on the counter, by today's rules and at the ticket's own prices. The saved ticket changes only when the clerk updates it.
+- A ticket from before pins were saved is headed by the overall answer and the total that it saved, and the rest is worked out again. If today's answers or total differ from those it saved, it says so on screen and in print, and its quote's sum is marked "by today's rules". Tickets from the page's first version saved only the shop's own prices, so they're worked out at today's sample prices otherwise.
 - If a ticket has changed since a revision of it began, or its number is in use when its removal is undone, both tickets are kept. The later one gets a new number, and the clerk is told.
 - If the saved tickets or prices can't be read, every screen says so. The next save starts afresh, and keeps the old text in the browser's storage as `tickets.unread` or `prices.unread`.
 

@@ -57,6 +57,13 @@ pub fn Ticket.details(self) -> Promise {
   @promised else Promise(Plan(@job, @prices))
 }
 
+// Whether the details have come out otherwise than the answers and total that were saved.
+pub fn Ticket.is_outdated(self) -> Bool {
+  claim if @promised is not none { not result }
+
+  @details().summary() != @summary()
+}
+
 pub type Book { pub readonly tickets: Map<Int, Ticket> = Map(), last_number: Int = 0 }
   claim every number, _ in @tickets { number <= @last_number }
   // It never forgets a number that it has given, even in a method that's added later.

@@ -56,7 +56,7 @@ fn expect_side_seams(tab: BrowserTab) {
   tab.click("Ada, ticket 1")
   for is_printing in [true, false] {
     tab.set_printing(is_printing)
-    expect shown(tab, ".ticket :is(.sum strong, .tag, .pins li, .total)") == [
+    expect shown(tab, ".ticket :is(.sum strong, .outdated, .tag, .pins li, .total)") == [
       "$45.00",
       `1/4" out`,
       `1/4" out`,

@@ -1,7 +1,7 @@
 // Tickets that earlier versions of the page wrote, which saved no pins.
 import json
 import test_tabs { BrowserTab, open_tab }
-import ../clerk { go_to, shown }
+import ../clerk { click_each, go_to, shown }
 import ../rules/job { Job }
 import ../rules/samples { job_with, tight_body }
 
@@ -21,6 +21,8 @@ fn listed(tab: BrowserTab) -> List<Text> { shown(tab, "tbody tr > :nth-last-chil
 
 fn head(tab: BrowserTab) -> List<Text> { shown(tab, ".ticket .headline :is(h2, small, strong)") }
 
+fn warning(tab: BrowserTab) -> Text { shown(tab, ".outdated").join("") }
+
 // Today this is a yes, with the center back 1/2" out, for $35.00.
 fn tight_jacket() -> Job {
   job_with([tight_body(:jacket_waist, 4, 16, 16, 16)], features: [:lined])
@@ -31,4 +33,30 @@ test "a ticket that was quoted under other rules opens with the total that's in 
   expect listed(tab) == ["Yes", "$45.00"]
   tab.click("Ada, ticket 1")
   expect head(tab) == ["Yes", "Total", "$45.00"]
+}
+
+test "an old ticket that today's rules agree with has no warning" {
+  tab = list_of(tight_jacket(), `"verdicts": ["yes"], "total": 35.00`)
+  tab.click("Ada, ticket 1")
+  expect shown(tab, ".ticket :is(.outdated, .tag, .total)") == [`1/2" out`, "Total $35.00"]
+}
+
+test "an old ticket is headed by what it saved, and says how today differs until it's updated" {
+  (saved, heading, told) = each(
+    (`"verdicts": ["yes"], "total": 45.00`, "Yes Total $45.00", "“Yes” at $45.00"),
+    (`"verdicts": ["no"]`, "No", "“No” with no price"),
+    (
+      `"verdicts": ["yes", "ask"], "total": 35.00`,
+      "Ask the tailor Estimate $35.00",
+      "“Yes” and “Ask the tailor” at $35.00",
+    ),
+  )
+  tab = list_of(tight_jacket(), saved)
+  tab.click("Ada, ticket 1")
+  expect head(tab).join(" ") == heading
+  expect warning(tab).contains("The customer was told {told}. Today it's “Yes” at $35.00.")
+  expect shown(tab, ".ticket :is(.tag, .total)") == [`1/2" out`, "Total by today's rules $35.00"]
+
+  click_each(tab, ["Revise", "Update ticket 1"])
+  expect head(tab) == ["Yes", "Total", "$35.00"] and warning(tab) == ""
 }

@@ -2,7 +2,8 @@
 import ../rules/promise { Promise }
 import ../words/quote_words { money, total_label, why_charged, zone_list }
 
-pub view Receipt(promised: Promise) {
+// `is_reworked` keeps an outdated ticket's sum from being taken for the total that it promised.
+pub view Receipt(promised: Promise, is_reworked: Bool = false) {
   live summary = promised.summary()
   live left_out = promised.outcomes.filter(it => it.pins.is_empty()).map(it => it.zone)
 
@@ -20,7 +21,11 @@ pub view Receipt(promised: Promise) {
           </li>
         }
       </ul>
-      <p class="total">"{total_label(@summary.verdicts)} " <span>{money(total)}</span></p>
+      <p class="total">
+        "{total_label(@summary.verdicts)} "
+        if is_reworked { "by today's rules " }
+        <span>{money(total)}</span>
+      </p>
       if not @left_out.is_empty() {
         <p class="left-out muted">"This doesn't cover the {zone_list(@left_out)}."</p>
       }

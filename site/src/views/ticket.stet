@@ -8,7 +8,7 @@ import ../rules/book { Ticket }
 import ../rules/length { quarter_inches }
 import ../screens
 import ../shop
-import ../words/ticket_words { answers_given, customer_name, folds_found }
+import ../words/ticket_words { answers_given, customer_name, folds_found, what_has_changed }
 import ./answer { FindingCard, Headline }
 import ./receipt { Receipt }
 
@@ -52,8 +52,12 @@ pub view TicketDialog(number: Int, ticket: Ticket) {
 
 view Sheet(ticket: Ticket) {
   live details = ticket.details()
+  live is_outdated = ticket.is_outdated()
 
   <Headline summary={ticket.summary()} outcomes={@details.outcomes}/>
+  if @is_outdated {
+    <p class="alert danger outdated" role="alert">{what_has_changed(ticket.summary(), @details.summary())}</p>
+  }
   <div class="halves">
     <div>
       <Diagram job={ticket.job} outcomes={@details.outcomes}/>
@@ -75,7 +79,7 @@ view Sheet(ticket: Ticket) {
           }
         </FindingCard>
       }
-      <Receipt promised={@details}/>
+      <Receipt promised={@details} is_reworked={@is_outdated}/>
     </div>
   </div>
 }

@@ -3,8 +3,10 @@ import ../rules/book { Customer }
 import ../rules/complaint { Complaint, Reading }
 import ../rules/job { Job }
 import ../rules/length { inches }
-import ./answer_words { subject }
-import ./interview_words { capitalized, spot_label }
+import ../rules/promise { Summary }
+import ./answer_words { subject, verdict_label }
+import ./interview_words { capitalized, listed, spot_label }
+import ./quote_words { money }
 
 pub fn customer_name(customer: Customer) -> Text {
   if customer.name.is_blank() { "No name" } else { customer.name.trim() }
@@ -31,4 +33,15 @@ fn reading_label(reading: Reading?) -> Text {
     some(:hidden) => "out of reach"
     some(:measured(fold)) => inches(fold)
   }
+}
+
+pub fn what_has_changed(saved: Summary, today: Summary) -> Text {
+  "Today's rules answer otherwise. The customer was told {summary_label(saved)}. "
+    + "Today it's {summary_label(today)}. The answers, pins and charges below are today's, "
+    + "and may not be what was promised."
+}
+
+fn summary_label(summary: Summary) -> Text {
+  answers = listed(summary.verdicts.map(verdict => "“{verdict_label(verdict)}”"))
+  if summary.total is some(total) { "{answers} at {money(total)}" } else { "{answers} with no price" }
 }

@@ -37,3 +37,8 @@ pub fn write_ticket(tab: BrowserTab, name: Str) {
   tab.type("Customer's name", name)
   click_each(tab, ["Write the ticket", "Close"])
 }
+
+// Gives the center back and both sides the same reading.
+pub fn measure_all(tab: BrowserTab, zone: Str, fold: Str) {
+  for seam in ["Center back", "Left side", "Right side"] { tab.type("{zone}: {seam} seam", fold) }
+}

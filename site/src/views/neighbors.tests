@@ -1,0 +1,23 @@
+// Changes that go against each other, as the clerk sees them.
+import test_tabs { BrowserTab, open_tab }
+import ../clerk { click_each, headline, measure_all, shown }
+
+with test_tabs
+
+const wool = "Wool, cotton or a blend"
+
+// Each answer from the top of the garment down, followed by its offer if it has one.
+fn answers(tab: BrowserTab) -> List<Text> { shown(tab, ".finding :is(.verdict, button)") }
+
+fn tight_waist_and_loose_hips(fold: Str) -> BrowserTab {
+  tab = open_tab("/")
+  click_each(tab, ["Waist: Too tight", "Hips: Too loose", "Hips: more", wool, "Lined", "No vent"])
+  measure_all(tab, "Waist", fold)
+  tab
+}
+
+test "the hips don't wait for the tailor because of a waist that's refused" {
+  tab = tight_waist_and_loose_hips(`3/8"`)
+  expect answers(tab) == ["No", "Yes"]
+  expect headline(tab) == "No" and shown(tab, ".total") == ["Total $40.00"]
+}

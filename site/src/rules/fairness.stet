@@ -33,6 +33,12 @@ pub proof fn a_question_is_deserved(complaint: Complaint, job: Job, pins: [Pin])
   seams_give_enough(complaint, pins)
 }
 
+// A complaint that's refused never holds up its neighbor, whatever size that is or is offered.
+pub proof fn a_no_holds_up_nothing(complaint: Complaint, job: Job, zone: Zone) {
+  require job.complaint(zone) is some(refused) and verdict_due(refused, job) == :no
+  claim not is_deserved(:swings_against(zone), complaint, job)
+}
+
 // The page takes a seam's fold to an eighth of an inch, and a hem's to a quarter.
 spec fn is_read_from_the_page(complaint: Complaint) -> Bool {
   every spot: Spot {

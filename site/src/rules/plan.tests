@@ -2,7 +2,7 @@ import random
 import ./feature { Question, choices }
 import ./garment { Garment }
 import ./job { Entry }
-import ./samples { job_with, loose, tight_body }
+import ./samples { finished_interview, job_with, loose, tight_body }
 
 fn work_in(plan: Plan) -> List<Work> { plan.quote.charges.map(charge => charge.work) }
 
@@ -80,4 +80,18 @@ test "no other choice of seams is cheaper" (garment: Garment, seed: u32, seams: 
   job = random_job(garment, seed)
   others = job.complaints().filter_map(complaint => Finding(complaint, job, seams).spread)
   expect Plan(job, Prices {}).quote.total() <= Quote(others, job.answers, Prices {}).total()
+}
+
+test "the rest of a job is answered as if its refused complaints had never been made" (seed: u32) {
+  for garment in Garment.all {
+    var job = finished_interview(garment, seed)
+    whole = Plan(job, Prices {})
+    for finding in whole.findings {
+      if finding.verdict == :no { job.entry(finding.complaint.zone).direction = none }
+    }
+
+    rest = Plan(job, Prices {})
+    expect whole.findings.filter(it => it.verdict != :no) == rest.findings
+    expect whole.quote == rest.quote
+  }
 }

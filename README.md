@@ -17,10 +17,6 @@ It's written in Stet, whose pages are experimental. It has only been tried in Ch
     stet test           # runs the tests, some of which need Chromium
     stet release        # writes the site to site/dist
 
-## Open questions for the owner
-
-- A change that goes over 2" against its neighbor's is sent to the tailor even if the neighbor's is a no, and so won't be made. Should it be a yes? Marking the neighbor "Fits" lifts the question.
-
 ## Limits
 
 - **No tailor has checked the figures.** The brief gives no numbers, so the limits below, the follow-on work and the sample prices are our own. They're in `garment.stet`, `concern.stet` and `work.stet`, in site/src/rules. The proofs show that the page keeps to them, and not that they're good tailoring.
@@ -74,6 +70,7 @@ These hold for every interview and price list.
 - It's a **no** if the cloth would fall short however deep the unknown folds were, or if leather would be let out.
 - It's **ask the tailor** if the change is past the seams' limits or depends on a seam that can't be reached. So is a change of over 1/2" beside working buttonholes, and one that goes over 2" against its neighbor's: one zone is let out and the next one up or down the body is taken in, by over 2" between them. So are letting out silk, satin or velvet, any other work on leather or beading, and any "Not sure".
 - The seat and the thighs are neighbors, and the seat's change is added to one thigh's. The waist and the thighs aren't. Arms and lengths have no neighbors.
+- A neighbor whose answer is no doesn't count toward the 2", for an answer or for an offer. Any other does, even one that's unfinished or waits for the tailor. What's offered for a refused zone keeps within 2" of each neighbor that counts.
 - Otherwise it's a **yes**. Only a no can come before all the questions that matter have been answered. Measuring can stop once there's enough cloth, though measuring the rest may find a cheaper seam.
 - A quote covers only the changes that are pinned, and says which it leaves out. It's an estimate if anything is waiting for the tailor.
 - If any pinned change lets a lined garment out or down, the answer and the ticket say once that the lining may need a piece of other cloth, at no extra charge. They say the same of the waistband if a pinned change lets out the waist of trousers or a skirt. Neither notice changes an answer or a price.

@@ -40,9 +40,7 @@ pub fn concerns_about(complaint: Complaint, job: Job) -> List<Concern> {
   claim has_room(complaint, Seam.all) or not result.is_empty()
   claim are_the_concerns(result, complaint, job)
 
-  var concerns = List<Concern>()
-  if not has_room(complaint, Seam.all) { concerns.push(why_no_room(complaint)) }
-  concerns
+  about_room(complaint)
     + about_features(complaint, job)
     + about_neighbors(complaint, job)
     + about_gaps(complaint, job)
@@ -54,6 +52,10 @@ pub fn verdict_on(concerns: [Concern]) -> Verdict {
   if concerns.is_empty() { return :yes }
   if concerns.any(concern => concern.verdict == :no) { return :no }
   if concerns.any(concern => concern.verdict == :unfinished) { :unfinished } else { :ask }
+}
+
+fn about_room(complaint: Complaint) -> List<Concern> {
+  if has_room(complaint, Seam.all) { [] } else { [why_no_room(complaint)] }
 }
 
 // It's only a no if the cloth would fall short however deep the unknown folds turned out to be.
@@ -110,8 +112,15 @@ fn about_neighbors(complaint: Complaint, job: Job) -> List<Concern> {
   }
 
   job.complaints()
-    .filter(other => swings_too_far(complaint, other))
+    .filter(other => swings_too_far(complaint, other) and not is_refused(other, job))
     .map(other => Concern.swings_against(other.zone))
+}
+
+// A no never depends on a neighbor, so it can be found without looking at them.
+fn is_refused(complaint: Complaint, job: Job) -> Bool {
+  claim result == deserved.deserves_no(complaint, job)
+
+  (about_room(complaint) + about_features(complaint, job)).any(concern => concern.verdict == :no)
 }
 
 fn swings_too_far(one: Complaint, other: Complaint) -> Bool {

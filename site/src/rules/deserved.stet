@@ -12,7 +12,7 @@ import ./rulebook { furthest, has_line, is_asked, is_length, is_limb, least_fold
 pub const plenty = 24 * quarter
 
 pub spec fn verdict_due(complaint: Complaint, job: Job) -> Verdict {
-  if is_short_of_cloth(complaint) or lets_out_leather(complaint, job) { return :no }
+  if deserves_no(complaint, job) { return :no }
   if needs_measuring(complaint) or any question: Question { is_open(question, complaint, job) } {
     return :unfinished
   }
@@ -24,6 +24,10 @@ pub spec fn verdict_due(complaint: Complaint, job: Job) -> Verdict {
     and not has_swing(complaint, job)
     and every question: Question { not is_unsure(question, complaint, job) }
   if is_plain { :yes } else { :ask }
+}
+
+pub spec fn deserves_no(complaint: Complaint, job: Job) -> Bool {
+  is_short_of_cloth(complaint) or lets_out_leather(complaint, job)
 }
 
 // Each reason that's given is true, and none that's true is left out.
@@ -42,7 +46,7 @@ pub spec fn is_deserved(concern: Concern, complaint: Complaint, job: Job) -> Boo
     :unanswered(question) => is_open(question, complaint, job)
     :near_buttonholes => is_near_buttonholes(complaint, job)
     :swings_against(zone) =>
-      job.complaints().any(other => other.zone == zone and swings(complaint, other))
+      job.complaints().any(other => other.zone == zone and is_held_up_by(complaint, other, job))
     :may_show_marks => may_show_marks(complaint, job)
     :specialist_cloth => is_special_work(complaint, job)
     :unsure(question) => is_unsure(question, complaint, job)
@@ -177,7 +181,11 @@ spec fn is_near_buttonholes(complaint: Complaint, job: Job) -> Bool {
 }
 
 pub spec fn has_swing(complaint: Complaint, job: Job) -> Bool {
-  job.complaints().any(other => swings(complaint, other))
+  job.complaints().any(other => is_held_up_by(complaint, other, job))
+}
+
+pub spec fn is_held_up_by(complaint: Complaint, other: Complaint, job: Job) -> Bool {
+  swings(complaint, other) and not deserves_no(other, job)
 }
 
 pub spec fn swings(one: Complaint, other: Complaint) -> Bool {

@@ -21,3 +21,19 @@ test "the hips don't wait for the tailor because of a waist that's refused" {
   expect answers(tab) == ["No", "Yes"]
   expect headline(tab) == "No" and shown(tab, ".total") == ["Total $40.00"]
 }
+
+test "a neighbor that waits for the tailor, or is unfinished, still counts" {
+  (fold, waist) = each(("Can't get at it", "Ask the tailor"), ("Not measured", "No answer yet"))
+  expect answers(tight_waist_and_loose_hips(fold)) == [waist, "Ask the tailor", `Settle for 1"`]
+}
+
+// The cloth would give 1 1/2".
+test "what's offered for a refused zone keeps within two inches of its neighbor" {
+  tab = open_tab("/")
+  click_each(tab, ["Chest: Too loose", "Waist: Too tight", wool, "Lined"])
+  tab.type("Waist: by how much", "8")
+  measure_all(tab, "Waist", `5/8"`)
+  expect answers(tab) == ["Yes", "No", `Settle for 1"`]
+  tab.click(`Settle for 1"`)
+  expect answers(tab) == ["Yes", "Yes"] and shown(tab, ".total") == ["Total $45.00"]
+}

@@ -23,7 +23,7 @@ proof fn concerns_decide(concerns: [Concern], complaint: Complaint, job: Job) {
   }
 
   prove every other in job.complaints() {
-    if deserved.swings(complaint, other) { concerns.has(:swings_against(other.zone)) }
+    if deserved.is_held_up_by(complaint, other, job) { concerns.has(:swings_against(other.zone)) }
   }
 
   prove every concern in concerns { verdict_due(complaint, job) != :yes } by {

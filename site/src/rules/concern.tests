@@ -59,6 +59,18 @@ test "neighbors can't go more than two inches in opposite directions" {
   expect concerns_about(hips, job_with([hips, loose(:dress_bust, 5)])) == []
 }
 
+test "the waist and the thighs aren't neighbors, and arms and lengths have none" {
+  (let_out, taken_in) = each(
+    (Zone.trouser_waist, Zone.trouser_thighs),
+    (Zone.trouser_thighs, Zone.trouser_legs),
+    (Zone.jacket_chest, Zone.jacket_arms),
+    (Zone.jacket_hips, Zone.jacket_arms),
+    (Zone.skirt_hips, Zone.skirt_length),
+  )
+  complaint = tight(let_out, 6, [])
+  expect concerns_about(complaint, job_with([complaint, loose(taken_in, 6)])) == [:unmeasured]
+}
+
 test "only the questions that matter to a zone hold it up" {
   waist = loose(:jacket_waist, 2)
   var job = Job { ..job_with([waist]), answers: Map() }

@@ -198,6 +198,7 @@ table zone_below(zone: Zone) -> Zone? {
   :jacket_chest  => :jacket_waist
   :jacket_waist  => :jacket_hips
   :trouser_waist => :trouser_seat
+  :trouser_seat  => :trouser_thighs
   :skirt_waist   => :skirt_hips
   :dress_bust    => :dress_waist
   :dress_waist   => :dress_hips

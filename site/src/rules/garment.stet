@@ -46,10 +46,12 @@ pub fn Garment.zones(self) -> List<Zone> {
   Zone.all.filter(zone => zone.garment == self)
 }
 
-// The table lists the zones around a garment's body together, from the top down.
+// The table lists the zones along a garment's side seams together, from the top down.
 pub fn Zone.is_next_to(self, other: Zone) -> Bool {
-  @measure == :body and other.measure == :body and (Int(self) - Int(other)).abs() == 1
+  @is_on_side_seam() and other.is_on_side_seam() and (Int(self) - Int(other)).abs() == 1
 }
+
+fn Zone.is_on_side_seam(self) -> Bool { @measure == :body or self == :trouser_thighs }
 
 // `must_keep` is the cloth that has to stay folded inside, or the stitches would pull out.
 pub table Seam | label: Str          | is_pair: Bool | must_keep: Sixteenths {

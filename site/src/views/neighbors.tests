@@ -37,3 +37,17 @@ test "what's offered for a refused zone keeps within two inches of its neighbor"
   tab.click(`Settle for 1"`)
   expect answers(tab) == ["Yes", "Yes"] and shown(tab, ".total") == ["Total $45.00"]
 }
+
+test "the seat's change and one thigh's can come to two inches, and no more" {
+  tab = open_tab("/")
+  click_each(tab, ["Trousers", "Seat: Too tight", "Thighs: Too loose", wool, "No lining"])
+  measure_all(tab, "Seat", `1"`)
+  expect answers(tab) == ["Yes", "Yes"] and shown(tab, ".total") == ["Total $43.00"]
+  tab.click("Thighs: more")
+  expect answers(tab) == ["Ask the tailor", `Settle for 3/4"`, "Ask the tailor", `Settle for 1"`]
+  expect shown(tab, ".reason, .total") == [
+    "This goes sharply against the change at the thighs.",
+    "This goes sharply against the change at the seat.",
+    "Estimate $53.00",
+  ]
+}

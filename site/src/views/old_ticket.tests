@@ -1,9 +1,9 @@
 // Tickets that earlier versions of the page wrote, which saved no pins.
 import json
 import test_tabs { BrowserTab, open_tab }
-import ../clerk { click_each, go_to, shown }
+import ../clerk { click_each, go_to, headline, shown }
 import ../rules/job { Job }
-import ../rules/samples { job_with, tight_body }
+import ../rules/samples { job_with, loose, tight_body }
 
 with test_tabs
 
@@ -59,4 +59,25 @@ test "an old ticket is headed by what it saved, and says how today differs until
 
   click_each(tab, ["Revise", "Update ticket 1"])
   expect head(tab) == ["Yes", "Total", "$35.00"] and warning(tab) == ""
+}
+
+test "trousers that were a yes before the seat and thighs were neighbors still say so, in print too" {
+  set_time_limit(120s)
+  job = job_with([tight_body(:trouser_seat, 8, 16, 16, 16), loose(:trouser_thighs, 6)])
+  tab = list_of(job, `"verdicts": ["yes"], "total": 71.00`)
+  expect listed(tab) == ["Yes", "$71.00"]
+  tab.click("Ada, ticket 1")
+  for is_printing in [true, false] {
+    tab.set_printing(is_printing)
+    expect head(tab) == ["Yes", "Total", "$71.00"]
+    expect warning(tab).starts_with("Today's rules answer otherwise.")
+  }
+
+  tab.click("Revise")
+  expect headline(tab) == "Ask the tailor"
+  tab.click("Update ticket 1")
+  expect head(tab) == ["Ask the tailor", "Estimate", "$71.00"] and warning(tab) == ""
+  tab.click("Close")
+  go_to(tab, "Tickets")
+  expect listed(tab) == ["Ask the tailor", "$71.00"]
 }

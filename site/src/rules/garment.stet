@@ -53,6 +53,8 @@ pub fn Zone.is_next_to(self, other: Zone) -> Bool {
 
 fn Zone.is_on_side_seam(self) -> Bool { @measure == :body or self == :trouser_thighs }
 
+pub fn Zone.has_waistband(self) -> Bool { self is :trouser_waist | :skirt_waist }
+
 // `must_keep` is the cloth that has to stay folded inside, or the stitches would pull out.
 pub table Seam | label: Str          | is_pair: Bool | must_keep: Sixteenths {
   center_back  | "center back seam"  | false         | 6

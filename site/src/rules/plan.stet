@@ -5,11 +5,12 @@ import ./deserved { are_the_concerns, gets_pins, is_the_offer, verdict_due }
 import ./finding { Finding, can_be_pinned }
 import ./garment { Seam, Zone }
 import ./job { Job }
+import ./notice { Notice, are_the_notices, notices_for }
 import ./quote { Prices, Quote, times_charged, times_due }
 import ./spread { Spread }
 import ./work { Work }
 
-pub type Plan { pub readonly findings: List<Finding>, pub readonly quote: Quote }
+pub type Plan { pub readonly findings: List<Finding>, pub readonly notices: List<Notice>, pub readonly quote: Quote }
 
 pub fn Plan.new(job: Job, prices: Prices) -> Plan {
   // Each complaint is answered, and the quote is for just those that get pins.
@@ -21,6 +22,7 @@ pub fn Plan.new(job: Job, prices: Prices) -> Plan {
   }
 
   claim every charge in result.quote.charges { charge.price == prices.price(charge.work) }
+  claim are_the_notices(result.notices, result.findings.filter_map(finding => finding.spread), job.answers)
 
   // Each gets the answer that it deserves, whatever the prices are.
   claim every finding in result.findings {
@@ -33,10 +35,8 @@ pub fn Plan.new(job: Job, prices: Prices) -> Plan {
   cheapest = cheapest_spreads(job, prices)
   findings =
     job.complaints().map(complaint => Finding(complaint, job, seams_at(complaint.zone, cheapest)))
-  Plan {
-    findings,
-    quote: Quote(findings.filter_map(finding => finding.spread), job.answers, prices),
-  }
+  spreads = findings.filter_map(finding => finding.spread)
+  Plan { findings, notices: notices_for(spreads, job.answers), quote: Quote(spreads, job.answers, prices) }
 }
 
 // The whole job has no answer until each of its complaints has one.

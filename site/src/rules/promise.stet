@@ -5,6 +5,7 @@ import ./concern { Concern, Verdict }
 import ./finding { Finding }
 import ./garment { Direction, Zone }
 import ./length { Quarters }
+import ./notice { Notice }
 import ./plan { Plan }
 import ./quote { Charge, Dollars }
 import ./spread { Pin }
@@ -20,7 +21,7 @@ pub data Outcome is Json {
   pins: List<Pin>,
 }
 
-pub data Promise is Json { outcomes: List<Outcome>, charges: List<Charge> }
+pub data Promise is Json { outcomes: List<Outcome>, notices: List<Notice>, charges: List<Charge> }
 
 // The answers that were given, once each, and the total if anything is charged.
 pub data Summary { verdicts: List<Verdict>, total: Dollars? }
@@ -28,7 +29,7 @@ pub data Summary { verdicts: List<Verdict>, total: Dollars? }
 pub fn Promise.new(plan: Plan) -> Promise {
   claim tells_plan(result, plan)
 
-  Promise { outcomes: plan.findings.map(outcome_of), charges: plan.quote.charges }
+  Promise { outcomes: plan.findings.map(outcome_of), notices: plan.notices, charges: plan.quote.charges }
 }
 
 fn outcome_of(finding: Finding) -> Outcome {
@@ -63,6 +64,7 @@ pub fn Promise.summary(self) -> Summary {
 // Nothing is added to the plan, and nothing is left out.
 pub spec fn tells_plan(promise: Promise, plan: Plan) -> Bool {
   identical(promise.charges, plan.quote.charges)
+    and promise.notices == plan.notices
     and promise.outcomes.size == plan.findings.size
     and every at, finding in plan.findings { tells_finding(promise.outcomes[at], finding) }
 }

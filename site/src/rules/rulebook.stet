@@ -5,6 +5,7 @@
 import ./complaint { Complaint }
 import ./feature { Answers, Feature, Question }
 import ./garment { Direction, Garment, Seam, Side, Zone }
+import ./notice { Notice }
 import ./spread { Pin }
 import ./work { Work }
 
@@ -100,6 +101,15 @@ pub fn is_due(work: Work, complaint: Complaint, pins: [Pin], answers: Answers) -
     :buttonholes => answer_for(zone, :cuffs, answers) == :buttonholes
     :leg_cuffs => answer_for(zone, :leg_hems, answers) == :cuffed_hems
     :press => is_let_out
+  }
+}
+
+// Whether a pinned change calls for a notice.
+pub fn is_notice_due(notice: Notice, complaint: Complaint, answers: Answers) -> Bool {
+  if complaint.direction == :take_in { return false }
+  match notice {
+    :lining => answers.get(:lining) == :lined
+    :waistband => complaint.zone is :trouser_waist | :skirt_waist
   }
 }
 

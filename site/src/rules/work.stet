@@ -73,7 +73,7 @@ fn sets_off(pin: Pin, work: Work, complaint: Complaint, answers: Answers) -> Boo
     :hem => seam == :hem
     :open_lining => is_lined and not is_hem
     :hem_lining => is_lined and is_hem
-    :open_waistband => zone is :trouser_waist | :skirt_waist
+    :open_waistband => zone.has_waistband()
     :face_hem => is_hem and is_let_out and leaves_shallow_hem(pin, complaint)
     :zipper => is_zipper_in(found_at(zone, :zipper, answers), seam)
     :center_vent => meets_vent and vents == :center_vent

@@ -3,9 +3,10 @@ import icons { Icon }
 import ../rules/concern { Verdict }
 import ../rules/garment { Zone }
 import ../rules/length { Quarters, quarter_inches }
+import ../rules/notice { Notice }
 import ../rules/plan { overall }
 import ../rules/promise { Outcome, Summary }
-import ../words/answer_words { change_label, explain, verdict_label, what_to_say }
+import ../words/answer_words { change_label, explain, notice_label, verdict_label, what_to_say }
 import ../words/pin_words { effect_label, move_label, seams_label }
 import ../words/quote_words { money, total_label }
 
@@ -53,6 +54,10 @@ pub view FindingCard(outcome: Outcome, children: view()) {
     if not outcome.pins.is_empty() { <PinList outcome={outcome}/> }
     children()
   </article>
+}
+
+pub view Notices(notices: [Notice]) {
+  for notice in notices { <p class="piecing"><Icon name={icons.info}/>{notice_label(notice)}</p> }
 }
 
 pub view VerdictBadge(verdict: Verdict) {

@@ -4,7 +4,7 @@ import ../drawing/diagram { Diagram }
 import ../examples { Example }
 import ../words/answer_words { left_to_check }
 import ../words/quote_words { money, total_label }
-import ./answer { Findings, Headline, VerdictBadge }
+import ./answer { Findings, Headline, Notices, VerdictBadge }
 import ./interview { Interview }
 import ./receipt { Receipt }
 
@@ -20,6 +20,7 @@ pub view CounterScreen() {
       <Headline summary={counter.summary} outcomes={@outcomes} to_check={left_to_check(counter.plan)}/>
       <Diagram job={counter.job} outcomes={@outcomes}/>
       <Findings outcomes={@outcomes} on.settle={counter.set_amount(value.0, value.1)}/>
+      <Notices notices={counter.promised.notices}/>
       <Receipt promised={counter.promised}/>
       if @outcomes.is_empty() { <Examples/> }
     </section>

@@ -10,7 +10,8 @@ import ../rules/work { Work }
 
 with test_tabs
 
-const promised = ":is(.headline, .finding header, .reason, .pins li, .tag, .doubt, .receipt)"
+const promised =
+  ":is(.headline, .finding header, .reason, .pins li, .tag, .doubt, .piecing, .receipt)"
 
 // The book as it's stored, with fields that a test can change.
 data SavedTicket is Json { job: Job, prices: Prices, rest: json.Unknown }

@@ -19,7 +19,7 @@ fn tight_waist_and_loose_hips(fold: Str) -> BrowserTab {
 test "the hips don't wait for the tailor because of a waist that's refused" {
   tab = tight_waist_and_loose_hips(`3/8"`)
   expect answers(tab) == ["No", "Yes"]
-  expect headline(tab) == "No" and shown(tab, ".total") == ["Total $40.00"]
+  expect headline(tab) == "No" and shown(tab, ".piecing, .total") == ["Total $40.00"]
 }
 
 test "a neighbor that waits for the tailor, or is unfinished, still counts" {
@@ -35,7 +35,9 @@ test "what's offered for a refused zone keeps within two inches of its neighbor"
   measure_all(tab, "Waist", `5/8"`)
   expect answers(tab) == ["Yes", "No", `Settle for 1"`]
   tab.click(`Settle for 1"`)
-  expect answers(tab) == ["Yes", "Yes"] and shown(tab, ".total") == ["Total $45.00"]
+  expect answers(tab) == ["Yes", "Yes"]
+  expect shown(tab, ".piecing, .total")
+    == ["The lining may need a piece of other cloth, at no extra charge.", "Total $45.00"]
 }
 
 test "the seat's change and one thigh's can come to two inches, and no more" {

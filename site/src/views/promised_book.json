@@ -27,6 +27,7 @@
         "reasons": [],
         "pins": [["side", "left", 4], ["side", "right", 4]]
       }],
+      "notices": ["lining"],
       "charges": [
         ["open_lining", 12.00, ["jacket_waist"]],
         ["side_seams", 28.00, ["jacket_waist"]],

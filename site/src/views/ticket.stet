@@ -9,7 +9,7 @@ import ../rules/length { quarter_inches }
 import ../screens
 import ../shop
 import ../words/ticket_words { answers_given, customer_name, folds_found, what_has_changed }
-import ./answer { FindingCard, Headline }
+import ./answer { FindingCard, Headline, Notices }
 import ./receipt { Receipt }
 
 pub view TicketDialog(number: Int, ticket: Ticket) {
@@ -79,6 +79,7 @@ view Sheet(ticket: Ticket) {
           }
         </FindingCard>
       }
+      <Notices notices={@details.notices}/>
       <Receipt promised={@details} is_reworked={@is_outdated}/>
     </div>
   </div>

@@ -3,6 +3,7 @@ import ../rules/concern { Concern, Verdict }
 import ../rules/feature { Question }
 import ../rules/garment { Direction, Measure }
 import ../rules/length { quarter_inches }
+import ../rules/notice { Notice }
 import ../rules/plan { Plan, overall }
 import ../rules/promise { Outcome }
 import ./interview_words { listed, zone_in_sentence }
@@ -68,6 +69,11 @@ pub fn explain(concern: Concern) -> Text {
     :specialist_cloth => "Leather and beading are special work, which the tailor has to price."
     :unsure(question) => "The tailor needs to check the {subject(question)}."
   }
+}
+
+pub table notice_label(notice: Notice) -> Str {
+  :lining    => "The lining may need a piece of other cloth, at no extra charge."
+  :waistband => "The waistband may need a piece of other cloth, at no extra charge."
 }
 
 pub table subject(question: Question) -> Str {

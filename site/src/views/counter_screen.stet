@@ -17,7 +17,11 @@ pub view CounterScreen() {
       if not @outcomes.is_empty() { <AnswerBar/> }
     </div>
     <section id="answer" class="result" aria-label="Answer">
-      <Headline summary={counter.summary} outcomes={@outcomes} to_check={left_to_check(counter.plan)}/>
+      <Headline
+        summary={counter.summary}
+        outcomes={@outcomes}
+        to_check={left_to_check(counter.plan)}
+      />
       <Diagram job={counter.job} outcomes={@outcomes}/>
       <Findings outcomes={@outcomes} on.settle={counter.set_amount(value.0, value.1)}/>
       <Notices notices={counter.promised.notices}/>

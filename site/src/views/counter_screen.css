@@ -35,7 +35,7 @@
 
 @media (min-width: 60rem) {
   .counter { grid-template-columns: minmax(0, 1fr) minmax(0, 1fr); }
-  .result { position: sticky; top: 1rem; max-height: calc(100dvh - 2rem); overflow-y: auto; }
+  .result { position: sticky; top: 1rem; }
   .result > :global(.headline) { position: sticky; top: 0; z-index: 1; }
   .answer-bar { display: none; }
 }

@@ -95,3 +95,20 @@ test "an interview stays on the counter if its ticket couldn't be saved" {
   write_ticket(tab, "Ada")
   expect headline(tab) == "Yes"
 }
+
+test "a ticket says that there's more below just while its end is out of sight" {
+  set_time_limit(120s)
+  tab = open_tab("/")
+  click_each(tab, ["A jacket that won't button", "Write the ticket"])
+  expect tab.bounding_box(css(".ticket .total")).y > 800.0 and tab.is_visible("More below")
+  tab.set_printing(true)
+  expect not tab.is_visible("More below")
+  tab.set_printing(false)
+
+  tab.scroll_by(css(".ticket"), 0.0, 9000.0)
+  expect tab.bounding_box(css(".ticket .total")).y < 750.0 and not tab.is_visible("More below")
+  tab.resize(360, 740)
+  expect tab.is_visible("More below")
+  tab.resize(1280, 1200)
+  expect not tab.is_visible("More below")
+}

@@ -8,6 +8,30 @@ h2, .facts, .note { overflow-wrap: anywhere; }
 .notes { display: grid; gap: 0.2rem; padding: 0.85rem 1.25rem; }
 .note { margin-top: 0.4rem; padding-inline-start: 0.6rem; border-inline-start: 3px solid var(--tape); white-space: pre-line; }
 
+/* The sign takes no room, so showing it doesn't change how far there is to scroll. */
+.more { position: sticky; bottom: 0; }
+
+.more span {
+  position: absolute;
+  inset: auto 0 0;
+  display: none;
+  align-items: center;
+  justify-content: center;
+  gap: 0.3rem;
+  padding: 0.25rem;
+  background: var(--tape);
+  color: var(--ink);
+  font-weight: 600;
+}
+
+@media screen {
+  .ticket { container-type: scroll-state; }
+}
+
+@container scroll-state(scrollable: bottom) {
+  .more span { display: flex; }
+}
+
 @media print {
   .ticket { width: 100%; zoom: 0.8; }
   .buttons, .unsaved { display: none; }

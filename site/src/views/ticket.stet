@@ -47,6 +47,7 @@ pub view TicketDialog(number: Int, ticket: Ticket) {
       </p>
     }
     <Sheet ticket={ticket}/>
+    <div class="more"><span><Icon name={icons.arrow_down}/>"More below"</span></div>
   </dialog.Dialog>
 }
 
@@ -56,7 +57,9 @@ view Sheet(ticket: Ticket) {
 
   <Headline summary={ticket.summary()} outcomes={@details.outcomes}/>
   if @is_outdated {
-    <p class="alert danger outdated" role="alert">{what_has_changed(ticket.summary(), @details.summary())}</p>
+    <p class="alert danger outdated" role="alert">
+      {what_has_changed(ticket.summary(), @details.summary())}
+    </p>
   }
   <div class="halves">
     <div>

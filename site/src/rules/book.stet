@@ -21,7 +21,17 @@ pub type Ticket {
   pub readonly promised: Promise? = none,
 }
   // The list has the same answers and total as the ticket itself.
-  claim if @promised is some(kept) { kept.summary() == Summary { verdicts: @verdicts, total: @total } }
+  claim if @promised is some(kept) {
+    every verdict in Verdict.all {
+      @verdicts.has(verdict) == any outcome in kept.outcomes { outcome.verdict == verdict }
+    }
+  }
+  claim if @promised is some(kept) {
+    (@total is none) == kept.charges.is_empty()
+      and if @total is some(total) {
+        total.units == kept.charges.sum(charge => charge.price.units)
+      }
+  }
 
 pub Ticket is Json
 
@@ -58,11 +68,7 @@ pub fn Ticket.details(self) -> Promise {
 }
 
 // Whether the details have come out otherwise than the answers and total that were saved.
-pub fn Ticket.is_outdated(self) -> Bool {
-  claim if @promised is not none { not result }
-
-  @details().summary() != @summary()
-}
+pub fn Ticket.is_outdated(self) -> Bool { @promised is none and @details().summary() != @summary() }
 
 pub type Book { pub readonly tickets: Map<Int, Ticket> = Map(), last_number: Int = 0 }
   claim every number, _ in @tickets { number <= @last_number }
@@ -103,6 +109,7 @@ pub fn Book.put(edit self, number: Int, ticket: Ticket, seen: Ticket?) -> Int {
   claim identical(@tickets.get(result), some(ticket))
     and keeps_others(result, old @tickets, @tickets)
 
+  prove every at, earlier in @tickets { @tickets.get(at) == earlier }
   current: read Ticket? = @tickets.get(number)
   if current is not none and current != seen and current != ticket { return @add(ticket) }
   @tickets[number] = ticket

@@ -120,7 +120,10 @@ fn about_neighbors(complaint: Complaint, job: Job) -> List<Concern> {
 fn is_refused(complaint: Complaint, job: Job) -> Bool {
   claim result == deserved.deserves_no(complaint, job)
 
-  (about_room(complaint) + about_features(complaint, job)).any(concern => concern.verdict == :no)
+  concerns = about_room(complaint) + about_features(complaint, job)
+  proof room_needs_cloth(complaint)
+  prove concerns.has(:needle_holes) == deserved.lets_out_leather(complaint, job)
+  concerns.any(concern => concern.verdict == :no)
 }
 
 fn swings_too_far(one: Complaint, other: Complaint) -> Bool {

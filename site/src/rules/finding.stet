@@ -1,6 +1,6 @@
 // The answer to one complaint.
 import ./complaint { Complaint }
-import ./concern { Concern, Verdict, concerns_about, verdict_on }
+import ./concern { Concern, Verdict, concerns_about, room_needs_cloth, verdict_on }
 import ./deserved {
   are_the_concerns, can_offer, gets_pins, is_the_most, is_the_offer, is_too_large, verdict_due,
 }

@@ -10,7 +10,11 @@ import ./quote { Prices, Quote, times_charged, times_due }
 import ./spread { Spread }
 import ./work { Work }
 
-pub type Plan { pub readonly findings: List<Finding>, pub readonly notices: List<Notice>, pub readonly quote: Quote }
+pub type Plan {
+  pub readonly findings: List<Finding>,
+  pub readonly notices: List<Notice>,
+  pub readonly quote: Quote,
+}
 
 pub fn Plan.new(job: Job, prices: Prices) -> Plan {
   // Each complaint is answered, and the quote is for just those that get pins.
@@ -22,7 +26,11 @@ pub fn Plan.new(job: Job, prices: Prices) -> Plan {
   }
 
   claim every charge in result.quote.charges { charge.price == prices.price(charge.work) }
-  claim are_the_notices(result.notices, result.findings.filter_map(finding => finding.spread), job.answers)
+  claim are_the_notices(
+    result.notices,
+    result.findings.filter_map(finding => finding.spread),
+    job.answers,
+  )
 
   // Each gets the answer that it deserves, whatever the prices are.
   claim every finding in result.findings {
@@ -36,7 +44,11 @@ pub fn Plan.new(job: Job, prices: Prices) -> Plan {
   findings =
     job.complaints().map(complaint => Finding(complaint, job, seams_at(complaint.zone, cheapest)))
   spreads = findings.filter_map(finding => finding.spread)
-  Plan { findings, notices: notices_for(spreads, job.answers), quote: Quote(spreads, job.answers, prices) }
+  Plan {
+    findings,
+    notices: notices_for(spreads, job.answers),
+    quote: Quote(spreads, job.answers, prices),
+  }
 }
 
 // The whole job has no answer until each of its complaints has one.

@@ -1,5 +1,5 @@
-// What a customer is told, as a ticket saves it. These types mustn't have claims about tailoring, or
-// a ticket couldn't be read once the rules had changed.
+// What a customer is told, as a ticket saves it. These types mustn't have claims about tailoring,
+// or a ticket couldn't be read once the rules had changed.
 import json { Json }
 import ./concern { Concern, Verdict }
 import ./finding { Finding }
@@ -7,7 +7,7 @@ import ./garment { Direction, Zone }
 import ./length { Quarters }
 import ./notice { Notice }
 import ./plan { Plan }
-import ./quote { Charge, Dollars }
+import ./quote { Charge, Dollars, total_of }
 import ./spread { Pin }
 
 // The answer to one complaint. It has no pins if the change isn't pinned.
@@ -29,7 +29,11 @@ pub data Summary { verdicts: List<Verdict>, total: Dollars? }
 pub fn Promise.new(plan: Plan) -> Promise {
   claim tells_plan(result, plan)
 
-  Promise { outcomes: plan.findings.map(outcome_of), notices: plan.notices, charges: plan.quote.charges }
+  Promise {
+    outcomes: plan.findings.map(outcome_of),
+    notices: plan.notices,
+    charges: plan.quote.charges,
+  }
 }
 
 fn outcome_of(finding: Finding) -> Outcome {
@@ -54,10 +58,9 @@ pub fn Promise.summary(self) -> Summary {
   claim (result.total is none) == @charges.is_empty()
   claim if result.total is some(total) { total.units == @charges.sum(charge => charge.price.units) }
 
-  cents = @charges.sum(charge => charge.price.units)
   Summary {
     verdicts: Verdict.all.filter(verdict => @outcomes.any(outcome => outcome.verdict == verdict)),
-    total: if @charges.is_empty() { none } else { Dollars.units(cents) },
+    total: if @charges.is_empty() { none } else { total_of(@charges) },
   }
 }
 
@@ -76,5 +79,9 @@ spec fn tells_finding(outcome: Outcome, finding: Finding) -> Bool {
     and outcome.verdict == finding.verdict
     and outcome.reasons == finding.reasons()
     and outcome.offer == finding.offer
-    and if finding.spread is some(spread) { outcome.pins == spread.pins } else { outcome.pins.is_empty() }
+    and if finding.spread is some(spread) {
+      outcome.pins == spread.pins
+    } else {
+      outcome.pins.is_empty()
+    }
 }

@@ -96,5 +96,9 @@ spec fn names_its_causes(charge: Charge, spreads: [Spread], answers: Answers) ->
 pub fn Quote.total(self) -> Dollars {
   claim result.units == @charges.sum(charge => charge.price.units)
 
-  Dollars.units(@charges.sum(charge => charge.price.units))
+  total_of(@charges)
+}
+
+pub fn total_of(charges: [Charge]) -> Dollars {
+  Dollars.units(charges.sum(charge => charge.price.units))
 }

@@ -57,7 +57,9 @@ pub view FindingCard(outcome: Outcome, children: view()) {
 }
 
 pub view Notices(notices: [Notice]) {
-  for notice in notices { <p class="piecing"><Icon name={icons.info}/>{notice_label(notice)}</p> }
+  for notice in notices {
+    <p class="piecing"><Icon name={icons.info}/>{notice_label(notice)}</p>
+  }
 }
 
 pub view VerdictBadge(verdict: Verdict) {

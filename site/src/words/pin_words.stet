@@ -19,11 +19,7 @@ pub fn seams_label(pin: Pin) -> Text {
 pub fn effect_label(pin: Pin, outcome: Outcome) -> Text {
   amount = quarter_inches(pin.distance / step(outcome.zone.measure, pin.spot.seam.is_pair))
   effect = if outcome.direction == :let_out { "adds {amount}" } else { "removes {amount}" }
-  if pin.spot.seam.is_pair and outcome.zone.measure == :body {
-    "the pair {effect}"
-  } else {
-    effect
-  }
+  if pin.spot.seam.is_pair and outcome.zone.measure == :body { "the pair {effect}" } else { effect }
 }
 
 table way(measure: Measure, direction: Direction) -> Str {

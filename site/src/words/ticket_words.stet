@@ -43,5 +43,9 @@ pub fn what_has_changed(saved: Summary, today: Summary) -> Text {
 
 fn summary_label(summary: Summary) -> Text {
   answers = listed(summary.verdicts.map(verdict => "“{verdict_label(verdict)}”"))
-  if summary.total is some(total) { "{answers} at {money(total)}" } else { "{answers} with no price" }
+  if summary.total is some(total) {
+    "{answers} at {money(total)}"
+  } else {
+    "{answers} with no price"
+  }
 }

@@ -41,3 +41,13 @@ proof fn nothing_is_left_to_measure(complaint: Complaint) {
     }
   }
 }
+
+pub proof fn room_needs_cloth(complaint: Complaint) {
+  claim not (deserved.fits(complaint) and deserved.is_short_of_cloth(complaint))
+
+  if complaint.direction == :let_out {
+    prove every seam: Seam {
+      deserved.room_in(complaint, seam, 0) <= deserved.cloth_in(complaint, seam)
+    }
+  }
+}

@@ -33,16 +33,6 @@ proof fn concerns_decide(concerns: [Concern], complaint: Complaint, job: Job) {
   prove concerns.any(concern => concern.verdict == :no) == (verdict_due(complaint, job) == :no)
 }
 
-proof fn room_needs_cloth(complaint: Complaint) {
-  claim not (deserved.fits(complaint) and deserved.is_short_of_cloth(complaint))
-
-  if complaint.direction == :let_out {
-    prove every seam: Seam {
-      deserved.room_in(complaint, seam, 0) <= deserved.cloth_in(complaint, seam)
-    }
-  }
-}
-
 proof fn a_concern_rules_out_yes(concern: Concern, complaint: Complaint, job: Job) {
   require deserved.is_deserved(concern, complaint, job)
   claim verdict_due(complaint, job) != :yes

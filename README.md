@@ -26,6 +26,8 @@ It's written in Stet, whose pages are experimental. It has only been tried in Ch
 - Undo lasts ten seconds, and an interview that has no ticket yet goes when its tab is closed.
 - If two tabs save within a few milliseconds of each other, both give the same number, and one ticket is lost with no warning.
 - The browser has room for about 2,400 tickets like the first example. They can only be removed one at a time, and there's no export or backup.
+- A ticket from before pins were saved has only its total, and which kinds of answer it gave. If both still agree with today's, it gets no warning, even if a pin or one zone's answer has changed.
+- An earlier version of the page drops every ticket's saved pins when it saves. So reload any open tabs after this version is released, and don't roll it back.
 
 ## The rules that it keeps
 
@@ -42,9 +44,12 @@ These hold for every interview and price list.
 - Each complaint about the garment is answered once, as it was recorded, and the questions are just those listed below (`job.stet`, `plan.stet`).
 - Each complaint gets the yes, no or ask that's set out below, for all the reasons that are true and no others (`concern.stet`, `finding.stet`, `plan.stet`).
 - A no for want of cloth means that no equal pins in that zone's seams could make the change, whatever the unknown folds hold. "It would need recutting" means that none could within the limits. And if some could with only the measured cloth, neither the cloth nor the limits hold the change up (`fairness.stet`).
-- If a change is too large, the offer is the largest smaller one that can be pinned with what has been measured, and doesn't go too far against a neighbor (`finding.stet`).
+- If a change is too large, the offer is the largest smaller one that can be pinned with what has been measured, and doesn't go too far against a neighbor that counts (`finding.stet`).
+- **A complaint that's refused never holds up its neighbor** (`fairness.stet`).
+- Each notice about a lining or a waistband is in the answer once if a pinned change calls for it, and otherwise not at all (`notice.stet`, `plan.stet`).
 - The whole job has an answer once every complaint has one. It's a yes if all of them are, a no if any is, and otherwise a question for the tailor (`plan.stet`).
-- A new ticket records every price, and the answers and total that were given. Its number is higher than any that its book has given before. Adding, replacing or removing a ticket leaves the others alone, and a ticket is only replaced if it's still the one that the clerk saw, or the same as its replacement (`book.stet`). Remembering which one they saw is only tested.
+- **A new ticket keeps what it promised.** It records every price, and the answers, reasons, offers, pins, notices and charges that were given, and its details are taken from that record. The answers and total that it gives the list are that record's too (`promise.stet`, `book.stet`). That they come back from storage, and are what the list and the ticket show, is only tested.
+- A new ticket's number is higher than any that its book has given before. Adding, replacing or removing a ticket leaves the others alone, and a ticket is only replaced if it's still the one that the clerk saw, or the same as its replacement (`book.stet`). Remembering which one they saw is only tested.
 
 ### Where the proofs stop
 
@@ -58,8 +63,10 @@ These hold for every interview and price list.
 ### Only tested
 
 - That the cheapest seams are chosen. Whole jobs at random prices are compared with a plain search of every way to pin them. That search also checks the answers and offers in all sixteen zones (`search.tests`).
+- That the rest of a job gets the same answers, offers, pins and quote as if its refused complaints had never been made.
+- That 2,000 tickets like the first example fit in Chromium.
 - That seams share a change in proportion to their room.
-- All that the page itself does: taking down the answers, writing lengths, wording the answer, showing the figures and the diagram, calling a quote an estimate, saying what it leaves out, saving, revising and the printout's contents. No real printer has been tried.
+- All that the page itself does: taking down the answers, writing lengths, wording the answer, showing the figures and the diagram, calling a quote an estimate, saying what it leaves out, bringing it all into view, warning on an old ticket, saving, revising and the printout's contents. No real printer has been tried.
 
 ## How it decides
 
@@ -75,7 +82,7 @@ These hold for every interview and price list.
 - A quote covers only the changes that are pinned, and says which it leaves out. It's an estimate if anything is waiting for the tailor.
 - If any pinned change lets a lined garment out or down, the answer and the ticket say once that the lining may need a piece of other cloth, at no extra charge. They say the same of the waistband if a pinned change lets out the waist of trousers or a skirt. Neither notice changes an answer or a price.
 - A ticket shows and prints what it said when it was written or last updated: each answer with its reasons and any offer, the pins, the diagram's figures, the notices, the charges and the total. Revising works it out afresh on the counter, by today's rules and at the ticket's own prices. The saved ticket changes only when the clerk updates it.
-- A ticket from before pins were saved is headed by the overall answer and the total that it saved, and the rest is worked out again. If today's answers or total differ from those it saved, it says so on screen and in print, and its quote's sum is marked "by today's rules". Tickets from the page's first version saved only the shop's own prices, so they're worked out at today's sample prices otherwise.
+- A ticket from before pins were saved is headed by the overall answer and the total that it saved, and the rest is worked out again. If today's answers or total differ from those it saved, it says so on screen and in print, and its quote's sum is marked "by today's rules". Tickets from the page's first version saved only the shop's own prices, so the rest of their work is charged at today's sample prices.
 - If a ticket has changed since a revision of it began, or its number is in use when its removal is undone, both tickets are kept. The later one gets a new number, and the clerk is told.
 - If the saved tickets or prices can't be read, every screen says so. The next save starts afresh, and keeps the old text in the browser's storage as `tickets.unread` or `prices.unread`.
 
@@ -112,7 +119,7 @@ Each seam or hem that's pinned is resewn. These go with it.
 
 ## The code
 
-In site/src, `rules/` has the rules, with no state or views. There, `rulebook.stet`, `deserved.stet`, `fairness.stet` and `proofs/` only serve claims and tests. The page mustn't call them, or one slip would change both a rule and its check. `counter.stet`, `shop.stet` and `screens.stet` have the state. `words/` has the sentences, `drawing/` the diagram, and `views/` the rest of the page.
+In site/src, `rules/` has the rules, with no state or views. There, `rulebook.stet`, `deserved.stet`, `fairness.stet` and `proofs/` only serve claims and tests. The page mustn't call them, or one slip would change both a rule and its check. A `Plan` is worked out by today's rules, and a `Promise` is the plain copy of it that a ticket saves and the answer is drawn from. `counter.stet`, `shop.stet` and `screens.stet` have the state. `words/` has the sentences, `drawing/` the diagram, and `views/` the rest of the page.
 
 It uses Stet's look, icons, tabs, dialog, toasts and data_table. These parts were left:
 

@@ -6,7 +6,7 @@ A counter interview for a dry cleaner's clerk whose tailor is out. It turns a cu
 2. If it has to be let out, measure the cloth that's folded inside its seams.
 3. Say what's in the way: a lining, vents, a zipper or buttonholes.
 4. Read out the answer. If the cloth falls short, the page offers the most that can be done.
-5. Write the ticket and print it. The tailor finds it under **Tickets**, and can revise it.
+5. Write the ticket and print it. The tailor finds it under **Tickets**, and can answer what was left for them, or revise it.
 
 The first screen has three examples to try, and **Prices** takes the shop's own prices, each of which is saved on leaving its field or pressing Enter. There's no server, so tickets and prices are kept in this browser only.
 
@@ -27,6 +27,7 @@ It's written in Stet, whose pages are experimental. It has only been tried in Ch
 - If two tabs save within a few milliseconds of each other, both give the same number, and one ticket is lost with no warning.
 - The browser has room for about 2,400 tickets like the first example. They can only be removed one at a time, and there's no export or backup.
 - A ticket from before pins were saved has only its total, and which kinds of answer it gave. If both still agree with today's, it gets no warning, even if a pin or one zone's answer has changed.
+- A ticket saves facts and not sentences, so a saved ticket follows any later rewording.
 - An earlier version of the page drops every ticket's saved pins when it saves. So reload any open tabs after this version is released, and don't roll it back.
 
 ## The rules that it keeps
@@ -81,10 +82,23 @@ These hold for every interview and price list.
 - Otherwise it's a **yes**. Only a no can come before all the questions that matter have been answered. Measuring can stop once there's enough cloth, though measuring the rest may find a cheaper seam.
 - A quote covers only the changes that are pinned, and says which it leaves out. It's an estimate if anything is waiting for the tailor.
 - If any pinned change lets a lined garment out or down, the answer and the ticket say once that the lining may need a piece of other cloth, at no extra charge. They say the same of the waistband if a pinned change lets out the waist of trousers or a skirt. Neither notice changes an answer or a price.
-- A ticket shows and prints what it said when it was written or last updated: each answer with its reasons and any offer, the pins, the diagram's figures, the notices, the charges and the total. Revising works it out afresh on the counter, by today's rules and at the ticket's own prices. The saved ticket changes only when the clerk updates it.
+- A ticket shows and prints what it said when it was written or last updated: each answer with its reasons and any offer, the pins, the diagram's figures, the notices, the charges and the total. Revising works it out afresh on the counter, by today's rules and at the ticket's own prices. The saved ticket changes only when the clerk updates it or the tailor answers.
 - A ticket from before pins were saved is headed by the overall answer and the total that it saved, and the rest is worked out again. If today's answers or total differ from those it saved, it says so on screen and in print, and its quote's sum is marked "by today's rules". Tickets from the page's first version saved only the shop's own prices, so the rest of their work is charged at today's sample prices.
 - If a ticket has changed since a revision of it began, or its number is in use when its removal is undone, both tickets are kept. The later one gets a new number, and the clerk is told.
 - If the saved tickets or prices can't be read, every screen says so. The next save starts afresh, and keeps the old text in the browser's storage as `tickets.unread` or `prices.unread`.
+
+### The tailor's answers
+
+- On an opened ticket, the tailor can answer yes or no, with an optional remark, to each complaint that's "Ask the tailor" when no tailor's answer is counted. The page's own yes or no can't be overruled.
+- Each answer is saved at once, and can be changed or withdrawn. It works the ticket out afresh, at the ticket's own prices. The same answers give the same ticket in any order, and putting them back as they were gives back just what the clerk last saved.
+- A **no** has no pins, charges or notices, and its offer follows the usual rule. The rest of the job comes out as if that complaint had never been made, though the tailor's other answers still count.
+- A **yes** settles all of that complaint's reasons for asking, and none of its neighbor's. It has no offer. It needs an extra price from $0 to $9,999, which above $0 is a line of its own, "Tailor's work". The usual charges and notices apply as well.
+- A yes is always pinned. If the change doesn't fit the limits, every seam first goes as far as its limit and its cloth allow. The rest is shared in proportion to the limits, as nearly as whole quarter inches and the cloth allow. In a tie, the quarter inch goes to the seam that's later in the list of pins.
+- A yes can't be given while the measured cloth falls short, or a question that's asked for that zone is "Not sure". The ticket says what's missing.
+- The ticket and its printout mark each answer as the tailor's, with its remark. They give the total that the clerk last saved if it differs, and name each zone whose pins have since been added, moved or removed.
+- Revising keeps an answer only while that complaint's direction, amount and folds, the answers that are asked for its zone, and its reasons for asking are all unchanged. Otherwise it lapses, and the counter says so before the update. An answer counts as a change to the ticket, for a revision that's under way.
+- A ticket from before pins were saved has to be updated before it's answered, and says so. The same goes for a complaint to which today's rules give another answer than the ticket does, and for a ticket that has an answer whose reasons today's rules have changed.
+- If the clerk has updated the ticket in another tab since it was drawn, the tailor's answer isn't saved, and the tailor is told.
 
 ### How far a line of stitches may move
 

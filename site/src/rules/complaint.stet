@@ -80,3 +80,12 @@ pub fn Complaint.room(self, seam: Seam) -> Int {
     :take_in => limit
   }
 }
+
+// The same, if the tailor lets it go past its limit.
+pub fn Complaint.utmost(self, seam: Seam) -> Int {
+  if shape_limit(@zone, seam, @direction) == 0 { return 0 }
+  match @direction {
+    :let_out => @cloth(seam, 0)
+    :take_in => @quarters
+  }
+}

@@ -95,6 +95,18 @@ pub spec fn is_short_of_cloth(complaint: Complaint) -> Bool {
   complaint.direction == :let_out and most_cloth(complaint) < complaint.quarters
 }
 
+// Whether the cloth that was measured gives the change, whatever became of the shape.
+pub spec fn has_measured_cloth(complaint: Complaint) -> Bool {
+  complaint.direction == :take_in
+    or Seam.all.sum(seam => measured_cloth_in(complaint, seam)) >= complaint.quarters
+}
+
+pub spec fn measured_cloth_in(complaint: Complaint, seam: Seam) -> Int {
+  opaque
+  if furthest(complaint.zone, seam, complaint.direction) == 0 { return 0 }
+  change_from(complaint.zone, seam, spare_in(complaint, seam, 0)) / quarter
+}
+
 pub spec fn needs_measuring(complaint: Complaint) -> Bool {
   complaint.direction == :let_out
     and not fits(complaint)

@@ -9,11 +9,12 @@ import ./plan { Plan }
 import ./quote { Dollars, Prices }
 import ./rulebook { furthest, has_line, is_due, is_hem, is_limb, least_fold, quarter }
 import ./samples { job_with, random_complaint, random_interview }
-import ./spread { Pin }
+import ./spread { Pin, Spread, has_room }
 import ./work { Work }
 
-// Each kind of search allows more than the one before.
-type Allowance = measured_cloth | unknown_cloth | any_shape
+// Each kind of search allows more than the one before. The tailor's has any shape, but only the
+// cloth that was measured.
+type Allowance = measured_cloth | unknown_cloth | any_shape | tailors
 
 fn lines_of(seam: Seam, complaint: Complaint) -> List<Spot> {
   if furthest(complaint.zone, seam, complaint.direction) == 0 { return [] }
@@ -22,9 +23,11 @@ fn lines_of(seam: Seam, complaint: Complaint) -> List<Spot> {
 
 fn allows(allowance: Allowance, pin: Pin, complaint: Complaint) -> Bool {
   limit = furthest(complaint.zone, pin.spot.seam, complaint.direction)
-  if allowance != :any_shape and pin.distance > limit { return false }
+  if allowance is :measured_cloth | :unknown_cloth and pin.distance > limit { return false }
   if complaint.direction == :take_in { return true }
-  some(:measured(fold)) = complaint.readings.get(pin.spot) else return allowance != :measured_cloth
+  some(:measured(fold)) =
+    complaint.readings.get(pin.spot) else return allowance is :unknown_cloth | :any_shape
+
   fold - pin.distance >= least_fold(pin.spot.seam)
 }
 
@@ -89,6 +92,49 @@ test "each zone's answer, reason and offer agree with a plain search" {
   }
 
   expect seen.size == Verdict.all.size
+}
+
+// The sixteenths by which a seam changes the fit when it's moved by `distance`.
+fn change_by(seam: Seam, distance: Int, complaint: Complaint) -> Int {
+  if is_hem(seam) { return distance }
+  distance * if is_limb(complaint.zone) { 2 } else { 2 * lines_of(seam, complaint).size }
+}
+
+// How far the pins are from sharing the rest in proportion to the limits. It's none if a seam stops
+// short of its limit and its cloth, or takes part of a quarter inch.
+fn unevenness(pins: [Pin], complaint: Complaint) -> Int? {
+  var parts = List<(Int, Int)>()
+  for seam in Seam.all {
+    lines = lines_of(seam, complaint)
+    limit = furthest(complaint.zone, seam, complaint.direction)
+    var first = 0
+    for distance in 1..=limit {
+      is_allowed = lines.all(spot => allows(:measured_cloth, Pin { spot, distance }, complaint))
+      if is_allowed and change_by(seam, distance, complaint) % quarter == 0 { first = distance }
+    }
+
+    distance = pins.first_where(pin => pin.spot.seam == seam)?.distance else 0
+    if distance < first or change_by(seam, distance, complaint) % quarter != 0 { return none }
+    parts.push((change_by(seam, distance - first, complaint), change_by(seam, limit, complaint)))
+  }
+
+  (rest, limits) = (parts.sum(it => it.0), parts.sum(it => it.1))
+  parts.sum(((more, limit)) => (more * limits - rest * limit).pow(2))
+}
+
+test "past the limits, no pins that the measured cloth allows share the rest more evenly" {
+  zone = each(Zone.all)
+  var rng = random.new(u32(Int(zone)))
+  for _ in 0..150 {
+    complaint = random_complaint(zone, edit rng)
+    if has_room(complaint, Seam.all) { continue }
+    ways = ways_to_pin(complaint, :tailors)
+    spread = Spread.past_limits(complaint)
+    expect (spread is none) == ways.is_empty()
+    pins = spread?.pins else continue
+    least = ways.filter_map(way => unevenness(way, complaint)).min()
+    expect ways.has(pins) and least is not none and unevenness(pins, complaint) == least
+  }
 }
 
 fn least_cents(complaints: [Complaint], job: Job, prices: Prices) -> Int? {

@@ -1,7 +1,7 @@
 // Spreads one change across seams. The claims on Spread are the brief's rules about cloth.
 import ./complaint { Complaint, step }
-import ./deserved { fits }
-import ./garment { Seam, Side, Spot, Zone }
+import ./deserved { fits, has_measured_cloth }
+import ./garment { Seam, Side, Spot, Zone, shape_limit }
 import ./length { Sixteenths }
 import ./rulebook { furthest, has_line, is_length, is_limb, least_fold, quarter }
 
@@ -28,9 +28,12 @@ pub type Spread { pub readonly complaint: Complaint, pub readonly pins: List<Pin
   // The seams' changes add up to exactly what was asked for, on each arm or leg if there are two.
   claim @pins.sum(pin => gain(@complaint.zone, :left, pin)) == @complaint.quarters * quarter
   claim @pins.sum(pin => gain(@complaint.zone, :right, pin)) == @complaint.quarters * quarter
-  // Every pin is on a line that the garment has, and moves it the way that was asked, but no
-  // further than its limit.
-  claim every pin in @pins { suits(@complaint, pin) }
+  // Every pin is on a line that the zone has, and moves it the way that was asked.
+  claim every pin in @pins { is_on_line(@complaint, pin) }
+  // None goes past its limit, if the change can be made within the limits.
+  claim if fits(@complaint) {
+    every pin in @pins { suits(@complaint, pin) }
+  }
 
 pub spec fn has_cloth_for(complaint: Complaint, pin: Pin) -> Bool {
   if complaint.direction == :take_in { return true }
@@ -42,6 +45,12 @@ pub spec fn are_distinct(pins: [Pin]) -> Bool {
   every later in 0..pins.size {
     every earlier in 0..later { pins[earlier].spot != pins[later].spot }
   }
+}
+
+spec fn is_on_line(complaint: Complaint, pin: Pin) -> Bool {
+  pin.distance > 0
+    and furthest(complaint.zone, pin.spot.seam, complaint.direction) > 0
+    and has_line(pin.spot.seam, pin.spot.side)
 }
 
 pub spec fn suits(complaint: Complaint, pin: Pin) -> Bool {
@@ -66,12 +75,42 @@ pub spec fn gain(zone: Zone, side: Side, pin: Pin) -> Int {
 // Spreads the whole change over `seams`, or returns none if they haven't room for it.
 pub fn Spread.over(complaint: Complaint, seams: [Seam]) -> Spread? {
   claim (result is not none) == has_room(complaint, seams)
+  claim if result is some(spread) { identical(spread.complaint, complaint) and fits(complaint) }
+
+  with_shares(complaint, try share_out(complaint.quarters, rooms(complaint, seams)))
+}
+
+// Spreads a change that doesn't fit the limits, or returns none if the measured cloth falls short.
+// Every seam first takes all that it has room for. Each quarter inch of the rest then goes to the
+// seam that has cloth for it and is furthest behind its proportion, or to the later of two.
+pub fn Spread.past_limits(complaint: Complaint) -> Spread? {
+  proved require not fits(complaint)
+  claim (result is not none) == has_measured_cloth(complaint)
   claim if result is some(spread) { identical(spread.complaint, complaint) }
 
-  shares = try share_out(complaint.quarters, rooms(complaint, seams))
+  limits = Seam.all.map(seam => shape_limit(complaint.zone, seam, complaint.direction))
+  first = rooms(complaint, Seam.all)
+  most = Seam.all.map(seam => complaint.utmost(seam))
+  rest = complaint.quarters - first.sum()
+  var shares = copy first
+  for _ in 0..rest {
+    open = Seam.all.map(seam => Int(seam)).filter(at => shares[at] < most[at])
+    next = try open.max_by(at => (rest * limits[at] - (shares[at] - first[at]) * limits.sum(), at))
+    shares[next] += 1
+  }
+
+  with_shares(complaint, shares)
+}
+
+// `shares` are the quarter inches that each of `Seam.all` takes.
+fn with_shares(complaint: Complaint, shares: [Int]) -> Spread {
   var pins = List<Pin>()
   for at, seam in Seam.all {
-    invariant every pin in pins { has_cloth_for(complaint, pin) and suits(complaint, pin) }
+    invariant every pin in pins { has_cloth_for(complaint, pin) and is_on_line(complaint, pin) }
+    invariant if fits(complaint) {
+      every pin in pins { suits(complaint, pin) }
+    }
+
     invariant are_distinct(pins) and every pin in pins { Int(pin.spot.seam) < at }
     invariant every other: Seam { moved(pins, other, :left) == moved(pins, other, :right) }
     invariant pins.sum(pin => gain(complaint.zone, :left, pin)) == shares[..at].sum() * quarter

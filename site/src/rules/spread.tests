@@ -62,3 +62,27 @@ test "plenty of cloth doesn't let a seam lose its shape" {
   expect pinned(tight_body(:jacket_chest, 6, 32, 32, 32)) is not none
   expect pinned(tight_body(:jacket_chest, 7, 32, 32, 32)) is none
 }
+
+fn stretched(complaint: Complaint) -> List<Int>? {
+  require not has_room(complaint, Seam.all)
+
+  Spread.past_limits(complaint).map(spread => spread.pins.map(pin => pin.distance))
+}
+
+test "past the limits, the rest of a change is shared in proportion to them" {
+  expect stretched(loose(:jacket_waist, 18)) == [12, 12, 12]
+  expect stretched(loose(:jacket_sleeves, 24)) == [96, 96]
+
+  // Two thirds of the odd quarter inch are the center back's, so it gets all of it.
+  expect stretched(loose(:trouser_waist, 13)) == [18, 4, 4]
+
+  // The seat's limits are equal, so this is a tie.
+  expect stretched(loose(:trouser_seat, 9)) == [8, 5, 5]
+}
+
+test "past the limits, a seam still stops where its measured cloth does" {
+  expect stretched(tight_body(:trouser_waist, 14, 32, 10, 16)) == [20, 4, 4]
+  expect stretched(tight_body(:trouser_waist, 18, 32, 10, 16)) is none
+  expect stretched(tight(:jacket_waist, 5, [(:center_back, :middle, 16)])) == [10]
+  expect stretched(tight(:jacket_waist, 6, [(:center_back, :middle, 16)])) is none
+}

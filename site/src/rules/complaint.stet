@@ -14,7 +14,7 @@ pub type Reading = hidden | measured(Fold)
 Reading is Json
 
 // A spot that has no reading hasn't been looked at yet.
-pub data Complaint {
+pub data Complaint is Json {
   zone: Zone,
   direction: Direction,
   quarters: Quarters,
@@ -89,3 +89,6 @@ pub fn Complaint.utmost(self, seam: Seam) -> Int {
     :take_in => @quarters
   }
 }
+
+// Whether the cloth that has been measured is enough, whatever becomes of the shape.
+pub fn Complaint.has_cloth(self) -> Bool { Seam.all.sum(seam => @utmost(seam)) >= @quarters }

@@ -8,6 +8,8 @@ import ./feature { Question }
 import ./garment { Seam, Spot }
 import ./job { Job }
 import ./length { Quarters, Sixteenths }
+import ./quote { Extra }
+import ./ruling { Ruling }
 import ./spread { Spread, has_room }
 
 part proofs/finding
@@ -19,6 +21,7 @@ pub type Finding {
   pub readonly verdict: Verdict,
   pub readonly spread: Spread?,
   pub readonly offer: Quarters?,
+  pub readonly ruling: Ruling? = none,
 }
   // A customer who's told yes gets pins, and one who's told no has none to pay for.
   claim if @verdict == :yes { @spread is not none }
@@ -39,6 +42,27 @@ pub fn Finding.new(complaint: Complaint, job: Job, preferred: [Seam]) -> Finding
   spread = if can_be_pinned(concerns) { spread_preferring(complaint, preferred) } else { none }
   offer = if concerns.any(is_about_size) { largest_possible(complaint, job) } else { none }
   Finding { complaint, concerns, verdict, spread, offer }
+}
+
+// The answer to a complaint that the tailor has ruled on. A no keeps the page's own offer.
+pub fn Finding.ruled(complaint: Complaint, job: Job, preferred: [Seam], ruling: Ruling) -> Finding {
+  if ruling.decision == :no {
+    return Finding { ..Finding(complaint, job, preferred), verdict: :no, spread: none, ruling }
+  }
+
+  spread = if has_room(complaint, Seam.all) {
+    spread_preferring(complaint, preferred)
+  } else {
+    Spread.past_limits(complaint)
+  }
+
+  Finding { complaint, concerns: [], verdict: :yes, spread, offer: none, ruling }
+}
+
+// A yes that costs nothing more has no line in the quote.
+pub fn Finding.extra(self) -> Extra? {
+  :yes(price) = (try @ruling).decision else return none
+  if price > 0 { Extra { zone: @complaint.zone, price } } else { none }
 }
 
 // Uses the `preferred` seams if they have room, so a slip in choosing them can't break a promise.
@@ -73,7 +97,7 @@ pub fn Finding.distance_at(self, spot: Spot) -> Sixteenths {
   spread.pins.first_where(pin => pin.spot == spot)?.distance else 0
 }
 
-pub fn can_be_pinned(concerns: [Concern]) -> Bool {
+fn can_be_pinned(concerns: [Concern]) -> Bool {
   not concerns.any(concern => concern.stops_pinning)
 }
 

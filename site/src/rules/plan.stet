@@ -1,13 +1,14 @@
 // Turns a whole interview into an answer, pins and a quote.
 import ./complaint { Complaint }
-import ./concern { Verdict, concerns_about }
+import ./concern { Verdict }
 import ./deserved { are_the_concerns, gets_pins, is_the_offer, verdict_due }
-import ./finding { Finding, can_be_pinned }
+import ./finding { Finding }
 import ./garment { Seam, Zone }
 import ./job { Job }
 import ./notice { Notice, are_the_notices, notices_for }
 import ./quote { Prices, Quote, times_charged, times_due }
-import ./spread { Spread }
+import ./ruling { Ruling, ruling_on, without_refused }
+import ./spread { Spread, has_room }
 import ./work { Work }
 
 pub type Plan {
@@ -16,7 +17,8 @@ pub type Plan {
   pub readonly quote: Quote,
 }
 
-pub fn Plan.new(job: Job, prices: Prices) -> Plan {
+// Of the tailor's `rulings`, it counts those that stand.
+pub fn Plan.new(job: Job, prices: Prices, rulings: [Ruling] = []) -> Plan {
   // Each complaint is answered, and the quote is for just those that get pins.
   claim result.findings.size == job.complaints().size
   claim every at, finding in result.findings { identical(finding.complaint, job.complaints()[at]) }
@@ -40,15 +42,21 @@ pub fn Plan.new(job: Job, prices: Prices) -> Plan {
       and is_the_offer(finding.offer, finding.complaint, job)
   }
 
-  cheapest = cheapest_spreads(job, prices)
-  findings =
-    job.complaints().map(complaint => Finding(complaint, job, seams_at(complaint.zone, cheapest)))
+  cheapest = cheapest_spreads(job, prices, rulings)
+  findings = job.complaints()
+    .map(complaint => finding_for(complaint, job, rulings, seams_at(complaint.zone, cheapest)))
   spreads = findings.filter_map(finding => finding.spread)
   Plan {
     findings,
     notices: notices_for(spreads, job.answers),
-    quote: Quote(spreads, job.answers, prices),
+    quote: Quote(spreads, job.answers, prices, extras: findings.filter_map(it => it.extra())),
   }
+}
+
+fn finding_for(complaint: Complaint, job: Job, rulings: [Ruling], preferred: [Seam]) -> Finding {
+  counted = without_refused(job, rulings)
+  ruling = ruling_on(complaint, job, rulings) else return Finding(complaint, counted, preferred)
+  Finding.ruled(complaint, counted, preferred, ruling)
 }
 
 // The whole job has no answer until each of its complaints has one.
@@ -70,17 +78,23 @@ pub fn overall(verdicts: [Verdict]) -> Verdict {
 
 // Work is shared between zones, so their seams have to be chosen together. No garment has a hundred
 // ways to choose them, so this tries them all. At the same price, it takes the gentler change.
-fn cheapest_spreads(job: Job, prices: Prices) -> List<Spread> {
+fn cheapest_spreads(job: Job, prices: Prices, rulings: [Ruling]) -> List<Spread> {
   var combinations: List<List<Spread>> = [[]]
   for complaint in job.complaints() {
-    if not can_be_pinned(concerns_about(complaint, job)) { continue }
-    ways = subsets(complaint.seams()).filter_map(seams => Spread.over(complaint, seams))
+    spread = finding_for(complaint, job, rulings, Seam.all).spread else continue
+    ways = ways_like(spread)
     combinations = combinations.flat_map(chosen => ways.map(way => chosen + [way]))
   }
 
   combinations.min_by(
     spreads => (Quote(spreads, job.answers, prices).total(), spreads.sum(longest_move))
   ) else panic("a complaint that can be pinned has at least one way")
+}
+
+// Past the limits, there's no choice of seams.
+fn ways_like(spread: Spread) -> List<Spread> {
+  if not has_room(spread.complaint, Seam.all) { return [spread] }
+  subsets(spread.complaint.seams()).filter_map(seams => Spread.over(spread.complaint, seams))
 }
 
 fn subsets(seams: [Seam]) -> List<List<Seam>> {

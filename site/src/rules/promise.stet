@@ -60,7 +60,7 @@ pub fn Promise.summary(self) -> Summary {
 
   Summary {
     verdicts: Verdict.all.filter(verdict => @outcomes.any(outcome => outcome.verdict == verdict)),
-    total: if @charges.is_empty() { none } else { total_of(@charges) },
+    total: if @charges.is_empty() { none } else { total_of(@charges, []) },
   }
 }
 

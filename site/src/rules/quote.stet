@@ -51,9 +51,19 @@ pub Charge is StandIn {
   }
 }
 
-pub type Quote { pub readonly charges: List<Charge> }
+// What the tailor charges for one zone, on top of the usual work.
+pub data Extra is Json { key zone: Zone, price: Price }
 
-pub fn Quote.new(spreads: [Spread], answers: Answers, prices: Prices) -> Quote {
+pub type Quote { pub readonly charges: List<Charge>, pub readonly extras: List<Extra> }
+
+pub fn Quote.new(
+  spreads: [Spread],
+  answers: Answers,
+  prices: Prices,
+  extras: [Extra] = [],
+) -> Quote {
+  claim identical(result.extras, extras)
+
   // Work is charged once however many changes need it, and not at all if none does.
   claim every work: Work {
     times_charged(work, result.charges) == times_due(work, spreads, answers)
@@ -77,7 +87,7 @@ pub fn Quote.new(spreads: [Spread], answers: Answers, prices: Prices) -> Quote {
     charges.push(Charge { work, price: prices.price(work), zones })
   }
 
-  Quote { charges }
+  Quote { charges, extras }
 }
 
 pub spec fn times_charged(work: Work, charges: [Charge]) -> Int {
@@ -94,11 +104,15 @@ spec fn names_its_causes(charge: Charge, spreads: [Spread], answers: Answers) ->
 }
 
 pub fn Quote.total(self) -> Dollars {
-  claim result.units == @charges.sum(charge => charge.price.units)
+  claim result.units == cents_in(@charges, @extras)
 
-  total_of(@charges)
+  total_of(@charges, @extras)
 }
 
-pub fn total_of(charges: [Charge]) -> Dollars {
-  Dollars.units(charges.sum(charge => charge.price.units))
+pub spec fn cents_in(charges: [Charge], extras: [Extra]) -> Int {
+  charges.sum(charge => charge.price.units) + extras.sum(extra => extra.price.units)
+}
+
+pub fn total_of(charges: [Charge], extras: [Extra]) -> Dollars {
+  Dollars.units(charges.sum(charge => charge.price.units) + extras.sum(extra => extra.price.units))
 }

@@ -5,7 +5,9 @@ import ./feature { Answers, Feature, Question, choices }
 import ./garment { Garment, Seam, Side, Spot, Zone }
 import ./job { Entry, Job }
 import ./length { Quarters, max_quarters }
+import ./quote { Dollars }
 import ./rulebook { is_hem }
+import ./ruling { Decision, Referral, Ruling }
 
 pub fn tight(zone: Zone, quarters: Quarters, folds: [(Seam, Side, Fold)]) -> Complaint {
   var readings = Map<Spot, Reading>()
@@ -97,4 +99,40 @@ pub fn finished_interview(garment: Garment, seed: u32) -> Job {
   }
 
   job
+}
+
+pub fn ruled(job: Job, zone: Zone, decision: Decision) -> Ruling {
+  complaint = job.complaint(zone) else panic("there's no such complaint")
+  Ruling { referral: Referral.of(complaint, job) else panic("the tailor isn't asked"), decision }
+}
+
+// A finished interview that leaves much to the tailor, and little of that "Not sure".
+pub fn doubtful_interview(garment: Garment, seed: u32) -> Job {
+  var rng = random.new(seed), job = finished_interview(garment, seed)
+  for question in Question.all {
+    if job.answers[question] == :unsure and rng.below(4) > 0 {
+      job.answers[question] = choices(question)[0]
+    }
+  }
+
+  for zone in garment.zones() {
+    if rng.below(2) == 0 { job.entry(zone).direction = :take_in }
+    if rng.below(2) == 0 { job.entry(zone).quarters = 1 + rng.below(max_quarters) }
+  }
+
+  job
+}
+
+// Answers to most of what the tailor is asked, each of which the page would take.
+pub fn random_rulings(job: Job, edit rng: random.Rng) -> List<Ruling> {
+  var rulings = List<Ruling>()
+  for complaint in job.complaints() {
+    referral = Referral.of(complaint, job) else continue
+    if rng.below(4) == 0 { continue }
+    is_yes = referral.allows_yes() and rng.below(3) > 0
+    decision: Decision = if is_yes { :yes(Dollars.units(1250 * rng.below(3))) } else { :no }
+    rulings.push(Ruling { referral, decision })
+  }
+
+  rulings
 }

@@ -8,7 +8,9 @@ import ./job { Job }
 import ./plan { Plan }
 import ./quote { Dollars, Prices }
 import ./rulebook { furthest, has_line, is_due, is_hem, is_limb, least_fold, quarter }
-import ./samples { job_with, random_complaint, random_interview }
+import ./samples {
+  doubtful_interview, job_with, random_complaint, random_interview, random_rulings,
+}
 import ./spread { Pin, Spread, has_room }
 import ./work { Work }
 
@@ -137,11 +139,20 @@ test "past the limits, no pins that the measured cloth allows share the rest mor
   }
 }
 
+// Within the limits that's any pins at all, and past them the most even.
+fn proper_ways(complaint: Complaint) -> List<List<Pin>> {
+  within = ways_to_pin(complaint, :measured_cloth)
+  if not within.is_empty() { return within }
+  ways = ways_to_pin(complaint, :tailors)
+  least = ways.filter_map(way => unevenness(way, complaint)).min()
+  ways.filter(way => unevenness(way, complaint) == least)
+}
+
 fn least_cents(complaints: [Complaint], job: Job, prices: Prices) -> Int? {
   var bills: List<List<Work>> = [[]]
   for complaint in complaints {
     var longer = Set<List<Work>>()
-    for pins in ways_to_pin(complaint, :measured_cloth) {
+    for pins in proper_ways(complaint) {
       due = Work.all.filter(it => is_due(it, complaint, pins, job.answers))
       for bill in bills {
         _ = longer.add(Work.all.filter(it => bill.has(it) or due.has(it)))
@@ -165,5 +176,20 @@ test "no way to pin a whole job is cheaper, at any prices" (seed: u32) {
 
     // A ticket is planned again from these when it's revised.
     expect Plan(job, prices.in_full()) == plan
+  }
+}
+
+test "nor is any cheaper once the tailor has answered, whose prices come on top" (seed: u32) {
+  var rng = random.new(seed), prices = Prices {}
+  for work in Work.all { prices.own[work] = Dollars.units(725 * rng.below(6)) }
+  for garment in Garment.all {
+    job = doubtful_interview(garment, seed)
+    rulings = random_rulings(job, edit rng)
+    plan = Plan(job, prices, rulings: rulings)
+    spreads = plan.findings.filter_map(it => it.spread)
+    expect spreads.all(it => proper_ways(it.complaint).has(it.pins))
+    extra = rulings.sum(it => if it.decision is :yes(price) { price.units } else { 0 })
+    expect least_cents(spreads.map(it => it.complaint), job, prices)
+      == plan.quote.total().units - extra
   }
 }

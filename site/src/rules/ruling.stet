@@ -1,0 +1,55 @@
+// The tailor's answers, and which of them count.
+import json { Json }
+import ./complaint { Complaint }
+import ./concern { Concern, concerns_about, verdict_on }
+import ./feature { Answers, Question, matters }
+import ./garment { Zone }
+import ./job { Job }
+import ./quote { Price }
+
+// What the tailor is asked: a complaint, the answers that are asked for its zone, and its reasons
+// for asking when no tailor's answer is counted.
+pub data Referral is Json { complaint: Complaint, answers: Answers, reasons: List<Concern> }
+
+// Returns none unless the page leaves the complaint to the tailor.
+pub fn Referral.of(complaint: Complaint, job: Job) -> Referral? {
+  reasons = concerns_about(complaint, job)
+  if verdict_on(reasons) != :ask { return none }
+  answers = job.answers.filter((question, _) => matters(question, complaint.zone))
+  Referral { complaint, answers, reasons }
+}
+
+pub fn Referral.unsure(self) -> List<Question> {
+  Question.all.filter(question => @answers.get(question) == :unsure)
+}
+
+pub fn Referral.allows_yes(self) -> Bool { @complaint.has_cloth() and @unsure().is_empty() }
+
+pub type Decision = yes(extra: Price) | no
+Decision is Json
+
+// An answer keeps what it was given for, so that it can't be taken to cover anything else.
+pub data Ruling is Json { referral: Referral, decision: Decision, remark: Text = "" }
+
+pub fn Ruling.zone(self) -> Zone { @referral.complaint.zone }
+
+pub fn Ruling.settles(self, referral: Referral) -> Bool {
+  @referral == referral and (@decision == :no or referral.allows_yes())
+}
+
+// The tailor's answer to a complaint, if one of `rulings` stands.
+pub fn ruling_on(complaint: Complaint, job: Job, rulings: [Ruling]) -> Ruling? {
+  referral = try Referral.of(complaint, job)
+  rulings.first_where(ruling => ruling.settles(referral))
+}
+
+// The job as if the complaints that the tailor has refused had never been made.
+pub fn without_refused(job: Job, rulings: [Ruling]) -> Job {
+  entries = job.entries.filter((zone, _) => not is_refused(zone, job, rulings))
+  Job { ..job, entries }
+}
+
+fn is_refused(zone: Zone, job: Job, rulings: [Ruling]) -> Bool {
+  complaint = job.complaint(zone) else return false
+  ruling_on(complaint, job, rulings)?.decision == :no
+}

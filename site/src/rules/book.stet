@@ -1,16 +1,19 @@
 // The tickets that have been written.
 import json { Json }
 import ./concern { Verdict }
+import ./garment { Zone }
 import ./job { Job }
 import ./plan { Plan }
 import ./promise { Promise, Summary, tells_plan }
-import ./quote { Dollars, Prices }
+import ./quote { Dollars, Prices, cents_in }
+import ./ruling { Referral, Ruling }
 import ./work { Work }
 
 pub data Customer is Json { name: Text = "", phone: Text = "", note: Text = "" }
 
 // A ticket keeps its job and prices for revising, and its verdicts and total for the list. Those
-// from earlier versions of the page have no `promised`.
+// from earlier versions of the page have no `promised`. While the tailor's answers differ from
+// those that the clerk last saved, `clerks` is what it promised then.
 pub type Ticket {
   pub readonly written: Moment,
   pub readonly customer: Customer,
@@ -19,6 +22,7 @@ pub type Ticket {
   pub readonly verdicts: List<Verdict>,
   pub readonly total: Dollars?,
   pub readonly promised: Promise? = none,
+  pub readonly clerks: Promise? = none,
 }
   // The list has the same answers and total as the ticket itself.
   claim if @promised is some(kept) {
@@ -28,21 +32,25 @@ pub type Ticket {
   }
   claim if @promised is some(kept) {
     (@total is none) == kept.charges.is_empty()
-      and if @total is some(total) {
-        total.units == kept.charges.sum(charge => charge.price.units)
-      }
+      and if @total is some(total) { total.units == cents_in(kept.charges, kept.extras) }
   }
 
 pub Ticket is Json
 
-pub fn Ticket.new(written: Moment, customer: Customer, job: Job, prices: Prices) -> Ticket {
+pub fn Ticket.new(
+  written: Moment,
+  customer: Customer,
+  job: Job,
+  prices: Prices,
+  rulings: [Ruling] = [],
+) -> Ticket {
   claim result.written == written and result.customer == customer and identical(result.job, job)
 
   // Every price is written down, so that a change to the usual ones can't reach the ticket.
   claim every work: Work { result.prices.own.get(work) == prices.price(work) }
 
   // The list of tickets has the answers and the total that were given at the counter.
-  spec quoted = Plan(job, prices)
+  spec quoted = Plan(job, prices, rulings: rulings)
   claim every verdict: Verdict {
     result.verdicts.has(verdict) == any finding in quoted.findings { finding.verdict == verdict }
   }
@@ -53,7 +61,7 @@ pub fn Ticket.new(written: Moment, customer: Customer, job: Job, prices: Prices)
   // It keeps all that the customer was told.
   claim result.promised is some(kept) and tells_plan(kept, quoted)
 
-  promised = Promise(Plan(job, prices))
+  promised = Promise(Plan(job, prices, rulings: rulings))
   Summary { verdicts, total } = promised.summary()
   Ticket { written, customer, job, prices: prices.in_full(), verdicts, total, promised }
 }
@@ -70,12 +78,46 @@ pub fn Ticket.details(self) -> Promise {
 // Whether the details have come out otherwise than the answers and total that were saved.
 pub fn Ticket.is_outdated(self) -> Bool { @promised is none and @details().summary() != @summary() }
 
+pub fn Ticket.rulings(self) -> List<Ruling> { @promised?.rulings() else [] }
+
+// What the tailor is asked about a zone, if they can answer it. They can't where the ticket says
+// otherwise than today's rules, since they'd be answering what it doesn't show.
+pub fn Ticket.referral(self, zone: Zone) -> Referral? {
+  kept = try @promised
+  referral = try Referral.of(try @job.complaint(zone), @job)
+  today = Promise(Plan(@job, @prices, rulings: kept.rulings()))
+  if today.rulings() != kept.rulings() { return none }
+  if today.outcome(zone)?.verdict == kept.outcome(zone)?.verdict { referral } else { none }
+}
+
+// Gives, changes or withdraws the tailor's answer for a zone. Returns false if it can't be taken.
+pub fn Ticket.answer(edit self, zone: Zone, ruling: Ruling?) -> Bool {
+  kept = copy @promised else return false
+  referral = @referral(zone) else return false
+  if ruling is some(given) and not given.settles(referral) { return false }
+
+  rulings = kept.outcomes.filter_map(it => if it.zone == zone { ruling } else { it.ruling })
+  clerks = copy @clerks else kept
+  if rulings == clerks.rulings() {
+    @promise(clerks, none)
+  } else {
+    @promise(Promise(Plan(@job, @prices, rulings: rulings)), clerks)
+  }
+
+  true
+}
+
+fn Ticket.promise(edit self, promised: Promise, clerks: Promise?) {
+  Summary { verdicts, total } = promised.summary()
+  self = Ticket { ..self, verdicts, total, promised, clerks }
+}
+
 pub type Book { pub readonly tickets: Map<Int, Ticket> = Map(), last_number: Int = 0 }
   claim every number, _ in @tickets { number <= @last_number }
   // It never forgets a number that it has given, even in a method that's added later.
   claim every method { @last_number >= old @last_number }
-  // Only these two can take a ticket out, and each says which.
-  claim every method except [put, remove] {
+  // Only these can change a ticket or take one out, and each says which.
+  claim every method except [put, answer, remove] {
     every number, ticket in old @tickets { identical(@tickets.get(number), some(ticket)) }
   }
 
@@ -115,6 +157,15 @@ pub fn Book.put(edit self, number: Int, ticket: Ticket, seen: Ticket?) -> Int {
   @tickets[number] = ticket
   @last_number = max(@last_number, number)
   number
+}
+
+// Answers the ticket as it is now, so that an answer given in another tab meanwhile is kept.
+pub fn Book.answer(edit self, number: Int, zone: Zone, ruling: Ruling?) -> Bool {
+  claim @last_number == old @last_number
+  claim @tickets.has(number) == (old @tickets).has(number)
+  claim keeps_others(number, old @tickets, @tickets)
+
+  if edit @tickets.get(number) is some(ticket) { ticket.answer(zone, ruling) } else { false }
 }
 
 pub fn Book.remove(edit self, number: Int) -> Ticket? {

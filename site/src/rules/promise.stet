@@ -7,7 +7,8 @@ import ./garment { Direction, Zone }
 import ./length { Quarters }
 import ./notice { Notice }
 import ./plan { Plan }
-import ./quote { Charge, Dollars, total_of }
+import ./quote { Charge, Dollars, Extra, cents_in, total_of }
+import ./ruling { Ruling }
 import ./spread { Pin }
 
 // The answer to one complaint. It has no pins if the change isn't pinned.
@@ -19,9 +20,15 @@ pub data Outcome is Json {
   reasons: List<Concern>,
   offer: Quarters?,
   pins: List<Pin>,
+  ruling: Ruling? = none,
 }
 
-pub data Promise is Json { outcomes: List<Outcome>, notices: List<Notice>, charges: List<Charge> }
+pub data Promise is Json {
+  outcomes: List<Outcome>,
+  notices: List<Notice>,
+  charges: List<Charge>,
+  extras: List<Extra> = [],
+}
 
 // The answers that were given, once each, and the total if anything is charged.
 pub data Summary { verdicts: List<Verdict>, total: Dollars? }
@@ -33,6 +40,7 @@ pub fn Promise.new(plan: Plan) -> Promise {
     outcomes: plan.findings.map(outcome_of),
     notices: plan.notices,
     charges: plan.quote.charges,
+    extras: plan.quote.extras,
   }
 }
 
@@ -47,6 +55,7 @@ fn outcome_of(finding: Finding) -> Outcome {
     reasons: finding.reasons(),
     offer: finding.offer,
     pins: if finding.spread is some(spread) { spread.pins } else { [] },
+    ruling: finding.ruling,
   }
 }
 
@@ -56,17 +65,22 @@ pub fn Promise.summary(self) -> Summary {
   }
 
   claim (result.total is none) == @charges.is_empty()
-  claim if result.total is some(total) { total.units == @charges.sum(charge => charge.price.units) }
+  claim if result.total is some(total) { total.units == cents_in(@charges, @extras) }
 
   Summary {
     verdicts: Verdict.all.filter(verdict => @outcomes.any(outcome => outcome.verdict == verdict)),
-    total: if @charges.is_empty() { none } else { total_of(@charges, []) },
+    total: if @charges.is_empty() { none } else { total_of(@charges, @extras) },
   }
 }
+
+pub fn Promise.outcome(self, zone: Zone) -> Outcome? { @outcomes.first_where(it => it.zone == zone) }
+
+pub fn Promise.rulings(self) -> List<Ruling> { @outcomes.filter_map(outcome => outcome.ruling) }
 
 // Nothing is added to the plan, and nothing is left out.
 pub spec fn tells_plan(promise: Promise, plan: Plan) -> Bool {
   identical(promise.charges, plan.quote.charges)
+    and identical(promise.extras, plan.quote.extras)
     and promise.notices == plan.notices
     and promise.outcomes.size == plan.findings.size
     and every at, finding in plan.findings { tells_finding(promise.outcomes[at], finding) }
@@ -79,6 +93,7 @@ spec fn tells_finding(outcome: Outcome, finding: Finding) -> Bool {
     and outcome.verdict == finding.verdict
     and outcome.reasons == finding.reasons()
     and outcome.offer == finding.offer
+    and identical(outcome.ruling, finding.ruling)
     and if finding.spread is some(spread) {
       outcome.pins == spread.pins
     } else {

@@ -42,3 +42,18 @@ pub fn write_ticket(tab: BrowserTab, name: Str) {
 pub fn measure_all(tab: BrowserTab, zone: Str, fold: Str) {
   for seam in ["Center back", "Left side", "Right side"] { tab.type("{zone}: {seam} seam", fold) }
 }
+
+pub fn say_yes(tab: BrowserTab, zone: Str, price: Str) {
+  tab.type("{zone}: Extra price", price)
+  tab.click("{zone}: Say yes")
+}
+
+// Writes the satin dress's ticket, an estimate of $77.00, and leaves it open.
+pub fn write_satin_dress(tab: BrowserTab) {
+  click_each(tab, ["A bridesmaid's satin dress", "Write the ticket"])
+}
+
+// The overall answer and the sum, on the ticket that's open.
+pub fn ticket_head(tab: BrowserTab) -> Text {
+  shown(tab, ".ticket .headline :is(h2, small, strong)").join(" ")
+}

@@ -2,7 +2,9 @@
 import storage
 import widgets/toasts
 import ./rules/book { Book, Ticket }
+import ./rules/garment { Zone }
 import ./rules/quote { Price, Prices }
+import ./rules/ruling { Ruling }
 import ./rules/work { Work }
 
 live saved_prices = storage.slot("prices", Prices {})
@@ -31,6 +33,15 @@ pub fn put_ticket(number: Int, ticket: Ticket, seen: Ticket?) -> Int {
   }
 
   given
+}
+
+pub fn answer_ticket(number: Int, zone: Zone, ruling: Ruling?) {
+  if @saved_book.change(it => it.answer(number, zone, ruling)) { return }
+  toasts.show(
+    "Ticket {number} has changed meanwhile, so that answer wasn't saved. Check it again.",
+    kind: :warning,
+    duration: 0s,
+  )
 }
 
 pub action remove_ticket(number: Int) {

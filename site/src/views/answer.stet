@@ -9,6 +9,7 @@ import ../rules/promise { Outcome, Summary }
 import ../words/answer_words { change_label, explain, notice_label, verdict_label, what_to_say }
 import ../words/pin_words { effect_label, move_label, seams_label }
 import ../words/quote_words { money, total_label }
+import ../words/ruling_words { decision_label }
 
 pub view Headline(summary: Summary, outcomes: [Outcome], to_check: [Text] = []) {
   live verdict = overall(summary.verdicts)
@@ -50,6 +51,12 @@ pub view FindingCard(outcome: Outcome, children: view()) {
       <h3>{change_label(outcome)}</h3>
       <VerdictBadge verdict={outcome.verdict}/>
     </header>
+    if outcome.ruling is some(ruling) {
+      <p class="ruling">
+        <strong>{decision_label(ruling.decision)}</strong>
+        if not ruling.remark.is_empty() { " “{ruling.remark}”" }
+      </p>
+    }
     for at, concern in outcome.reasons key at { <p class="reason">{explain(concern)}</p> }
     if not outcome.pins.is_empty() { <PinList outcome={outcome}/> }
     children()

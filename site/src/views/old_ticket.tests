@@ -81,3 +81,14 @@ test "trousers that were a yes before the seat and thighs were neighbors still s
   go_to(tab, "Tickets")
   expect listed(tab) == ["Ask the tailor", "$71.00"]
 }
+
+test "an old ticket that waits has to be updated before the tailor can answer, and says so" {
+  job = job_with([tight_body(:jacket_waist, 4, 16, 16, 16)], features: [:lined, :delicate_cloth])
+  tab = list_of(job, `"verdicts": ["ask"], "total": 35.00`)
+  tab.click("Ada, ticket 1")
+  expect shown(tab, ".update-first").join("").contains("before pins were saved")
+  expect not tab.is_visible("Waist: Say no")
+
+  click_each(tab, ["Revise", "Update ticket 1", "Waist: Say no"])
+  expect head(tab) == ["No"] and shown(tab, ".update-first") == []
+}

@@ -1,5 +1,6 @@
 // The quote, with the reason for each charge.
 import ../rules/promise { Promise }
+import ../rules/quote { Price }
 import ../words/quote_words { money, total_label, why_charged, zone_list }
 
 // `is_reworked` keeps an outdated ticket's sum from being taken for the total that it promised.
@@ -12,13 +13,10 @@ pub view Receipt(promised: Promise, is_reworked: Bool = false) {
       <h3>"Quote"</h3>
       <ul>
         for charge in promised.charges {
-          <li>
-            <div>
-              <span class="work">{charge.work.label}</span>
-              <small class="muted">{why_charged(charge)}</small>
-            </div>
-            <span class="price">{money(charge.price)}</span>
-          </li>
+          <Line work={charge.work.label} why={why_charged(charge)} price={charge.price}/>
+        }
+        for extra in promised.extras {
+          <Line work="Tailor's work" why="For the {zone_list([extra.zone])}" price={extra.price}/>
         }
       </ul>
       <p class="total">
@@ -31,4 +29,14 @@ pub view Receipt(promised: Promise, is_reworked: Bool = false) {
       }
     </div>
   }
+}
+
+view Line(work: Str, why: Str, price: Price) {
+  <li>
+    <div>
+      <span class="work">{work}</span>
+      <small class="muted">{why}</small>
+    </div>
+    <span class="price">{money(price)}</span>
+  </li>
 }

@@ -11,6 +11,7 @@ import ../shop
 import ../words/ticket_words { answers_given, customer_name, folds_found, what_has_changed }
 import ./answer { FindingCard, Headline, Notices }
 import ./receipt { Receipt }
+import ./tailor { OldTicketNotice, TailorsControls }
 
 pub view TicketDialog(number: Int, ticket: Ticket) {
   <dialog.Dialog class="ticket" aria-label="Ticket {number}" on.close={screens.close_ticket()}>
@@ -43,15 +44,15 @@ pub view TicketDialog(number: Int, ticket: Ticket) {
     if not shop.are_tickets_saved {
       <p class="alert danger unsaved" role="alert">
         "The latest tickets aren't saved, so print this one. Then reload the page, remove some old "
-        "tickets to make room, and file it again from the counter."
+        "tickets to make room, and file it again from the counter, or give the tailor's answer again."
       </p>
     }
-    <Sheet ticket={ticket}/>
+    <Sheet number={number} ticket={ticket}/>
     <div class="more"><span><Icon name={icons.arrow_down}/>"More below"</span></div>
   </dialog.Dialog>
 }
 
-view Sheet(ticket: Ticket) {
+view Sheet(number: Int, ticket: Ticket) {
   live details = ticket.details()
   live is_outdated = ticket.is_outdated()
 
@@ -60,6 +61,9 @@ view Sheet(ticket: Ticket) {
     <p class="alert danger outdated" role="alert">
       {what_has_changed(ticket.summary(), @details.summary())}
     </p>
+  }
+  if ticket.promised is none and (ticket.verdicts + @details.summary().verdicts).has(:ask) {
+    <OldTicketNotice/>
   }
   <div class="halves">
     <div>
@@ -80,6 +84,7 @@ view Sheet(ticket: Ticket) {
               and ticket.job.complaint(outcome.zone) is some(complaint) {
             <small class="found muted">{folds_found(complaint)}</small>
           }
+          <TailorsControls number={number} ticket={ticket} outcome={outcome}/>
         </FindingCard>
       }
       <Notices notices={@details.notices}/>

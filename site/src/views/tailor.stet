@@ -1,0 +1,121 @@
+// Where the tailor answers what the page left to them.
+import json
+import ../rules/book { Ticket }
+import ../rules/garment { Zone }
+import ../rules/promise { Outcome }
+import ../rules/quote { Price }
+import ../rules/ruling { Decision, Referral, Ruling }
+import ../shop
+import ../words/answer_words { explain }
+import ../words/ruling_words { what_is_missing }
+
+pub view TailorsControls(number: Int, ticket: Ticket, outcome: Outcome) {
+  live referral = ticket.referral(outcome.zone)
+
+  if @referral is some(referral) {
+    // What was typed for one change mustn't be saved for another, if the clerk updates it
+    // meanwhile.
+    <Controls
+      key={json.encode(referral)}
+      referral={referral}
+      outcome={outcome}
+      on.answer={shop.answer_ticket(number, outcome.zone, value)}
+    />
+  } else if ticket.promised is not none
+      and (outcome.verdict == :ask or outcome.ruling is not none) {
+    <p class="update-first muted">
+      "The rules have changed, so the ticket has to be updated before the tailor can answer this. "
+      "Choose Revise, and then update it."
+    </p>
+  }
+}
+
+pub view OldTicketNotice() {
+  <p class="update-first alert">
+    "This ticket is from before pins were saved, so it has to be updated before the tailor can "
+    "answer. Choose Revise, and then update it."
+  </p>
+}
+
+view Controls(referral: Referral, outcome: Outcome, on.answer: Ruling?) {
+  var is_changing = false
+  live zone = outcome.zone
+
+  fn answer(ruling: Ruling?) {
+    @is_changing = false
+    on.answer(ruling)
+  }
+
+  <div class="controls" role="group" aria-label="{@zone.label}: the tailor's answer" tabindex="-1">
+    if outcome.verdict == :ask or @is_changing {
+      <AnswerForm referral={referral} outcome={outcome} on.answer={answer(value)}>
+        if outcome.verdict != :ask {
+          <button type="button" class="ghost" on.click={@is_changing = false}>"Cancel"</button>
+        }
+      </AnswerForm>
+    } else {
+      label = if outcome.ruling is none { "Answer anyway" } else { "Change the answer" }
+      <div class="row">
+        <button aria-label="{@zone.label}: {label}" on.click={@is_changing = true}>{label}</button>
+        if outcome.ruling is not none {
+          <button aria-label="{@zone.label}: Withdraw" on.click={answer(none)}>"Withdraw"</button>
+        }
+      </div>
+    }
+  </div>
+}
+
+view AnswerForm(referral: Referral, outcome: Outcome, on.answer: Ruling, children: view()) {
+  var remark = outcome.ruling?.remark else ""
+  var extra: Price? = if outcome.ruling?.decision is some(:yes(price)) { price } else { none }
+  var was_refused = false
+  live zone = outcome.zone
+  live lacks_price = @was_refused and @extra is none
+
+  fn say(decision: Decision) {
+    on.answer(Ruling { referral, decision, remark: @remark.trim() })
+  }
+
+  <form
+    novalidate
+    on.submit={if @extra is some(price) { say(:yes(price)) } else { @was_refused = true }}
+  >
+    <h4>"The tailor's answer"</h4>
+
+    // A yes settles these too, though another answer has taken them off the ticket.
+    for at, reason in referral.reasons.filter(it => not outcome.reasons.has(it)) key at {
+      <p class="asked muted">"First asked because: {explain(reason)}"</p>
+    }
+    <label>
+      "Remark (optional)"
+      <textarea aria-label="{@zone.label}: Remark" rows="1" value={edit @remark}></textarea>
+    </label>
+    if referral.allows_yes() {
+      <label>
+        "Extra price, for a yes"
+        <span class="input">
+          "$"
+          <input
+            inputmode="decimal"
+            autocomplete="off"
+            aria-label="{@zone.label}: Extra price"
+            aria-invalid={@lacks_price}
+            value={edit @extra}
+          />
+        </span>
+      </label>
+      if @lacks_price {
+        <p class="no-price danger" role="alert">"A yes needs an extra price, from $0 to $9,999."</p>
+      }
+    } else {
+      <p class="missing">{what_is_missing(referral)}</p>
+    }
+    <div class="row">
+      <button aria-label="{@zone.label}: Say yes" disabled={not referral.allows_yes()}>
+        "Say yes"
+      </button>
+      <button type="button" aria-label="{@zone.label}: Say no" on.click={say(:no)}>"Say no"</button>
+      children()
+    </div>
+  </form>
+}

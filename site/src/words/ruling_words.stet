@@ -1,0 +1,26 @@
+// How the tailor's answers are put.
+import ../rules/ruling { Decision, Referral }
+import ./answer_words { subject }
+import ./interview_words { listed, spot_label }
+
+pub table decision_label(decision: Decision) -> Str {
+  :yes(_) => "The tailor says yes."
+  :no     => "The tailor says no."
+}
+
+pub fn what_is_missing(referral: Referral) -> Text {
+  var sentences: List<Text> = ["A yes can't be given yet."]
+  complaint = referral.complaint
+  if not complaint.has_cloth() {
+    unknown = complaint.spots().filter(spot => complaint.fold(spot) is none)
+    places = listed(unknown.map(spot => spot_label(spot).lower_ascii()))
+    sentences.push("The folds need measuring at the {places}.")
+  }
+
+  if not referral.unsure().is_empty() {
+    sentences.push("The answer about the {listed(referral.unsure().map(it => Text(subject(it))))} is “Not sure”.")
+  }
+
+  sentences.push("Choose Revise to fill that in.")
+  sentences.join(" ")
+}

@@ -33,6 +33,8 @@ pub data Promise is Json {
 // The answers that were given, once each, and the total if anything is charged.
 pub data Summary { verdicts: List<Verdict>, total: Dollars? }
 
+pub type PinChange = added | moved | removed
+
 pub fn Promise.new(plan: Plan) -> Promise {
   claim tells_plan(result, plan)
 
@@ -76,6 +78,18 @@ pub fn Promise.summary(self) -> Summary {
 pub fn Promise.outcome(self, zone: Zone) -> Outcome? { @outcomes.first_where(it => it.zone == zone) }
 
 pub fn Promise.rulings(self) -> List<Ruling> { @outcomes.filter_map(outcome => outcome.ruling) }
+
+// The zones whose pins have changed in one way since an `earlier` promise about the same job.
+pub fn Promise.repinned(self, earlier: Promise, change: PinChange) -> List<Zone> {
+  Zone.all.filter(zone => pin_change(earlier.pins_at(zone), @pins_at(zone)) == change)
+}
+
+fn Promise.pins_at(self, zone: Zone) -> List<Pin> { @outcome(zone)?.pins else [] }
+
+fn pin_change(before: [Pin], now: [Pin]) -> PinChange? {
+  if before == now { return none }
+  if before.is_empty() { :added } else if now.is_empty() { :removed } else { :moved }
+}
 
 // Nothing is added to the plan, and nothing is left out.
 pub spec fn tells_plan(promise: Promise, plan: Plan) -> Bool {

@@ -2,12 +2,12 @@
 import json
 import ../rules/book { Ticket }
 import ../rules/garment { Zone }
-import ../rules/promise { Outcome }
+import ../rules/promise { Outcome, Promise }
 import ../rules/quote { Price }
 import ../rules/ruling { Decision, Referral, Ruling }
 import ../shop
 import ../words/answer_words { explain }
-import ../words/ruling_words { what_is_missing }
+import ../words/ruling_words { changes_since, what_is_missing }
 
 pub view TailorsControls(number: Int, ticket: Ticket, outcome: Outcome) {
   live referral = ticket.referral(outcome.zone)
@@ -35,6 +35,17 @@ pub view OldTicketNotice() {
     "This ticket is from before pins were saved, so it has to be updated before the tailor can "
     "answer. Choose Revise, and then update it."
   </p>
+}
+
+pub view ChangesSince(clerks: Promise, now: Promise) {
+  live lines = changes_since(clerks, now)
+
+  if not @lines.is_empty() {
+    <div class="since" role="status">
+      <strong>"Changed since the clerk saved it"</strong>
+      for line in @lines { <p>{line}</p> }
+    </div>
+  }
 }
 
 view Controls(referral: Referral, outcome: Outcome, on.answer: Ruling?) {

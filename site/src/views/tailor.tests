@@ -10,13 +10,15 @@ const wool = "Wool, cotton or a blend"
 
 // All that the ticket says, apart from its controls.
 fn sheet(tab: BrowserTab) -> List<Text> {
-  parts = ".headline, .alert, .tag, .doubt, .finding > :not(.controls), .piecing, .receipt"
+  parts = ".headline, .alert, .since, .tag, .doubt, .finding > :not(.controls), .piecing, .receipt"
   shown(tab, ".ticket :is({parts})")
 }
 
 fn pins(tab: BrowserTab) -> List<Text> { shown(tab, ".ticket .pins li > :first-child") }
 
 fn answers(tab: BrowserTab) -> List<Text> { shown(tab, ".ticket :is(.verdict, .offer)") }
+
+fn changes(tab: BrowserTab) -> List<Text> { shown(tab, ".since p") }
 
 fn extras(tab: BrowserTab) -> List<Text> {
   lines =
@@ -54,6 +56,7 @@ test "a yes is quoted at the ticket's own prices, and withdrawing it gives the t
   say_yes(tab, "Bust", "15")
   expect ticket_head(tab) == "Yes Total $92.00" and pins(tab) == pinned
   expect extras(tab) == ["Tailor's work, For the bust, $15.00"]
+  expect changes(tab) == ["The total was $77.00."]
   expect shown(tab, ".ticket :is(.ruling, .reason)") == ["The tailor says yes."]
   expect listed(tab) == ["Yes", "$92.00"]
 
@@ -124,11 +127,13 @@ test "a yes leaves its neighbor waiting, and a no frees it, though it can still 
   say_yes(tab, "Thighs", "0")
   expect answers(tab) == ["Ask the tailor", `Offered instead: 3/4"`, "Yes"]
   expect ticket_head(tab) == "Ask the tailor Estimate $53.00" and extras(tab) == []
+  expect tab.count(css(".since")) == 0
 
   click_each(tab, ["Thighs: Change the answer", "Thighs: Say no"])
   expect answers(tab) == ["Yes", "No", `Offered instead: 1"`]
   expect pins(tab) == [`Center back seam, 1/2" out`] and ticket_head(tab) == "No Total $23.00"
   click_each(tab, ["Seat: Answer anyway", "Seat: Say no"])
+  expect changes(tab) == ["The total was $53.00.", "Pins removed at the seat and thighs."]
   expect listed(tab) == ["No", "Not priced"]
 }
 
@@ -151,6 +156,7 @@ test "a yes is pinned past the limits and beside buttonholes, in either order" {
   expect ticket_head(tab) == "Yes Total $206.00" and answers(tab) == ["Yes", "Yes"]
   expect extras(tab)
     == ["Tailor's work, For the waist, $40.00", "Tailor's work, For the sleeve length, $60.00"]
+  expect changes(tab) == ["It wasn't priced.", "Pins added at the waist and sleeve length."]
 
   other = long_loose_jacket("another")
   say_yes(other, "Sleeve length", "60")
@@ -200,4 +206,40 @@ test "a yes waits for the folds to be measured, and for what's “Not sure”, b
   measure_all(tab, "Waist", `1"`)
   tab.click("Update ticket 1")
   expect ticket_head(tab) == "Yes Total $35.00" and tab.count(css(".controls")) == 0
+}
+
+test "the printout has the tailor's answer and what it changed, but none of the controls" {
+  set_time_limit(120s)
+  tab = open_tab("/")
+  write_satin_dress(tab)
+  tab.set_printing(true)
+  expect not tab.is_visible("Bust: Say no") and not tab.is_visible("Bust: Remark")
+  tab.set_printing(false)
+  tab.type("Bust: Remark", "The satin is too worn")
+  tab.click("Bust: Say no")
+  for is_printing in [true, false] {
+    tab.set_printing(is_printing)
+    expect tab.is_visible("Bust: Withdraw") != is_printing
+    expect shown(tab, ".ticket :is(.since p, .ruling, .total)") == [
+      "The total was $77.00.",
+      "Pins moved at the waist.",
+      "Pins removed at the bust.",
+      "The tailor says no. “The satin is too worn”",
+      "Total $64.00",
+    ]
+  }
+}
+
+test "the tailor can answer on a phone, and nothing runs off the side" {
+  set_time_limit(120s)
+  tab = long_loose_jacket("phone")
+  tab.resize(320, 640)
+  tab.type("Waist: Remark", "recut".repeat(40))
+  say_yes(tab, "Waist", "abc")
+  expect tab.count(css(".no-price")) == 1 and not tab.overflows_horizontally(css(".ticket"))
+  say_yes(tab, "Waist", "40")
+  expect ticket_head(tab) == "Ask the tailor Estimate $98.00"
+  expect not tab.overflows_horizontally(css(".ticket"))
+  tab.click("Waist: Withdraw")
+  expect ticket_head(tab) == "Ask the tailor"
 }

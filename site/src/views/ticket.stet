@@ -11,7 +11,7 @@ import ../shop
 import ../words/ticket_words { answers_given, customer_name, folds_found, what_has_changed }
 import ./answer { FindingCard, Headline, Notices }
 import ./receipt { Receipt }
-import ./tailor { OldTicketNotice, TailorsControls }
+import ./tailor { ChangesSince, OldTicketNotice, TailorsControls }
 
 pub view TicketDialog(number: Int, ticket: Ticket) {
   <dialog.Dialog class="ticket" aria-label="Ticket {number}" on.close={screens.close_ticket()}>
@@ -65,6 +65,7 @@ view Sheet(number: Int, ticket: Ticket) {
   if ticket.promised is none and (ticket.verdicts + @details.summary().verdicts).has(:ask) {
     <OldTicketNotice/>
   }
+  if ticket.clerks is some(clerks) { <ChangesSince clerks={clerks} now={@details}/> }
   <div class="halves">
     <div>
       <Diagram job={ticket.job} outcomes={@details.outcomes}/>

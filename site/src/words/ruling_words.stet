@@ -1,7 +1,9 @@
 // How the tailor's answers are put.
+import ../rules/promise { PinChange, Promise }
 import ../rules/ruling { Decision, Referral }
 import ./answer_words { subject }
 import ./interview_words { listed, spot_label }
+import ./quote_words { money, zone_list }
 
 pub table decision_label(decision: Decision) -> Str {
   :yes(_) => "The tailor says yes."
@@ -23,4 +25,20 @@ pub fn what_is_missing(referral: Referral) -> Text {
 
   sentences.push("Choose Revise to fill that in.")
   sentences.join(" ")
+}
+
+// What the clerk may have to ring the customer about, or pin again.
+pub fn changes_since(clerks: Promise, now: Promise) -> List<Text> {
+  var lines = List<Text>()
+  earlier = clerks.summary().total
+  if earlier != now.summary().total {
+    lines.push(if earlier is some(total) { "The total was {money(total)}." } else { "It wasn't priced." })
+  }
+
+  for change in PinChange.all {
+    zones = now.repinned(clerks, change)
+    if not zones.is_empty() { lines.push("Pins {change.name} at the {zone_list(zones)}.") }
+  }
+
+  lines
 }

@@ -39,8 +39,12 @@ pub live customer = @saved.value.customer
 pub live is_blank = @saved.value.is_blank()
 pub live revised_number = @saved.value.original?.number
 live prices = @saved.value.original?.prices else shop.prices
-pub live plan = Plan(@job, @prices)
+
+// The tailor's answers as they were when the revision began. The plan counts those that stand.
+live rulings = @saved.value.original?.seen?.rulings() else []
+pub live plan = Plan(@job, @prices, rulings: @rulings)
 pub live promised = Promise(@plan)
+pub live lapsed = @rulings.filter(it => not @promised.rulings().has(it)).map(it => it.zone())
 pub live summary = @promised.summary()
 pub live has_answer = @plan.verdict() != :unfinished
 
@@ -74,7 +78,8 @@ pub fn set_customer(changed: Customer) { @saved.change(it => it.customer = chang
 // Files the interview, and once that's saved, clears the counter for the next customer.
 pub fn write_ticket() {
   if not @has_answer { return }
-  ticket = Ticket(@saved.value.original?.written else Clock.now(), @customer, @job, @prices)
+  written = @saved.value.original?.written else Clock.now()
+  ticket = Ticket(written, @customer, @job, @prices, rulings: @rulings)
   number = if @saved.value.original is some(original) {
     shop.put_ticket(original.number, ticket, original.seen)
   } else {

@@ -27,6 +27,7 @@ h3 { font-size: 1.15rem; }
 .reason { color: var(--tone); }
 .ruling { overflow-wrap: anywhere; white-space: pre-line; }
 .ruling strong { color: var(--tone); }
+.lapsed { margin: 0; }
 .piecing { display: flex; align-items: center; gap: 0.5rem; padding: 0.6rem 1.25rem; border-top: 1px dashed var(--border); }
 .piecing :global(svg) { flex: none; }
 .pins { margin: 0; padding: 0; }

@@ -8,7 +8,7 @@ import ../rules/plan { overall }
 import ../rules/promise { Outcome, Summary }
 import ../words/answer_words { change_label, explain, notice_label, verdict_label, what_to_say }
 import ../words/pin_words { effect_label, move_label, seams_label }
-import ../words/quote_words { money, total_label }
+import ../words/quote_words { money, total_label, zone_list }
 import ../words/ruling_words { decision_label }
 
 pub view Headline(summary: Summary, outcomes: [Outcome], to_check: [Text] = []) {
@@ -66,6 +66,15 @@ pub view FindingCard(outcome: Outcome, children: view()) {
 pub view Notices(notices: [Notice]) {
   for notice in notices {
     <p class="piecing"><Icon name={icons.info}/>{notice_label(notice)}</p>
+  }
+}
+
+pub view Lapses(zones: [Zone]) {
+  for zone in zones {
+    <p class="lapsed alert warning" role="status">
+      "The tailor's answer for the {zone_list([zone])} no longer stands, and updating the ticket "
+      "will drop it."
+    </p>
   }
 }
 

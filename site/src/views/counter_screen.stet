@@ -4,7 +4,7 @@ import ../drawing/diagram { Diagram }
 import ../examples { Example }
 import ../words/answer_words { left_to_check }
 import ../words/quote_words { money, total_label }
-import ./answer { Findings, Headline, Notices, VerdictBadge }
+import ./answer { Findings, Headline, Lapses, Notices, VerdictBadge }
 import ./interview { Interview }
 import ./receipt { Receipt }
 
@@ -22,6 +22,7 @@ pub view CounterScreen() {
         outcomes={@outcomes}
         to_check={left_to_check(counter.plan)}
       />
+      <Lapses zones={counter.lapsed}/>
       <Diagram job={counter.job} outcomes={@outcomes}/>
       <Findings outcomes={@outcomes} on.settle={counter.set_amount(value.0, value.1)}/>
       <Notices notices={counter.promised.notices}/>

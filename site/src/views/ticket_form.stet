@@ -1,6 +1,7 @@
 // The last step of an interview, which writes its ticket.
 import ../counter
 import ../rules/book { Customer }
+import ./answer { Lapses }
 
 pub view TicketForm() {
   <form class="stack" on.submit={counter.write_ticket()}>
@@ -30,6 +31,7 @@ pub view TicketForm() {
         on.input={counter.set_customer(Customer { ..counter.customer, note: value })}
       ></textarea>
     </label>
+    <Lapses zones={counter.lapsed}/>
     <div class="row">
       <button class="primary" disabled={not counter.has_answer}>
         if counter.revised_number is some(number) {

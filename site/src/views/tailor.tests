@@ -243,3 +243,18 @@ test "the tailor can answer on a phone, and nothing runs off the side" {
   tab.click("Waist: Withdraw")
   expect ticket_head(tab) == "Ask the tailor"
 }
+
+test "the sign that there's more below doesn't cover the control that has the focus" {
+  set_time_limit(120s)
+  tab = open_tab("/")
+  write_satin_dress(tab)
+  for height in 500..=700 by 20 {
+    tab.resize(1280, height)
+    tab.scroll_by(css(".ticket"), 0.0, -9000.0)
+    tab.focus("Bust: Extra price")
+    tab.press("tab")
+    expect tab.is_focused("Bust: Say yes")
+    button = tab.bounding_box("Bust: Say yes")
+    expect button.y + button.height <= tab.bounding_box(css(".more span")).y
+  }
+}

@@ -25,7 +25,8 @@ h2, .facts, .note { overflow-wrap: anywhere; }
 }
 
 @media screen {
-  .ticket { container-type: scroll-state; }
+  /* The padding keeps a control that's scrolled to from ending up under the sign. */
+  .ticket { container-type: scroll-state; scroll-padding-bottom: 5rem; }
 }
 
 @container scroll-state(scrollable: bottom) {

@@ -97,7 +97,7 @@ pub fn Finding.distance_at(self, spot: Spot) -> Sixteenths {
   spread.pins.first_where(pin => pin.spot == spot)?.distance else 0
 }
 
-fn can_be_pinned(concerns: [Concern]) -> Bool {
+pub fn can_be_pinned(concerns: [Concern]) -> Bool {
   not concerns.any(concern => concern.stops_pinning)
 }
 

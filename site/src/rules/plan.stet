@@ -1,8 +1,8 @@
 // Turns a whole interview into an answer, pins and a quote.
 import ./complaint { Complaint }
-import ./concern { Verdict }
+import ./concern { Verdict, concerns_about }
 import ./deserved { are_the_concerns, gets_pins, is_the_offer, verdict_due }
-import ./finding { Finding }
+import ./finding { Finding, can_be_pinned }
 import ./garment { Seam, Zone }
 import ./job { Job }
 import ./notice { Notice, are_the_notices, notices_for }
@@ -43,20 +43,19 @@ pub fn Plan.new(job: Job, prices: Prices, rulings: [Ruling] = []) -> Plan {
   }
 
   cheapest = cheapest_spreads(job, prices, rulings)
-  findings = job.complaints()
-    .map(complaint => finding_for(complaint, job, rulings, seams_at(complaint.zone, cheapest)))
+  counted = without_refused(job, rulings)
+  findings = job.complaints().map(complaint => {
+    preferred = seams_at(complaint.zone, cheapest)
+    ruling = ruling_on(complaint, job, rulings) else return Finding(complaint, counted, preferred)
+    Finding.ruled(complaint, counted, preferred, ruling)
+  })
+
   spreads = findings.filter_map(finding => finding.spread)
   Plan {
     findings,
     notices: notices_for(spreads, job.answers),
     quote: Quote(spreads, job.answers, prices, extras: findings.filter_map(it => it.extra())),
   }
-}
-
-fn finding_for(complaint: Complaint, job: Job, rulings: [Ruling], preferred: [Seam]) -> Finding {
-  counted = without_refused(job, rulings)
-  ruling = ruling_on(complaint, job, rulings) else return Finding(complaint, counted, preferred)
-  Finding.ruled(complaint, counted, preferred, ruling)
 }
 
 // The whole job has no answer until each of its complaints has one.
@@ -81,8 +80,13 @@ pub fn overall(verdicts: [Verdict]) -> Verdict {
 fn cheapest_spreads(job: Job, prices: Prices, rulings: [Ruling]) -> List<Spread> {
   var combinations: List<List<Spread>> = [[]]
   for complaint in job.complaints() {
-    spread = finding_for(complaint, job, rulings, Seam.all).spread else continue
-    ways = ways_like(spread)
+    is_pinned = match ruling_on(complaint, job, rulings) {
+      some(ruling) => ruling.decision != :no
+      none => can_be_pinned(concerns_about(complaint, job))
+    }
+
+    if not is_pinned { continue }
+    ways = ways_to_spread(complaint)
     combinations = combinations.flat_map(chosen => ways.map(way => chosen + [way]))
   }
 
@@ -92,9 +96,12 @@ fn cheapest_spreads(job: Job, prices: Prices, rulings: [Ruling]) -> List<Spread>
 }
 
 // Past the limits, there's no choice of seams.
-fn ways_like(spread: Spread) -> List<Spread> {
-  if not has_room(spread.complaint, Seam.all) { return [spread] }
-  subsets(spread.complaint.seams()).filter_map(seams => Spread.over(spread.complaint, seams))
+fn ways_to_spread(complaint: Complaint) -> List<Spread> {
+  if has_room(complaint, Seam.all) {
+    return subsets(complaint.seams()).filter_map(seams => Spread.over(complaint, seams))
+  }
+
+  if Spread.past_limits(complaint) is some(spread) { [spread] } else { [] }
 }
 
 fn subsets(seams: [Seam]) -> List<List<Seam>> {

@@ -39,8 +39,9 @@ pub fn Ruling.settles(self, referral: Referral) -> Bool {
 
 // The tailor's answer to a complaint, if one of `rulings` stands.
 pub fn ruling_on(complaint: Complaint, job: Job, rulings: [Ruling]) -> Ruling? {
-  referral = try Referral.of(complaint, job)
-  rulings.first_where(ruling => ruling.settles(referral))
+  rulings.first_where(
+    ruling => Referral.of(complaint, job) is some(asked) and ruling.settles(asked)
+  )
 }
 
 // The job as if the complaints that the tailor has refused had never been made.

@@ -1,6 +1,7 @@
 // The tickets that have been written.
 import json { Json }
 import ./concern { Verdict }
+import ./deserved { stands }
 import ./garment { Zone }
 import ./job { Job }
 import ./plan { Plan }
@@ -60,6 +61,7 @@ pub fn Ticket.new(
 
   // It keeps all that the customer was told.
   claim result.promised is some(kept) and tells_plan(kept, quoted)
+  claim result.clerks is none
 
   promised = Promise(Plan(job, prices, rulings: rulings))
   Summary { verdicts, total } = promised.summary()
@@ -92,6 +94,26 @@ pub fn Ticket.referral(self, zone: Zone) -> Referral? {
 
 // Gives, changes or withdraws the tailor's answer for a zone. Returns false if it can't be taken.
 pub fn Ticket.answer(edit self, zone: Zone, ruling: Ruling?) -> Bool {
+  claim if not result { identical(self, old self) }
+  claim if result and ruling is some(given) {
+    @job.complaint(zone) is some(complaint) and stands(given, complaint, @job)
+  }
+
+  // Nothing that the clerk saved is lost.
+  claim @written == old @written and @customer == old @customer
+  claim identical(@job, old @job) and identical(@prices, old @prices)
+  claim identical(last_saved(self), last_saved(old self))
+
+  // What it now promises goes by that and the answers alone, and not by how they came about.
+  claim if result {
+    old @promised is some(before)
+      and follows(self, before.outcomes.filter_map(it => if it.zone == zone {
+        ruling
+      } else {
+        it.ruling
+      }))
+  }
+
   kept = copy @promised else return false
   referral = @referral(zone) else return false
   if ruling is some(given) and not given.settles(referral) { return false }
@@ -105,6 +127,17 @@ pub fn Ticket.answer(edit self, zone: Zone, ruling: Ruling?) -> Bool {
   }
 
   true
+}
+
+spec fn last_saved(ticket: Ticket) -> Promise? {
+  if ticket.clerks is none { ticket.promised } else { ticket.clerks }
+}
+
+// With the clerk's own answers it's as the clerk saved it, and with others it's worked out afresh.
+spec fn follows(ticket: Ticket, rulings: [Ruling]) -> Bool {
+  (some(saved), some(now)) = (last_saved(ticket), ticket.promised) else return false
+  if rulings == saved.rulings() { return ticket.clerks is none }
+  ticket.clerks is not none and tells_plan(now, Plan(ticket.job, ticket.prices, rulings: rulings))
 }
 
 fn Ticket.promise(edit self, promised: Promise, clerks: Promise?) {
@@ -164,6 +197,7 @@ pub fn Book.answer(edit self, number: Int, zone: Zone, ruling: Ruling?) -> Bool 
   claim @last_number == old @last_number
   claim @tickets.has(number) == (old @tickets).has(number)
   claim keeps_others(number, old @tickets, @tickets)
+  claim if not result { identical(@tickets.get(number), (old @tickets).get(number)) }
 
   if edit @tickets.get(number) is some(ticket) { ticket.answer(zone, ruling) } else { false }
 }

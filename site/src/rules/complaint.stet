@@ -1,6 +1,6 @@
 // What's wrong with one zone, and how much of that each seam has room to mend.
 import json { Json }
-import ./deserved { is_in_zone, room_in }
+import ./deserved { has_measured_cloth, is_in_zone, measured_cloth_in, room_in }
 import ./garment { Direction, Seam, Spot, Zone, shape_limit }
 import ./length { Quarters, Sixteenths }
 import ./rulebook { least_fold }
@@ -83,6 +83,8 @@ pub fn Complaint.room(self, seam: Seam) -> Int {
 
 // The same, if the tailor lets it go past its limit.
 pub fn Complaint.utmost(self, seam: Seam) -> Int {
+  claim if @direction == :let_out { result == measured_cloth_in(self, seam) }
+
   if shape_limit(@zone, seam, @direction) == 0 { return 0 }
   match @direction {
     :let_out => @cloth(seam, 0)
@@ -91,4 +93,8 @@ pub fn Complaint.utmost(self, seam: Seam) -> Int {
 }
 
 // Whether the cloth that has been measured is enough, whatever becomes of the shape.
-pub fn Complaint.has_cloth(self) -> Bool { Seam.all.sum(seam => @utmost(seam)) >= @quarters }
+pub fn Complaint.has_cloth(self) -> Bool {
+  claim result == has_measured_cloth(self)
+
+  @direction == :take_in or Seam.all.sum(seam => @utmost(seam)) >= @quarters
+}

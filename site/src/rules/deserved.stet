@@ -6,6 +6,7 @@ import ./feature { Question }
 import ./garment { Seam, Side, Spot, Zone }
 import ./job { Job }
 import ./length { Quarters }
+import ./ruling { Referral, Ruling }
 import ./rulebook { furthest, has_line, is_asked, is_length, is_limb, least_fold, quarter }
 
 // Six inches of spare cloth, which is as good as any amount, since no change is larger.
@@ -51,6 +52,28 @@ pub spec fn is_deserved(concern: Concern, complaint: Complaint, job: Job) -> Boo
     :specialist_cloth => is_special_work(complaint, job)
     :unsure(question) => is_unsure(question, complaint, job)
   }
+}
+
+// The page leaves the complaint to the tailor, and this is just what it asks them.
+pub spec fn is_referred(referral: Referral, complaint: Complaint, job: Job) -> Bool {
+  verdict_due(complaint, job) == :ask
+    and referral.complaint == complaint
+    and are_the_concerns(referral.reasons, complaint, job)
+    and every question: Question {
+      given = if is_asked(question, complaint.zone) { job.answers.get(question) } else { none }
+      referral.answers.get(question) == given
+    }
+}
+
+// The tailor saw the complaint as it is now, and didn't say yes while something was missing.
+pub spec fn stands(ruling: Ruling, complaint: Complaint, job: Job) -> Bool {
+  is_referred(ruling.referral, complaint, job)
+    and (ruling.decision == :no or may_get_yes(complaint, job))
+}
+
+pub spec fn may_get_yes(complaint: Complaint, job: Job) -> Bool {
+  has_measured_cloth(complaint)
+    and every question: Question { not is_unsure(question, complaint, job) }
 }
 
 // A change that goes to the tailor for any other reason is still pinned and priced.

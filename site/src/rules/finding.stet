@@ -2,7 +2,8 @@
 import ./complaint { Complaint }
 import ./concern { Concern, Verdict, concerns_about, room_needs_cloth, verdict_on }
 import ./deserved {
-  are_the_concerns, can_offer, gets_pins, is_the_most, is_the_offer, is_too_large, verdict_due,
+  are_the_concerns, can_offer, gets_pins, has_measured_cloth, is_the_most, is_the_offer,
+  is_too_large, verdict_due,
 }
 import ./feature { Question }
 import ./garment { Seam, Spot }
@@ -35,32 +36,54 @@ pub fn Finding.new(complaint: Complaint, job: Job, preferred: [Seam]) -> Finding
   claim (result.spread is not none) == gets_pins(complaint, job)
   claim are_the_concerns(result.concerns, complaint, job)
   claim is_the_offer(result.offer, complaint, job)
+  claim result.ruling is none
 
   concerns = concerns_about(complaint, job)
   proof concerns_decide(concerns, complaint, job)
   verdict = verdict_on(concerns)
   spread = if can_be_pinned(concerns) { spread_preferring(complaint, preferred) } else { none }
+  prove verdict != :yes or has_room(complaint, Seam.all)
+  prove verdict != :yes or spread is not none
   offer = if concerns.any(is_about_size) { largest_possible(complaint, job) } else { none }
   Finding { complaint, concerns, verdict, spread, offer }
 }
 
 // The answer to a complaint that the tailor has ruled on. A no keeps the page's own offer.
 pub fn Finding.ruled(complaint: Complaint, job: Job, preferred: [Seam], ruling: Ruling) -> Finding {
+  proved require ruling.decision == :no or has_measured_cloth(complaint)
+  claim identical(result.complaint, complaint) and identical(result.ruling, some(ruling))
+  claim is_answered(result, job)
+
   if ruling.decision == :no {
     return Finding { ..Finding(complaint, job, preferred), verdict: :no, spread: none, ruling }
   }
 
-  spread = if has_room(complaint, Seam.all) {
-    spread_preferring(complaint, preferred)
-  } else {
-    Spread.past_limits(complaint)
-  }
-
+  var spread = Spread.over(complaint, preferred)
+  if spread is none { spread = Spread.past_limits(complaint) }
   Finding { complaint, concerns: [], verdict: :yes, spread, offer: none, ruling }
+}
+
+// A finding follows the tailor's answer if it has one, and otherwise the page's own rules.
+pub spec fn is_answered(finding: Finding, job: Job) -> Bool {
+  complaint = finding.complaint
+  match finding.ruling?.decision {
+    none => finding.verdict == verdict_due(complaint, job)
+      and (finding.spread is not none) == gets_pins(complaint, job)
+      and are_the_concerns(finding.concerns, complaint, job)
+      and is_the_offer(finding.offer, complaint, job)
+    some(:no) => finding.verdict == :no and is_the_offer(finding.offer, complaint, job)
+    some(:yes(_)) =>
+      finding.verdict == :yes and finding.concerns.is_empty() and finding.offer is none
+  }
 }
 
 // A yes that costs nothing more has no line in the quote.
 pub fn Finding.extra(self) -> Extra? {
+  claim match @ruling?.decision {
+    some(:yes(price)) if price.units > 0 => result == Extra { zone: @complaint.zone, price }
+    else => result is none
+  }
+
   :yes(price) = (try @ruling).decision else return none
   if price > 0 { Extra { zone: @complaint.zone, price } } else { none }
 }

@@ -1,8 +1,8 @@
 // Turns a whole interview into an answer, pins and a quote.
 import ./complaint { Complaint }
 import ./concern { Verdict, concerns_about }
-import ./deserved { are_the_concerns, gets_pins, is_the_offer, verdict_due }
-import ./finding { Finding, can_be_pinned }
+import ./deserved { fits }
+import ./finding { Finding, can_be_pinned, is_answered }
 import ./garment { Seam, Zone }
 import ./job { Job }
 import ./notice { Notice, are_the_notices, notices_for }
@@ -34,12 +34,18 @@ pub fn Plan.new(job: Job, prices: Prices, rulings: [Ruling] = []) -> Plan {
     job.answers,
   )
 
-  // Each gets the answer that it deserves, whatever the prices are.
+  claim identical(result.quote.extras, result.findings.filter_map(finding => finding.extra()))
+
+  // Each gets the answer that it deserves, whatever the prices are. That's the tailor's if one
+  // stands, and no complaint that the tailor has refused counts as a neighbor.
   claim every finding in result.findings {
-    finding.verdict == verdict_due(finding.complaint, job)
-      and (finding.spread is not none) == gets_pins(finding.complaint, job)
-      and are_the_concerns(finding.concerns, finding.complaint, job)
-      and is_the_offer(finding.offer, finding.complaint, job)
+    identical(finding.ruling, ruling_on(finding.complaint, job, rulings))
+      and is_answered(finding, without_refused(job, rulings))
+  }
+
+  // Only the tailor can take a seam past its limit.
+  claim every finding in result.findings {
+    if finding.spread is not none and finding.ruling is none { fits(finding.complaint) }
   }
 
   cheapest = cheapest_spreads(job, prices, rulings)

@@ -75,12 +75,23 @@ pub fn Promise.summary(self) -> Summary {
   }
 }
 
-pub fn Promise.outcome(self, zone: Zone) -> Outcome? { @outcomes.first_where(it => it.zone == zone) }
+pub fn Promise.outcome(self, zone: Zone) -> Outcome? {
+  @outcomes.first_where(it => it.zone == zone)
+}
 
 pub fn Promise.rulings(self) -> List<Ruling> { @outcomes.filter_map(outcome => outcome.ruling) }
 
 // The zones whose pins have changed in one way since an `earlier` promise about the same job.
 pub fn Promise.repinned(self, earlier: Promise, change: PinChange) -> List<Zone> {
+  claim every zone: Zone {
+    (before, now) = (earlier.pins_at(zone), @pins_at(zone))
+    result.has(zone) == match change {
+      :added => before.size == 0 and now.size > 0
+      :moved => before.size > 0 and now.size > 0 and before != now
+      :removed => before.size > 0 and now.size == 0
+    }
+  }
+
   Zone.all.filter(zone => pin_change(earlier.pins_at(zone), @pins_at(zone)) == change)
 }
 

@@ -2,7 +2,9 @@
 import json { Json }
 import ./complaint { Complaint }
 import ./concern { Concern, concerns_about, verdict_on }
+import ./deserved { is_referred, may_get_yes, stands, verdict_due }
 import ./feature { Answers, Question, matters }
+import ./finding { concerns_decide }
 import ./garment { Zone }
 import ./job { Job }
 import ./quote { Price }
@@ -13,7 +15,13 @@ pub data Referral is Json { complaint: Complaint, answers: Answers, reasons: Lis
 
 // Returns none unless the page leaves the complaint to the tailor.
 pub fn Referral.of(complaint: Complaint, job: Job) -> Referral? {
+  claim (result is not none) == (verdict_due(complaint, job) == :ask)
+  claim if result is some(referral) {
+    is_referred(referral, complaint, job) and referral.allows_yes() == may_get_yes(complaint, job)
+  }
+
   reasons = concerns_about(complaint, job)
+  proof concerns_decide(reasons, complaint, job)
   if verdict_on(reasons) != :ask { return none }
   answers = job.answers.filter((question, _) => matters(question, complaint.zone))
   Referral { complaint, answers, reasons }
@@ -39,6 +47,15 @@ pub fn Ruling.settles(self, referral: Referral) -> Bool {
 
 // The tailor's answer to a complaint, if one of `rulings` stands.
 pub fn ruling_on(complaint: Complaint, job: Job, rulings: [Ruling]) -> Ruling? {
+  // An answer never covers a change that the tailor didn't see, or the page's own yes or no.
+  claim if result is some(ruling) { rulings.has(ruling) and stands(ruling, complaint, job) }
+
+  // Nor is one passed over that was given for just what's asked now.
+  claim every ruling in rulings {
+    is_allowed = ruling.decision == :no or may_get_yes(complaint, job)
+    if Referral.of(complaint, job) == ruling.referral and is_allowed { result is not none }
+  }
+
   rulings.first_where(
     ruling => Referral.of(complaint, job) is some(asked) and ruling.settles(asked)
   )
@@ -46,6 +63,12 @@ pub fn ruling_on(complaint: Complaint, job: Job, rulings: [Ruling]) -> Ruling? {
 
 // The job as if the complaints that the tailor has refused had never been made.
 pub fn without_refused(job: Job, rulings: [Ruling]) -> Job {
+  claim result.garment == job.garment and identical(result.answers, job.answers)
+  claim every zone: Zone {
+    is_gone = job.complaint(zone) is some(made) and ruling_on(made, job, rulings)?.decision == :no
+    identical(result.complaint(zone), if is_gone { none } else { job.complaint(zone) })
+  }
+
   entries = job.entries.filter((zone, _) => not is_refused(zone, job, rulings))
   Job { ..job, entries }
 }

@@ -80,30 +80,36 @@ pub fn Spread.over(complaint: Complaint, seams: [Seam]) -> Spread? {
   with_shares(complaint, try share_out(complaint.quarters, rooms(complaint, seams)))
 }
 
-// Spreads a change that doesn't fit the limits, or returns none if the measured cloth falls short.
-// Every seam first takes all that it has room for. Each quarter inch of the rest then goes to the
-// seam that has cloth for it and is furthest behind its proportion, or to the later of two.
+// Spreads a change that the tailor has agreed to over all of its seams, past their limits if need
+// be. Returns none if the measured cloth falls short.
 pub fn Spread.past_limits(complaint: Complaint) -> Spread? {
-  proved require not fits(complaint)
   claim (result is not none) == has_measured_cloth(complaint)
   claim if result is some(spread) { identical(spread.complaint, complaint) }
 
-  limits = Seam.all.map(seam => shape_limit(complaint.zone, seam, complaint.direction))
   first = rooms(complaint, Seam.all)
   most = Seam.all.map(seam => complaint.utmost(seam))
-  rest = complaint.quarters - first.sum()
-  var shares = copy first
-  for _ in 0..rest {
-    open = Seam.all.map(seam => Int(seam)).filter(at => shares[at] < most[at])
-    next = try open.max_by(at => (rest * limits[at] - (shares[at] - first[at]) * limits.sum(), at))
-    shares[next] += 1
+  prove every at in 0..first.size {
+    0 <= first[at] <= most[at] or first[at] >= complaint.quarters
   }
 
-  with_shares(complaint, shares)
+  prove (most.sum() >= complaint.quarters) == has_measured_cloth(complaint)
+  prove (first.sum() >= complaint.quarters) == fits(complaint)
+  if first.sum() >= complaint.quarters { return Spread.over(complaint, Seam.all) }
+
+  limits = Seam.all.map(seam => shape_limit(complaint.zone, seam, complaint.direction))
+  with_shares(complaint, try top_up(complaint.quarters, first, most, limits))
 }
 
 // `shares` are the quarter inches that each of `Seam.all` takes.
 fn with_shares(complaint: Complaint, shares: [Int]) -> Spread {
+  proved require shares.size == Seam.all.size and shares.sum() == complaint.quarters
+  proved require every at, seam in Seam.all { 0 <= shares[at] <= complaint.utmost(seam) }
+  proved require if fits(complaint) {
+    every at, seam in Seam.all { shares[at] <= complaint.room(seam) }
+  }
+
+  claim identical(result.complaint, complaint)
+
   var pins = List<Pin>()
   for at, seam in Seam.all {
     invariant every pin in pins { has_cloth_for(complaint, pin) and is_on_line(complaint, pin) }
@@ -161,6 +167,33 @@ fn share_out(total: Int, rooms: [Int]) -> List<Int>? {
     shares.push(share)
     unshared -= share
     room_left -= room
+  }
+
+  shares
+}
+
+// Tops the `first` shares up to a total. Each quarter inch goes to the share that's under its
+// `most` and furthest behind its proportion of the rest, or to the later of two.
+fn top_up(total: Int, first: [Int], most: [Int], weights: [Int]) -> List<Int>? {
+  proved require first.size == most.size and first.sum() <= total
+  proved require every at in 0..first.size { 0 <= first[at] <= most[at] }
+  claim (result is none) == (most.sum() < total)
+  claim if result is some(shares) {
+    shares.size == first.size
+      and shares.sum() == total
+      and every at in 0..first.size { first[at] <= shares[at] <= most[at] }
+  }
+
+  rest = total - first.sum()
+  var shares: List<Int> = first
+  for given in 0..rest {
+    invariant shares.size == first.size and shares.sum() == first.sum() + given
+    invariant every at in 0..first.size { first[at] <= shares[at] <= most[at] }
+
+    open = List.filled_by(shares.size, at => at).filter(at => shares[at] < most[at])
+    next =
+      try open.max_by(at => (rest * weights[at] - (shares[at] - first[at]) * weights.sum(), at))
+    shares[next] += 1
   }
 
   shares

@@ -64,8 +64,6 @@ test "plenty of cloth doesn't let a seam lose its shape" {
 }
 
 fn stretched(complaint: Complaint) -> List<Int>? {
-  require not has_room(complaint, Seam.all)
-
   Spread.past_limits(complaint).map(spread => spread.pins.map(pin => pin.distance))
 }
 

@@ -20,7 +20,9 @@ pub fn what_is_missing(referral: Referral) -> Text {
   }
 
   if not referral.unsure().is_empty() {
-    sentences.push("The answer about the {listed(referral.unsure().map(it => Text(subject(it))))} is “Not sure”.")
+    sentences.push(
+      "The answer about the {listed(referral.unsure().map(it => Text(subject(it))))} is “Not sure”."
+    )
   }
 
   sentences.push("Choose Revise to fill that in.")
@@ -32,7 +34,9 @@ pub fn changes_since(clerks: Promise, now: Promise) -> List<Text> {
   var lines = List<Text>()
   earlier = clerks.summary().total
   if earlier != now.summary().total {
-    lines.push(if earlier is some(total) { "The total was {money(total)}." } else { "It wasn't priced." })
+    lines.push(
+      if earlier is some(total) { "The total was {money(total)}." } else { "It wasn't priced." }
+    )
   }
 
   for change in PinChange.all {

@@ -1,7 +1,7 @@
 // Shows that the right concerns lead to the right verdict, pins and offer.
 part of finding
 
-proof fn concerns_decide(concerns: [Concern], complaint: Complaint, job: Job) {
+pub proof fn concerns_decide(concerns: [Concern], complaint: Complaint, job: Job) {
   require are_the_concerns(concerns, complaint, job)
   claim verdict_on(concerns) == verdict_due(complaint, job)
   claim can_be_pinned(concerns) == gets_pins(complaint, job)

@@ -186,8 +186,17 @@ pub fn Book.put(edit self, number: Int, ticket: Ticket, seen: Ticket?) -> Int {
 
   prove every at, earlier in @tickets { @tickets.get(at) == earlier }
   current: read Ticket? = @tickets.get(number)
-  if current is not none and current != seen and current != ticket { return @add(ticket) }
+  if current is not none and current != seen and current != ticket {
+    given = @add(ticket)
+    prove every at, earlier in old @tickets { identical(@tickets.get(at), some(earlier)) }
+    return given
+  }
+
   @tickets[number] = ticket
+  prove every at, earlier in old @tickets {
+    at == number or identical(@tickets.get(at), some(earlier))
+  }
+
   @last_number = max(@last_number, number)
   number
 }

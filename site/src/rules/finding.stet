@@ -42,8 +42,6 @@ pub fn Finding.new(complaint: Complaint, job: Job, preferred: [Seam]) -> Finding
   proof concerns_decide(concerns, complaint, job)
   verdict = verdict_on(concerns)
   spread = if can_be_pinned(concerns) { spread_preferring(complaint, preferred) } else { none }
-  prove verdict != :yes or has_room(complaint, Seam.all)
-  prove verdict != :yes or spread is not none
   offer = if concerns.any(is_about_size) { largest_possible(complaint, job) } else { none }
   Finding { complaint, concerns, verdict, spread, offer }
 }

@@ -1,7 +1,7 @@
 // A ticket goes on saying what it said, whatever would be worked out for it today.
 import json { Json }
 import test_tabs { BrowserTab, css, open_tab }
-import ../clerk { click_each, go_to, shown, write_ticket }
+import ../clerk { click_each, go_to, say_yes, shown, write_ticket }
 import ../rules/garment { Garment }
 import ../rules/job { Job }
 import ../rules/quote { Prices }
@@ -80,6 +80,32 @@ test "a ticket keeps pins that today's rules wouldn't choose, until the clerk up
 
   click_each(tab, ["Revise", "Update ticket 1"])
   expect shown(tab, ".ticket :is(.tag, .total)") == [`1/2" out`, "Total $35.00"]
+}
+
+// The saved ticket, as if it had been left to the tailor. Today's rules do that only for satin.
+fn waiting_ticket(cloth: Str) -> BrowserTab {
+  book = promised_book.replace(`"yes"`, `"ask"`).replace("everyday_cloth", cloth)
+  tab = open_tab("/")
+  tab.store(:unsent, "tickets", book.replace(`"reasons": []`, `"reasons": ["may_show_marks"]`))
+  go_to(tab, "Tickets")
+  tab.click("Ada, ticket 1")
+  tab
+}
+
+test "a ticket from before the tailor could answer is worked out afresh, and can be had back" {
+  tab = waiting_ticket("delicate_cloth")
+  said = shown(tab, ".ticket {promised}")
+  say_yes(tab, "Waist", "0")
+  expect shown(tab, ".ticket :is(.since p, .tag, .total)")
+    == ["The total was $45.00.", "Pins moved at the waist.", `1/2" out`, "Total $35.00"]
+  tab.click("Waist: Withdraw")
+  expect shown(tab, ".ticket {promised}") == said and shown(tab, ".since") == []
+}
+
+test "a complaint that today's rules wouldn't leave to the tailor has to be updated first" {
+  tab = waiting_ticket("everyday_cloth")
+  expect tab.count(css(".controls")) == 0
+  expect shown(tab, ".update-first").join("").contains("has to be updated")
 }
 
 test "the browser has room for 2,000 tickets like the first example" {

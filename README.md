@@ -21,6 +21,7 @@ It's written in Stet, whose pages are experimental. It has only been tried in Ch
 
 - **No tailor has checked the figures.** The brief gives no numbers, so the limits below, the follow-on work and the sample prices are our own. They're in `garment.stet`, `concern.stet` and `work.stet`, in site/src/rules. The proofs show that the page keeps to them, and not that they're good tailoring.
 - Only the outer cloth is measured. A lining or a waistband that falls short is pieced at the quoted price, and the customer is told that it may be.
+- Anyone at the page can answer as the tailor, since there's no signing in.
 - Lengths are in inches and prices in dollars, with no tax.
 - Folds are rounded down, which keeps the seam safe, but can make a no of a change that would only just fit.
 - Undo lasts ten seconds, and an interview that has no ticket yet goes when its tab is closed.
@@ -28,29 +29,31 @@ It's written in Stet, whose pages are experimental. It has only been tried in Ch
 - The browser has room for about 2,400 tickets like the first example. They can only be removed one at a time, and there's no export or backup.
 - A ticket from before pins were saved has only its total, and which kinds of answer it gave. If both still agree with today's, it gets no warning, even if a pin or one zone's answer has changed.
 - A ticket saves facts and not sentences, so a saved ticket follows any later rewording.
-- An earlier version of the page drops every ticket's saved pins when it saves. So reload any open tabs after this version is released, and don't roll it back.
+- An earlier version of the page drops the tailor's answers when it saves, or every ticket's saved pins, and may be unable to read the tickets once one has a price for the tailor's work. So reload any open tabs after this version is released, and don't roll it back.
 
 ## The rules that it keeps
 
 ### Proved
 
-These hold for every interview and price list.
+These hold for every interview and price list, whatever the tailor answers.
 
 - **No seam is let out beyond its spare cloth.** It's only let out where it has been measured, and it then keeps 3/8" folded inside, or 1/2" for a hem (`spread.stet`).
-- No pin moves a seam past its limit in the table below (`spread.stet`).
+- No pin moves a seam past its limit in the table below, unless the tailor has said yes to a change that can't be made within the limits (`spread.stet`, `plan.stet`).
 - **Left and right seams change equally.** Only the center back and a skirt's or dress's hem are pinned alone (`spread.stet`).
 - **The seam changes add up exactly to the promised change,** around the body or on each arm, leg or hem (`spread.stet`). A complaint that gets a yes always has those pins, and one that gets a no has none (`finding.stet`).
-- **Shared work is charged once.** A piece of work is on the quote once if any pinned change needs it, and otherwise not at all. It's at the listed price, and the total is the sum of the charges (`quote.stet`, `plan.stet`).
+- **Shared work is charged once.** A piece of work is on the quote once if any pinned change needs it, and otherwise not at all. It's at the listed price, and the total is the sum of the charges and the tailor's extra prices. Each yes above $0 has one line for that (`quote.stet`, `finding.stet`, `plan.stet`).
 - Each change sets off just the work that's listed below. So lining work is only charged for a lined garment, and opening the lining is always charged when a seam of one is pinned, other than a hem (`work.stet`).
 - Each complaint about the garment is answered once, as it was recorded, and the questions are just those listed below (`job.stet`, `plan.stet`).
-- Each complaint gets the yes, no or ask that's set out below, for all the reasons that are true and no others (`concern.stet`, `finding.stet`, `plan.stet`).
+- Each complaint that the tailor hasn't answered gets the yes, no or ask that's set out below, for all the reasons that are true and no others. Those that the tailor has refused don't count as its neighbors (`concern.stet`, `finding.stet`, `plan.stet`).
 - A no for want of cloth means that no equal pins in that zone's seams could make the change, whatever the unknown folds hold. "It would need recutting" means that none could within the limits. And if some could with only the measured cloth, neither the cloth nor the limits hold the change up (`fairness.stet`).
-- If a change is too large, the offer is the largest smaller one that can be pinned with what has been measured, and doesn't go too far against a neighbor that counts (`finding.stet`).
+- If a change is too large and the tailor hasn't said yes, the offer is the largest smaller one that can be pinned with what has been measured, and doesn't go too far against a neighbor that counts (`finding.stet`).
 - **A complaint that's refused never holds up its neighbor** (`fairness.stet`).
 - Each notice about a lining or a waistband is in the answer once if a pinned change calls for it, and otherwise not at all (`notice.stet`, `plan.stet`).
 - The whole job has an answer once every complaint has one. It's a yes if all of them are, a no if any is, and otherwise a question for the tailor (`plan.stet`).
+- **A tailor's answer never covers a change that the tailor didn't see.** It only counts for a complaint that the page leaves to the tailor, and only if the complaint, the answers for its zone and the reasons for asking are those that it was given for. A yes also needs enough measured cloth, and no "Not sure" for that zone. An answer that counts is that complaint's answer, and a yes has no reasons or offer left (`ruling.stet`, `finding.stet`, `plan.stet`). That the form gives an answer for the complaint that it shows is only tested.
+- **Answering loses nothing that the clerk saved.** With the answers that the clerk last saved, the ticket promises just what it did then. With any others, it promises the plan for those answers at its own prices, however they came about. An answer that's refused changes nothing (`book.stet`). That a proper answer is taken, and that the other answers stay on the ticket, so that any order gives the same one, is only tested.
 - **A new ticket keeps what it promised.** It records every price, and the answers, reasons, offers, pins, notices and charges that were given, and its details are taken from that record. The answers and total that it gives the list are that record's too (`promise.stet`, `book.stet`). That they come back from storage, and are what the list and the ticket show, is only tested.
-- A new ticket's number is higher than any that its book has given before. Adding, replacing or removing a ticket leaves the others alone, and a ticket is only replaced if it's still the one that the clerk saw, or the same as its replacement (`book.stet`). Remembering which one they saw is only tested.
+- A new ticket's number is higher than any that its book has given before. Adding, replacing, answering or removing a ticket leaves the others alone, and a ticket is only replaced if it's still the one that the clerk saw, or the same as its replacement (`book.stet`). Remembering which one they saw is only tested.
 
 ### Where the proofs stop
 
@@ -64,10 +67,10 @@ These hold for every interview and price list.
 ### Only tested
 
 - That the cheapest seams are chosen. Whole jobs at random prices are compared with a plain search of every way to pin them. That search also checks the answers and offers in all sixteen zones (`search.tests`).
-- That the rest of a job gets the same answers, offers, pins and quote as if its refused complaints had never been made.
+- That the rest of a job gets the same answers, offers, pins and quote as if the complaints that the page or the tailor refused had never been made.
 - That 2,000 tickets like the first example fit in Chromium.
-- That seams share a change in proportion to their room.
-- All that the page itself does: taking down the answers, writing lengths, wording the answer, showing the figures and the diagram, calling a quote an estimate, saying what it leaves out, bringing it all into view, warning on an old ticket, saving, revising and the printout's contents. No real printer has been tried.
+- That seams share a change in proportion to their room, and past the limits as set out below. The plain search checks the second.
+- All that the page itself does: taking down the answers, writing lengths, wording the answer, showing the figures and the diagram, calling a quote an estimate, saying what it leaves out, bringing it all into view, warning on an old ticket, taking the tailor's answers, saying what they've changed and which have lapsed, saving, revising and the printout's contents. No real printer has been tried.
 
 ## How it decides
 
@@ -96,9 +99,9 @@ These hold for every interview and price list.
 - A yes is always pinned. If the change doesn't fit the limits, every seam first goes as far as its limit and its cloth allow. The rest is shared in proportion to the limits, as nearly as whole quarter inches and the cloth allow. In a tie, the quarter inch goes to the seam that's later in the list of pins.
 - A yes can't be given while the measured cloth falls short, or a question that's asked for that zone is "Not sure". The ticket says what's missing.
 - The ticket and its printout mark each answer as the tailor's, with its remark. They give the total that the clerk last saved if it differs, and name each zone whose pins have since been added, moved or removed.
-- Revising keeps an answer only while that complaint's direction, amount and folds, the answers that are asked for its zone, and its reasons for asking are all unchanged. Otherwise it lapses, and the counter says so before the update. An answer counts as a change to the ticket, for a revision that's under way.
+- Revising keeps an answer only while that complaint's direction, amount and folds, the answers that are asked for its zone, and its reasons for asking are all unchanged. Otherwise it lapses, and the counter says so before the update. An answer counts as a change to the ticket, for a revision that's under way. That revision goes by the answers as they were when it began.
 - A ticket from before pins were saved has to be updated before it's answered, and says so. The same goes for a complaint to which today's rules give another answer than the ticket does, and for a ticket that has an answer whose reasons today's rules have changed.
-- If the clerk has updated the ticket in another tab since it was drawn, the tailor's answer isn't saved, and the tailor is told.
+- If the clerk changes a complaint in another tab while the tailor is answering it, the form starts afresh. An answer that was already on its way isn't saved, and the tailor is told.
 
 ### How far a line of stitches may move
 
@@ -133,11 +136,11 @@ Each seam or hem that's pinned is resewn. These go with it.
 
 ## The code
 
-In site/src, `rules/` has the rules, with no state or views. There, `rulebook.stet`, `deserved.stet`, `fairness.stet` and `proofs/` only serve claims and tests. The page mustn't call them, or one slip would change both a rule and its check. A `Plan` is worked out by today's rules, and a `Promise` is the plain copy of it that a ticket saves and the answer is drawn from. `counter.stet`, `shop.stet` and `screens.stet` have the state. `words/` has the sentences, `drawing/` the diagram, and `views/` the rest of the page.
+In site/src, `rules/` has the rules, with no state or views. There, `rulebook.stet`, `deserved.stet`, `fairness.stet` and `proofs/` only serve claims and tests. The page mustn't call them, or one slip would change both a rule and its check. A `Plan` is worked out by today's rules, and a `Promise` is the plain copy of it that a ticket saves and the answer is drawn from. A `Referral` is what the tailor is asked, and a `Ruling` is their answer to it. `counter.stet`, `shop.stet` and `screens.stet` have the state. `words/` has the sentences, `drawing/` the diagram, and `views/` the rest of the page.
 
 It uses Stet's look, icons, tabs, dialog, toasts and data_table. These parts were left:
 
 - **data_table, for the quote and the price list.** One is a receipt and the other a form, with nothing to sort or filter. The tickets do use it.
 - **zoomable.** The diagram is meant to be seen whole, and each figure on it is also in the list beside it.
 - **tooltips.** Hints are written on the page, since a counter's tablet has no pointer to rest.
-- **extra/undo.** Only clearing an interview or removing a ticket needs undoing, and a toast does each.
+- **extra/undo.** Only clearing an interview or removing a ticket needs undoing, and a toast does each. The tailor's answers are withdrawn on the ticket.

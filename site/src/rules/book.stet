@@ -179,24 +179,17 @@ pub fn Book.put(edit self, number: Int, ticket: Ticket, seen: Ticket?) -> Int {
   }
 
   spec found = (old @tickets).get(number)
-  spec is_own = found is none or found == seen or found == ticket
+  spec is_own = if found is some(there) { seen == there or ticket == there } else { true }
   claim if is_own { result == number } else { result > old @last_number }
   claim identical(@tickets.get(result), some(ticket))
     and keeps_others(result, old @tickets, @tickets)
 
   prove every at, earlier in @tickets { @tickets.get(at) == earlier }
-  current: read Ticket? = @tickets.get(number)
-  if current is not none and current != seen and current != ticket {
-    given = @add(ticket)
-    prove every at, earlier in old @tickets { identical(@tickets.get(at), some(earlier)) }
-    return given
+  if @tickets.get(number) is some(current) and seen != current and ticket != current {
+    return @add(ticket)
   }
 
   @tickets[number] = ticket
-  prove every at, earlier in old @tickets {
-    at == number or identical(@tickets.get(at), some(earlier))
-  }
-
   @last_number = max(@last_number, number)
   number
 }

@@ -7,6 +7,7 @@ A counter interview for a dry cleaner's clerk whose tailor is out. It turns a cu
 3. Say what's in the way: a lining, vents, a zipper or buttonholes.
 4. Read out the answer. If the cloth falls short, the page offers the most that can be done.
 5. Write the ticket and print it. The tailor finds it under **Tickets**, and can answer what was left for them, or revise it.
+6. If the customer has more of the same, choose **Another like this** on the ticket.
 
 The first screen has three examples to try, and **Prices** takes the shop's own prices, each of which is saved on leaving its field or pressing Enter. There's no server, so tickets and prices are kept in this browser only.
 
@@ -28,6 +29,7 @@ It's written in Stet, whose pages are experimental. It has only been tried in Ch
 - If two tabs save within a few milliseconds of each other, both give the same number, and one ticket is lost with no warning.
 - The browser has room for about 2,400 tickets like the first example. They can only be removed one at a time, and there's no export or backup.
 - A ticket from before pins were saved has only its total, and which kinds of answer it gave. If both still agree with today's, it gets no warning, even if a pin or one zone's answer has changed.
+- On a jacket's largest let-outs, the diagram's tags may touch, so long as their figures can be read.
 - A ticket saves facts and not sentences, so a saved ticket follows any later rewording.
 - An earlier version of the page drops the tailor's answers when it saves, or every ticket's saved pins, and may be unable to read the tickets once one has a price for the tailor's work. So reload any open tabs after this version is released, and don't roll it back.
 
@@ -102,6 +104,14 @@ These hold for every interview and price list, whatever the tailor answers.
 - Revising keeps an answer only while that complaint's direction, amount and folds, the answers that are asked for its zone, and its reasons for asking are all unchanged. Otherwise it lapses, and the counter says so before the update. An answer counts as a change to the ticket, for a revision that's under way. That revision goes by the answers as they were when it began.
 - A ticket from before pins were saved has to be updated before it's answered, and says so. The same goes for a complaint to which today's rules give another answer than the ticket does, and for a ticket that has an answer whose reasons today's rules have changed.
 - If the clerk changes a complaint in another tab while the tailor is answering it, the form starts afresh. An answer that was already on its way isn't saved, and the tailor is told.
+
+### Another like this
+
+- Every ticket has the button, however old it is and whatever its answer was. It isn't printed. It closes the ticket and starts an interview with the same name, phone and note, kind of garment, complaints and amounts, and things in the way. Whatever was on the counter is cleared, with the usual Undo.
+- **The folds aren't copied,** not even "Can't get at it", since two garments that look alike can have different cloth inside. So anything that's let out or down has to be measured again, even if it was a no for want of cloth.
+- **Nor are the tailor's answers,** since the tailor hasn't seen this garment.
+- It's a new interview, by today's rules and prices, and is quoted in full. It joins the list when its ticket is written, with the next number and that day's date.
+- Starting, writing or giving it up never changes the first ticket. Once both are written, revising or removing either leaves the other as it was.
 
 ### How far a line of stitches may move
 

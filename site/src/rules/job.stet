@@ -21,6 +21,22 @@ pub data Job is Json {
 
 pub fn Job.entry(edit self, zone: Zone) -> edit Entry { @entries.get_or_insert(zone, Entry {}) }
 
+// The same job for another garment, which may have less cloth inside however alike they look.
+pub fn Job.unmeasured(self) -> Job {
+  claim result.garment == @garment and identical(result.answers, @answers)
+  claim every zone: Zone {
+    result.entries.get(zone)?.direction == @entries.get(zone)?.direction
+      and result.entries.get(zone)?.quarters == @entries.get(zone)?.quarters
+  }
+
+  // Even a zone that fits loses its folds, since the clerk may yet call it too tight.
+  claim every _, entry in result.entries { entry.readings.is_empty() }
+
+  var job = copy self
+  for _, edit entry in job.entries { entry.readings.clear() }
+  job
+}
+
 pub fn Job.complaint(self, zone: Zone) -> Complaint? {
   claim (result is not none) == (@entries.get(zone)?.direction is not none)
   claim if result is some(complaint) and @entries.get(zone) is some(entry) {

@@ -97,7 +97,16 @@ pub fn write_ticket() {
 
 pub fn revise(number: Int, ticket: Ticket) {
   original = Original(number, ticket)
-  put_on_counter(Draft { job: ticket.job, customer: ticket.customer, original })
+  go_to_counter(Draft { job: ticket.job, customer: ticket.customer, original })
+}
+
+// With no `original`, it gets a number, a date and prices of its own, and no tailor's answers.
+pub fn begin_another(ticket: Ticket) {
+  go_to_counter(Draft { job: ticket.job.unmeasured(), customer: ticket.customer })
+}
+
+fn go_to_counter(next: Draft) {
+  put_on_counter(next)
   screens.close_ticket()
   screens.show(:counter)
 }

@@ -35,6 +35,7 @@ pub view TicketDialog(number: Int, ticket: Ticket) {
           "Remove"
         </button>
         <button class="ghost" on.click={counter.revise(number, ticket)}>"Revise"</button>
+        <button class="ghost" on.click={counter.begin_another(ticket)}>"Another like this"</button>
         <button class="primary" on.click={Window.print()}>
           <Icon name={icons.printer}/>"Print"
         </button>

@@ -1,0 +1,198 @@
+// "Another like this", which starts an interview from a ticket.
+import test_tabs { BrowserTab, open_tab, wait }
+import ../clerk {
+  click_each, go_to, headline, let_out_waist, measure_all, say_yes, set_price, shown, ticket_head,
+  write_satin_dress,
+}
+
+with test_tabs
+
+// Writes ticket 1, a yes at $14.00, and leaves it open.
+fn adas_trousers() -> BrowserTab {
+  tab = open_tab("/")
+  click_each(tab, ["Trousers", "Leg length: Too long"])
+  tab.type("Leg length: by how much", "6")
+  click_each(tab, ["Wool, cotton or a blend", "No lining", "Plain hems"])
+  tab.type("Customer's name", "Ada")
+  tab.type("Phone", "555 0142")
+  tab.type("Note for the tailor", "Worn with boots")
+  tab.click("Write the ticket")
+  tab
+}
+
+fn open_adas(tab: BrowserTab, number: Int) {
+  go_to(tab, "Tickets")
+  tab.click("Ada, ticket {number}")
+}
+
+// Each ticket's number, customer and quote.
+fn listed(tab: BrowserTab) -> List<Text> {
+  go_to(tab, "Tickets")
+  shown(tab, "tbody tr > :is(:nth-child(-n+2), :last-child)").chunks(3).map(row => row.join(" "))
+}
+
+fn customer(tab: BrowserTab) -> List<Text> {
+  ["Customer's name", "Phone", "Note for the tailor"].map(field => tab.value(field))
+}
+
+fn figures(tab: BrowserTab, within: Str) -> List<Text> { shown(tab, "{within} :is(.tag, .total)") }
+
+const adas_details: List<Text> = ["Ada", "555 0142", "Worn with boots"]
+const adas_figures: List<Text> = [`1 1/2" up`, `1 1/2" up`, "Total $14.00"]
+
+test "another like a ticket is filled in from it, and only joins the list once it's written" {
+  tab = adas_trousers()
+  tab.click("Close")
+  open_adas(tab, 1)
+  tab.click("Another like this")
+  expect shown(tab, ".ticket") == [] and headline(tab) == "Yes"
+  expect figures(tab, ".result") == adas_figures and customer(tab) == adas_details
+  expect listed(tab) == ["1 Ada $14.00"]
+
+  go_to(tab, "Counter")
+  tab.click("Write the ticket")
+  expect shown(tab, ".ticket h2") == ["No. 2 · Ada", "Yes"]
+  click_each(tab, ["Another like this", "Write the ticket", "Close"])
+  expect listed(tab) == ["3 Ada $14.00", "2 Ada $14.00", "1 Ada $14.00"]
+}
+
+test "the clerk can change another before writing it, and the first stays as it was" {
+  tab = adas_trousers()
+  tab.click("Another like this")
+  tab.type("Leg length: by how much", "8")
+  click_each(tab, ["Turned-up cuffs", "Write the ticket"])
+  expect shown(tab, ".ticket h2") == ["No. 2 · Ada", "Yes"]
+  expect figures(tab, ".ticket") == [`2" up`, `2" up`, "Total $20.00"]
+
+  tab.click("Close")
+  open_adas(tab, 1)
+  expect figures(tab, ".ticket") == adas_figures
+  expect shown(tab, ".ticket .notes p").has("Legs' hems: Plain hems")
+}
+
+test "another has today's prices and date, and the first keeps its own" {
+  tab = adas_trousers()
+  tab.click("Close")
+  wait(24h)
+  set_price(tab, "Rehem both legs", "16")
+  open_adas(tab, 1)
+  click_each(tab, ["Another like this", "Write the ticket"])
+  expect ticket_head(tab) == "Yes Total $16.00"
+  expect shown(tab, ".ticket .facts span") == ["Trousers", "Mar 2, 2027", "555 0142"]
+
+  tab.click("Close")
+  open_adas(tab, 1)
+  if each(false, true) { click_each(tab, ["Revise", "Update ticket 1"]) }
+  expect ticket_head(tab) == "Yes Total $14.00"
+  expect shown(tab, ".ticket .facts span") == ["Trousers", "Mar 1, 2027", "555 0142"]
+}
+
+test "another jacket has the same pins, and pays for opening its own lining" {
+  tab = open_tab("/")
+  click_each(tab, ["Waist: Too loose", "Sleeve length: Too long", "Wool, cotton or a blend"])
+  click_each(tab, ["Lined", "Buttons just for show", "Write the ticket"])
+  for number in 1..=2 {
+    expect shown(tab, ".ticket h2") == ["No. {number} · No name", "Yes"]
+    expect figures(tab, ".ticket") == [`1/2" in`, `1" up`, `1" up`, "Total $72.00"]
+    expect shown(tab, ".ticket :is(.work, .price)")[..2] == ["Open and close the lining", "$12.00"]
+    click_each(tab, ["Another like this", "Write the ticket"])
+  }
+}
+
+test "Undo brings back the interview that was on the counter" {
+  tab = adas_trousers()
+  click_each(tab, ["Close", "Skirt", "Hips: Too tight", "Lined"])
+  tab.type("Hips: Center back seam", `1"`)
+  tab.type("Customer's name", "Bo")
+  bos = tab.stored(:tab, "interview")
+  open_adas(tab, 1)
+  tab.click("Another like this")
+  expect customer(tab) == adas_details
+  tab.click("Undo")
+  expect customer(tab) == ["Bo", "", ""] and tab.is_checked("Skirt")
+  expect bos is not none and tab.stored(:tab, "interview") == bos
+}
+
+test "another isn't the revision that was on the counter, which Undo brings back" {
+  tab = adas_trousers()
+  click_each(tab, ["Revise", "Turned-up cuffs"])
+  open_adas(tab, 1)
+  tab.click("Another like this")
+  expect tab.is_visible("Write the ticket") and tab.is_checked("Plain hems")
+  tab.click("Undo")
+  expect tab.is_visible("Update ticket 1") and tab.is_checked("Turned-up cuffs")
+}
+
+test "another outlasts a reload, and giving it up uses no number and changes no ticket" {
+  tab = adas_trousers()
+  book = tab.stored(:unsent, "tickets")
+  tab.click("Another like this")
+  tab.reload()
+  expect figures(tab, ".result") == adas_figures and customer(tab) == adas_details
+  tab.click("Start over")
+  expect book is not none and tab.stored(:unsent, "tickets") == book
+  write_satin_dress(tab)
+  expect shown(tab, ".ticket h2") == ["No. 2 · No name", "Ask the tailor"]
+}
+
+test "if another tab removes or revises the first meanwhile, another is written with no warning" {
+  (tab, other) = (adas_trousers(), open_tab("/"))
+  tab.click("Another like this")
+  open_adas(other, 1)
+  is_removed = each(true, false)
+  if is_removed {
+    other.click("Remove")
+  } else {
+    click_each(other, ["Revise", "Turned-up cuffs", "Update ticket 1"])
+  }
+
+  tab.click("Write the ticket")
+  expect shown(tab, ".ticket h2") == ["No. 2 · Ada", "Yes"]
+  expect not tab.screen().contains("has changed meanwhile")
+  tab.click("Close")
+  expect listed(tab).join(", ")
+    == if is_removed { "2 Ada $14.00" } else { "2 Ada $14.00, 1 Ada $20.00" }
+}
+
+test "another is measured afresh before it's let out, whatever the first had inside" {
+  (back, sides, verdict) = each(
+    (`1"`, `1"`, "Yes"),
+    (`3/8"`, `3/8"`, "No"),
+    ("Can't get at it", "Can't get at it", "Ask the tailor"),
+  )
+  tab = open_tab("/")
+  let_out_waist(tab, back, sides, sides)
+  tab.click("Write the ticket")
+  expect shown(tab, ".ticket h2") == ["No. 1 · No name", verdict]
+  tab.click("Another like this")
+  expect shown(tab, ".finding h3") == [`Waist: let out 1"`] and shown(tab, ".tag") == []
+  expect tab.is_visible("Still to check: the folds.") and tab.is_disabled("Write the ticket")
+
+  measure_all(tab, "Waist", `1/2"`)
+  expect shown(tab, ".reason") == [`The spare cloth gives 3/4" at most.`]
+}
+
+test "nor does it get the folds of a zone that the first ticket left alone" {
+  tab = open_tab("/")
+  let_out_waist(tab, `1"`, `1"`, `1"`)
+  click_each(tab, ["Waist: {each("Fits", "Too loose")}", "Chest: Too loose", "Write the ticket"])
+  click_each(tab, ["Another like this", "Waist: Too tight"])
+  expect tab.is_visible("Still to check: the folds.")
+}
+
+test "the tailor is asked afresh about another, and the first keeps its answer" {
+  tab = open_tab("/")
+  click_each(tab, ["Waist: Too loose", "Leather or suede", "Lined", "Write the ticket"])
+  is_yes = each(true, false)
+  if is_yes { say_yes(tab, "Waist", "15") } else { tab.click("Waist: Say no") }
+  if each(false, true) { click_each(tab, ["Revise", "Update ticket 1"]) }
+  tab.click("Another like this")
+  expect shown(tab, ".lapsed, .ruling, .total") == ["Estimate $30.00"]
+  tab.click("Write the ticket")
+  expect ticket_head(tab) == "Ask the tailor Estimate $30.00"
+
+  say_yes(tab, "Waist", "5")
+  tab.click("Close")
+  expect listed(tab)
+    == ["2 No name $35.00", if is_yes { "1 No name $45.00" } else { "1 No name Not priced" }]
+}

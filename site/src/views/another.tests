@@ -1,9 +1,12 @@
 // "Another like this", which starts an interview from a ticket.
-import test_tabs { BrowserTab, open_tab, wait }
+import json
+import test_tabs { BrowserTab, css, open_tab, wait }
 import ../clerk {
   click_each, go_to, headline, let_out_waist, measure_all, say_yes, set_price, shown, ticket_head,
   write_satin_dress,
 }
+import ../rules/book { Book, Ticket }
+import ../rules/samples { job_with, loose }
 
 with test_tabs
 
@@ -195,4 +198,101 @@ test "the tailor is asked afresh about another, and the first keeps its answer" 
   tab.click("Close")
   expect listed(tab)
     == ["2 No name $35.00", if is_yes { "1 No name $45.00" } else { "1 No name Not priced" }]
+}
+
+fn saved(tab: BrowserTab, number: Int) -> Ticket {
+  book = json.decode<Book>(tab.stored(:unsent, "tickets") else panic("no book was saved"))
+  book.tickets.get(number) else panic("there's no such ticket")
+}
+
+test "writing another, and then revising or removing either, leaves the other as it was" {
+  tab = adas_trousers()
+  first = saved(tab, 1)
+  click_each(tab, ["Another like this", "Write the ticket", "Close"])
+  expect saved(tab, 1) == first
+
+  (changed, other) = each((1, 2), (2, 1))
+  before = saved(tab, other)
+  open_adas(tab, changed)
+  click_each(tab, ["Revise", "Turned-up cuffs", "Update ticket {changed}"])
+  expect saved(tab, changed).total == some(20) and saved(tab, other) == before
+  tab.click("Remove")
+  expect listed(tab) == ["{other} Ada $14.00"] and saved(tab, other) == before
+}
+
+test "a ticket from before pins were saved needn't be updated first, and isn't" {
+  // Today's rules disagree with the second.
+  total = each("14.00", "11.00")
+  job = json.encode(job_with([loose(:trouser_legs, 6)]))
+  head = `"written": "2026-05-04T09:00:00Z", "prices": {"own": []}, "verdicts": ["yes"]`
+  ada = `{"name": "Ada", "phone": "555 0142", "note": "Worn with boots"}`
+  ticket = "\{{head}, \"customer\": {ada}, \"job\": {job}, \"total\": {total}}"
+  tab = open_tab("/")
+  tab.store(:unsent, "tickets", "\{\"tickets\": [[1, {ticket}]], \"last_number\": 1}")
+  first = saved(tab, 1)
+
+  open_adas(tab, 1)
+  tab.click("Another like this")
+  expect headline(tab) == "Yes" and customer(tab) == adas_details
+  tab.click("Write the ticket")
+  expect ticket_head(tab) == "Yes Total $14.00" and figures(tab, ".ticket") == adas_figures
+  expect saved(tab, 2).promised is some(kept) and kept.outcomes.sum(it => it.pins.size) == 2
+  expect saved(tab, 1) == first and first.promised is none
+}
+
+test "two clerks who each start another like the same ticket get a ticket each" {
+  (tab, other) = (adas_trousers(), open_tab("/"))
+  open_adas(other, 1)
+  tab.click("Another like this")
+  click_each(other, ["Another like this", "Turned-up cuffs", "Write the ticket"])
+  click_each(tab, ["Write the ticket", "Close"])
+  expect listed(tab) == ["3 Ada $14.00", "2 Ada $20.00", "1 Ada $14.00"]
+}
+
+test "if another can't be saved, trying again files it once, and not over the first" {
+  tab = adas_trousers()
+  click_each(tab, ["Another like this", "Turned-up cuffs"])
+  tab.set_storage_full(true)
+  click_each(tab, ["Write the ticket", "Close"])
+  tab.set_storage_full(false)
+  is_reloaded = each(false, true)
+  if is_reloaded { tab.reload() }
+  tab.press_in("Customer's name", "enter")
+  tab.click("Close")
+  tab.reload()
+  expect listed(tab) == ["2 Ada $20.00", "1 Ada $14.00"]
+}
+
+test "another like a ticket that couldn't be saved doesn't take its place" {
+  tab = adas_trousers()
+  tab.click("Another like this")
+  tab.set_storage_full(true)
+  click_each(tab, ["Write the ticket", "Another like this", "Turned-up cuffs"])
+  tab.set_storage_full(false)
+  tab.click("Write the ticket")
+  tab.reload()
+  expect listed(tab) == ["3 Ada $20.00", "2 Ada $14.00", "1 Ada $14.00"]
+}
+
+test "on a phone all five of a ticket's buttons show whole, and its printout has none" {
+  set_time_limit(120s)
+  tab = adas_trousers()
+  labels: List<Text> = ["Remove", "Revise", "Another like this", "Print", "Close"]
+  for width in [390, 320] {
+    tab.resize(width, 640)
+    expect shown(tab, ".ticket button") == labels
+    sheet = tab.bounding_box(css(".ticket"))
+    expect sheet.x >= 0.0 and sheet.x + sheet.width <= F64(width)
+    expect not tab.overflows_horizontally(css(".ticket"))
+    for label in labels {
+      button = tab.bounding_box(label)
+      expect button.x >= sheet.x and button.x + button.width <= sheet.x + sheet.width
+      expect button.y >= sheet.y
+        and button.y + button.height <= tab.bounding_box(css(".more span")).y
+      expect not tab.overflows_horizontally(label)
+    }
+  }
+
+  tab.set_printing(true)
+  expect not labels.any(label => tab.is_visible(label)) and figures(tab, ".ticket") == adas_figures
 }

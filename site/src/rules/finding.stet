@@ -11,7 +11,7 @@ import ./job { Job }
 import ./length { Quarters, Sixteenths }
 import ./quote { Extra }
 import ./ruling { Ruling }
-import ./spread { Spread, has_room }
+import ./spread { Spread, has_cloth_for, has_room }
 
 part proofs/finding
 
@@ -72,6 +72,21 @@ pub spec fn is_answered(finding: Finding, job: Job) -> Bool {
     some(:no) => finding.verdict == :no and is_the_offer(finding.offer, complaint, job)
     some(:yes(_)) =>
       finding.verdict == :yes and finding.concerns.is_empty() and finding.offer is none
+  }
+}
+
+// Another garment never gets pins or a yes for a let-out on the strength of the first one's cloth,
+// whoever gave the answer.
+pub proof fn another_is_measured_first(first: Job, at: Int, finding: Finding) {
+  require identical(first.unmeasured().complaints().get(at), some(finding.complaint))
+  require finding.complaint.direction == :let_out
+  claim finding.spread is none and finding.verdict != :yes
+
+  prove finding.complaint.readings.is_empty()
+
+  if finding.spread is some(spread) {
+    prove spread.pins.size > 0
+    prove has_cloth_for(spread.complaint, spread.pins[0])
   }
 }
 

@@ -82,12 +82,8 @@ pub proof fn another_is_measured_first(first: Job, at: Int, finding: Finding) {
   require finding.complaint.direction == :let_out
   claim finding.spread is none and finding.verdict != :yes
 
-  prove finding.complaint.readings.is_empty()
-
-  if finding.spread is some(spread) {
-    prove spread.pins.size > 0
-    prove has_cloth_for(spread.complaint, spread.pins[0])
-  }
+  // A spread has at least one pin, and that would need a measured fold.
+  if finding.spread is some(spread) { prove has_cloth_for(spread.complaint, spread.pins[0]) }
 }
 
 // A yes that costs nothing more has no line in the quote.

@@ -26,6 +26,7 @@ It's written in Stet, whose pages are experimental. It has only been tried in Ch
 - Lengths are in inches and prices in dollars, with no tax.
 - Folds are rounded down, which keeps the seam safe, but can make a no of a change that would only just fit.
 - Undo lasts ten seconds, and an interview that has no ticket yet goes when its tab is closed.
+- A ticket that couldn't be saved is kept on the counter, and "Another like this" clears it from there like any other interview. It's then saved with the next ticket, if there's room by then, but a reload before that loses it.
 - If two tabs save within a few milliseconds of each other, both give the same number, and one ticket is lost with no warning.
 - The browser has room for about 2,400 tickets like the first example. They can only be removed one at a time, and there's no export or backup.
 - A ticket from before pins were saved has only its total, and which kinds of answer it gave. If both still agree with today's, it gets no warning, even if a pin or one zone's answer has changed.
@@ -55,6 +56,7 @@ These hold for every interview and price list, whatever the tailor answers.
 - **A tailor's answer never covers a change that the tailor didn't see.** It only counts for a complaint that the page leaves to the tailor, and only if the complaint, the answers for its zone and the reasons for asking are those that it was given for. A yes also needs enough measured cloth, and no "Not sure" for that zone. An answer that counts is that complaint's answer, and a yes has no reasons or offer left (`ruling.stet`, `finding.stet`, `plan.stet`). That the form gives an answer for the complaint that it shows is only tested.
 - **Answering loses nothing that the clerk saved.** With the answers that the clerk last saved, the ticket promises just what it did then. With any others, it promises the plan for those answers at its own prices, however they came about. An answer that's refused changes nothing (`book.stet`). That a proper answer is taken, and that the other answers stay on the ticket, so that any order gives the same one, is only tested.
 - **A new ticket keeps what it promised.** It records every price, and the answers, reasons, offers, pins, notices and charges that were given, and its details are taken from that record. The answers and total that it gives the list are that record's too (`promise.stet`, `book.stet`). That they come back from storage, and are what the list and the ticket show, is only tested.
+- **Another garment isn't let out on the first one's cloth.** The copy of a job has the same kind of garment, complaints, amounts and things in the way, and no folds in any zone (`job.stet`). As it's copied, nothing in it that's to be let out or down can have pins or a yes (`finding.stet`). That "Another like this" starts from that copy, without the first ticket's number, date, prices or tailor's answers, is only tested.
 - A new ticket's number is higher than any that its book has given before. Adding, replacing, answering or removing a ticket leaves the others alone, and a ticket is only replaced if it's still the one that the clerk saw, or the same as its replacement (`book.stet`). Remembering which one they saw is only tested.
 
 ### Where the proofs stop
@@ -72,7 +74,7 @@ These hold for every interview and price list, whatever the tailor answers.
 - That the rest of a job gets the same answers, offers, pins and quote as if the complaints that the page or the tailor refused had never been made.
 - That 2,000 tickets like the first example fit in Chromium.
 - That seams share a change in proportion to their room, and past the limits as set out below. The plain search checks the second.
-- All that the page itself does: taking down the answers, writing lengths, wording the answer, showing the figures and the diagram, calling a quote an estimate, saying what it leaves out, bringing it all into view, warning on an old ticket, taking the tailor's answers, saying what they've changed and which have lapsed, saving, revising and the printout's contents. No real printer has been tried.
+- All that the page itself does: taking down the answers, writing lengths, wording the answer, showing the figures and the diagram, calling a quote an estimate, saying what it leaves out, bringing it all into view, warning on an old ticket, taking the tailor's answers, saying what they've changed and which have lapsed, saving, revising, starting another like a ticket without changing it, and the printout's contents. No real printer has been tried.
 
 ## How it decides
 

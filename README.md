@@ -38,35 +38,53 @@ It's written in Stet, whose pages are experimental. It has only been tried in Ch
 
 ### Proved
 
-These hold for every interview and price list, whatever the tailor answers.
+These hold for every interview and price list, whatever the tailor answers. They're about what the page works out. What it shows, prints and saves is only tested.
+
+**The pins**
 
 - **No seam is let out beyond its spare cloth.** It's only let out where it has been measured, and it then keeps 3/8" folded inside, or 1/2" for a hem (`spread.stet`).
 - No pin moves a seam past its limit in the table below, unless the tailor has said yes to a change that can't be made within the limits (`spread.stet`, `plan.stet`).
 - **Left and right seams change equally.** Only the center back and a skirt's or dress's hem are pinned alone (`spread.stet`).
 - **The seam changes add up exactly to the promised change,** around the body or on each arm, leg or hem (`spread.stet`). A complaint that gets a yes always has those pins, and one that gets a no has none (`finding.stet`).
-- **Shared work is charged once.** A piece of work is on the quote once if any pinned change needs it, and otherwise not at all. It's at the listed price, and the total is the sum of the charges and the tailor's extra prices. Each yes above $0 has one line for that (`quote.stet`, `finding.stet`, `plan.stet`).
-- Each change sets off just the work that's listed below. So lining work is only charged for a lined garment, and opening the lining is always charged when a seam of one is pinned, other than a hem (`work.stet`).
+
+**The quote**
+
+- **Shared work is charged once.** A piece of work is on the quote once, at the listed price, if any pinned change needs it. Otherwise it isn't there at all (`quote.stet`, `plan.stet`).
+- Each extra price above $0 that the tailor gives with a yes has one line of its own. The total is the sum of all the lines (`finding.stet`, `quote.stet`, `plan.stet`).
+- Each change sets off just the work that's listed below. So only a lined garment is charged for lining work, and it's always charged for opening the lining if a seam other than a hem is pinned (`work.stet`).
+- The notice that a lining or a waistband may need piecing is given once if a pinned change calls for it, and otherwise not at all (`notice.stet`, `plan.stet`).
+
+**The answer**
+
 - Each complaint about the garment is answered once, as it was recorded, and the questions are just those listed below (`job.stet`, `plan.stet`).
-- Each complaint that the tailor hasn't answered gets the yes, no or ask that's set out below, for all the reasons that are true and no others. Those that the tailor has refused don't count as its neighbors (`concern.stet`, `finding.stet`, `plan.stet`).
-- A no for want of cloth means that no equal pins in that zone's seams could make the change, whatever the unknown folds hold. "It would need recutting" means that none could within the limits. And if some could with only the measured cloth, neither the cloth nor the limits hold the change up (`fairness.stet`).
-- If a change is too large and the tailor hasn't said yes, the offer is the largest smaller one that can be pinned with what has been measured, and doesn't go too far against a neighbor that counts (`finding.stet`).
-- **A complaint that's refused never holds up its neighbor** (`fairness.stet`).
-- Each notice about a lining or a waistband is in the answer once if a pinned change calls for it, and otherwise not at all (`notice.stet`, `plan.stet`).
+- Until the tailor answers it, a complaint gets the yes, no or ask that's set out below. Every reason that's given is true. An ask gives all of its reasons, and a no gives just those that make it a no (`concern.stet`, `finding.stet`, `plan.stet`).
+- **The page only says no for want of cloth if there isn't enough.** No pins in that zone that are equal on the left and right could make the change, whatever the unmeasured folds hold. It only says "it would need recutting" if none could within the limits. If some could, within both the limits and the measured cloth, neither of those holds the change up (`fairness.stet`).
+- If a change is too large and the tailor hasn't said yes, the page offers the largest smaller one that it can pin. That keeps within the limits and the measured cloth, and doesn't go too far against a neighboring zone (`finding.stet`).
+- **A complaint that gets a no never holds up the zone next to it,** whether the page or the tailor said no (`fairness.stet`, `plan.stet`).
 - The whole job has an answer once every complaint has one. It's a yes if all of them are, a no if any is, and otherwise a question for the tailor (`plan.stet`).
-- **A tailor's answer never covers a change that the tailor didn't see.** It only counts for a complaint that the page leaves to the tailor, and only if the complaint, the answers for its zone and the reasons for asking are those that it was given for. A yes also needs enough measured cloth, and no "Not sure" for that zone. An answer that counts is that complaint's answer, and a yes has no reasons or offer left (`ruling.stet`, `finding.stet`, `plan.stet`). That the form gives an answer for the complaint that it shows is only tested.
-- **Answering loses nothing that the clerk saved.** With the answers that the clerk last saved, the ticket promises just what it did then. With any others, it promises the plan for those answers at its own prices, however they came about. An answer that's refused changes nothing (`book.stet`). That a proper answer is taken, and that the other answers stay on the ticket, so that any order gives the same one, is only tested.
-- **A new ticket keeps what it promised.** It records every price, and the answers, reasons, offers, pins, notices and charges that were given, and its details are taken from that record. The answers and total that it gives the list are that record's too (`promise.stet`, `book.stet`). That they come back from storage, and are what the list and the ticket show, is only tested.
-- **Another garment isn't let out on the first one's cloth.** The copy of a job has the same kind of garment, complaints, amounts and things in the way, and no folds in any zone (`job.stet`). As it's copied, nothing in it that's to be let out or down can have pins or a yes (`finding.stet`). That "Another like this" starts from that copy, without the first ticket's number, date, prices or tailor's answers, is only tested.
-- A new ticket's number is higher than any that its book has given before. Adding, replacing, answering or removing a ticket leaves the others alone, and a ticket is only replaced if it's still the one that the clerk saw, or the same as its replacement (`book.stet`). Remembering which one they saw is only tested.
+
+**The tailor's answers**
+
+- **A tailor's answer never covers a change that the tailor didn't see.** The tailor can only answer what the page leaves to them. Their answer counts only while the complaint, what's in its way and the reasons for asking stay the same. A yes also needs enough measured cloth, and no "Not sure" for that zone (`ruling.stet`, `plan.stet`). That the form answers the complaint that it shows is only tested.
+- An answer that counts takes the place of the page's own, and a yes leaves no reasons or offer (`finding.stet`, `plan.stet`).
+- **Answering loses nothing that the clerk saved.** The ticket keeps its customer, date, interview and prices, and is worked out afresh at those prices. Putting the answers back as they were gives back just what the clerk saved, and an answer that can't be taken changes nothing (`book.stet`). This is proved for a ticket on its own. It's only tested that the ticket in the list is answered in that way, that a proper answer is taken and the others are kept, and that their order makes no difference.
+
+**The tickets**
+
+- **A new ticket keeps what it promised.** It records every price, and the answers, reasons, offers, pins, notices and charges that were given. It has the same answers and total for the list as it has when it's opened (`promise.stet`, `book.stet`).
+- **Another garment isn't let out on the first one's cloth.** The copy of an interview has the same kind of garment, complaints, amounts and things in the way, but no folds. So until it's measured, nothing that's to be let out or down has pins or a yes (`job.stet`, `finding.stet`). That "Another like this" starts from that copy, without the first ticket's number, date, prices or tailor's answers, is only tested.
+- A new ticket's number is higher than any before it, even a removed ticket's. Adding, updating, answering or removing a ticket leaves the others alone (`book.stet`).
+- An update never overwrites a change that the clerk hasn't seen (`book.stet`). That the page remembers what they saw is only tested.
 
 ### Where the proofs stop
 
+- **Saving can still lose a ticket, or give its number twice.** That can happen when a save fails, or when two tabs save at the same instant. The page warns of the first, but not the second. REVIEWS.md has the cases.
+- A ticket that was written under earlier rules keeps what it said then, and its pins aren't checked again.
+- The proofs go by the folds as entered. The clerk is told to round each one down.
+- That there really isn't enough cloth is proved for folds in eighths of an inch for a seam, and quarters for a hem. That the page offers no others is tested. With finer ones, an arm or a thigh could be refused a quarter inch that it has cloth for.
+- The proofs trust that each answer about what's in the way belongs to its question. So a material that's edited in storage to "Lined" counts as everyday cloth.
+- They don't show that the page always reaches an answer. That it never stops with an error on the way is only tested. Its sums and indexes, and that it has found seams to pin, are checked as it runs.
 - The claims take their figures from `rulebook.stet` and `deserved.stet`, which repeat the rules below without reading the code's tables. To change a rule, change the code, those files and this README. Only a reader can check that the README agrees with them.
-- `fairness.stet` covers the folds that the page offers, which are eighths of an inch for a seam and quarters for a hem. That it offers no others is tested. With finer ones, an arm or a thigh could be refused a quarter inch that it has cloth for.
-- They go by the folds as entered. The clerk is told to round each one down.
-- They take any answer but "Not sure" as settling its question. Only the page keeps an answer with its own question, so a material that's edited in storage to "Lined" counts as everyday cloth.
-- They're about plans that get finished. That planning never panics is only tested. Its sums and indexes, and that a change which can be pinned has some choice of seams, are checked as it runs.
-- They end at the plan and the book, and say nothing about what's drawn or saved. If a save fails, the page warns and keeps the interview on the counter, but that ticket's number can be given again.
 
 ### Only tested
 

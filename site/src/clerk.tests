@@ -57,3 +57,12 @@ pub fn write_satin_dress(tab: BrowserTab) {
 pub fn ticket_head(tab: BrowserTab) -> Text {
   shown(tab, ".ticket .headline :is(h2, small, strong)").join(" ")
 }
+
+// Unlined wool, with plain hems and the legs 1 1/2" too long, which is a yes at $14.00.
+pub fn enter_adas_trousers(tab: BrowserTab) {
+  click_each(tab, ["Trousers", "Leg length: Too long"])
+  tab.type("Leg length: by how much", "6")
+  click_each(tab, ["Wool, cotton or a blend", "No lining", "Plain hems"])
+  tab.type("Customer's name", "Ada")
+  tab.type("Phone", "555 0142")
+}

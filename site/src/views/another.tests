@@ -2,7 +2,7 @@
 import json
 import test_tabs { BrowserTab, css, open_tab, wait }
 import ../clerk {
-  click_each, go_to, headline, let_out_waist, measure_all, say_yes, set_price, shown, ticket_head,
+  click_each, enter_adas_trousers, go_to, headline, let_out_waist, measure_all, say_yes, set_price, shown, ticket_head,
   write_satin_dress,
 }
 import ../rules/book { Book, Ticket }
@@ -13,11 +13,7 @@ with test_tabs
 // Writes ticket 1, a yes at $14.00, and leaves it open.
 fn adas_trousers() -> BrowserTab {
   tab = open_tab("/")
-  click_each(tab, ["Trousers", "Leg length: Too long"])
-  tab.type("Leg length: by how much", "6")
-  click_each(tab, ["Wool, cotton or a blend", "No lining", "Plain hems"])
-  tab.type("Customer's name", "Ada")
-  tab.type("Phone", "555 0142")
+  enter_adas_trousers(tab)
   tab.type("Note for the tailor", "Worn with boots")
   tab.click("Write the ticket")
   tab

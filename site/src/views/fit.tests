@@ -1,0 +1,88 @@
+// The tape, under a finger and a mouse.
+import test_tabs { BrowserTab, css, open_blank_tab }
+import ../clerk { click_each, enter_adas_trousers, shown }
+
+with test_tabs
+
+fn touch_screen(width: Int, height: Int) -> BrowserTab {
+  tab = open_blank_tab()
+  tab.add_touch_screen()
+  tab.resize(width, height)
+  tab.visit("/")
+  enter_adas_trousers(tab)
+  tab
+}
+
+// Scrolls the tape to the middle of the window, or as near as it goes.
+fn show_tape(tab: BrowserTab) {
+  tab.scroll_by(css("main"), 0.0, tab.bounding_box(css(".tape")).y - 400.0)
+}
+
+// How far along the tape the tick for so many inches is.
+fn tick(tab: BrowserTab, inches: F64) -> F64 {
+  tab.bounding_box(css(".tape")).width * (4.0 * inches - 0.5) / 24.0
+}
+
+// Puts a finger on the tape, and takes it through points that are measured from there.
+fn stroke(tab: BrowserTab, inches: F64, path: [(F64, F64)]) {
+  x = tick(tab, inches)
+  top = tab.bounding_box(css(".tape")).y
+  tab.finger_down(css(".tape"), x, 20.0)
+  for (across, down) in path {
+    scrolled = top - tab.bounding_box(css(".tape")).y
+    tab.finger_move(css(".tape"), x + across, 20.0 + down + scrolled)
+  }
+
+  tab.finger_up()
+}
+
+test "a swipe that starts on the tape scrolls the page, and leaves Ada's hem as it was" {
+  set_time_limit(120s)
+  (width, height) = each((390, 800), (820, 1180), (1180, 820))
+  tab = touch_screen(width, height)
+  for button in ["Write the ticket", "Update ticket 1"] {
+    for (inches, across, down) in [(3.25, 0.0, -150.0), (5.75, 0.0, -150.0), (3.25, 25.0, 150.0)] {
+      show_tape(tab)
+      before = tab.bounding_box(css(".tape")).y
+      page = tab.bounding_box(css("body"))
+      has_room = if down > 0.0 { page.y < -1.0 } else { page.y + page.height > F64(height) + 1.0 }
+      stroke(tab, inches, [(across, down)])
+      expect (tab.bounding_box(css(".tape")).y != before) == has_room
+    }
+
+    tab.click(button)
+    expect shown(tab, ".ticket .pins strong") == [`1 1/2" up`]
+    tab.click("Revise")
+    tab.type("Phone", "555 0199")
+  }
+}
+
+test "a tap on the tape sets it, and so does a sideways drag" {
+  set_time_limit(120s)
+  (width, height) = each((390, 800), (820, 1180), (1180, 820))
+  tab = touch_screen(width, height)
+  show_tape(tab)
+  stroke(tab, 3.0, [])
+  expect shown(tab, "output") == [`3"`]
+  stroke(tab, 3.0, [(tick(tab, 2.0) - tick(tab, 3.0), 3.0)])
+  expect shown(tab, "output") == [`2"`]
+}
+
+test "the mouse sets the tape while its button is down, and the keys go on from there" {
+  set_time_limit(120s)
+  tab = touch_screen(1280, 800)
+  show_tape(tab)
+  tab.point_at(css(".tape"), tick(tab, 3.0), 20.0)
+  expect shown(tab, "output") == [`1 1/2"`]
+  tab.pointer_down()
+  expect shown(tab, "output") == [`3"`]
+  for (inches, amount) in [(-0.25, `1/4"`), (7.0, `6"`), (2.0, `2"`)] {
+    tab.point_at(css(".tape"), tick(tab, inches), 200.0)
+    expect shown(tab, "output") == [amount]
+  }
+
+  tab.pointer_up()
+  tab.point_at(css(".tape"), tick(tab, 5.0), 20.0)
+  tab.press("right")
+  expect shown(tab, "output") == [`2 1/4"`]
+}

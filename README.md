@@ -90,6 +90,7 @@ These hold for every interview and price list, whatever the tailor answers. They
 
 - That the cheapest seams are chosen. Whole jobs at random prices are compared with a plain search of every way to pin them. That search also checks the answers and offers in all sixteen zones (`search.tests`).
 - That the rest of a job gets the same answers, offers, pins and quote as if the complaints that the page or the tailor refused had never been made.
+- That a swipe up or down changes nothing, from every control on the counter. The touches are emulated, and no real device has been tried.
 - That 2,000 tickets like the first example fit in Chromium.
 - That seams share a change in proportion to their room, and past the limits as set out below. The plain search checks the second.
 - All that the page itself does: taking down the answers, writing lengths, wording the answer, showing the figures and the diagram, calling a quote an estimate, saying what it leaves out, bringing it all into view, warning on an old ticket, taking the tailor's answers, saying what they've changed and which have lapsed, saving, revising, starting another like a ticket without changing it, and the printout's contents. No real printer has been tried.
@@ -111,6 +112,11 @@ These hold for every interview and price list, whatever the tailor answers. They
 - A ticket from before pins were saved is headed by the overall answer and the total that it saved, and the rest is worked out again. If today's answers or total differ from those it saved, it says so on screen and in print, and its quote's sum is marked "by today's rules". Tickets from the page's first version saved only the shop's own prices, so the rest of their work is charged at today's sample prices.
 - If a ticket has changed since a revision of it began, or its number is in use when its removal is undone, both tickets are kept. The later one gets a new number, and the clerk is told.
 - If the saved tickets or prices can't be read, every screen says so. The next save starts afresh, and keeps the old text in the browser's storage as `tickets.unread` or `prices.unread`.
+
+### The tape
+
+- **Scrolling never changes an interview.** A swipe up or down leaves every amount as it was, wherever it starts, and even if it sets off sideways.
+- A tap or a sideways drag on the tape sets it, as do the mouse and the keys.
 
 ### The tailor's answers
 

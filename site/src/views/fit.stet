@@ -6,6 +6,7 @@ import ../rules/garment { Direction, Zone }
 import ../rules/length { Quarters, max_quarters, quarter_inches }
 import ../words/interview_words { amount_hint, complaint_label }
 import ./chips { Chip }
+import ./tape { Tape }
 
 const directions: List<Direction?> = [:let_out, none, :take_in]
 
@@ -40,22 +41,7 @@ view Amount(complaint: Complaint) {
   fn set(wanted: Int) { counter.set_amount(@zone, Quarters.of(wanted) else return) }
 
   <div class="amount">
-    <div class="tape">
-      <div class="numbers" aria-hidden="true">
-        for number in 1..=max_quarters / 4 {
-          <span style.grid-column="{number * 4}">"{number}"</span>
-        }
-      </div>
-      <input
-        type="range"
-        min="1"
-        max={max_quarters}
-        aria-label="{@zone.label}: by how much"
-        aria-valuetext={quarter_inches(@quarters)}
-        value={@quarters}
-        on.input={set(value)}
-      />
-    </div>
+    <Tape label="{@zone.label}: by how much" quarters={@quarters} on.set={set(value)}/>
     <button
       class="icon"
       aria-label="{@zone.label}: less"

@@ -5,8 +5,9 @@ import ../clerk { click_each }
 with test_tabs
 
 // A thumb's swipe, as points that are measured from its start. It may set off sideways.
-fn random_swipe(edit rng: random.Rng) -> List<(F64, F64)> {
-  down = F64(40 + rng.below(160)) * if rng.below(2) == 0 { 1.0 } else { -1.0 }
+fn random_swipe(room_below: F64, edit rng: random.Rng) -> List<(F64, F64)> {
+  length = F64(40 + rng.below(160))
+  down = if length < room_below and rng.below(2) == 0 { length } else { -length }
   across = down.abs() * (rng.float() - 0.5)
   if rng.below(3) == 0 { [(24.0, 0.0), (across, down)] } else { [(across, down)] }
 }
@@ -33,8 +34,9 @@ test "scrolling never changes an interview, whatever it starts on" {
     tab.scroll_by(css("main"), 0.0, y + top - 400.0)
     tab.finger_down(body, x, y)
     start = tab.bounding_box(body).y
-    for (across, down) in random_swipe(edit rng) {
-      tab.finger_move(body, x + across, y + down + start - tab.bounding_box(body).y)
+    for (across, down) in random_swipe(F64(height) - start - y, edit rng) {
+      on_screen = (x + across).clamp(1.0, F64(width - 1))
+      tab.finger_move(body, on_screen, y + down + start - tab.bounding_box(body).y)
     }
 
     tab.finger_up()

@@ -1,4 +1,3 @@
-// The tape, under a finger and a mouse.
 import test_tabs { BrowserTab, css, open_blank_tab }
 import ../clerk { click_each, enter_adas_trousers, shown }
 

@@ -3,8 +3,9 @@ import json
 import test_tabs { BrowserTab, css, open_tab }
 import ../clerk { click_each, go_to, headline, say_yes, shown, ticket_head }
 import ../rules/book { Customer, Ticket }
+import ../rules/garment { Garment }
 import ../rules/quote { Prices }
-import ../rules/samples { job_with, loose }
+import ../rules/samples { doubtful_interview, job_with, loose }
 
 with test_tabs
 
@@ -63,5 +64,52 @@ test "a wool jacket is pinned" {
       == ["Yes “We can alter this. Let me pin it for you.” Total $30.00"]
     expect text_of(tab, part).contains("Pin inside, through both layers, measuring from the old")
     expect warnings(tab, part) == 0
+  }
+}
+
+// Whatever its wording, a sentence can't say to pin without a word that begins with "pin".
+fn expect_no_pinning(tab: BrowserTab, part: Str) {
+  rest = text_of(tab, part).replace(warning, "").replace("“", "").lower_ascii()
+  expect rest.words().list().filter(it => it.starts_with("pin") and it != "pinch") == []
+
+  expect warnings(tab, part) == if shown(tab, "{part} .tag").is_empty() { 0 } else { 1 }
+}
+
+test "nothing says to pin any leather garment, and each that's marked has the warning once" {
+  (garment, seed) = (each(Garment.all), u32(each(0..3)))
+  var job = doubtful_interview(garment, seed)
+  job.answers[:cloth] = :leather
+  tab = open_tab("/")
+  tab.store(:tab, "interview", json.fill(`{"job": ?}`, job))
+  tab.reload()
+  expect_no_pinning(tab, "main")
+  tab.click("Write the ticket")
+  expect_no_pinning(tab, ".ticket")
+
+  for zone in garment.zones() {
+    if not tab.is_visible("{zone.label}: Say no") { continue }
+    if seed > 0 and tab.is_enabled("{zone.label}: Say yes") {
+      say_yes(tab, zone.label, "5")
+    } else {
+      tab.click("{zone.label}: Say no")
+    }
+
+    expect_no_pinning(tab, ".ticket")
+  }
+
+  tab.click("Revise")
+  expect_no_pinning(tab, "main")
+}
+
+test "beside the interview, the warning stays in view at either end of the page" {
+  set_time_limit(120s)
+  tab = open_tab("/")
+  tab.resize(1280, 700)
+  click_each(tab, ["Waist: Too loose", "Hips: Too loose", "Leather or suede", "Lined", "No vent"])
+  for distance in [-9000.0, 9000.0] {
+    tab.scroll_by(css(".interview"), 0.0, distance)
+    line = tab.bounding_box(css(".result p", text: warning))
+    top = tab.bounding_box(css(".headline"))
+    expect line.y >= top.y + top.height - 1.0 and 0.0 <= line.y and line.y + line.height <= 700.0
   }
 }

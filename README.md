@@ -91,6 +91,7 @@ These hold for every interview and price list, whatever the tailor answers. They
 - That the cheapest seams are chosen. Whole jobs at random prices are compared with a plain search of every way to pin them. That search also checks the answers and offers in all sixteen zones (`search.tests`).
 - That the rest of a job gets the same answers, offers, pins and quote as if the complaints that the page or the tailor refused had never been made.
 - That a swipe up or down changes nothing, from every control on the counter. The touches are emulated, and no real device has been tried.
+- That nothing says to pin leather or suede, on random jobs for each kind of garment.
 - That 2,000 tickets like the first example fit in Chromium.
 - That seams share a change in proportion to their room, and past the limits as set out below. The plain search checks the second.
 - All that the page itself does: taking down the answers, writing lengths, wording the answer, showing the figures and the diagram, calling a quote an estimate, saying what it leaves out, bringing it all into view, warning on an old ticket, taking the tailor's answers, saying what they've changed and which have lapsed, saving, revising, starting another like a ticket without changing it, and the printout's contents. No real printer has been tried.
@@ -117,6 +118,11 @@ These hold for every interview and price list, whatever the tailor answers. They
 
 - **Scrolling never changes an interview.** A swipe up or down leaves every amount as it was, wherever it starts, and even if it sets off sideways.
 - A tap or a sideways drag on the tape sets it, as do the mouse and the keys.
+
+### Leather and suede
+
+- **The page never says to pin leather or suede.** It speaks of clips where it would of pins. The diagram and its figures are the same, and this README calls them pins either way.
+- Wherever the diagram marks a change on them, the counter, the ticket and the printout say once, just under the answer: "Don't pin leather or suede, since the holes stay. Use clips." That goes for saved tickets too. A zone that only has a ✕ or a ? isn't marked for a change.
 
 ### The tailor's answers
 

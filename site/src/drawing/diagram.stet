@@ -1,6 +1,7 @@
 // The pinning diagram.
 import ../rules/job { Job }
 import ../rules/promise { Outcome }
+import ../words/pin_words { fastener_for }
 import ./marks { Marks }
 import ./sketch { Sketch }
 
@@ -19,7 +20,8 @@ pub view Diagram(job: Job, outcomes: [Outcome]) {
     <figcaption>
       "Seen from behind, and not to scale. "
       if outcomes.any(it => not it.pins.is_empty() and it.zone.measure != :length) {
-        "Pin inside, through both layers, measuring from the old stitches. “Out” is toward the cut edge."
+        "{fastener_for(job).placing}, measuring from the old stitches. "
+        "“Out” is toward the cut edge."
       }
     </figcaption>
   </figure>

@@ -9,6 +9,9 @@
 .headline :global(svg) { flex: none; width: 2.4rem; height: 2.4rem; color: var(--tone); }
 h2 { color: var(--tone); font-size: 1.8rem; line-height: 1.15; }
 
+.clips { display: flex; align-items: center; gap: 0.5rem; padding: 0.6rem 1.25rem; background: var(--tape); color: var(--ink); font-weight: 700; }
+.clips :global(svg) { flex: none; }
+
 .finding { display: grid; gap: 0.35rem; padding: 0.85rem 1.25rem; border-top: 1px dashed var(--border); break-inside: avoid; }
 .finding header { display: flex; align-items: baseline; justify-content: space-between; gap: 1rem; }
 .finding button { justify-self: start; margin-top: 0.25rem; }

@@ -7,27 +7,35 @@ import ../rules/notice { Notice }
 import ../rules/plan { overall }
 import ../rules/promise { Outcome, Summary }
 import ../words/answer_words { change_label, explain, notice_label, verdict_label, what_to_say }
-import ../words/pin_words { effect_label, move_label, seams_label }
+import ../words/pin_words { Fastener, effect_label, move_label, seams_label }
 import ../words/quote_words { money, total_label, zone_list }
 import ../words/ruling_words { decision_label }
 
-pub view Headline(summary: Summary, outcomes: [Outcome], to_check: [Text] = []) {
+pub view Headline(summary: Summary, outcomes: [Outcome], fastener: Fastener, to_check: [Text] = []) {
   live verdict = overall(summary.verdicts)
 
-  <div class="headline" role="status" data-verdict={@verdict.name}>
-    match @verdict {
-      :yes => <Icon name={icons.circle_check}/>
-      :ask => <Icon name={icons.phone}/>
-      :unfinished => <Icon name={icons.ruler}/>
-      :no => <Icon name={icons.circle_x}/>
-    }
-    <div>
-      <h2>{verdict_label(@verdict)}</h2>
-      <p>{what_to_say(summary.verdicts, outcomes, to_check)}</p>
+  <div class="lead">
+    <div class="headline" role="status" data-verdict={@verdict.name}>
+      match @verdict {
+        :yes => <Icon name={icons.circle_check}/>
+        :ask => <Icon name={icons.phone}/>
+        :unfinished => <Icon name={icons.ruler}/>
+        :no => <Icon name={icons.circle_x}/>
+      }
+      <div>
+        <h2>{verdict_label(@verdict)}</h2>
+        <p>{what_to_say(summary.verdicts, outcomes, to_check, fastener)}</p>
+      </div>
+      if summary.total is some(total) {
+        <p class="sum">
+          <small>{total_label(summary.verdicts)}</small><strong>{money(total)}</strong>
+        </p>
+      }
     </div>
-    if summary.total is some(total) {
-      <p class="sum">
-        <small>{total_label(summary.verdicts)}</small><strong>{money(total)}</strong>
+    if fastener == :clip and outcomes.any(it => not it.pins.is_empty()) {
+      <p class="clips" role="status">
+        <Icon name={icons.triangle_alert}/>
+        "Don't pin leather or suede, since the holes stay. Use clips."
       </p>
     }
   </div>

@@ -36,6 +36,6 @@
 @media (min-width: 60rem) {
   .counter { grid-template-columns: minmax(0, 1fr) minmax(0, 1fr); }
   .result { position: sticky; top: 1rem; }
-  .result > :global(.headline) { position: sticky; top: 0; z-index: 1; }
+  .result > :global(.lead) { position: sticky; top: 0; z-index: 1; }
   .answer-bar { display: none; }
 }

@@ -3,6 +3,7 @@ import ../counter
 import ../drawing/diagram { Diagram }
 import ../examples { Example }
 import ../words/answer_words { left_to_check }
+import ../words/pin_words { fastener_for }
 import ../words/quote_words { money, total_label }
 import ./answer { Findings, Headline, Lapses, Notices, VerdictBadge }
 import ./interview { Interview }
@@ -20,6 +21,7 @@ pub view CounterScreen() {
       <Headline
         summary={counter.summary}
         outcomes={@outcomes}
+        fastener={fastener_for(counter.job)}
         to_check={left_to_check(counter.plan)}
       />
       <Lapses zones={counter.lapsed}/>

@@ -7,6 +7,7 @@ import ../rules/quote { Price }
 import ../rules/ruling { Decision, Referral, Ruling }
 import ../shop
 import ../words/answer_words { explain }
+import ../words/pin_words { Fastener }
 import ../words/ruling_words { changes_since, what_is_missing }
 
 pub view TailorsControls(number: Int, ticket: Ticket, outcome: Outcome) {
@@ -37,8 +38,8 @@ pub view OldTicketNotice() {
   </p>
 }
 
-pub view ChangesSince(clerks: Promise, now: Promise) {
-  live lines = changes_since(clerks, now)
+pub view ChangesSince(clerks: Promise, now: Promise, fastener: Fastener) {
+  live lines = changes_since(clerks, now, fastener)
 
   if not @lines.is_empty() {
     <div class="since" role="status">

@@ -8,6 +8,7 @@ import ../rules/book { Ticket }
 import ../rules/length { quarter_inches }
 import ../screens
 import ../shop
+import ../words/pin_words { fastener_for }
 import ../words/ticket_words { answers_given, customer_name, folds_found, what_has_changed }
 import ./answer { FindingCard, Headline, Notices }
 import ./receipt { Receipt }
@@ -56,8 +57,9 @@ pub view TicketDialog(number: Int, ticket: Ticket) {
 view Sheet(number: Int, ticket: Ticket) {
   live details = ticket.details()
   live is_outdated = ticket.is_outdated()
+  live fastener = fastener_for(ticket.job)
 
-  <Headline summary={ticket.summary()} outcomes={@details.outcomes}/>
+  <Headline summary={ticket.summary()} outcomes={@details.outcomes} fastener={@fastener}/>
   if @is_outdated {
     <p class="alert danger outdated" role="alert">
       {what_has_changed(ticket.summary(), @details.summary())}
@@ -66,7 +68,7 @@ view Sheet(number: Int, ticket: Ticket) {
   if ticket.promised is none and (ticket.verdicts + @details.summary().verdicts).has(:ask) {
     <OldTicketNotice/>
   }
-  if ticket.clerks is some(clerks) { <ChangesSince clerks={clerks} now={@details}/> }
+  if ticket.clerks is some(clerks) { <ChangesSince clerks={clerks} now={@details} fastener={@fastener}/> }
   <div class="halves">
     <div>
       <Diagram job={ticket.job} outcomes={@details.outcomes}/>

@@ -7,6 +7,7 @@ import ../rules/notice { Notice }
 import ../rules/plan { Plan, overall }
 import ../rules/promise { Outcome }
 import ./interview_words { listed, zone_in_sentence }
+import ./pin_words { Fastener }
 
 pub table verdict_label(verdict: Verdict) -> Str {
   :yes        => "Yes"
@@ -15,11 +16,11 @@ pub table verdict_label(verdict: Verdict) -> Str {
   :no         => "No"
 }
 
-pub fn what_to_say(verdicts: [Verdict], outcomes: [Outcome], to_check: [Text]) -> Text {
+pub fn what_to_say(verdicts: [Verdict], outcomes: [Outcome], to_check: [Text], fastener: Fastener) -> Text {
   match overall(verdicts) {
     :unfinished if verdicts.is_empty() => "Start by asking where it pulls or sags."
     :unfinished => "Still to check: the {listed(to_check)}."
-    :yes => "“We can alter this. Let me pin it for you.”"
+    :yes => "“We can alter this. {fastener.offer}.”"
     :ask => "“Our tailor needs to see this before we promise.”"
     :no if verdicts.has(:yes) => "“We can't do all of it, but we can do part.”"
     :no if verdicts.has(:ask) => "“We can't do all of it, and I'd have to ask about the rest.”"

@@ -3,6 +3,7 @@ import ../rules/promise { PinChange, Promise }
 import ../rules/ruling { Decision, Referral }
 import ./answer_words { subject }
 import ./interview_words { listed, spot_label }
+import ./pin_words { Fastener }
 import ./quote_words { money, zone_list }
 
 pub table decision_label(decision: Decision) -> Str {
@@ -30,7 +31,7 @@ pub fn what_is_missing(referral: Referral) -> Text {
 }
 
 // What the clerk may have to ring the customer about, or pin again.
-pub fn changes_since(clerks: Promise, now: Promise) -> List<Text> {
+pub fn changes_since(clerks: Promise, now: Promise, fastener: Fastener) -> List<Text> {
   var lines = List<Text>()
   earlier = clerks.summary().total
   if earlier != now.summary().total {
@@ -41,7 +42,7 @@ pub fn changes_since(clerks: Promise, now: Promise) -> List<Text> {
 
   for change in PinChange.all {
     zones = now.repinned(clerks, change)
-    if not zones.is_empty() { lines.push("Pins {change.name} at the {zone_list(zones)}.") }
+    if not zones.is_empty() { lines.push("{fastener.plural} {change.name} at the {zone_list(zones)}.") }
   }
 
   lines

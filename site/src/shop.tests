@@ -1,5 +1,6 @@
-import test_tabs { TabStorageArea, open_tab }
-import ./clerk { go_to, take_in_waist, write_ticket }
+import test_tabs { BrowserTab, TabStorageArea, open_tab, role }
+import ./clerk { click_each, go_to, shown, take_in_waist, write_ticket }
+import ./rules/work { Work }
 
 with test_tabs
 
@@ -32,5 +33,37 @@ test "each screen warns of anything of the shop's that can't be read, for as lon
       go_to(tab, screen)
       expect tab.screen().contains("The saved {key} can't be read") == (saved != sound)
     }
+  }
+}
+
+fn all_that_is_kept(tab: BrowserTab) -> List<Text> {
+  go_to(tab, "Prices")
+  listed = Work.all.map(work => tab.value(role(:field, work.label)))
+  go_to(tab, "Tickets")
+  listed + shown(tab, "tbody tr")
+}
+
+// A killed browser can undo the last minute's saves in every lasting area but :unsent.
+test "whatever the shop has just saved, a crash takes none of it back" {
+  tab = open_tab("/")
+  for step in ["price", "ticket", "reset", "price"] {
+    areas = [TabStorageArea.local, :device]
+    on_disk =
+      areas.flat_map(area => tab.stored_keys(area).map(key => (area, key, tab.stored(area, key))))
+    go_to(tab, if step == "ticket" { "Counter" } else { "Prices" })
+    match step {
+      "price" => for work in Work.all[..3] { clerk.set_price(tab, work.label, "7") }
+      "reset" => click_each(tab, ["Reset prices", "Reset"])
+      else => click_each(tab, ["A jacket that won't button", "Write the ticket", "Close"])
+    }
+
+    kept = all_that_is_kept(tab)
+    for area in areas {
+      for key in tab.stored_keys(area) { tab.store(area, key, none) }
+    }
+
+    for (area, key, text) in on_disk { tab.store(area, key, text) }
+    tab.reload()
+    expect all_that_is_kept(tab) == kept
   }
 }

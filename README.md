@@ -16,6 +16,7 @@ It's written in Stet, whose pages are experimental. It has only been tried in Ch
     stet run --watch    # serves it
     stet prove          # proves the claims
     stet test           # runs the tests, some of which need Chromium
+    stet test --scripts # also kills a Chromium, which needs Python
     stet release        # writes the site to site/dist
 
 ## Limits
@@ -32,7 +33,7 @@ It's written in Stet, whose pages are experimental. It has only been tried in Ch
 - A ticket from before pins were saved has only its total, and which kinds of answer it gave. If both still agree with today's, it gets no warning, even if a pin or one zone's answer has changed.
 - On a jacket's largest let-outs, the diagram's tags may touch, so long as their figures can be read.
 - A ticket saves facts and not sentences, so a saved ticket follows any later rewording.
-- An earlier version of the page drops the tailor's answers when it saves, or every ticket's saved pins, and may be unable to read the tickets once one has a price for the tailor's work. So reload any open tabs after this version is released, and don't roll it back.
+- An earlier version of the page drops the tailor's answers when it saves, or every ticket's saved pins, and may be unable to read the tickets once one has a price for the tailor's work. Nor does it see a price that this version has changed. So reload any open tabs after this version is released, and don't roll it back.
 
 ## The rules that it keeps
 
@@ -92,6 +93,7 @@ These hold for every interview and price list, whatever the tailor answers. They
 - That the rest of a job gets the same answers, offers, pins and quote as if the complaints that the page or the tailor refused had never been made.
 - That a swipe up or down changes nothing, from every control on the counter. The touches are emulated, and no real device has been tried.
 - That nothing says to pin leather or suede, on random jobs for each kind of garment.
+- That prices and tickets outlast a killed Chromium (`test/crash.py`).
 - That 2,000 tickets like the first example fit in Chromium.
 - That seams share a change in proportion to their room, and past the limits as set out below. The plain search checks the second.
 - All that the page itself does: taking down the answers, writing lengths, wording the answer, showing the figures and the diagram, calling a quote an estimate, saying what it leaves out, bringing it all into view, warning on an old ticket, taking the tailor's answers, saying what they've changed and which have lapsed, saving, revising, starting another like a ticket without changing it, and the printout's contents. No real printer has been tried.
@@ -112,6 +114,7 @@ These hold for every interview and price list, whatever the tailor answers. They
 - A ticket shows and prints what it said when it was written or last updated: each answer with its reasons and any offer, the pins, the diagram's figures, the notices, the charges and the total. Revising works it out afresh on the counter, by today's rules and at the ticket's own prices. The saved ticket changes only when the clerk updates it or the tailor answers.
 - A ticket from before pins were saved is headed by the overall answer and the total that it saved, and the rest is worked out again. If today's answers or total differ from those it saved, it says so on screen and in print, and its quote's sum is marked "by today's rules". Tickets from the page's first version saved only the shop's own prices, so the rest of their work is charged at today's sample prices.
 - If a ticket has changed since a revision of it began, or its number is in use when its removal is undone, both tickets are kept. The later one gets a new number, and the clerk is told.
+- A change of prices outlasts a crash, as a ticket does. Prices that an earlier version of the page saved count until the shop next changes or resets one, and a change keeps the rest.
 - If the saved tickets or prices can't be read, every screen says so. The next save starts afresh, and keeps the old text in the browser's storage as `tickets.unread` or `prices.unread`.
 
 ### The tape

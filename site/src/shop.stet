@@ -7,16 +7,31 @@ import ./rules/quote { Price, Prices }
 import ./rules/ruling { Ruling }
 import ./rules/work { Work }
 
-live saved_prices = storage.slot("prices", Prices {})
-live saved_book = storage.slot("tickets", Book(), area: :unsent)  // This area outlasts a crash.
+// This area outlasts a crash.
+live saved_prices = storage.slot("prices", Prices {}, area: :unsent)
+live saved_book = storage.slot("tickets", Book(), area: :unsent)
 
-pub live prices = @saved_prices.value
+// Earlier versions of the page kept the prices here. They count until the shop next changes one.
+// Copying them as the page opens could overwrite what's about to be put back after a crash.
+live earlier_prices = storage.slot("prices", Prices {})
+live have_prices_moved = @saved_prices.found is not none or @saved_prices.is_unreadable
+
+pub live prices = if @have_prices_moved { @saved_prices.value } else { @earlier_prices.value }
 pub live tickets = @saved_book.value.tickets
 pub live are_tickets_saved = not @saved_book.has_failed
 pub live are_tickets_unreadable = @saved_book.is_unreadable
-pub live are_prices_unreadable = @saved_prices.is_unreadable
 
-pub fn set_price(work: Work, price: Price) { @saved_prices.change(it => it.own[work] = price) }
+pub live are_prices_unreadable = if @have_prices_moved {
+  @saved_prices.is_unreadable
+} else {
+  @earlier_prices.is_unreadable
+}
+
+pub fn set_price(work: Work, price: Price) {
+  @saved_prices.read_again()
+  if not @have_prices_moved { @saved_prices.set(@earlier_prices.value) }
+  @saved_prices.change(it => it.own[work] = price)
+}
 
 pub fn reset_prices() { @saved_prices.set(Prices {}) }
 

@@ -1,5 +1,6 @@
+import json
 import test_tabs { BrowserTab, TabStorageArea, open_tab, role }
-import ./clerk { click_each, go_to, shown, take_in_waist, write_ticket }
+import ./clerk { click_each, enter_adas_trousers, go_to, shown, take_in_waist, write_ticket }
 import ./rules/work { Work }
 
 with test_tabs
@@ -17,18 +18,18 @@ test "tickets that can't be read aren't passed off as none" {
 }
 
 test "each screen warns of anything of the shop's that can't be read, for as long as it can't" {
-  (area, key) = each((TabStorageArea.unsent, "tickets"), (TabStorageArea.local, "prices"))
+  key = each("tickets", "prices")
   tab = open_tab("/")
   clerk.set_price(tab, "Open and close the lining", "20")
   take_in_waist(tab)
   write_ticket(tab, "Ada")
-  sound = tab.stored(area, key) else panic("nothing was saved")
+  sound = tab.stored(:unsent, key) else panic("nothing was saved")
   cut_short: Text = sound[..sound.size / 2]
   from_a_later_version = sound.replace("open_lining", "reline")
   out_of_range = sound.replace("20.00", "-20.00")
 
   for saved in [cut_short, from_a_later_version, out_of_range, sound] {
-    tab.store(area, key, saved)
+    tab.store(:unsent, key, saved)
     for screen in ["Tickets", "Prices", "Counter"] {
       go_to(tab, screen)
       expect tab.screen().contains("The saved {key} can't be read") == (saved != sound)
@@ -66,4 +67,31 @@ test "whatever the shop has just saved, a crash takes none of it back" {
     tab.reload()
     expect all_that_is_kept(tab) == kept
   }
+}
+
+test "prices that an earlier version saved are kept, until they're reset" {
+  tab = open_tab("/")
+  tab.store(:local, "prices", json.encode(Prices { own: Map.of([Work.leg_hems], it => (it, 16)) }))
+  tab.reload()
+  if each(false, true) { clerk.set_price(tab, "Resew both side seams", "30") }
+  enter_adas_trousers(tab)
+  tab.reload()
+  expect shown(tab, ".total") == ["Total $16.00"]
+  go_to(tab, "Prices")
+  expect tab.value(role(:field, "Rehem both legs")) == "16.00"
+
+  click_each(tab, ["Reset prices", "Reset"])
+  tab.reload()
+  expect shown(tab, ".total") == ["Total $14.00"]
+  clerk.set_price(tab, "Resew both side seams", "31")
+  expect shown(tab, ".total") == ["Total $14.00"]
+}
+
+test "an earlier version's prices that can't be read are warned of, and left where they are" {
+  tab = open_tab("/")
+  tab.store(:local, "prices", `{"own": [["leg`)
+  expect tab.screen().contains("The saved prices can't be read")
+  clerk.set_price(tab, "Rehem both legs", "16")
+  expect not tab.screen().contains("The saved prices can't be read")
+  expect tab.stored(:local, "prices") == `{"own": [["leg`
 }

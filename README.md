@@ -114,6 +114,7 @@ These hold for every interview and price list, whatever the tailor answers. They
 - A ticket shows and prints what it said when it was written or last updated: each answer with its reasons and any offer, the pins, the diagram's figures, the notices, the charges and the total. Revising works it out afresh on the counter, by today's rules and at the ticket's own prices. The saved ticket changes only when the clerk updates it or the tailor answers.
 - A ticket from before pins were saved is headed by the overall answer and the total that it saved, and the rest is worked out again. If today's answers or total differ from those it saved, it says so on screen and in print, and its quote's sum is marked "by today's rules". Tickets from the page's first version saved only the shop's own prices, so the rest of their work is charged at today's sample prices.
 - If a ticket has changed since a revision of it began, or its number is in use when its removal is undone, both tickets are kept. The later one gets a new number, and the clerk is told.
+- An interview whose ticket couldn't be saved stays on the counter. It can be corrected and tried again any number of times, and is still one ticket.
 - A change of prices outlasts a crash, as a ticket does. Prices that an earlier version of the page saved count until the shop next changes or resets one, and a change keeps the rest.
 - If the saved tickets or prices can't be read, every screen says so. The next save starts afresh, and keeps the old text in the browser's storage as `tickets.unread` or `prices.unread`.
 

@@ -16,7 +16,14 @@ import ./shop
 
 // A ticket that's brought back to the counter keeps its number, its date and its prices.
 // `seen` is the ticket as it then was, which earlier versions of the page didn't record.
-data Original is Json { number: Int, written: Moment, prices: Prices, seen: Ticket? = none }
+// `is_retry` says that it's only still on the counter because it couldn't be saved.
+data Original is Json {
+  number: Int,
+  written: Moment,
+  prices: Prices,
+  seen: Ticket? = none,
+  is_retry: Bool = false,
+}
 
 fn Original.new(number: Int, ticket: Ticket) -> Original {
   Original { number, written: ticket.written, prices: ticket.prices, seen: ticket }
@@ -81,7 +88,7 @@ pub fn write_ticket() {
   written = @saved.value.original?.written else Clock.now()
   ticket = Ticket(written, @customer, @job, @prices, rulings: @rulings)
   number = if @saved.value.original is some(original) {
-    shop.put_ticket(original.number, ticket, original.seen)
+    update(original, ticket)
   } else {
     shop.add_ticket(ticket)
   }
@@ -89,10 +96,20 @@ pub fn write_ticket() {
   screens.show_ticket(number)
   if shop.are_tickets_saved {
     @saved.set(Draft {})
-  } else if @revised_number != number {
-    // The next try mustn't make a second ticket.
-    @saved.change(it => it.original = Original(number, ticket))
+  } else {
+    // The next try revises this one, so that it doesn't make a second ticket.
+    @saved.change(it => it.original = Original { ..Original(number, ticket), is_retry: true })
   }
+}
+
+fn update(original: Original, ticket: Ticket) -> Int {
+  // A retry that changes nothing saves the ticket as it now is, with any answers given since.
+  if original.is_retry and original.seen == ticket
+      and shop.tickets.get(original.number) is some(current) and current.written == ticket.written {
+    return shop.put_ticket(original.number, current, current)
+  }
+
+  shop.put_ticket(original.number, ticket, original.seen)
 }
 
 pub fn revise(number: Int, ticket: Ticket) {

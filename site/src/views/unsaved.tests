@@ -1,6 +1,13 @@
 // Tickets and updates that couldn't be saved.
-import test_tabs { BrowserTab, open_tab }
-import ../clerk { click_each, enter_adas_trousers, go_to, say_yes, shown, write_satin_dress }
+import json
+import test_tabs { BrowserTab, css, open_tab, wait }
+import ../clerk {
+  click_each, enter_adas_trousers, go_to, say_yes, shown, take_in_waist, write_satin_dress,
+  write_ticket,
+}
+import ../rules/book { Book, Customer, Ticket }
+import ../rules/quote { Prices }
+import ../rules/samples { job_with, loose }
 
 with test_tabs
 
@@ -70,4 +77,111 @@ test "trying again with nothing changed keeps an answer that the tailor has give
   tab.click("Close")
   file_again(tab)
   expect listed(open_tab("/")) == ["1 No name  $92.00"]
+}
+
+// `set_storage_full` also refuses a removal and what a tab keeps for itself, as no real browser
+// does. So this fills Chromium's own storage, to within a few characters.
+fn fill_browser(tab: BrowserTab) {
+  _ = tab.bounding_box(css("main"))  // This moves the test to Chromium.
+  (quota, room_for_keys) = (5 * 1024 * 1024, 50)
+  tickets = tab.stored(:unsent, "tickets") else panic("no tickets were saved")
+  tab.store(:local, "filler", "x".repeat(quota - room_for_keys - tickets.size))
+}
+
+// The browser is full, and has tickets 1996 to 2000.
+fn full_shop() -> BrowserTab {
+  job = job_with([loose(:jacket_waist, 4)], features: [:lined])
+  old_ticket = Ticket(Moment.epoch(), Customer { name: "Old" }, job, Prices {})
+  var book = Book()
+  for number in 1996..=2000 { _ = book.put(number, old_ticket, none) }
+  tab = open_tab("/")
+  tab.store(:unsent, "tickets", json.encode(book))
+  fill_browser(tab)
+  tab
+}
+
+fn open_ticket(tab: BrowserTab, name: Str, number: Int) {
+  go_to(tab, "Tickets")
+  tab.click("{name}, ticket {number}")
+}
+
+fn remove_old_tickets(tab: BrowserTab) {
+  for number in 1996..=2000 {
+    open_ticket(tab, "Old", number)
+    tab.click("Remove")
+    wait(11s)  // Its Undo would cover the list.
+  }
+}
+
+fn expect_adas_hems(tab: BrowserTab) {
+  for (number, hem) in [(2001, `1 1/2" up`), (2002, `2" up`)] {
+    open_ticket(tab, "Ada", number)
+    tab.set_printing(true)
+    expect shown(tab, ".ticket :is(.pins strong, .unsaved)") == [hem]
+    tab.set_printing(false)
+    tab.click("Close")
+  }
+}
+
+test "tickets that couldn't be saved outlast a reload, and are saved once there's room" {
+  set_time_limit(5m)
+  tab = full_shop()
+  enter_adas_trousers(tab)
+  click_each(tab, ["Write the ticket", "Another like this"])
+  tab.type("Leg length: by how much", "8")
+  tab.click("Write the ticket")
+  tab.reload()
+  expect listed(tab)[..3] == [
+    "2002 Ada Not saved 555 0142 $14.00",
+    "2001 Ada Not saved 555 0142 $14.00",
+    "2000 Old  $30.00",
+  ]
+  expect tab.has_text(css(".unsaved"), "closing this tab loses it")
+  expect_adas_hems(tab)
+
+  remove_old_tickets(tab)
+  other = open_tab("/")
+  for either in [tab, other] {
+    expect listed(either) == ["2002 Ada 555 0142 $14.00", "2001 Ada 555 0142 $14.00"]
+    expect shown(either, "[role=alert]") == []
+  }
+
+  expect_adas_hems(other)
+}
+
+test "once another tab has made room, the next save keeps every ticket, and undoes nothing" {
+  set_time_limit(5m)
+  (first, second) = (full_shop(), open_tab("/"))
+  enter_adas_trousers(first)
+  click_each(first, ["Write the ticket", "Another like this", "Turned-up cuffs"])
+  remove_old_tickets(second)
+  go_to(second, "Counter")
+  take_in_waist(second)
+  write_ticket(second, "Bo")
+
+  first.click("Write the ticket")
+  told = first.screen()
+  for tab in [first, second] {
+    tab.reload()
+    expect listed(tab)
+      == ["2003 Ada 555 0142 $20.00", "2002 Ada 555 0142 $14.00", "2001 Bo  $30.00"]
+  }
+
+  expect told.contains("Number 2001 was taken meanwhile, so Ada's ticket is now ticket 2002.")
+}
+
+test "a failed update of a ticket that another tab then changes is kept once, under a new number" {
+  (first, second) = (failed_update(), open_tab("/"))
+  first.set_storage_full(false)
+  open_ticket(second, "Ada", 1)
+  second.click("Revise")
+  second.type("Note for the tailor", "Worn with boots")
+  click_each(second, ["Update ticket 1", "Close"])
+
+  first.type("Phone", "555 0199")
+  file_again(first)
+  expect listed(second) == ["2 Ada 555 0199 $20.00", "1 Ada 555 0142 $14.00"]
+  expect first.screen().contains("Ticket 1 has changed meanwhile, so your update is now ticket 2.")
+  open_ticket(second, "Ada", 1)
+  expect shown(second, ".ticket .note") == ["Worn with boots"]
 }

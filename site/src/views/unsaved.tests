@@ -1,5 +1,6 @@
 // Tickets and updates that couldn't be saved.
 import json
+import random
 import test_tabs { BrowserTab, css, open_tab, wait }
 import ../clerk {
   click_each, enter_adas_trousers, go_to, say_yes, shown, take_in_waist, write_satin_dress,
@@ -184,4 +185,82 @@ test "a failed update of a ticket that another tab then changes is kept once, un
   expect first.screen().contains("Ticket 1 has changed meanwhile, so your update is now ticket 2.")
   open_ticket(second, "Ada", 1)
   expect shown(second, ".ticket .note") == ["Worn with boots"]
+}
+
+type Step = write | revise | remove | reload | fill | make_room
+
+// A garment that has a ticket, whose customer's name is its own. Only one tab deals with it.
+data Garment { tab: Int, name: Text, phone: Text = "0" }
+
+// Each listed ticket's customer and phone, apart from the old ones.
+fn customers(tab: BrowserTab) -> List<Text> {
+  go_to(tab, "Tickets")
+  rows = shown(tab, "tbody :is(.row-link, tr > :nth-child(3))").chunks(2).map(it => it.join(" "))
+  rows.filter(it => not it.starts_with("Old")).sorted()
+}
+
+fn open_customers(tab: BrowserTab, name: Str) {
+  go_to(tab, "Tickets")
+  tab.click(css(".row-link", text: name))
+}
+
+fn write_for(tab: BrowserTab, garment: Garment) {
+  open_ticket(tab, "Old", 2000)
+  tab.click("Another like this")
+  tab.type("Customer's name", garment.name)
+  tab.type("Phone", garment.phone)
+  click_each(tab, ["Write the ticket", "Close"])
+}
+
+test "whatever two tabs do as the browser fills and empties, each garment keeps one ticket" {
+  set_time_limit(10m)
+  var rng = random.new(each(1..=4)), garments = List<Garment>()
+  tabs = [full_shop(), open_tab("/")]
+  for count in 0..16 {
+    at = rng.below(2)
+    (tab, own) = (tabs[at], garments.find_last_where(it => it.tab == at))
+    match (if count < 3 { Step.write } else { Step.all[rng.below(Step.all.size)] }, own) {
+      (:reload, _) => tab.reload()
+      (:fill, _) => fill_browser(tab)
+      (:make_room, _) => tab.store(:local, "filler", none)
+      (:remove, some(index)) => {
+        open_customers(tab, garments.remove(index).name)
+        tab.click("Remove")
+      }
+      (:revise, some(index)) => {
+        garments[index].phone.add("{count}".pad_start(25, '0'))  // It needs more room.
+        open_customers(tab, garments[index].name)
+        tab.click("Revise")
+        tab.type("Phone", garments[index].phone)
+        file_again(tab)
+      }
+      else => {
+        garments.push(Garment { tab: at, name: "C{count}" })
+        write_for(tab, garments[garments.size - 1])
+      }
+    }
+
+    // Toasts would cover the list.
+    wait(11s)
+    while tab.is_visible(css("[data-kind] button")) {
+      tab.click(css("[data-kind]:first-child button"))
+    }
+
+    names = customers(tab)
+    for garment in garments.filter(it => it.tab == at) {
+      expect names.filter(it => it.starts_with("{garment.name} "))
+        == ["{garment.name} {garment.phone}"]
+    }
+  }
+
+  tabs[0].store(:local, "filler", none)
+  for at, tab in tabs {
+    garments.push(Garment { tab: at, name: "Last{at}" })
+    write_for(tab, garments[garments.size - 1])
+  }
+
+  expected = garments.map(it => "{it.name} {it.phone}").sorted()
+  for tab in [tabs[0], tabs[1], open_tab("/")] {
+    expect customers(tab) == expected and shown(tab, ".unsaved") == []
+  }
 }

@@ -82,6 +82,8 @@ pub fn Ticket.is_outdated(self) -> Bool { @promised is none and @details().summa
 
 pub fn Ticket.rulings(self) -> List<Ruling> { @promised?.rulings() else [] }
 
+pub fn Ticket.ruling(self, zone: Zone) -> Ruling? { @promised?.outcome(zone)?.ruling }
+
 // What the tailor is asked about a zone, if they can answer it. They can't where the ticket says
 // otherwise than today's rules, since they'd be answering what it doesn't show.
 pub fn Ticket.referral(self, zone: Zone) -> Referral? {
@@ -145,7 +147,7 @@ fn Ticket.promise(edit self, promised: Promise, clerks: Promise?) {
   self = Ticket { ..self, verdicts, total, promised, clerks }
 }
 
-pub type Book { pub readonly tickets: Map<Int, Ticket> = Map(), last_number: Int = 0 }
+pub type Book { pub readonly tickets: Map<Int, Ticket> = Map(), pub readonly last_number: Int = 0 }
   claim every number, _ in @tickets { number <= @last_number }
   // It never forgets a number that it has given, even in a method that's added later.
   claim every method { @last_number >= old @last_number }
@@ -210,6 +212,13 @@ pub fn Book.remove(edit self, number: Int) -> Ticket? {
   claim not @tickets.has(number) and keeps_others(number, old @tickets, @tickets)
 
   @tickets.swap_remove(number)
+}
+
+// Counts every number up to this one as given.
+pub fn Book.skip_to(edit self, number: Int) {
+  claim identical(@tickets, old @tickets) and @last_number == max(old @last_number, number)
+
+  @last_number = max(@last_number, number)
 }
 
 spec fn keeps_others(number: Int, earlier: Map<Int, Ticket>, later: Map<Int, Ticket>) -> Bool {

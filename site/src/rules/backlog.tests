@@ -1,0 +1,99 @@
+import ./book { Customer }
+import ./garment { Zone }
+import ./job { Job }
+import ./quote { Prices }
+import ./ruling { Decision }
+import ./samples { job_with, loose, ruled }
+
+// Both of its complaints are for the tailor.
+fn beaded() -> Job {
+  job_with([loose(:dress_bust, 2), loose(:dress_length, 4)], features: [:beaded_cloth])
+}
+
+fn ticket_for(name: Str) -> Ticket {
+  Ticket(Moment.epoch(), Customer { name }, beaded(), Prices {})
+}
+
+fn answered(take ticket: Ticket, zone: Zone, decision: Decision) -> Ticket {
+  expect ticket.answer(zone, ruled(beaded(), zone, decision))
+  ticket
+}
+
+fn book_of(tickets: [Ticket]) -> Book {
+  var book = Book()
+  for ticket in tickets { _ = book.add(ticket) }
+  book
+}
+
+fn names(book: Book) -> Text {
+  book.tickets.map((number, ticket) => "{number} {ticket.customer.name}").sorted().join(", ")
+}
+
+test "only a ticket whose number was given meanwhile gets a new one, even if that one has gone" {
+  var backlog = Backlog(), saved = book_of([ticket_for("Bo")])
+  backlog.note(1, ticket_for("Ada"), Book(), false)
+  backlog.note(2, ticket_for("Cy"), Book(), false)
+  _ = saved.remove(1)
+  expect backlog.catch_up(saved) == [(1, :renumbered(3))]
+  expect names(backlog.over(saved)) == "2 Cy, 3 Ada"
+
+  for name in ["Di", "Ed"] { _ = saved.add(ticket_for(name)) }
+  expect backlog.catch_up(saved) == [(2, :renumbered(4)), (3, :renumbered(5))]
+  expect names(backlog.over(saved)) == "2 Di, 3 Ed, 4 Cy, 5 Ada"
+  expect (backlog.follow(1, 0), backlog.follow(2, 1), backlog.follow(1, 1)) == (5, 4, 1)
+}
+
+test "an update neither goes with a ticket that's removed meanwhile, nor brings it back" {
+  var backlog = Backlog(), saved = book_of([ticket_for("Ada")])
+  backlog.note(1, ticket_for("Ada Okafor"), saved, false)
+  _ = saved.remove(1)
+  expect backlog.catch_up(saved) == [(1, :renumbered(2))]
+  expect names(backlog.over(saved)) == "2 Ada Okafor"
+}
+
+test "a removal gives way to an update that's saved meanwhile" {
+  var backlog = Backlog()
+  backlog.note(1, none, book_of([ticket_for("Ada")]), false)
+  saved = book_of([ticket_for("Ada Okafor")])
+  expect backlog.catch_up(saved) == [(1, :removal_dropped)] and backlog.over(saved) == saved
+}
+
+test "a ticket that a copy of this tab has saved isn't saved again" {
+  var backlog = Backlog()
+  backlog.note(1, ticket_for("Ada"), Book(), false)
+  expect backlog.catch_up(book_of([ticket_for("Ada")])) == [] and backlog == Backlog()
+}
+
+test "a removed ticket's number isn't given again, though it was never saved" {
+  var backlog = Backlog()
+  backlog.note(1, ticket_for("Ada"), Book(), false)
+  backlog.note(1, none, Book(), false)
+  expect backlog.catch_up(Book()) == [] and backlog.changes.is_empty()
+  var book = backlog.over(Book())
+  expect book.add(ticket_for("Bo")) == 2
+}
+
+test "an answer joins what's saved meanwhile, or is dropped, and never makes a second ticket" {
+  ada = ticket_for("Ada")
+  shorter = job_with([loose(:dress_bust, 1)], features: [:beaded_cloth])
+  (theirs, is_given) = each(
+    (ticket_for("Ada Okafor"), true),
+    (answered(ada, :dress_length, :no), true),
+    (answered(ada, :dress_bust, :no), false),
+    (Ticket(ada.written, ada.customer, shorter, Prices {}), false),
+  )
+  var backlog = Backlog()
+  backlog.note(1, answered(ada, :dress_bust, :yes(15)), book_of([ada]), true)
+  saved = book_of([theirs])
+  expect backlog.catch_up(saved) == if is_given { [] } else { [(1, :answer_dropped)] }
+  expect backlog.over(saved)
+    == book_of([if is_given { answered(theirs, :dress_bust, :yes(15)) } else { theirs }])
+}
+
+test "an update isn't dropped for having been answered since" {
+  var backlog = Backlog()
+  before = book_of([ticket_for("Ada")])
+  backlog.note(1, ticket_for("Ada Okafor"), before, false)
+  backlog.note(1, answered(ticket_for("Ada Okafor"), :dress_bust, :no), before, true)
+  expect backlog.catch_up(book_of([ticket_for("Ada O.")])) == [(1, :renumbered(2))]
+}

@@ -27,7 +27,7 @@ It's written in Stet, whose pages are experimental. It has only been tried in Ch
 - Lengths are in inches and prices in dollars, with no tax.
 - Folds are rounded down, which keeps the seam safe, but can make a no of a change that would only just fit.
 - Undo lasts ten seconds, and an interview that has no ticket yet goes when its tab is closed.
-- A ticket that couldn't be saved is kept on the counter, and "Another like this" clears it from there like any other interview. It's then saved with the next ticket, if there's room by then, but a reload before that loses it.
+- A ticket that couldn't be saved is only in its own tab, and closing that loses it. If the browser allows the page no storage at all, so does a reload, and the warning says so. Other tabs don't know of it, and may give its number to someone else after it has been printed. Duplicating the tab copies it, and if the copies are then changed, each is saved.
 - If two tabs save within a few milliseconds of each other, both give the same number, and one ticket is lost with no warning.
 - The browser has room for about 2,400 tickets like the first example. They can only be removed one at a time, and there's no export or backup.
 - A ticket from before pins were saved has only its total, and which kinds of answer it gave. If both still agree with today's, it gets no warning, even if a pin or one zone's answer has changed.
@@ -79,7 +79,7 @@ These hold for every interview and price list, whatever the tailor answers. They
 
 ### Where the proofs stop
 
-- **Saving can still lose a ticket, or give its number twice.** That can happen when a save fails, or when two tabs save at the same instant. The page warns of the first, but not the second. REVIEWS.md has the cases.
+- **Saving can still lose a ticket, or give its number twice.** That can happen when a tab is closed with a ticket that couldn't be saved, or when two tabs save at the same instant. The page warns of the first, but not the second.
 - A ticket that was written under earlier rules keeps what it said then, and its pins aren't checked again.
 - The proofs go by the folds as entered. The clerk is told to round each one down.
 - That there really isn't enough cloth is proved for folds in eighths of an inch for a seam, and quarters for a hem. That the page offers no others is tested. With finer ones, an arm or a thigh could be refused a quarter inch that it has cloth for.
@@ -94,6 +94,7 @@ These hold for every interview and price list, whatever the tailor answers. They
 - That a swipe up or down changes nothing, from every control on the counter. The touches are emulated, and no real device has been tried.
 - That nothing says to pin leather or suede, on random jobs for each kind of garment.
 - That prices and tickets outlast a killed Chromium (`test/crash.py`).
+- That a failed save loses and doubles nothing on the page. Two tabs write, revise, remove and reload at random while Chromium's storage fills and empties (`unsaved.tests`).
 - That 2,000 tickets like the first example fit in Chromium.
 - That seams share a change in proportion to their room, and past the limits as set out below. The plain search checks the second.
 - All that the page itself does: taking down the answers, writing lengths, wording the answer, showing the figures and the diagram, calling a quote an estimate, saying what it leaves out, bringing it all into view, warning on an old ticket, taking the tailor's answers, saying what they've changed and which have lapsed, saving, revising, starting another like a ticket without changing it, and the printout's contents. No real printer has been tried.
@@ -114,9 +115,16 @@ These hold for every interview and price list, whatever the tailor answers. They
 - A ticket shows and prints what it said when it was written or last updated: each answer with its reasons and any offer, the pins, the diagram's figures, the notices, the charges and the total. Revising works it out afresh on the counter, by today's rules and at the ticket's own prices. The saved ticket changes only when the clerk updates it or the tailor answers.
 - A ticket from before pins were saved is headed by the overall answer and the total that it saved, and the rest is worked out again. If today's answers or total differ from those it saved, it says so on screen and in print, and its quote's sum is marked "by today's rules". Tickets from the page's first version saved only the shop's own prices, so the rest of their work is charged at today's sample prices.
 - If a ticket has changed since a revision of it began, or its number is in use when its removal is undone, both tickets are kept. The later one gets a new number, and the clerk is told.
-- An interview whose ticket couldn't be saved stays on the counter. It can be corrected and tried again any number of times, and is still one ticket.
 - A change of prices outlasts a crash, as a ticket does. Prices that an earlier version of the page saved count until the shop next changes or resets one, and a change keeps the rest.
 - If the saved tickets or prices can't be read, every screen says so. The next save starts afresh, and keeps the old text in the browser's storage as `tickets.unread` or `prices.unread`.
+
+### When a save fails
+
+- **While its tab is open, a failed save never loses a ticket or makes two of one.** A ticket, an update or a tailor's answer that couldn't be saved lasts through reloads and later interviews, unless it's removed. The list marks it "Not saved", and every screen warns that closing the tab loses it.
+- Each of that tab's later saves takes as many of them as fit, with new tickets in order. That's any ticket, update, answer, removal or change of price, or the warning's **Save now**. Nothing is saved just because another tab has made room.
+- Its interview stays on the counter, and can be corrected and tried again any number of times.
+- Saving it undoes nothing that another tab has saved. If its number has been taken, or it updates a ticket that has since been changed or removed, it gets a new number at once, and the clerk is told. Its interview follows it there.
+- A tailor's answer is given again to the ticket as it then is. If that complaint has been changed or answered meanwhile, or the ticket has gone, the answer is dropped and the tailor is told.
 
 ### The tape
 
@@ -182,7 +190,7 @@ Each seam or hem that's pinned is resewn. These go with it.
 
 ## The code
 
-In site/src, `rules/` has the rules, with no state or views. There, `rulebook.stet`, `deserved.stet`, `fairness.stet` and `proofs/` only serve claims and tests. The page mustn't call them, or one slip would change both a rule and its check. A `Plan` is worked out by today's rules, and a `Promise` is the plain copy of it that a ticket saves and the answer is drawn from. A `Referral` is what the tailor is asked, and a `Ruling` is their answer to it. `counter.stet`, `shop.stet` and `screens.stet` have the state. `words/` has the sentences, `drawing/` the diagram, and `views/` the rest of the page.
+In site/src, `rules/` has the rules, with no state or views. There, `rulebook.stet`, `deserved.stet`, `fairness.stet` and `proofs/` only serve claims and tests. The page mustn't call them, or one slip would change both a rule and its check. A `Plan` is worked out by today's rules, and a `Promise` is the plain copy of it that a ticket saves and the answer is drawn from. A `Referral` is what the tailor is asked, and a `Ruling` is their answer to it. `counter.stet`, `shop.stet` and `screens.stet` have the state. Every change to a ticket goes into the tab's `Backlog`, and stays there until `shelf.stet` has saved it. `words/` has the sentences, `drawing/` the diagram, and `views/` the rest of the page.
 
 It uses Stet's look, icons, tabs, dialog, toasts and data_table. These parts were left:
 

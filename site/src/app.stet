@@ -8,6 +8,7 @@ import ./views/counter_screen { CounterScreen }
 import ./views/prices_screen { PricesScreen }
 import ./views/ticket { TicketDialog }
 import ./views/tickets_screen { TicketsScreen }
+import ./views/unsaved { UnsavedWarning }
 
 view Page() {
   <header class="masthead">
@@ -35,6 +36,7 @@ view Page() {
         "page, or enter yours again."
       </p>
     }
+    <UnsavedWarning/>
     <tabs.Panel id="screens">
       match screens.current {
         :counter => <CounterScreen/>

@@ -23,11 +23,20 @@ data Original is Json {
   prices: Prices,
   seen: Ticket? = none,
   is_retry: Bool = false,
+  move_count: Int = 0,
 }
 
 fn Original.new(number: Int, ticket: Ticket) -> Original {
-  Original { number, written: ticket.written, prices: ticket.prices, seen: ticket }
+  Original {
+    number,
+    written: ticket.written,
+    prices: ticket.prices,
+    seen: ticket,
+    move_count: shop.move_count,
+  }
 }
+
+fn Original.number_now(self) -> Int { shop.number_now(@number, @move_count) }
 
 data Draft is Json {
   job: Job = Job {},
@@ -44,7 +53,7 @@ live saved = storage.slot("interview", Draft {}, area: :tab)
 pub live job = @saved.value.job
 pub live customer = @saved.value.customer
 pub live is_blank = @saved.value.is_blank()
-pub live revised_number = @saved.value.original?.number
+pub live revised_number = @saved.value.original?.number_now()
 live prices = @saved.value.original?.prices else shop.prices
 
 // The tailor's answers as they were when the revision began. The plan counts those that stand.
@@ -54,6 +63,14 @@ pub live promised = Promise(@plan)
 pub live lapsed = @rulings.filter(it => not @promised.rulings().has(it)).map(it => it.zone())
 pub live summary = @promised.summary()
 pub live has_answer = @plan.verdict() != :unfinished
+
+// If even the tab's own storage was full, a reload would bring back the interview as it was before
+// its ticket was written, and it would be written twice.
+task keep_up_with_tickets {
+  restart on shop.unsaved
+
+  if @saved.has_failed { @saved.set(@saved.value) }
+}
 
 pub fn begin(next: Job) { put_on_counter(Draft { job: next }) }
 
@@ -94,22 +111,27 @@ pub fn write_ticket() {
   }
 
   screens.show_ticket(number)
-  if shop.are_tickets_saved {
+  if not shop.unsaved.has(number) {
     @saved.set(Draft {})
   } else {
     // The next try revises this one, so that it doesn't make a second ticket.
-    @saved.change(it => it.original = Original { ..Original(number, ticket), is_retry: true })
+    retry = Original { ..Original(number, ticket), is_retry: true }
+    @saved.change(it => it.original = retry)
   }
 }
 
 fn update(original: Original, ticket: Ticket) -> Int {
+  number = original.number_now()
+
   // A retry that changes nothing saves the ticket as it now is, with any answers given since.
-  if original.is_retry and original.seen == ticket
-      and shop.tickets.get(original.number) is some(current) and current.written == ticket.written {
-    return shop.put_ticket(original.number, current, current)
+  if original.is_retry
+      and original.seen == ticket
+      and shop.tickets.get(number) is some(current)
+      and current.written == ticket.written {
+    return shop.put_ticket(number, current, current)
   }
 
-  shop.put_ticket(original.number, ticket, original.seen)
+  shop.put_ticket(number, ticket, original.seen)
 }
 
 pub fn revise(number: Int, ticket: Ticket) {

@@ -1,6 +1,6 @@
 // What one tab has done to the tickets and hasn't yet been able to save.
 import json { Json }
-import ./book { Book, Ticket }
+import ./book { Book, Customer, Ticket }
 
 // `was` is what the saved book had under the number, and `now` is what this tab has in its place.
 pub data Change is Json {
@@ -11,7 +11,11 @@ pub data Change is Json {
 }
 
 // What became of a change that another tab's save had overtaken.
-pub type Upset = renumbered(to: Int) | answer_dropped | removal_dropped
+pub type Upset =
+  | number_taken(to: Int, customer: Customer)
+  | updated_apart(to: Int)
+  | answer_dropped
+  | removal_dropped
 
 // `moves` has the old and the new number of each ticket that it has renumbered, in order.
 pub type Backlog {
@@ -95,7 +99,7 @@ fn Backlog.settle(edit self, number: Int, saved: Book) -> Upset? {
   to = max(@last_number, saved.last_number) + 1
   @note(to, ticket, saved, false)
   @moves.push((number, to))
-  :renumbered(to)
+  if change.was is none { :number_taken(to, ticket.customer) } else { :updated_apart(to) }
 }
 
 // Gives a ticket the answers that turned `was` into `now`, but not in place of someone else's.

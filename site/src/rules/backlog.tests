@@ -1,4 +1,3 @@
-import ./book { Customer }
 import ./garment { Zone }
 import ./job { Job }
 import ./quote { Prices }
@@ -25,6 +24,8 @@ fn book_of(tickets: [Ticket]) -> Book {
   book
 }
 
+fn taken(to: Int, name: Str) -> Upset { :number_taken(to, Customer { name }) }
+
 fn names(book: Book) -> Text {
   book.tickets.map((number, ticket) => "{number} {ticket.customer.name}").sorted().join(", ")
 }
@@ -34,11 +35,11 @@ test "only a ticket whose number was given meanwhile gets a new one, even if tha
   backlog.note(1, ticket_for("Ada"), Book(), false)
   backlog.note(2, ticket_for("Cy"), Book(), false)
   _ = saved.remove(1)
-  expect backlog.catch_up(saved) == [(1, :renumbered(3))]
+  expect backlog.catch_up(saved) == [(1, taken(3, "Ada"))]
   expect names(backlog.over(saved)) == "2 Cy, 3 Ada"
 
   for name in ["Di", "Ed"] { _ = saved.add(ticket_for(name)) }
-  expect backlog.catch_up(saved) == [(2, :renumbered(4)), (3, :renumbered(5))]
+  expect backlog.catch_up(saved) == [(2, taken(4, "Cy")), (3, taken(5, "Ada"))]
   expect names(backlog.over(saved)) == "2 Di, 3 Ed, 4 Cy, 5 Ada"
   expect (backlog.follow(1, 0), backlog.follow(2, 1), backlog.follow(1, 1)) == (5, 4, 1)
 }
@@ -47,7 +48,7 @@ test "an update neither goes with a ticket that's removed meanwhile, nor brings 
   var backlog = Backlog(), saved = book_of([ticket_for("Ada")])
   backlog.note(1, ticket_for("Ada Okafor"), saved, false)
   _ = saved.remove(1)
-  expect backlog.catch_up(saved) == [(1, :renumbered(2))]
+  expect backlog.catch_up(saved) == [(1, :updated_apart(2))]
   expect names(backlog.over(saved)) == "2 Ada Okafor"
 }
 
@@ -95,5 +96,5 @@ test "an update isn't dropped for having been answered since" {
   before = book_of([ticket_for("Ada")])
   backlog.note(1, ticket_for("Ada Okafor"), before, false)
   backlog.note(1, answered(ticket_for("Ada Okafor"), :dress_bust, :no), before, true)
-  expect backlog.catch_up(book_of([ticket_for("Ada O.")])) == [(1, :renumbered(2))]
+  expect backlog.catch_up(book_of([ticket_for("Ada O.")])) == [(1, :updated_apart(2))]
 }

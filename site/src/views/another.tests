@@ -2,8 +2,8 @@
 import json
 import test_tabs { BrowserTab, css, open_tab, wait }
 import ../clerk {
-  click_each, enter_adas_trousers, go_to, headline, let_out_waist, measure_all, say_yes, set_price, shown, ticket_head,
-  write_satin_dress,
+  click_each, enter_adas_trousers, go_to, headline, let_out_waist, measure_all, say_yes, set_price,
+  shown, ticket_head, write_satin_dress,
 }
 import ../rules/book { Book, Ticket }
 import ../rules/samples { job_with, loose }

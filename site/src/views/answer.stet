@@ -11,7 +11,12 @@ import ../words/pin_words { Fastener, effect_label, move_label, seams_label }
 import ../words/quote_words { money, total_label, zone_list }
 import ../words/ruling_words { decision_label }
 
-pub view Headline(summary: Summary, outcomes: [Outcome], fastener: Fastener, to_check: [Text] = []) {
+pub view Headline(
+  summary: Summary,
+  outcomes: [Outcome],
+  fastener: Fastener,
+  to_check: [Text] = [],
+) {
   live verdict = overall(summary.verdicts)
 
   <div class="lead">

@@ -35,5 +35,5 @@ h2, .facts, .note { overflow-wrap: anywhere; }
 
 @media print {
   .ticket { width: 100%; zoom: 0.8; }
-  .buttons, .unsaved { display: none; }
+  .buttons { display: none; }
 }

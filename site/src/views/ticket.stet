@@ -13,6 +13,7 @@ import ../words/ticket_words { answers_given, customer_name, folds_found, what_h
 import ./answer { FindingCard, Headline, Notices }
 import ./receipt { Receipt }
 import ./tailor { ChangesSince, OldTicketNotice, TailorsControls }
+import ./unsaved { UnsavedWarning }
 
 pub view TicketDialog(number: Int, ticket: Ticket) {
   <dialog.Dialog class="ticket" aria-label="Ticket {number}" on.close={screens.close_ticket()}>
@@ -43,12 +44,7 @@ pub view TicketDialog(number: Int, ticket: Ticket) {
         <button autofocus on.click={screens.close_ticket()}>"Close"</button>
       </div>
     </div>
-    if not shop.are_tickets_saved {
-      <p class="alert danger unsaved" role="alert">
-        "The latest tickets aren't saved, so print this one. Then reload the page, remove some old "
-        "tickets to make room, and file it again from the counter, or give the tailor's answer again."
-      </p>
-    }
+    <UnsavedWarning/>
     <Sheet number={number} ticket={ticket}/>
     <div class="more"><span><Icon name={icons.arrow_down}/>"More below"</span></div>
   </dialog.Dialog>
@@ -68,7 +64,9 @@ view Sheet(number: Int, ticket: Ticket) {
   if ticket.promised is none and (ticket.verdicts + @details.summary().verdicts).has(:ask) {
     <OldTicketNotice/>
   }
-  if ticket.clerks is some(clerks) { <ChangesSince clerks={clerks} now={@details} fastener={@fastener}/> }
+  if ticket.clerks is some(clerks) {
+    <ChangesSince clerks={clerks} now={@details} fastener={@fastener}/>
+  }
   <div class="halves">
     <div>
       <Diagram job={ticket.job} outcomes={@details.outcomes}/>

@@ -64,13 +64,16 @@ pub view TicketsScreen() {
     >
       view cell(row, field) {
         match field {
-          "customer" => <button
-            class="link row-link"
-            aria-label="{row.customer}, ticket {row.number}"
-            on.click={screens.show_ticket(row.number)}
-          >
-            {row.customer}
-          </button>
+          "customer" => {
+            <button
+              class="link row-link"
+              aria-label="{row.customer}, ticket {row.number}"
+              on.click={screens.show_ticket(row.number)}
+            >
+              {row.customer}
+            </button>
+            if shop.unsaved.has(row.number) { " " <span class="badge danger">"Not saved"</span> }
+          }
           "day" => if row.day is some(day) { "{locale.date(day)}" }
           "verdicts" => for verdict in row.verdicts { <VerdictBadge verdict={verdict}/> " " }
           "total" => if row.total is some(total) { "{money(total)}" } else { "Not priced" }

@@ -3,8 +3,8 @@ import json
 import random
 import test_tabs { BrowserTab, css, open_tab, wait }
 import ../clerk {
-  click_each, enter_adas_trousers, go_to, say_yes, shown, take_in_waist, write_satin_dress,
-  write_ticket,
+  click_each, enter_adas_trousers, go_to, say_yes, set_price, shown, take_in_waist,
+  write_satin_dress, write_ticket,
 }
 import ../rules/book { Book, Customer, Ticket }
 import ../rules/quote { Prices }
@@ -81,20 +81,23 @@ test "trying again with nothing changed keeps an answer that the tailor has give
 }
 
 // `set_storage_full` also refuses a removal and what a tab keeps for itself, as no real browser
-// does. So this fills Chromium's own storage, to within a few characters.
+// does. So this fills Chromium's own storage, leaving less room than a ticket or a long note needs.
 fn fill_browser(tab: BrowserTab) {
   _ = tab.bounding_box(css("main"))  // This moves the test to Chromium.
-  (quota, room_for_keys) = (5 * 1024 * 1024, 50)
+  (quota, room_for_keys) = (5 * 1024 * 1024, 300)
   tickets = tab.stored(:unsent, "tickets") else panic("no tickets were saved")
   tab.store(:local, "filler", "x".repeat(quota - room_for_keys - tickets.size))
 }
 
+fn jacket_for(name: Str) -> Ticket {
+  job = job_with([loose(:jacket_waist, 4)], features: [:lined])
+  Ticket(Moment.epoch(), Customer { name }, job, Prices {})
+}
+
 // The browser is full, and has tickets 1996 to 2000.
 fn full_shop() -> BrowserTab {
-  job = job_with([loose(:jacket_waist, 4)], features: [:lined])
-  old_ticket = Ticket(Moment.epoch(), Customer { name: "Old" }, job, Prices {})
   var book = Book()
-  for number in 1996..=2000 { _ = book.put(number, old_ticket, none) }
+  for number in 1996..=2000 { _ = book.put(number, jacket_for("Old"), none) }
   tab = open_tab("/")
   tab.store(:unsent, "tickets", json.encode(book))
   fill_browser(tab)
@@ -137,7 +140,7 @@ test "tickets that couldn't be saved outlast a reload, and are saved once there'
     "2001 Ada Not saved 555 0142 $14.00",
     "2000 Old  $30.00",
   ]
-  expect tab.has_text(css(".unsaved"), "closing this tab loses it")
+  expect tab.has_text(css(".unsaved"), "Closing this tab loses a ticket")
   expect_adas_hems(tab)
 
   remove_old_tickets(tab)
@@ -187,6 +190,87 @@ test "a failed update of a ticket that another tab then changes is kept once, un
   expect shown(second, ".ticket .note") == ["Worn with boots"]
 }
 
+// Ada's trousers are ticket 1, which couldn't be saved and is still open. There's room now.
+fn failed_ticket() -> BrowserTab {
+  tab = open_tab("/")
+  enter_adas_trousers(tab)
+  tab.set_storage_full(true)
+  tab.click("Write the ticket")
+  tab.set_storage_full(false)
+  tab
+}
+
+fn write_bos() -> BrowserTab {
+  tab = open_tab("/")
+  take_in_waist(tab)
+  write_ticket(tab, "Bo")
+  tab
+}
+
+test "the warning's button saves a ticket once there's room, and so does a change of price" {
+  tab = failed_ticket()
+  tab.set_storage_full(true)
+  tab.click(css(".ticket .unsaved button"))
+  expect tab.is_visible("That didn't work. Make more room.")
+  expect tab.has_text(css(".ticket .unsaved"), "Reloading or closing this tab loses")
+
+  tab.set_storage_full(false)
+  tab.click("Close")
+  if each(false, true) { tab.click("Save now") } else { set_price(tab, "Rehem both legs", "16") }
+  expect listed(open_tab("/")) == ["1 Ada 555 0142 $14.00"] and shown(tab, ".unsaved") == []
+}
+
+test "an open ticket and its interview follow it to a new number, even from behind an Undo" {
+  tab = failed_ticket()
+  is_cleared = each(false, true)
+  if is_cleared { tab.click("Another like this") }
+  bos = write_bos()
+  if is_cleared {
+    tab.click("Undo")
+  } else {
+    expect shown(tab, ".ticket h2") == ["No. 2 · Ada", "Yes"]
+    tab.click("Close")
+  }
+
+  click_each(tab, ["Turned-up cuffs", "Update ticket 2"])
+  expect listed(bos) == ["2 Ada 555 0142 $20.00", "1 Bo  $30.00"]
+}
+
+test "removing an unsaved ticket spares one that has its number, even if that wasn't heard of" {
+  tab = failed_ticket()
+  var book = Book()
+  _ = book.add(jacket_for("Bo"))
+  tab.store(:unsent, "tickets", json.encode(book), is_heard: false)
+  tab.click("Remove")
+  expect listed(tab) == ["1 Bo  $30.00"] and shown(tab, ".unsaved") == []
+  tab.click("Undo")
+  expect listed(open_tab("/")) == ["2 Ada 555 0142 $14.00", "1 Bo  $30.00"]
+}
+
+test "an answer that couldn't be saved joins another tab's update, on the one ticket" {
+  (tailors, clerks) = (open_tab("/"), open_tab("/"))
+  write_satin_dress(tailors)
+  tailors.set_storage_full(true)
+  say_yes(tailors, "Bust", "15")
+  tailors.set_storage_full(false)
+  open_ticket(clerks, "No name", 1)
+  clerks.click("Revise")
+  clerks.type("Phone", "555 0199")
+  file_again(clerks)
+  tailors.click(css(".ticket .unsaved button"))
+  expect listed(clerks) == ["1 No name 555 0199 $92.00"]
+}
+
+test "tickets that can't be read are still warned of, and set aside, after a failed save" {
+  tab = failed_ticket()
+  tab.store(:unsent, "tickets", `{"tickets": [[1, {"writ`)
+  tab.click("Close")
+  expect tab.screen().contains("The saved tickets can't be read")
+  tab.click("Save now")
+  expect tab.stored(:unsent, "tickets.unread") == `{"tickets": [[1, {"writ`
+  expect listed(tab) == ["1 Ada 555 0142 $14.00"] and shown(tab, ".alert") == []
+}
+
 type Step = write | revise | remove | reload | fill | make_room
 
 // A garment that has a ticket, whose customer's name is its own. Only one tab deals with it.
@@ -228,10 +312,11 @@ test "whatever two tabs do as the browser fills and empties, each garment keeps 
         tab.click("Remove")
       }
       (:revise, some(index)) => {
-        garments[index].phone.add("{count}".pad_start(25, '0'))  // It needs more room.
+        garments[index].phone = "{count}"
         open_customers(tab, garments[index].name)
         tab.click("Revise")
         tab.type("Phone", garments[index].phone)
+        tab.paste("Note for the tailor", "x".repeat(300))
         file_again(tab)
       }
       else => {

@@ -16,7 +16,12 @@ pub table verdict_label(verdict: Verdict) -> Str {
   :no         => "No"
 }
 
-pub fn what_to_say(verdicts: [Verdict], outcomes: [Outcome], to_check: [Text], fastener: Fastener) -> Text {
+pub fn what_to_say(
+  verdicts: [Verdict],
+  outcomes: [Outcome],
+  to_check: [Text],
+  fastener: Fastener,
+) -> Text {
   match overall(verdicts) {
     :unfinished if verdicts.is_empty() => "Start by asking where it pulls or sags."
     :unfinished => "Still to check: the {listed(to_check)}."

@@ -9,9 +9,9 @@ import ./interview_words { spot_label }
 
 // What holds a change in place until it's sewn. Leather and suede would keep a pin's holes.
 // "Clip" is only used as a noun, since to a tailor the verb means to cut.
-pub table Fastener | plural: Str | offer: Str | placing: Str {
-  pin  | "Pins"  | "Let me pin it for you"     | "Pin inside, through both layers"
-  clip | "Clips" | "Let me mark it with clips" | "Put the clips inside, over both layers"
+pub table Fastener | plural: Str | offer: Str                  | placing: Str {
+  pin              | "Pins"      | "Let me pin it for you"     | "Pin inside, through both layers"
+  clip             | "Clips"     | "Let me mark it with clips" | "Put the clips inside, over both layers"
 }
 
 pub fn fastener_for(job: Job) -> Fastener {

@@ -42,7 +42,9 @@ pub fn changes_since(clerks: Promise, now: Promise, fastener: Fastener) -> List<
 
   for change in PinChange.all {
     zones = now.repinned(clerks, change)
-    if not zones.is_empty() { lines.push("{fastener.plural} {change.name} at the {zone_list(zones)}.") }
+    if not zones.is_empty() {
+      lines.push("{fastener.plural} {change.name} at the {zone_list(zones)}.")
+    }
   }
 
   lines

@@ -1,4 +1,5 @@
 // What a ticket tells the tailor about the interview.
+import ../rules/backlog { Upset }
 import ../rules/book { Customer }
 import ../rules/complaint { Complaint, Reading }
 import ../rules/job { Job }
@@ -10,6 +11,17 @@ import ./quote_words { money }
 
 pub fn customer_name(customer: Customer) -> Text {
   if customer.name.is_blank() { "No name" } else { customer.name.trim() }
+}
+
+pub fn upset_label(number: Int, upset: Upset) -> Text {
+  changed = "Ticket {number} has changed meanwhile"
+  match upset {
+    :number_taken(to, customer) => "Number {number} was taken meanwhile, so {customer_name(customer)}'s ticket is now ticket {to}. "
+      + "If it was printed, print it again."
+    :updated_apart(to) => "{changed}, so your update is now ticket {to}. Check them both."
+    :answer_dropped => "{changed}, so that answer wasn't saved. Check it again."
+    :removal_dropped => "{changed}, so it wasn't removed."
+  }
 }
 
 pub fn answers_given(job: Job) -> List<Text> {

@@ -76,6 +76,7 @@ These hold for every interview and price list, whatever the tailor answers. They
 - **Another garment isn't let out on the first one's cloth.** The copy of an interview has the same kind of garment, complaints, amounts and things in the way, but no folds. So until it's measured, nothing that's to be let out or down has pins or a yes (`job.stet`, `finding.stet`). That "Another like this" starts from that copy, without the first ticket's number, date, prices or tailor's answers, is only tested.
 - A new ticket's number is higher than any before it, even a removed ticket's. Adding, updating, answering or removing a ticket leaves the others alone (`book.stet`).
 - An update never overwrites a change that the clerk hasn't seen (`book.stet`). That the page remembers what they saw is only tested.
+- **A ticket that's waiting to be saved isn't lost to another tab's save, and undoes none.** When it's fitted to the saved tickets, each new or updated ticket is either among them or still waiting, and no more are waiting than before. Saving one changes no other ticket, replaces only the one that its tab had seen, and never gives a new ticket a number that has been used (`backlog.stet`). It's only tested that the page keeps these through a reload and saves them, that none ends up in the list twice, and what becomes of a tailor's answer that's waiting.
 
 ### Where the proofs stop
 

@@ -1,6 +1,6 @@
 // What one tab has done to the tickets and hasn't yet been able to save.
 import json { Json }
-import ./book { Book, Customer, Ticket }
+import ./book { Book, Customer, Ticket, keeps_others }
 
 // `was` is what the saved book had under the number, and `now` is what this tab has in its place.
 pub data Change is Json {
@@ -31,13 +31,23 @@ pub fn Backlog.new() -> Backlog { Backlog {} }
 
 // Whether saving it would replace just what this tab had seen, and take nobody else's number.
 fn Change.fits(self, number: Int, saved: Book) -> Bool {
-  saved.tickets.get(number) == @was and not (@is_new and number <= saved.last_number)
+  @was == saved.tickets.get(number) and not (@is_new and number <= saved.last_number)
 }
 
 pub fn Backlog.has_ticket(self, number: Int) -> Bool { @changes.get(number)?.now is not none }
 
 // Notes that this tab now has `now` under a number.
 pub fn Backlog.note(edit self, number: Int, now: Ticket?, saved: Book, is_answer: Bool) {
+  claim if @changes.get(number) is some(change) {
+    identical(change.now, now) and change.fits(number, saved)
+  } else {
+    saved.tickets.get(number) == now
+  }
+
+  claim every other: Int {
+    other == number or identical(@changes.get(other), (old @changes).get(other))
+  }
+
   was = copy saved.tickets.get(number)
   if now == was {
     _ = @changes.swap_remove(number)
@@ -52,6 +62,18 @@ pub fn Backlog.note(edit self, number: Int, now: Ticket?, saved: Book, is_answer
 
 // Makes one of its changes in a book, if it fits.
 pub fn Backlog.apply(self, number: Int, edit book: Book) {
+  spec found = (old book.tickets).get(number)
+  claim if @changes.get(number) is some(change) and change.fits(number, old book) {
+    identical(book.tickets.get(number), change.now)
+  }
+
+  // It undoes nothing that this tab hadn't seen, and doesn't give a number for a second time.
+  claim keeps_others(number, old book.tickets, book.tickets)
+  claim if @changes.get(number) is some(change)
+      and (change.was != found or (change.is_new and number <= old book.last_number)) {
+    identical(book, old book)
+  }
+
   change = @changes.get(number) else return
   if not change.fits(number, book) { return }
   if change.now is some(ticket) {
@@ -71,8 +93,21 @@ pub fn Backlog.over(self, saved: Book) -> Book {
 
 // Forgets what has been saved, and makes the rest fit the saved book as it now is.
 pub fn Backlog.catch_up(edit self, saved: Book) -> List<(Int, Upset)> {
+  // No ticket or update is lost, and whatever is left can be saved.
+  claim every _, change in old @changes { is_kept(change, self, saved) }
+  claim every number, change in @changes { change.fits(number, saved) }
+  claim @changes.size <= old @changes.size
+
   var upsets = List<(Int, Upset)>()
-  for number in @changes.keys().sorted() {
+  numbers = @changes.keys().sorted()
+  for at, number in numbers {
+    invariant every _, change in old @changes { is_kept(change, self, saved) }
+    invariant every other, change in @changes {
+      change.fits(other, saved) or numbers[at..].has(other)
+    }
+
+    invariant @changes.size <= old @changes.size
+
     if @settle(number, saved) is some(upset) { upsets.push((number, upset)) }
   }
 
@@ -82,6 +117,13 @@ pub fn Backlog.catch_up(edit self, saved: Book) -> List<(Int, Upset)> {
 }
 
 fn Backlog.settle(edit self, number: Int, saved: Book) -> Upset? {
+  claim every _, change in old @changes { is_kept(change, self, saved) }
+  claim @changes.size <= old @changes.size
+  claim every other, change in @changes {
+    change.fits(other, saved)
+      or (other != number and identical((old @changes).get(other), some(change)))
+  }
+
   change = copy @changes.get(number) else return none
   is_saved = saved.tickets.get(number) == change.now
   if change.fits(number, saved) and not is_saved { return none }
@@ -100,6 +142,14 @@ fn Backlog.settle(edit self, number: Int, saved: Book) -> Upset? {
   @note(to, ticket, saved, false)
   @moves.push((number, to))
   if change.was is none { :number_taken(to, ticket.customer) } else { :updated_apart(to) }
+}
+
+// A new or updated ticket is kept if it has been saved, or is still to be.
+spec fn is_kept(change: Change, backlog: Backlog, saved: Book) -> Bool {
+  change.now is none
+    or change.is_answer
+    or (any number: Int { saved.tickets.get(number) == change.now })
+    or any _, kept in backlog.changes { identical(kept.now, change.now) and not kept.is_answer }
 }
 
 // Gives a ticket the answers that turned `was` into `now`, but not in place of someone else's.

@@ -221,7 +221,7 @@ pub fn Book.skip_to(edit self, number: Int) {
   @last_number = max(@last_number, number)
 }
 
-spec fn keeps_others(number: Int, earlier: Map<Int, Ticket>, later: Map<Int, Ticket>) -> Bool {
+pub spec fn keeps_others(number: Int, earlier: Map<Int, Ticket>, later: Map<Int, Ticket>) -> Bool {
   every other: Int {
     other == number or identical(later.get(other), earlier.get(other))
   }

@@ -26,10 +26,15 @@ It's written in Stet, whose pages are experimental. It has only been tried in Ch
 - Anyone at the page can answer as the tailor, since there's no signing in.
 - Lengths are in inches and prices in dollars, with no tax.
 - Folds are rounded down, which keeps the seam safe, but can make a no of a change that would only just fit.
-- Undo lasts ten seconds, and an interview that has no ticket yet goes when its tab is closed.
+- The price can depend on which folds are measured first. A jacket's waist that's $33.00 from its side seams may be $23.00 once the center back is measured too, and the answer doesn't say that measuring more could lower it.
+- The tailor's no can come with an offer of a smaller change, which the tailor never made. Settling for it can be a yes, and the update then drops the tailor's answer and remark.
+- If the tailor answers a ticket while it's being revised, the update makes a second ticket for the garment, even in one tab. The clerk is told, but one ticket has only the answer, and the other only the revision.
+- Updating a ticket that another tab has already removed brings it back, and neither clerk is told.
+- Remove doesn't ask first. Undo lasts ten seconds, or until a reload, and an interview that has no ticket yet goes when its tab is closed.
 - A ticket that couldn't be saved is only in its own tab, and closing that loses it. If the browser allows the page no storage at all, so does a reload, and the warning says so. Other tabs don't know of it, and may give its number to someone else after it has been printed. Duplicating the tab copies it, and if the copies are then changed, each is saved.
 - If two tabs save within a few milliseconds of each other, both give the same number, and one ticket is lost with no warning.
 - The browser has room for about 2,400 tickets like the first example. They can only be removed one at a time, and there's no export or backup.
+- If the saved tickets can't be read and fill over half of that room, there's no room to set them aside, so no ticket can be saved. The page says to remove old tickets, but lists none. The old text is unharmed, and has to be mended or cleared in the browser's own tools.
 - A ticket from before pins were saved has only its total, and which kinds of answer it gave. If both still agree with today's, it gets no warning, even if a pin or one zone's answer has changed.
 - On a jacket's largest let-outs, the diagram's tags may touch, so long as their figures can be read.
 - A ticket saves facts and not sentences, so a saved ticket follows any later rewording.
@@ -117,7 +122,7 @@ These hold for every interview and price list, whatever the tailor answers. They
 - A ticket from before pins were saved is headed by the overall answer and the total that it saved, and the rest is worked out again. If today's answers or total differ from those it saved, it says so on screen and in print, and its quote's sum is marked "by today's rules". Tickets from the page's first version saved only the shop's own prices, so the rest of their work is charged at today's sample prices.
 - If a ticket has changed since a revision of it began, or its number is in use when its removal is undone, both tickets are kept. The later one gets a new number, and the clerk is told.
 - A change of prices outlasts a crash, as a ticket does. Prices that an earlier version of the page saved count until the shop next changes or resets one, and a change keeps the rest.
-- If the saved tickets or prices can't be read, every screen says so. The next save starts afresh, and keeps the old text in the browser's storage as `tickets.unread` or `prices.unread`.
+- If the saved tickets or prices can't be read, every screen says so. The next save starts afresh, and keeps the old text in the browser's storage as `tickets.unread` or `prices.unread`. An earlier version's prices are left where they were.
 
 ### When a save fails
 

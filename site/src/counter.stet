@@ -17,6 +17,7 @@ import ./shop
 // A ticket that's brought back to the counter keeps its number, its date and its prices.
 // `seen` is the ticket as it then was, which earlier versions of the page didn't record.
 // `is_retry` says that it's only still on the counter because it couldn't be saved.
+// Such a ticket may be renumbered, so `number` is as it was at the shop's `move_count`.
 data Original is Json {
   number: Int,
   written: Moment,

@@ -72,7 +72,10 @@ pub view TicketsScreen() {
             >
               {row.customer}
             </button>
-            if shop.unsaved.has(row.number) { " " <span class="badge danger">"Not saved"</span> }
+            // It has a line of its own, so that a long name can't push it out of the cell.
+            if shop.unsaved.has(row.number) {
+              <div><span class="badge danger">"Not saved"</span></div>
+            }
           }
           "day" => if row.day is some(day) { "{locale.date(day)}" }
           "verdicts" => for verdict in row.verdicts { <VerdictBadge verdict={verdict}/> " " }

@@ -271,6 +271,18 @@ test "tickets that can't be read are still warned of, and set aside, after a fai
   expect listed(tab) == ["1 Ada 555 0142 $14.00"] and shown(tab, ".alert") == []
 }
 
+test "a long name doesn't hide the mark" {
+  set_time_limit(120s)
+  tab = failed_ticket()
+  tab.click("Close")
+  tab.type("Customer's name", "Adaeze Okafor-Williamson, of the Riverside Amateur Dramatic Society")
+  tab.set_storage_full(true)
+  file_again(tab)
+  go_to(tab, "Tickets")
+  (mark, cell) = (tab.bounding_box(css(".badge")), tab.bounding_box(css("tbody tr > :has(.badge)")))
+  expect cell.x <= mark.x and mark.x + mark.width <= cell.x + cell.width
+}
+
 type Step = write | revise | remove | reload | fill | make_room
 
 // A garment that has a ticket, whose customer's name is its own. Only one tab deals with it.

@@ -36,6 +36,8 @@ It's written in Stet, whose pages are experimental. It has only been tried in Ch
 - The browser has room for about 2,400 tickets like the first example. They can only be removed one at a time, and there's no export or backup.
 - If the saved tickets can't be read and fill over half of that room, there's no room to set them aside, so no ticket can be saved. The page says to remove old tickets, but lists none. The old text is unharmed, and has to be mended or cleared in the browser's own tools.
 - A ticket from before pins were saved has only its total, and which kinds of answer it gave. If both still agree with today's, it gets no warning, even if a pin or one zone's answer has changed.
+- The diagram of a leather or suede garment still draws pins, and a screen reader calls it a pinning diagram. Only the sentences speak of clips.
+- A material of "Not sure" still says to pin, and gets no warning, though it could be leather.
 - On a jacket's largest let-outs, the diagram's tags may touch, so long as their figures can be read.
 - A ticket saves facts and not sentences, so a saved ticket follows any later rewording.
 - An earlier version of the page drops the tailor's answers when it saves, or every ticket's saved pins, and may be unable to read the tickets once one has a price for the tailor's work. Nor does it see a price that this version has changed. So reload any open tabs after this version is released, and don't roll it back.

@@ -55,6 +55,27 @@ test "nor is one whose ticket was saved earlier, with or without its pins" {
   expect_clips(tab, ".ticket")
 }
 
+test "the tailor's no takes the clips off leather sleeves, and the warning with them" {
+  tab = open_tab("/")
+  click_each(tab, ["Sleeve length: Too long", "Leather or suede", "Lined", "No buttons"])
+  tab.click("Write the ticket")
+  expect ticket_head(tab) == "Ask the tailor Estimate $34.00" and warnings(tab, ".ticket") == 1
+  expect shown(tab, ".ticket :is(.tag, .doubt)") == [`1" up`, `1" up`]
+  tab.click("Sleeve length: Say no")
+  expect shown(tab, ".since p") == ["The total was $34.00.", "Clips removed at the sleeve length."]
+  expect shown(tab, ".ticket :is(.tag, .doubt)") == ["✕", "✕"] and warnings(tab, ".ticket") == 0
+}
+
+test "a material of “Not sure” is pinned, with no warning" {
+  tab = open_tab("/")
+  click_each(tab, ["Waist: Too loose", "Lined", css("label:last-child > [name=question-cloth]")])
+  expect headline(tab) == "Ask the tailor"
+  expect shown(tab, ".pins li > :first-child, .total")
+    == [`Center back seam, 1/2" in`, "Estimate $30.00"]
+  expect text_of(tab, ".result").contains("Pin inside, through both layers")
+  expect warnings(tab, ".result") == 0
+}
+
 test "a wool jacket is pinned" {
   tab = open_tab("/")
   click_each(tab, ["Waist: Too loose", "Wool, cotton or a blend", "Lined"])

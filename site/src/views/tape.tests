@@ -1,5 +1,5 @@
 import test_tabs { BrowserTab, css, open_blank_tab }
-import ../clerk { click_each, enter_adas_trousers, shown }
+import ../clerk { click_each, enter_adas_trousers, headline, shown }
 
 with test_tabs
 
@@ -84,4 +84,14 @@ test "the mouse sets the tape while its button is down, and the keys go on from 
   tab.point_at(css(".tape"), tick(tab, 5.0), 20.0)
   tab.press("right")
   expect shown(tab, "output") == [`2 1/4"`]
+}
+
+test "End and Home take the tape to its ends" {
+  set_time_limit(120s)
+  tab = touch_screen(1280, 800)
+  tab.press_in("Leg length: by how much", "end")
+  expect headline(tab) == "Ask the tailor"
+  expect shown(tab, "output, .finding button, .sum, .total") == [`6"`, `Settle for 5"`]
+  tab.press("home")
+  expect headline(tab) == "Yes" and shown(tab, "output, .total") == [`1/4"`, "Total $14.00"]
 }

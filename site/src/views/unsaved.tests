@@ -3,7 +3,7 @@ import json
 import random
 import test_tabs { BrowserTab, css, open_tab, wait }
 import ../clerk {
-  click_each, enter_adas_trousers, go_to, say_yes, set_price, shown, take_in_waist,
+  click_each, enter_adas_trousers, go_to, say_yes, set_price, shown, take_in_waist, ticket_head,
   write_satin_dress, write_ticket,
 }
 import ../rules/book { Book, Customer, Ticket }
@@ -85,7 +85,7 @@ test "trying again with nothing changed keeps an answer that the tailor has give
 fn fill_browser(tab: BrowserTab) {
   _ = tab.bounding_box(css("main"))  // This moves the test to Chromium.
   (quota, room_for_keys) = (5 * 1024 * 1024, 300)
-  tickets = tab.stored(:unsent, "tickets") else panic("no tickets were saved")
+  tickets = tab.stored(:unsent, "tickets") else ""
   tab.store(:local, "filler", "x".repeat(quota - room_for_keys - tickets.size))
 }
 
@@ -259,6 +259,98 @@ test "an answer that couldn't be saved joins another tab's update, on the one ti
   file_again(clerks)
   tailors.click(css(".ticket .unsaved button"))
   expect listed(clerks) == ["1 No name 555 0199 $92.00"]
+}
+
+test "an answer that couldn't be saved is dropped if another tab changes its complaint" {
+  (tailors, clerks) = (open_tab("/"), open_tab("/"))
+  write_satin_dress(tailors)
+  tailors.set_storage_full(true)
+  say_yes(tailors, "Bust", "15")
+  expect ticket_head(tailors) == "Yes Total $92.00" and tailors.is_visible(css(".ticket .unsaved"))
+
+  tailors.set_storage_full(false)
+  open_ticket(clerks, "No name", 1)
+  click_each(clerks, ["Revise", "Bust: less", "Update ticket 1", "Close"])
+  expect tailors.screen()
+    .contains("Ticket 1 has changed meanwhile, so that answer wasn't saved. Check it again.")
+  expect shown(tailors, ".unsaved") == []
+  expect ticket_head(tailors) == "Ask the tailor Estimate $77.00"
+  expect listed(clerks) == ["1 No name  $77.00"]
+}
+
+test "a failed update of a ticket that another tab then removes waits under a new number" {
+  (first, second) = (failed_update(), open_tab("/"))
+  first.set_storage_full(false)
+  open_ticket(second, "Ada", 1)
+  second.click("Remove")
+  expect first.screen()
+    .contains("Ticket 1 has changed meanwhile, so your update is now ticket 2. Check them both.")
+  expect first.is_visible("Update ticket 2") and second.screen().contains("No tickets yet.")
+  first.click("Save now")
+  expect listed(second) == ["2 Ada 555 0142 $20.00"]
+}
+
+test "of two unsaved tickets, only the one whose number was taken gets a new one" {
+  first = open_tab("/")
+  first.set_storage_full(true)
+  enter_adas_trousers(first)
+  click_each(first, [
+    "Write the ticket", "Another like this", "Turned-up cuffs", "Write the ticket",
+  ])
+  expect first.has_text(css(".ticket .unsaved"), "aren't saved: No. 1 and No. 2.")
+
+  first.set_storage_full(false)
+  second = write_bos()
+  expect first.screen().contains("Number 1 was taken meanwhile, so Ada's ticket is now ticket 3.")
+  expect shown(first, ".ticket h2") == ["No. 2 · Ada", "Yes"]
+  first.click("Close")
+  expect first.is_visible("Update ticket 2")
+  first.click("Save now")
+  expect listed(second) == ["3 Ada 555 0142 $14.00", "2 Ada 555 0142 $20.00", "1 Bo  $30.00"]
+}
+
+// These were taken from the storage of tabs that ran an earlier version of the page.
+const adas_unsaved_tab: Str = embed "adas_unsaved_tab.json"
+const busy_unsaved_tab: Str = embed "busy_unsaved_tab.json"
+
+fn reload_from(tab: BrowserTab, storage: Str) {
+  kept = json.parse(storage).root()
+  if kept.get("tickets") is some(book) { tab.store(:unsent, "tickets", book.json()) }
+  for key in ["backlog", "interview"] { tab.store(:tab, key, kept.at(key).json()) }
+  tab.reload()
+}
+
+test "an earlier version's unsaved ticket is still marked, and its interview still updates it" {
+  set_time_limit(120s)
+  tab = open_tab("/")
+  fill_browser(tab)
+  reload_from(tab, adas_unsaved_tab)
+  expect listed(tab) == ["1 Ada Not saved 555 0142 $14.00"]
+
+  tab.store(:local, "filler", none)
+  go_to(tab, "Counter")
+  tab.type("Phone", "555 0199")
+  click_each(tab, ["Update ticket 1", "Close"])
+  for either in [tab, open_tab("/")] { expect listed(either) == ["1 Ada 555 0199 $14.00"] }
+}
+
+// It has removed 1, updated 2, put back 3, answered 4, and written 5, whose number Flo then took.
+test "every kind of change that an earlier version left unsaved is kept, and can be saved" {
+  tab = open_tab("/")
+  reload_from(tab, busy_unsaved_tab)
+  expect tab.is_visible("Update ticket 6")
+  unsaved: List<Text> = [
+    "6 Ada Not saved 555 0142 $14.00",
+    "5 Flo 555 0142 $14.00",
+    "4 Ed Not saved  $45.00",
+    "3 Di Not saved 555 0142 $14.00",
+    "2 Cy Not saved 555 0142 $20.00",
+  ]
+  expect listed(tab) == unsaved
+  tab.click("Ed, ticket 4")
+  expect shown(tab, ".since p, .ruling") == ["The total was $30.00.", "The tailor says yes."]
+  click_each(tab, ["Waist: Change the answer", "Cancel", "Close", "Save now"])
+  expect listed(open_tab("/")) == unsaved.map(row => row.replace(" Not saved", ""))
 }
 
 test "tickets that can't be read are still warned of, and set aside, after a failed save" {

@@ -2,6 +2,7 @@ import icons { Icon }
 import widgets/dialog
 import widgets/tabs
 import widgets/toasts
+import ./price_list
 import ./screens { Screen }
 import ./shop
 import ./views/counter_screen { CounterScreen }
@@ -30,7 +31,7 @@ view Page() {
         "them aside, and start again at No. 1."
       </p>
     }
-    if shop.are_prices_unreadable {
+    if price_list.is_unreadable {
       <p class="alert danger" role="alert">
         "The saved prices can't be read, so new quotes use the sample prices. Try reloading the "
         "page, or enter yours again."

@@ -2,6 +2,7 @@
 import json { Json }
 import storage
 import widgets/toasts
+import ./price_list
 import ./rules/book { Customer, Ticket }
 import ./rules/complaint { Reading }
 import ./rules/feature { Feature, Question }
@@ -55,7 +56,7 @@ pub live job = @saved.value.job
 pub live customer = @saved.value.customer
 pub live is_blank = @saved.value.is_blank()
 pub live revised_number = @saved.value.original?.number_now()
-live prices = @saved.value.original?.prices else shop.prices
+live prices = @saved.value.original?.prices else price_list.prices
 
 // The tailor's answers as they were when the revision began. The plan counts those that stand.
 live rulings = @saved.value.original?.seen?.rulings() else []

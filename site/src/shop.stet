@@ -1,43 +1,13 @@
-// What the shop keeps from one day to the next. Every tab shares it, once it's saved.
+// The shop's tickets. Every tab shares them, once they're saved.
 import storage
 import widgets/toasts
 import ./rules/backlog { Backlog }
 import ./rules/book { Book, Ticket }
 import ./rules/garment { Zone }
-import ./rules/quote { Price, Prices }
 import ./rules/ruling { Ruling }
-import ./rules/work { Work }
 import ./screens
 import ./shelf
 import ./words/ticket_words { upset_label }
-
-// This area outlasts a crash.
-live saved_prices = storage.slot("prices", Prices {}, area: :unsent)
-
-// Earlier versions of the page kept the prices here. They count until the shop next changes one.
-// Copying them as the page opens could overwrite what's about to be put back after a crash.
-live earlier_prices = storage.slot("prices", Prices {})
-live have_prices_moved = @saved_prices.found is not none or @saved_prices.is_unreadable
-
-pub live prices = if @have_prices_moved { @saved_prices.value } else { @earlier_prices.value }
-
-pub live are_prices_unreadable = if @have_prices_moved {
-  @saved_prices.is_unreadable
-} else {
-  @earlier_prices.is_unreadable
-}
-
-pub fn set_price(work: Work, price: Price) {
-  @saved_prices.read_again()
-  if not @have_prices_moved { @saved_prices.set(@earlier_prices.value) }
-  @saved_prices.change(it => it.own[work] = price)
-  save_tickets()
-}
-
-pub fn reset_prices() {
-  @saved_prices.set(Prices {})
-  save_tickets()
-}
 
 // A tab's own storage outlasts a reload, and has room even when the shared storage is full.
 live backlog = storage.slot("backlog", Backlog(), area: :tab, shows_notice: false)

@@ -1,6 +1,7 @@
 import json
 import test_tabs { BrowserTab, TabStorageArea, open_tab, role }
 import ./clerk { click_each, enter_adas_trousers, go_to, shown, take_in_waist, write_ticket }
+import ./rules/quote { Prices }
 import ./rules/work { Work }
 
 with test_tabs

@@ -1,7 +1,7 @@
 // The shop's price list.
 import widgets/dialog
+import ../price_list
 import ../rules/work { Work }
-import ../shop
 
 pub view PricesScreen() {
   <div class="stack prices">
@@ -9,7 +9,7 @@ pub view PricesScreen() {
       <p class="muted">
         "These start as sample prices. Change them to your own, and this browser keeps them."
       </p>
-      <button class="end" disabled={shop.prices.own.is_empty()} on.click={reset()}>
+      <button class="end" disabled={price_list.prices.own.is_empty()} on.click={reset()}>
         "Reset prices"
       </button>
     </div>
@@ -24,7 +24,7 @@ action reset() {
   skip if running
 
   if await dialog.confirm("Go back to the sample prices?", accept: "Reset", is_destructive: true) {
-    shop.reset_prices()
+    price_list.reset()
   }
 }
 
@@ -39,8 +39,8 @@ view PriceGroup(title: Str, works: [Work]) {
           <input
             inputmode="decimal"
             aria-label={work.label}
-            value={shop.prices.price(work)}
-            on.change={shop.set_price(work, value)}
+            value={price_list.prices.price(work)}
+            on.change={price_list.set(work, value)}
           />
         </span>
       </label>

@@ -3,6 +3,7 @@ import json { Json }
 import storage
 import widgets/toasts
 import ./price_list
+import ./rules/backlog { Bookmark }
 import ./rules/book { Customer, Ticket }
 import ./rules/complaint { Reading }
 import ./rules/feature { Feature, Question }
@@ -18,7 +19,7 @@ import ./shop
 // A ticket that's brought back to the counter keeps its number, its date and its prices.
 // `seen` is the ticket as it then was, which earlier versions of the page didn't record.
 // `is_retry` says that it's only still on the counter because it couldn't be saved.
-// Such a ticket may be renumbered, so `number` is as it was at the shop's `move_count`.
+// Such a ticket may be renumbered, so `number` and `move_count` are a bookmark.
 data Original is Json {
   number: Int,
   written: Moment,
@@ -29,16 +30,11 @@ data Original is Json {
 }
 
 fn Original.new(number: Int, ticket: Ticket) -> Original {
-  Original {
-    number,
-    written: ticket.written,
-    prices: ticket.prices,
-    seen: ticket,
-    move_count: shop.move_count,
-  }
+  move_count = shop.bookmark(number).move_count
+  Original { number, written: ticket.written, prices: ticket.prices, seen: ticket, move_count }
 }
 
-fn Original.number_now(self) -> Int { shop.number_now(@number, @move_count) }
+fn Original.bookmark(self) -> Bookmark { Bookmark { number: @number, move_count: @move_count } }
 
 data Draft is Json {
   job: Job = Job {},
@@ -55,7 +51,7 @@ live saved = storage.slot("interview", Draft {}, area: :tab)
 pub live job = @saved.value.job
 pub live customer = @saved.value.customer
 pub live is_blank = @saved.value.is_blank()
-pub live revised_number = @saved.value.original?.number_now()
+pub live revised_number = @saved.value.original.map(it => shop.number_at(it.bookmark()))
 live prices = @saved.value.original?.prices else price_list.prices
 
 // The tailor's answers as they were when the revision began. The plan counts those that stand.
@@ -123,17 +119,17 @@ pub fn write_ticket() {
 }
 
 fn update(original: Original, ticket: Ticket) -> Int {
-  number = original.number_now()
+  bookmark = original.bookmark()
 
   // A retry that changes nothing saves the ticket as it now is, with any answers given since.
   if original.is_retry
       and original.seen == ticket
-      and shop.tickets.get(number) is some(current)
+      and shop.tickets.get(shop.number_at(bookmark)) is some(current)
       and current.written == ticket.written {
-    return shop.put_ticket(number, current, current)
+    return shop.put_ticket(bookmark, current, current)
   }
 
-  shop.put_ticket(number, ticket, original.seen)
+  shop.put_ticket(bookmark, ticket, original.seen)
 }
 
 pub fn revise(number: Int, ticket: Ticket) {

@@ -1,4 +1,6 @@
 // Which screen is showing, and which ticket is open over it.
+import ./rules/backlog { Bookmark }
+import ./shop
 
 pub table Screen | label: Str {
   counter        | "Counter"
@@ -7,10 +9,11 @@ pub table Screen | label: Str {
 }
 
 pub var current = Screen.counter
-pub var open_ticket: Int? = none
+var opened: Bookmark? = none
+pub live open_ticket = @opened.map(it => shop.number_at(it))
 
 pub fn show(screen: Screen) { @current = screen }
 
-pub fn show_ticket(number: Int) { @open_ticket = number }
+pub fn show_ticket(number: Int) { @opened = shop.bookmark(number) }
 
-pub fn close_ticket() { @open_ticket = none }
+pub fn close_ticket() { @opened = none }

@@ -1,11 +1,10 @@
 // The shop's tickets. Every tab shares them, once they're saved.
 import storage
 import widgets/toasts
-import ./rules/backlog { Backlog }
+import ./rules/backlog { Backlog, Bookmark }
 import ./rules/book { Book, Ticket }
 import ./rules/garment { Zone }
 import ./rules/ruling { Ruling }
-import ./screens
 import ./shelf
 import ./words/ticket_words { upset_label }
 
@@ -17,12 +16,9 @@ pub live unsaved = @backlog.value.changes.keys().sorted()
 pub live would_reload_lose_tickets = @backlog.has_failed
 pub live are_tickets_unreadable = shelf.is_unreadable
 
-// An unsaved ticket's number can change. To keep track of one, note `move_count` with its number.
-pub live move_count = @backlog.value.moves.size
+pub fn bookmark(number: Int) -> Bookmark { @backlog.value.bookmark(number) }
 
-pub fn number_now(number: Int, move_count_then: Int) -> Int {
-  @backlog.value.follow(number, move_count_then)
-}
+pub fn number_at(bookmark: Bookmark) -> Int { @backlog.value.number_at(bookmark) }
 
 fn own_book() -> Book { @backlog.value.over(shelf.book) }
 
@@ -34,8 +30,9 @@ pub fn add_ticket(ticket: Ticket) -> Int {
   number
 }
 
-pub fn put_ticket(shown: Int, ticket: Ticket, seen: Ticket?) -> Int {
-  number = catch_up_with(shown)
+pub fn put_ticket(at: Bookmark, ticket: Ticket, seen: Ticket?) -> Int {
+  catch_up()
+  number = number_at(at)
   var book = own_book()
   given = book.put(number, ticket, seen)
   keep(given, ticket)
@@ -48,8 +45,9 @@ pub fn put_ticket(shown: Int, ticket: Ticket, seen: Ticket?) -> Int {
   given
 }
 
-pub fn answer_ticket(shown: Int, zone: Zone, ruling: Ruling?) {
-  number = catch_up_with(shown)
+pub fn answer_ticket(at: Bookmark, zone: Zone, ruling: Ruling?) {
+  catch_up()
+  number = number_at(at)
   var book = own_book()
   if book.answer(number, zone, ruling) {
     keep(number, book.tickets.get(number), is_answer: true)
@@ -58,14 +56,15 @@ pub fn answer_ticket(shown: Int, zone: Zone, ruling: Ruling?) {
   }
 }
 
-pub action remove_ticket(shown: Int) {
+pub action remove_ticket(at: Bookmark) {
   overlap if running
 
-  number = catch_up_with(shown)
+  catch_up()
+  number = number_at(at)
   ticket = copy @tickets.get(number) else return
   keep(number, none)
   if await toasts.show_with_button("Ticket {number} was removed.", "Undo") {
-    _ = put_ticket(number, ticket, none)
+    _ = put_ticket(bookmark(number), ticket, none)
   }
 }
 
@@ -111,21 +110,9 @@ fn catch_up() {
   settle(@backlog.value)
 }
 
-// Returns the number that the ticket which was shown under this one then has.
-fn catch_up_with(shown: Int) -> Int {
-  before = copy @move_count
-  catch_up()
-  number_now(shown, before)
-}
-
 // Keeps what's still to be saved, and says what another tab's saves have done to it.
 fn settle(take waiting: Backlog) {
   for (number, upset) in waiting.catch_up(shelf.book) { warn(upset_label(number, upset)) }
-
-  if screens.open_ticket is some(number) {
-    screens.show_ticket(waiting.follow(number, @move_count))
-  }
-
   if waiting != @backlog.value or @backlog.has_failed { @backlog.set(waiting) }
 }
 

@@ -17,6 +17,10 @@ pub type Upset =
   | answer_dropped
   | removal_dropped
 
+// An unsaved ticket's number can change, so whatever keeps track of a ticket holds one of these.
+// It's the number that the ticket had when its backlog had made `move_count` moves.
+pub data Bookmark { number: Int, move_count: Int }
+
 // `moves` has the old and the new number of each ticket that it has renumbered, in order.
 pub type Backlog {
   pub readonly changes: Map<Int, Change> = Map(),
@@ -164,11 +168,15 @@ fn give_answers(edit ticket: Ticket, was: Ticket, now: Ticket) -> Bool {
   are_all_given
 }
 
-// The number of the ticket that had `number` when there had only been `moves_before` moves.
-pub fn Backlog.follow(self, number: Int, moves_before: Int) -> Int {
-  var found = number
+pub fn Backlog.bookmark(self, number: Int) -> Bookmark {
+  Bookmark { number, move_count: @moves.size }
+}
+
+// The number that a bookmark's ticket has now.
+pub fn Backlog.number_at(self, bookmark: Bookmark) -> Int {
+  var found = bookmark.number
   for at, (from, to) in @moves {
-    if at >= moves_before and from == found { found = to }
+    if at >= bookmark.move_count and from == found { found = to }
   }
 
   found

@@ -35,13 +35,15 @@ test "only a ticket whose number was given meanwhile gets a new one, even if tha
   backlog.note(1, ticket_for("Ada"), Book(), false)
   backlog.note(2, ticket_for("Cy"), Book(), false)
   _ = saved.remove(1)
+  adas = backlog.bookmark(1)
   expect backlog.catch_up(saved) == [(1, taken(3, "Ada"))]
   expect names(backlog.over(saved)) == "2 Cy, 3 Ada"
+  (cys, bos) = (backlog.bookmark(2), backlog.bookmark(1))
 
   for name in ["Di", "Ed"] { _ = saved.add(ticket_for(name)) }
   expect backlog.catch_up(saved) == [(2, taken(4, "Cy")), (3, taken(5, "Ada"))]
   expect names(backlog.over(saved)) == "2 Di, 3 Ed, 4 Cy, 5 Ada"
-  expect (backlog.follow(1, 0), backlog.follow(2, 1), backlog.follow(1, 1)) == (5, 4, 1)
+  expect (backlog.number_at(adas), backlog.number_at(cys), backlog.number_at(bos)) == (5, 4, 1)
 }
 
 test "an update neither goes with a ticket that's removed meanwhile, nor brings it back" {

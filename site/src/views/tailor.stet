@@ -20,7 +20,7 @@ pub view TailorsControls(number: Int, ticket: Ticket, outcome: Outcome) {
       key={json.encode(referral)}
       referral={referral}
       outcome={outcome}
-      on.answer={shop.answer_ticket(number, outcome.zone, value)}
+      on.answer={shop.answer_ticket(shop.bookmark(number), outcome.zone, value)}
     />
   } else if ticket.promised is not none
       and (outcome.verdict == :ask or outcome.ruling is not none) {

@@ -31,7 +31,7 @@ pub view TicketDialog(number: Int, ticket: Ticket) {
           class="ghost"
           on.click={
             screens.close_ticket()
-            shop.remove_ticket(number)
+            shop.remove_ticket(shop.bookmark(number))
           }
         >
           "Remove"

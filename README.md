@@ -198,7 +198,7 @@ Each seam or hem that's pinned is resewn. These go with it.
 
 ## The code
 
-In site/src, `rules/` has the rules, with no state or views. There, `rulebook.stet`, `deserved.stet`, `fairness.stet` and `proofs/` only serve claims and tests. The page mustn't call them, or one slip would change both a rule and its check. A `Plan` is worked out by today's rules, and a `Promise` is the plain copy of it that a ticket saves and the answer is drawn from. A `Referral` is what the tailor is asked, and a `Ruling` is their answer to it. `counter.stet`, `price_list.stet`, `shop.stet` and `screens.stet` have the state. Every change to a ticket goes into the tab's `Backlog`, and stays there until `shelf.stet` has saved it. `words/` has the sentences, `drawing/` the diagram, and `views/` the rest of the page.
+In site/src, `rules/` has the rules, with no state or views. There, `rulebook.stet`, `deserved.stet`, `fairness.stet` and `proofs/` only serve claims and tests. The page mustn't call them, or one slip would change both a rule and its check. A `Plan` is worked out by today's rules, and a `Promise` is the plain copy of it that a ticket saves and the answer is drawn from. A `Referral` is what the tailor is asked, and a `Ruling` is their answer to it. `counter.stet`, `price_list.stet`, `shop.stet`, `outbox.stet` and `screens.stet` have the state. Every change to a ticket goes into the tab's `Backlog`, and stays there until `shelf.stet` has saved it. `words/` has the sentences, `drawing/` the diagram, and `views/` the rest of the page.
 
 It uses Stet's look, icons, tabs, dialog, toasts and data_table. These parts were left:
 

@@ -4,6 +4,7 @@ import widgets/tabs
 import widgets/toasts
 import ./price_list
 import ./screens { Screen }
+import ./shelf
 import ./shop
 import ./views/counter_screen { CounterScreen }
 import ./views/prices_screen { PricesScreen }
@@ -25,7 +26,7 @@ view Page() {
     </tabs.Tabs>
   </header>
   <main>
-    if shop.are_tickets_unreadable {
+    if shelf.is_unreadable {
       <p class="alert danger" role="alert">
         "The saved tickets can't be read. Try reloading the page. Writing a ticket now would set "
         "them aside, and start again at No. 1."

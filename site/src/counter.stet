@@ -2,6 +2,7 @@
 import json { Json }
 import storage
 import widgets/toasts
+import ./outbox
 import ./price_list
 import ./rules/backlog { Bookmark }
 import ./rules/book { Customer, Ticket }
@@ -30,7 +31,7 @@ data Original is Json {
 }
 
 fn Original.new(number: Int, ticket: Ticket) -> Original {
-  move_count = shop.bookmark(number).move_count
+  move_count = outbox.bookmark(number).move_count
   Original { number, written: ticket.written, prices: ticket.prices, seen: ticket, move_count }
 }
 
@@ -51,7 +52,7 @@ live saved = storage.slot("interview", Draft {}, area: :tab)
 pub live job = @saved.value.job
 pub live customer = @saved.value.customer
 pub live is_blank = @saved.value.is_blank()
-pub live revised_number = @saved.value.original.map(it => shop.number_at(it.bookmark()))
+pub live revised_number = @saved.value.original.map(it => outbox.number_at(it.bookmark()))
 live prices = @saved.value.original?.prices else price_list.prices
 
 // The tailor's answers as they were when the revision began. The plan counts those that stand.
@@ -65,7 +66,7 @@ pub live has_answer = @plan.verdict() != :unfinished
 // If even the tab's own storage was full, a reload would bring back the interview as it was before
 // its ticket was written, and it would be written twice.
 task keep_up_with_tickets {
-  restart on shop.unsaved
+  restart on outbox.unsaved
 
   if @saved.has_failed { @saved.set(@saved.value) }
 }
@@ -109,7 +110,7 @@ pub fn write_ticket() {
   }
 
   screens.show_ticket(number)
-  if not shop.unsaved.has(number) {
+  if not outbox.unsaved.has(number) {
     @saved.set(Draft {})
   } else {
     // The next try revises this one, so that it doesn't make a second ticket.
@@ -124,7 +125,7 @@ fn update(original: Original, ticket: Ticket) -> Int {
   // A retry that changes nothing saves the ticket as it now is, with any answers given since.
   if original.is_retry
       and original.seen == ticket
-      and shop.tickets.get(shop.number_at(bookmark)) is some(current)
+      and shop.tickets.get(outbox.number_at(bookmark)) is some(current)
       and current.written == ticket.written {
     return shop.put_ticket(bookmark, current, current)
   }

@@ -1,8 +1,8 @@
 // The shop's prices, which every tab shares.
 import storage
+import ./outbox
 import ./rules/quote { Price, Prices }
 import ./rules/work { Work }
-import ./shop
 
 // This area outlasts a crash.
 live saved = storage.slot("prices", Prices {}, area: :unsent)
@@ -21,10 +21,10 @@ pub fn set(work: Work, price: Price) {
   @saved.read_again()
   if not @have_moved { @saved.set(@earlier.value) }
   @saved.change(it => it.own[work] = price)
-  shop.save_tickets()
+  outbox.retry()
 }
 
 pub fn reset() {
   @saved.set(Prices {})
-  shop.save_tickets()
+  outbox.retry()
 }

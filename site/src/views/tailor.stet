@@ -1,5 +1,6 @@
 // Where the tailor answers what the page left to them.
 import json
+import ../outbox
 import ../rules/book { Ticket }
 import ../rules/garment { Zone }
 import ../rules/promise { Outcome, Promise }
@@ -20,7 +21,7 @@ pub view TailorsControls(number: Int, ticket: Ticket, outcome: Outcome) {
       key={json.encode(referral)}
       referral={referral}
       outcome={outcome}
-      on.answer={shop.answer_ticket(shop.bookmark(number), outcome.zone, value)}
+      on.answer={shop.answer_ticket(outbox.bookmark(number), outcome.zone, value)}
     />
   } else if ticket.promised is not none
       and (outcome.verdict == :ask or outcome.ruling is not none) {

@@ -4,6 +4,7 @@ import locale
 import widgets/dialog
 import ../counter
 import ../drawing/diagram { Diagram }
+import ../outbox
 import ../rules/book { Ticket }
 import ../rules/length { quarter_inches }
 import ../screens
@@ -31,7 +32,7 @@ pub view TicketDialog(number: Int, ticket: Ticket) {
           class="ghost"
           on.click={
             screens.close_ticket()
-            shop.remove_ticket(shop.bookmark(number))
+            shop.remove_ticket(outbox.bookmark(number))
           }
         >
           "Remove"

@@ -3,6 +3,7 @@ import fields
 import locale
 import time
 import extra/data_table { DataTable, FilterOption, column }
+import ../outbox
 import ../rules/book { Ticket }
 import ../rules/concern { Verdict }
 import ../rules/quote { Dollars }
@@ -73,7 +74,7 @@ pub view TicketsScreen() {
               {row.customer}
             </button>
             // It has a line of its own, so that a long name can't push it out of the cell.
-            if shop.unsaved.has(row.number) {
+            if outbox.unsaved.has(row.number) {
               <div><span class="badge danger">"Not saved"</span></div>
             }
           }

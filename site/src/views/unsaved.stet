@@ -1,14 +1,14 @@
 // The warning that this tab has tickets that couldn't be saved.
 import widgets/toasts
-import ../shop
+import ../outbox
 import ../words/interview_words
 
 pub view UnsavedWarning() {
-  if not shop.unsaved.is_empty() {
+  if not outbox.unsaved.is_empty() {
     <div class="alert danger unsaved" role="alert">
       <p>
-        "The latest tickets aren't saved: {interview_words.listed(shop.unsaved.map(it => "No. {it}"))}. "
-        if shop.would_reload_lose_tickets { "Reloading or closing" } else { "Closing" }
+        "The latest tickets aren't saved: {interview_words.listed(outbox.unsaved.map(it => "No. {it}"))}. "
+        if outbox.would_reload_lose_tickets { "Reloading or closing" } else { "Closing" }
         " this tab loses a ticket that couldn't be saved, so print it. Remove some old tickets to "
         "make room. If you do that in another tab, come back and choose Save now."
       </p>
@@ -18,10 +18,10 @@ pub view UnsavedWarning() {
 }
 
 fn save_now() {
-  shop.save_tickets()
-  if shop.unsaved.is_empty() { return }
+  outbox.retry()
+  if outbox.unsaved.is_empty() { return }
 
   // A tab that's older than the page's latest version may not save until it's reloaded.
-  or_else = if shop.would_reload_lose_tickets { "" } else { ", or reload and try again" }
+  or_else = if outbox.would_reload_lose_tickets { "" } else { ", or reload and try again" }
   toasts.show("That didn't work. Make more room{or_else}.")
 }

@@ -50,8 +50,8 @@ task follow_other_tabs {
 // Removals go first, since they make room. Then it saves as many tickets as fit.
 fn save_what_fits(take waiting: Backlog) {
   numbers = waiting.changes.keys().sorted()
-  _ = shelve(waiting, numbers.filter(it => not waiting.has_ticket(it)))
-  for number in numbers.filter(it => waiting.has_ticket(it)) {
+  _ = shelve(waiting, numbers.filter(it => waiting.is_removal(it)))
+  for number in numbers.filter(it => not waiting.is_removal(it)) {
     // Saving a new ticket would count the numbers below it as given, so those can't be passed over.
     if not shelve(waiting, [number]) and number > shelf.book.last_number { break }
   }

@@ -18,7 +18,7 @@ pub fn add_ticket(ticket: Ticket) -> Int {
   outbox.refresh()
   var book = outbox.book()
   number = book.add(ticket)
-  outbox.submit((backlog, saved) => backlog.note(number, ticket, saved, false))
+  outbox.submit((backlog, saved) => backlog.note_ticket(number, ticket, saved))
   number
 }
 
@@ -27,7 +27,7 @@ pub fn put_ticket(at: Bookmark, ticket: Ticket, seen: Ticket?) -> Int {
   number = outbox.number_at(at)
   var book = outbox.book()
   given = book.put(number, ticket, seen)
-  outbox.submit((backlog, saved) => backlog.note(given, ticket, saved, false))
+  outbox.submit((backlog, saved) => backlog.note_ticket(given, ticket, saved))
   if given != number {
     outbox.warn(
       "Ticket {number} has changed meanwhile, so this one is now ticket {given}. Check them both."
@@ -42,7 +42,7 @@ pub fn answer_ticket(at: Bookmark, zone: Zone, ruling: Ruling?) {
   number = outbox.number_at(at)
   var book = outbox.book()
   if book.answer(number, zone, ruling) {
-    outbox.submit((backlog, saved) => backlog.note(number, book.tickets.get(number), saved, true))
+    outbox.submit((backlog, saved) => backlog.note_ruling(number, book.tickets[number], saved))
   } else {
     outbox.warn(upset_label(number, :answer_dropped))
   }
@@ -54,7 +54,7 @@ pub action remove_ticket(at: Bookmark) {
   outbox.refresh()
   number = outbox.number_at(at)
   ticket = copy @tickets.get(number) else return
-  outbox.submit((backlog, saved) => backlog.note(number, none, saved, false))
+  outbox.submit((backlog, saved) => backlog.note_removal(number, saved))
   if await toasts.show_with_button("Ticket {number} was removed.", "Undo") {
     _ = put_ticket(outbox.bookmark(number), ticket, none)
   }

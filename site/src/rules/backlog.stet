@@ -2,12 +2,56 @@
 import json { Json }
 import ./book { Book, Customer, Ticket, keeps_others }
 
-// `was` is what the saved book had under the number, and `now` is what this tab has in its place.
-pub data Change is Json {
-  was: Ticket?,
-  now: Ticket?,
-  is_new: Bool,     // The saved book hadn't given this number yet.
-  is_answer: Bool,  // Only the tailor's answers have changed.
+// What this tab has done under one number. `was` is what the saved book had there. It had nothing
+// for a `new` ticket, whose number it had yet to give, or a `restored` one, which had been removed.
+// A `ruled` ticket differs from the saved one only by the tailor's rulings.
+pub type Change =
+  | new(Ticket)
+  | restored(Ticket)
+  | updated(was: Ticket, now: Ticket)
+  | ruled(was: Ticket, now: Ticket)
+  | removed(was: Ticket?)
+
+// A tab's storage has always had a change in this form, and a reload has to go on reading it.
+data StoredChange is Json { was: Ticket?, now: Ticket?, is_new: Bool, is_answer: Bool }
+
+Change is StandIn {
+  fn stand_in(self) -> StoredChange {
+    StoredChange {
+      was: @was(),
+      now: @now(),
+      is_new: self is :new(_),
+      is_answer: self is :ruled(_, _),
+    }
+  }
+
+  fn from_stand_in(take stored: StoredChange) -> Change? {
+    match (stored.was, stored.now) {
+      (none, some(now)) => if stored.is_new { :new(now) } else { :restored(now) }
+      (some(was), some(now)) => if stored.is_answer { :ruled(was, now) } else { :updated(was, now) }
+      (was, none) => :removed(was)
+    }
+  }
+}
+
+fn Change.was(self) -> read Ticket? {
+  match self {
+    :new(_) | :restored(_) => none
+    :updated(was, _) | :ruled(was, _) => was
+    :removed(was) => was
+  }
+}
+
+fn Change.now(self) -> read Ticket? {
+  match self {
+    :new(now) | :restored(now) | :updated(_, now) | :ruled(_, now) => now
+    :removed(_) => none
+  }
+}
+
+// Whether saving it would replace just what this tab had seen, and take nobody else's number.
+fn Change.fits(self, number: Int, saved: Book) -> Bool {
+  @was() == saved.tickets.get(number) and not (self is :new(_) and number <= saved.last_number)
 }
 
 // What became of a change that another tab's save had overtaken.
@@ -33,55 +77,78 @@ pub Backlog is Json
 
 pub fn Backlog.new() -> Backlog { Backlog {} }
 
-// Whether saving it would replace just what this tab had seen, and take nobody else's number.
-fn Change.fits(self, number: Int, saved: Book) -> Bool {
-  @was == saved.tickets.get(number) and not (@is_new and number <= saved.last_number)
+pub fn Backlog.is_removal(self, number: Int) -> Bool { @changes.get(number) is some(:removed(_)) }
+
+// Notes that a clerk has written, updated or put back a ticket.
+pub fn Backlog.note_ticket(edit self, number: Int, ticket: Ticket, saved: Book) {
+  claim is_noted(number, some(ticket), saved, old self, self)
+
+  if saved.tickets.get(number) is some(was) {
+    @record(number, :updated(was, ticket))
+  } else {
+    @record(number, if number > saved.last_number { :new(ticket) } else { :restored(ticket) })
+  }
 }
 
-pub fn Backlog.has_ticket(self, number: Int) -> Bool { @changes.get(number)?.now is not none }
+// Notes a ticket as the tailor's ruling has left it. If a clerk's change to it is still waiting,
+// the ruling becomes part of that.
+pub fn Backlog.note_ruling(edit self, number: Int, ticket: Ticket, saved: Book) {
+  claim is_noted(number, some(ticket), saved, old self, self)
 
-// Notes that this tab now has `now` under a number.
-pub fn Backlog.note(edit self, number: Int, now: Ticket?, saved: Book, is_answer: Bool) {
-  claim if @changes.get(number) is some(change) {
-    identical(change.now, now) and change.fits(number, saved)
+  if saved.tickets.get(number) is some(was) and @changes.get(number) is none | some(:ruled(_, _)) {
+    @record(number, :ruled(was, ticket))
+  } else {
+    @note_ticket(number, ticket, saved)
+  }
+}
+
+pub fn Backlog.note_removal(edit self, number: Int, saved: Book) {
+  claim is_noted(number, none, saved, old self, self)
+
+  @record(number, :removed(saved.tickets.get(number)))
+}
+
+// A change that leads back to what's saved leaves nothing waiting.
+fn Backlog.record(edit self, number: Int, take change: Change) {
+  if change.was() == change.now() {
+    _ = @changes.swap_remove(number)
+  } else {
+    @last_number = max(@last_number, number)
+    @changes[number] = change
+  }
+}
+
+// The tab has `now` under the number, saved or ready to be, and its other changes are as they were.
+spec fn is_noted(number: Int, now: Ticket?, saved: Book, before: Backlog, after: Backlog) -> Bool {
+  has_it = if after.changes.get(number) is some(change) {
+    identical(change.now(), now) and change.fits(number, saved)
   } else {
     saved.tickets.get(number) == now
   }
 
-  claim every other: Int {
-    other == number or identical(@changes.get(other), (old @changes).get(other))
+  has_it and every other: Int {
+    other == number or identical(after.changes.get(other), before.changes.get(other))
   }
-
-  was = copy saved.tickets.get(number)
-  if now == was {
-    _ = @changes.swap_remove(number)
-    return
-  }
-
-  were_answers = @changes.get(number)?.is_answer else true
-  is_new = number > saved.last_number
-  @last_number = max(@last_number, number)
-  @changes[number] = Change { was, now, is_new, is_answer: is_answer and were_answers }
 }
 
 // Makes one of its changes in a book, if it fits.
 pub fn Backlog.apply(self, number: Int, edit book: Book) {
   spec found = (old book.tickets).get(number)
   claim if @changes.get(number) is some(change) and change.fits(number, old book) {
-    identical(book.tickets.get(number), change.now)
+    identical(book.tickets.get(number), change.now())
   }
 
   // It undoes nothing that this tab hadn't seen, and doesn't give a number for a second time.
   claim keeps_others(number, old book.tickets, book.tickets)
   claim if @changes.get(number) is some(change)
-      and (change.was != found or (change.is_new and number <= old book.last_number)) {
+      and (change.was() != found or (change is :new(_) and number <= old book.last_number)) {
     identical(book, old book)
   }
 
   change = @changes.get(number) else return
   if not change.fits(number, book) { return }
-  if change.now is some(ticket) {
-    _ = book.put(number, ticket, change.was)
+  if change.now() is some(ticket) {
+    _ = book.put(number, ticket, change.was())
   } else {
     _ = book.remove(number)
   }
@@ -129,31 +196,40 @@ fn Backlog.settle(edit self, number: Int, saved: Book) -> Upset? {
   }
 
   change = copy @changes.get(number) else return none
-  is_saved = saved.tickets.get(number) == change.now
+  is_saved = saved.tickets.get(number) == change.now()
   if change.fits(number, saved) and not is_saved { return none }
   _ = @changes.swap_remove(number)
   if is_saved { return none }
-  ticket = change.now else return :removal_dropped
 
-  if change.is_answer and change.was is some(unanswered) {
-    var current = copy saved.tickets.get(number) else return :answer_dropped
-    are_all_given = give_answers(edit current, unanswered, ticket)
-    @note(number, current, saved, true)
-    return if are_all_given { none } else { :answer_dropped }
+  match change {
+    :new(ticket) | :restored(ticket) =>
+      :number_taken(@renumber(number, ticket, saved), ticket.customer)
+    :updated(_, ticket) => :updated_apart(@renumber(number, ticket, saved))
+    :ruled(was, now) => {
+      var current = copy saved.tickets.get(number) else return :answer_dropped
+      are_all_given = give_answers(edit current, was, now)
+      @note_ruling(number, current, saved)
+      if are_all_given { none } else { :answer_dropped }
+    }
+    :removed(_) => :removal_dropped
   }
+}
 
+// Gives a ticket the next free number in place of `from`, and returns it.
+fn Backlog.renumber(edit self, from: Int, ticket: Ticket, saved: Book) -> Int {
   to = max(@last_number, saved.last_number) + 1
-  @note(to, ticket, saved, false)
-  @moves.push((number, to))
-  if change.was is none { :number_taken(to, ticket.customer) } else { :updated_apart(to) }
+  @note_ticket(to, ticket, saved)
+  @moves.push((from, to))
+  to
 }
 
 // A new or updated ticket is kept if it has been saved, or is still to be.
 spec fn is_kept(change: Change, backlog: Backlog, saved: Book) -> Bool {
-  change.now is none
-    or change.is_answer
-    or (any number: Int { saved.tickets.get(number) == change.now })
-    or any _, kept in backlog.changes { identical(kept.now, change.now) and not kept.is_answer }
+  change is :removed(_) | :ruled(_, _)
+    or (any number: Int { saved.tickets.get(number) == change.now() })
+    or any _, kept in backlog.changes {
+      identical(kept.now(), change.now()) and kept is not :ruled(_, _)
+    }
 }
 
 // Gives a ticket the answers that turned `was` into `now`, but not in place of someone else's.

@@ -32,8 +32,8 @@ fn names(book: Book) -> Text {
 
 test "only a ticket whose number was given meanwhile gets a new one, even if that one has gone" {
   var backlog = Backlog(), saved = book_of([ticket_for("Bo")])
-  backlog.note(1, ticket_for("Ada"), Book(), false)
-  backlog.note(2, ticket_for("Cy"), Book(), false)
+  backlog.note_ticket(1, ticket_for("Ada"), Book())
+  backlog.note_ticket(2, ticket_for("Cy"), Book())
   _ = saved.remove(1)
   adas = backlog.bookmark(1)
   expect backlog.catch_up(saved) == [(1, taken(3, "Ada"))]
@@ -48,7 +48,7 @@ test "only a ticket whose number was given meanwhile gets a new one, even if tha
 
 test "an update neither goes with a ticket that's removed meanwhile, nor brings it back" {
   var backlog = Backlog(), saved = book_of([ticket_for("Ada")])
-  backlog.note(1, ticket_for("Ada Okafor"), saved, false)
+  backlog.note_ticket(1, ticket_for("Ada Okafor"), saved)
   _ = saved.remove(1)
   expect backlog.catch_up(saved) == [(1, :updated_apart(2))]
   expect names(backlog.over(saved)) == "2 Ada Okafor"
@@ -56,21 +56,21 @@ test "an update neither goes with a ticket that's removed meanwhile, nor brings 
 
 test "a removal gives way to an update that's saved meanwhile" {
   var backlog = Backlog()
-  backlog.note(1, none, book_of([ticket_for("Ada")]), false)
+  backlog.note_removal(1, book_of([ticket_for("Ada")]))
   saved = book_of([ticket_for("Ada Okafor")])
   expect backlog.catch_up(saved) == [(1, :removal_dropped)] and backlog.over(saved) == saved
 }
 
 test "a ticket that a copy of this tab has saved isn't saved again" {
   var backlog = Backlog()
-  backlog.note(1, ticket_for("Ada"), Book(), false)
+  backlog.note_ticket(1, ticket_for("Ada"), Book())
   expect backlog.catch_up(book_of([ticket_for("Ada")])) == [] and backlog == Backlog()
 }
 
 test "a removed ticket's number isn't given again, though it was never saved" {
   var backlog = Backlog()
-  backlog.note(1, ticket_for("Ada"), Book(), false)
-  backlog.note(1, none, Book(), false)
+  backlog.note_ticket(1, ticket_for("Ada"), Book())
+  backlog.note_removal(1, Book())
   expect backlog.catch_up(Book()) == [] and backlog.changes.is_empty()
   var book = backlog.over(Book())
   expect book.add(ticket_for("Bo")) == 2
@@ -86,7 +86,7 @@ test "an answer joins what's saved meanwhile, or is dropped, and never makes a s
     (Ticket(ada.written, ada.customer, shorter, Prices {}), false),
   )
   var backlog = Backlog()
-  backlog.note(1, answered(ada, :dress_bust, :yes(15)), book_of([ada]), true)
+  backlog.note_ruling(1, answered(ada, :dress_bust, :yes(15)), book_of([ada]))
   saved = book_of([theirs])
   expect backlog.catch_up(saved) == if is_given { [] } else { [(1, :answer_dropped)] }
   expect backlog.over(saved)
@@ -96,7 +96,14 @@ test "an answer joins what's saved meanwhile, or is dropped, and never makes a s
 test "an update isn't dropped for having been answered since" {
   var backlog = Backlog()
   before = book_of([ticket_for("Ada")])
-  backlog.note(1, ticket_for("Ada Okafor"), before, false)
-  backlog.note(1, answered(ticket_for("Ada Okafor"), :dress_bust, :no), before, true)
+  backlog.note_ticket(1, ticket_for("Ada Okafor"), before)
+  backlog.note_ruling(1, answered(ticket_for("Ada Okafor"), :dress_bust, :no), before)
   expect backlog.catch_up(book_of([ticket_for("Ada O.")])) == [(1, :updated_apart(2))]
+}
+
+test "each kind of change reads back from storage as it was" {
+  (was, now) = (ticket_for("Ada"), ticket_for("Ada Okafor"))
+  change =
+    each(Change.new(now), :restored(now), :updated(was, now), :ruled(was, now), :removed(was))
+  expect json.try_decode<Change>(json.encode(change)) == change
 }

@@ -4,38 +4,17 @@ import storage
 import widgets/toasts
 import ./outbox
 import ./price_list
-import ./rules/backlog { Bookmark }
 import ./rules/book { Customer, Ticket }
 import ./rules/complaint { Reading }
 import ./rules/feature { Feature, Question }
 import ./rules/garment { Direction, Garment, Spot, Zone }
 import ./rules/job { Job }
 import ./rules/length { Quarters }
+import ./rules/original { Original }
 import ./rules/plan { Plan }
 import ./rules/promise { Promise }
-import ./rules/quote { Prices }
 import ./screens
 import ./shop
-
-// A ticket that's brought back to the counter keeps its number, its date and its prices.
-// `seen` is the ticket as it then was, which earlier versions of the page didn't record.
-// `is_retry` says that it's only still on the counter because it couldn't be saved.
-// Such a ticket may be renumbered, so `number` and `move_count` are a bookmark.
-data Original is Json {
-  number: Int,
-  written: Moment,
-  prices: Prices,
-  seen: Ticket? = none,
-  is_retry: Bool = false,
-  move_count: Int = 0,
-}
-
-fn Original.new(number: Int, ticket: Ticket) -> Original {
-  move_count = outbox.bookmark(number).move_count
-  Original { number, written: ticket.written, prices: ticket.prices, seen: ticket, move_count }
-}
-
-fn Original.bookmark(self) -> Bookmark { Bookmark { number: @number, move_count: @move_count } }
 
 data Draft is Json {
   job: Job = Job {},
@@ -52,11 +31,11 @@ live saved = storage.slot("interview", Draft {}, area: :tab)
 pub live job = @saved.value.job
 pub live customer = @saved.value.customer
 pub live is_blank = @saved.value.is_blank()
-pub live revised_number = @saved.value.original.map(it => outbox.number_at(it.bookmark()))
+pub live revised_number = @saved.value.original.map(it => outbox.number_at(it.bookmark))
 live prices = @saved.value.original?.prices else price_list.prices
 
-// The tailor's answers as they were when the revision began. The plan counts those that stand.
-live rulings = @saved.value.original?.seen?.rulings() else []
+// The plan counts those of the tailor's rulings that still stand.
+live rulings = @saved.value.original?.rulings() else []
 pub live plan = Plan(@job, @prices, rulings: @rulings)
 pub live promised = Promise(@plan)
 pub live lapsed = @rulings.filter(it => not @promised.rulings().has(it)).map(it => it.zone())
@@ -114,27 +93,21 @@ pub fn write_ticket() {
     @saved.set(Draft {})
   } else {
     // The next try revises this one, so that it doesn't make a second ticket.
-    retry = Original { ..Original(number, ticket), is_retry: true }
+    retry = Original.unsaved(outbox.bookmark(number), ticket)
     @saved.change(it => it.original = retry)
   }
 }
 
 fn update(original: Original, ticket: Ticket) -> Int {
-  bookmark = original.bookmark()
-
-  // A retry that changes nothing saves the ticket as it now is, with any answers given since.
-  if original.is_retry
-      and original.seen == ticket
-      and shop.tickets.get(outbox.number_at(bookmark)) is some(current)
-      and current.written == ticket.written {
-    return shop.put_ticket(bookmark, current, current)
+  match original.seen {
+    :unsaved(tried) if tried == ticket => shop.retry_ticket(original.bookmark, ticket)
+    :unsaved(seen) | :opened(seen) => shop.put_ticket(original.bookmark, ticket, replacing: seen)
+    :unrecorded => shop.put_ticket(original.bookmark, ticket)
   }
-
-  shop.put_ticket(bookmark, ticket, original.seen)
 }
 
 pub fn revise(number: Int, ticket: Ticket) {
-  original = Original(number, ticket)
+  original = Original.opened(outbox.bookmark(number), ticket)
   go_to_counter(Draft { job: ticket.job, customer: ticket.customer, original })
 }
 

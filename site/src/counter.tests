@@ -75,3 +75,14 @@ test "whatever clears the counter, anything that was typed there can be brought 
   click_each(tab, [clearing, role(:button, "Undo"), "Bust: Too loose"])
   expect tab.value(field) == "555"
 }
+
+test "a revision that an earlier version began without recording its ticket replaces nothing" {
+  tab = open_tab("/")
+  take_in_waist(tab)
+  click_each(tab, ["Write the ticket", "Revise", "Chest: Too loose"])
+  interview = tab.stored(:tab, "interview") else panic("no interview was saved")
+  tab.store(:tab, "interview", interview.cut_text(`,"seen"`).0 + "}}")
+  tab.reload()
+  tab.click("Update ticket 1")
+  expect tab.screen().contains("Ticket 1 has changed meanwhile, so this one is now ticket 2.")
+}

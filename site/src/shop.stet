@@ -22,11 +22,12 @@ pub fn add_ticket(ticket: Ticket) -> Int {
   number
 }
 
-pub fn put_ticket(at: Bookmark, ticket: Ticket, seen: Ticket?) -> Int {
+// Files a ticket under a number that it has had before, as `Book.put` does, and returns its number.
+pub fn put_ticket(at: Bookmark, ticket: Ticket, replacing: read Ticket? = none) -> Int {
   outbox.refresh()
   number = outbox.number_at(at)
   var book = outbox.book()
-  given = book.put(number, ticket, seen)
+  given = book.put(number, ticket, replacing: replacing)
   outbox.submit((backlog, saved) => backlog.note_ticket(given, ticket, saved))
   if given != number {
     outbox.warn(
@@ -35,6 +36,16 @@ pub fn put_ticket(at: Bookmark, ticket: Ticket, seen: Ticket?) -> Int {
   }
 
   given
+}
+
+// Files a ticket again, unchanged, after its save has failed. If it's still listed, it's filed as
+// it is there, so as to keep any rulings that the tailor has given since.
+pub fn retry_ticket(at: Bookmark, tried: Ticket) -> Int {
+  if @tickets.get(outbox.number_at(at)) is some(listed) and listed.written == tried.written {
+    return put_ticket(at, listed)
+  }
+
+  put_ticket(at, tried)
 }
 
 pub fn answer_ticket(at: Bookmark, zone: Zone, ruling: Ruling?) {
@@ -56,6 +67,6 @@ pub action remove_ticket(at: Bookmark) {
   ticket = copy @tickets.get(number) else return
   outbox.submit((backlog, saved) => backlog.note_removal(number, saved))
   if await toasts.show_with_button("Ticket {number} was removed.", "Undo") {
-    _ = put_ticket(outbox.bookmark(number), ticket, none)
+    _ = put_ticket(outbox.bookmark(number), ticket)
   }
 }

@@ -148,7 +148,7 @@ pub fn Backlog.apply(self, number: Int, edit book: Book) {
   change = @changes.get(number) else return
   if not change.fits(number, book) { return }
   if change.now() is some(ticket) {
-    _ = book.put(number, ticket, change.was())
+    _ = book.put(number, ticket, replacing: change.was())
   } else {
     _ = book.remove(number)
   }

@@ -172,22 +172,22 @@ pub fn Book.add(edit self, ticket: Ticket) -> Int {
   @last_number
 }
 
-// Replaces a ticket, or puts back one that was removed, and returns its number. `seen` is what the
-// clerk last saw under `number`. If something else is there now, this ticket gets a new number.
-pub fn Book.put(edit self, number: Int, ticket: Ticket, seen: Ticket?) -> Int {
+// Puts a ticket under a number, and returns the number that it gets. That's a new one if some other
+// ticket is there, unless it's the one that this is `replacing`.
+pub fn Book.put(edit self, number: Int, ticket: Ticket, replacing: read Ticket? = none) -> Int {
   // No ticket is lost but the one that the clerk meant to replace.
   claim every at, earlier in old @tickets {
-    (at == number and seen == earlier) or @tickets.get(at) == earlier
+    (at == number and replacing == earlier) or @tickets.get(at) == earlier
   }
 
   spec found = (old @tickets).get(number)
-  spec is_own = if found is some(there) { seen == there or ticket == there } else { true }
+  spec is_own = if found is some(there) { replacing == there or ticket == there } else { true }
   claim if is_own { result == number } else { result > old @last_number }
   claim identical(@tickets.get(result), some(ticket))
     and keeps_others(result, old @tickets, @tickets)
 
   prove every at, earlier in @tickets { @tickets.get(at) == earlier }
-  if @tickets.get(number) is some(current) and seen != current and ticket != current {
+  if @tickets.get(number) is some(current) and replacing != current and ticket != current {
     return @add(ticket)
   }
 
@@ -233,6 +233,6 @@ test "a removed ticket's number isn't given again" {
   expect book.add(ticket) == 1
   expect book.add(ticket) == 2
   expect book.remove(2) == ticket
-  expect book.put(1, ticket, ticket) == 1
+  expect book.put(1, ticket, replacing: ticket) == 1
   expect book.add(ticket) == 3
 }

@@ -97,7 +97,7 @@ fn jacket_for(name: Str) -> Ticket {
 // The browser is full, and has tickets 1996 to 2000.
 fn full_shop() -> BrowserTab {
   var book = Book()
-  for number in 1996..=2000 { _ = book.put(number, jacket_for("Old"), none) }
+  for number in 1996..=2000 { _ = book.put(number, jacket_for("Old")) }
   tab = open_tab("/")
   tab.store(:unsent, "tickets", json.encode(book))
   fill_browser(tab)

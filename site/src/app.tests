@@ -1,5 +1,5 @@
 import test_tabs { css, open_tab }
-import ./clerk { click_each, go_to, headline, let_out_waist, shown, take_in_waist }
+import ./clerk { click_each, go_to, headline, let_out_waist, shown, take_in_waist, wool }
 import ./rules/garment { Direction, Garment }
 import ./words/interview_words { complaint_label }
 
@@ -12,7 +12,7 @@ test "there's no answer until every question that matters has one" {
   expect shown(tab, "legend")
     == ["What's it made of?", "Is there a lining?", "Are there vents or slits at the hem?"]
   expect tab.is_visible("Still to check: the material, lining and vents.")
-  click_each(tab, ["Wool, cotton or a blend", "Lined"])
+  click_each(tab, [wool, "Lined"])
   expect headline(tab) == "No answer yet"
   expect tab.is_visible("Still to check: the vents.") and shown(tab, ".reason") == []
   tab.click("No vent")
@@ -23,7 +23,7 @@ test "there's no answer until every question that matters has one" {
 
 test "a dress's vents are asked about for its length, and their work is quoted" {
   tab = open_tab("/")
-  click_each(tab, ["Dress", "Length: Too long", "Wool, cotton or a blend", "Lined"])
+  click_each(tab, ["Dress", "Length: Too long", wool, "Lined"])
   expect tab.is_visible("Still to check: the vents.")
   tab.click("Side vents")
   expect shown(tab, ".receipt .work") == [

@@ -1,6 +1,8 @@
 // What a clerk does and sees, for the page's tests.
 import test_tabs { BrowserTab, css, role }
 
+pub const wool = "Wool, cotton or a blend"
+
 // The texts that match a selector, with plain spaces in place of those that don't break.
 pub fn shown(tab: BrowserTab, selector: Str) -> List<Text> {
   tab.texts(css(selector)).map(text => text.replace("\u{a0}", " "))
@@ -13,13 +15,11 @@ pub fn click_each(tab: BrowserTab, labels: [Str]) {
 }
 
 // This takes an inch from a lined jacket's center back, which is a yes at $30.
-pub fn take_in_waist(tab: BrowserTab) {
-  click_each(tab, ["Waist: Too loose", "Wool, cotton or a blend", "Lined"])
-}
+pub fn take_in_waist(tab: BrowserTab) { click_each(tab, ["Waist: Too loose", wool, "Lined"]) }
 
 // This asks for an inch more at a lined jacket's waist, and measures its seams.
 pub fn let_out_waist(tab: BrowserTab, back: Str, left: Str, right: Str) {
-  click_each(tab, ["Waist: Too tight", "Wool, cotton or a blend", "Lined"])
+  click_each(tab, ["Waist: Too tight", wool, "Lined"])
   tab.type("Waist: Center back seam", back)
   tab.type("Waist: Left side seam", left)
   tab.type("Waist: Right side seam", right)
@@ -36,6 +36,26 @@ pub fn set_price(tab: BrowserTab, work: Str, price: Str) {
 pub fn write_ticket(tab: BrowserTab, name: Str) {
   tab.type("Customer's name", name)
   click_each(tab, ["Write the ticket", "Close"])
+}
+
+// Files what's on the counter, whether the button says to write a ticket or to update one.
+pub fn file_interview(tab: BrowserTab) {
+  go_to(tab, "Counter")
+  tab.press_in("Customer's name", "enter")
+  tab.click("Close")
+}
+
+pub fn open_ticket(tab: BrowserTab, name: Str, number: Int) {
+  go_to(tab, "Tickets")
+  tab.click("{name}, ticket {number}")
+}
+
+// Each ticket's cells under these headings, as in "1 | Ada". The list has to be showing.
+pub fn listed(tab: BrowserTab, columns: [Str]) -> List<Text> {
+  headings = shown(tab, "thead th")
+  places = columns.map(column => headings.find(column) else panic("that column isn't showing"))
+  rows = shown(tab, "tbody tr:has(.row-link) > *").chunks(headings.size)
+  rows.map(cells => places.map(at => cells[at]).join(" | "))
 }
 
 // Gives the center back and both sides the same reading.
@@ -62,7 +82,7 @@ pub fn ticket_head(tab: BrowserTab) -> Text {
 pub fn enter_adas_trousers(tab: BrowserTab) {
   click_each(tab, ["Trousers", "Leg length: Too long"])
   tab.type("Leg length: by how much", "6")
-  click_each(tab, ["Wool, cotton or a blend", "No lining", "Plain hems"])
+  click_each(tab, [wool, "No lining", "Plain hems"])
   tab.type("Customer's name", "Ada")
   tab.type("Phone", "555 0142")
 }

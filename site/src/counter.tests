@@ -1,5 +1,5 @@
 import test_tabs { open_tab, role, wait }
-import ./clerk { click_each, go_to, headline, let_out_waist, shown, take_in_waist }
+import ./clerk { click_each, headline, let_out_waist, open_ticket, shown, take_in_waist }
 
 with test_tabs
 
@@ -67,10 +67,7 @@ test "whatever clears the counter, anything that was typed there can be brought 
   tab.click("Dress")
   wait(1m)
 
-  if clearing == "Revise" {
-    go_to(tab, "Tickets")
-    tab.click("No name, ticket 1")
-  }
+  if clearing == "Revise" { open_ticket(tab, "No name", 1) }
 
   click_each(tab, [clearing, role(:button, "Undo"), "Bust: Too loose"])
   expect tab.value(field) == "555"

@@ -1,6 +1,8 @@
 import json
 import test_tabs { BrowserTab, TabStorageArea, open_tab, role }
-import ./clerk { click_each, enter_adas_trousers, go_to, shown, take_in_waist, write_ticket }
+import ./clerk {
+  click_each, enter_adas_trousers, go_to, set_price, shown, take_in_waist, write_ticket,
+}
 import ./rules/quote { Prices }
 import ./rules/work { Work }
 
@@ -21,7 +23,7 @@ test "tickets that can't be read aren't passed off as none" {
 test "each screen warns of anything of the shop's that can't be read, for as long as it can't" {
   key = each("tickets", "prices")
   tab = open_tab("/")
-  clerk.set_price(tab, "Open and close the lining", "20")
+  set_price(tab, "Open and close the lining", "20")
   take_in_waist(tab)
   write_ticket(tab, "Ada")
   sound = tab.stored(:unsent, key) else panic("nothing was saved")
@@ -40,9 +42,9 @@ test "each screen warns of anything of the shop's that can't be read, for as lon
 
 fn all_that_is_kept(tab: BrowserTab) -> List<Text> {
   go_to(tab, "Prices")
-  listed = Work.all.map(work => tab.value(role(:field, work.label)))
+  prices = Work.all.map(work => tab.value(role(:field, work.label)))
   go_to(tab, "Tickets")
-  listed + shown(tab, "tbody tr")
+  prices + shown(tab, "tbody tr")
 }
 
 // A killed browser can undo the last minute's saves in every lasting area but :unsent.
@@ -54,7 +56,7 @@ test "whatever the shop has just saved, a crash takes none of it back" {
       areas.flat_map(area => tab.stored_keys(area).map(key => (area, key, tab.stored(area, key))))
     go_to(tab, if step == "ticket" { "Counter" } else { "Prices" })
     match step {
-      "price" => for work in Work.all[..3] { clerk.set_price(tab, work.label, "7") }
+      "price" => for work in Work.all[..3] { set_price(tab, work.label, "7") }
       "reset" => click_each(tab, ["Reset prices", "Reset"])
       else => click_each(tab, ["A jacket that won't button", "Write the ticket", "Close"])
     }
@@ -74,7 +76,7 @@ test "prices that an earlier version saved are kept, until they're reset" {
   tab = open_tab("/")
   tab.store(:local, "prices", json.encode(Prices { own: Map.of([Work.leg_hems], it => (it, 16)) }))
   tab.reload()
-  if each(false, true) { clerk.set_price(tab, "Resew both side seams", "30") }
+  if each(false, true) { set_price(tab, "Resew both side seams", "30") }
   enter_adas_trousers(tab)
   tab.reload()
   expect shown(tab, ".total") == ["Total $16.00"]
@@ -84,7 +86,7 @@ test "prices that an earlier version saved are kept, until they're reset" {
   click_each(tab, ["Reset prices", "Reset"])
   tab.reload()
   expect shown(tab, ".total") == ["Total $14.00"]
-  clerk.set_price(tab, "Resew both side seams", "31")
+  set_price(tab, "Resew both side seams", "31")
   expect shown(tab, ".total") == ["Total $14.00"]
 }
 
@@ -92,7 +94,7 @@ test "an earlier version's prices that can't be read are warned of, and left whe
   tab = open_tab("/")
   tab.store(:local, "prices", `{"own": [["leg`)
   expect tab.screen().contains("The saved prices can't be read")
-  clerk.set_price(tab, "Rehem both legs", "16")
+  set_price(tab, "Rehem both legs", "16")
   expect not tab.screen().contains("The saved prices can't be read")
   expect tab.stored(:local, "prices") == `{"own": [["leg`
 }

@@ -2,11 +2,12 @@
 import json
 import test_tabs { BrowserTab, css, open_tab, wait }
 import ../clerk {
-  click_each, enter_adas_trousers, go_to, headline, let_out_waist, measure_all, say_yes, set_price,
-  shown, ticket_head, write_satin_dress,
+  click_each, enter_adas_trousers, go_to, headline, let_out_waist, listed, measure_all, open_ticket,
+  say_yes, set_price, shown, ticket_head, wool, write_satin_dress,
 }
-import ../rules/book { Book, Ticket }
+import ../rules/book { Book, Customer, Ticket }
 import ../rules/samples { job_with, loose }
+import ../stored { old_ticket, store_ticket }
 
 with test_tabs
 
@@ -19,16 +20,7 @@ fn adas_trousers() -> BrowserTab {
   tab
 }
 
-fn open_adas(tab: BrowserTab, number: Int) {
-  go_to(tab, "Tickets")
-  tab.click("Ada, ticket {number}")
-}
-
-// Each ticket's number, customer and quote.
-fn listed(tab: BrowserTab) -> List<Text> {
-  go_to(tab, "Tickets")
-  shown(tab, "tbody tr > :is(:nth-child(-n+2), :last-child)").chunks(3).map(row => row.join(" "))
-}
+const columns: List<Text> = ["No.", "Customer", "Quote"]
 
 fn customer(tab: BrowserTab) -> List<Text> {
   ["Customer's name", "Phone", "Note for the tailor"].map(field => tab.value(field))
@@ -42,17 +34,19 @@ const adas_figures: List<Text> = [`1 1/2" up`, `1 1/2" up`, "Total $14.00"]
 test "another like a ticket is filled in from it, and only joins the list once it's written" {
   tab = adas_trousers()
   tab.click("Close")
-  open_adas(tab, 1)
+  open_ticket(tab, "Ada", 1)
   tab.click("Another like this")
   expect shown(tab, ".ticket") == [] and headline(tab) == "Yes"
   expect figures(tab, ".result") == adas_figures and customer(tab) == adas_details
-  expect listed(tab) == ["1 Ada $14.00"]
+  go_to(tab, "Tickets")
+  expect listed(tab, columns) == ["1 | Ada | $14.00"]
 
   go_to(tab, "Counter")
   tab.click("Write the ticket")
   expect shown(tab, ".ticket h2") == ["No. 2 · Ada", "Yes"]
   click_each(tab, ["Another like this", "Write the ticket", "Close"])
-  expect listed(tab) == ["3 Ada $14.00", "2 Ada $14.00", "1 Ada $14.00"]
+  go_to(tab, "Tickets")
+  expect listed(tab, columns) == ["3 | Ada | $14.00", "2 | Ada | $14.00", "1 | Ada | $14.00"]
 }
 
 test "the clerk can change another before writing it, and the first stays as it was" {
@@ -64,7 +58,7 @@ test "the clerk can change another before writing it, and the first stays as it 
   expect figures(tab, ".ticket") == [`2" up`, `2" up`, "Total $20.00"]
 
   tab.click("Close")
-  open_adas(tab, 1)
+  open_ticket(tab, "Ada", 1)
   expect figures(tab, ".ticket") == adas_figures
   expect shown(tab, ".ticket .notes p").has("Legs' hems: Plain hems")
 }
@@ -74,13 +68,13 @@ test "another has today's prices and date, and the first keeps its own" {
   tab.click("Close")
   wait(24h)
   set_price(tab, "Rehem both legs", "16")
-  open_adas(tab, 1)
+  open_ticket(tab, "Ada", 1)
   click_each(tab, ["Another like this", "Write the ticket"])
   expect ticket_head(tab) == "Yes Total $16.00"
   expect shown(tab, ".ticket .facts span") == ["Trousers", "Mar 2, 2027", "555 0142"]
 
   tab.click("Close")
-  open_adas(tab, 1)
+  open_ticket(tab, "Ada", 1)
   if each(false, true) { click_each(tab, ["Revise", "Update ticket 1"]) }
   expect ticket_head(tab) == "Yes Total $14.00"
   expect shown(tab, ".ticket .facts span") == ["Trousers", "Mar 1, 2027", "555 0142"]
@@ -88,7 +82,7 @@ test "another has today's prices and date, and the first keeps its own" {
 
 test "another jacket has the same pins, and pays for opening its own lining" {
   tab = open_tab("/")
-  click_each(tab, ["Waist: Too loose", "Sleeve length: Too long", "Wool, cotton or a blend"])
+  click_each(tab, ["Waist: Too loose", "Sleeve length: Too long", wool])
   click_each(tab, ["Lined", "Buttons just for show", "Write the ticket"])
   for number in 1..=2 {
     expect shown(tab, ".ticket h2") == ["No. {number} · No name", "Yes"]
@@ -104,7 +98,7 @@ test "Undo brings back the interview that was on the counter" {
   tab.type("Hips: Center back seam", `1"`)
   tab.type("Customer's name", "Bo")
   bos = tab.stored(:tab, "interview")
-  open_adas(tab, 1)
+  open_ticket(tab, "Ada", 1)
   tab.click("Another like this")
   expect customer(tab) == adas_details
   tab.click("Undo")
@@ -115,7 +109,7 @@ test "Undo brings back the interview that was on the counter" {
 test "another isn't the revision that was on the counter, which Undo brings back" {
   tab = adas_trousers()
   click_each(tab, ["Revise", "Turned-up cuffs"])
-  open_adas(tab, 1)
+  open_ticket(tab, "Ada", 1)
   tab.click("Another like this")
   expect tab.is_visible("Write the ticket") and tab.is_checked("Plain hems")
   tab.click("Undo")
@@ -137,7 +131,7 @@ test "another outlasts a reload, and giving it up uses no number and changes no 
 test "if another tab removes or revises the first meanwhile, another is written with no warning" {
   (tab, other) = (adas_trousers(), open_tab("/"))
   tab.click("Another like this")
-  open_adas(other, 1)
+  open_ticket(other, "Ada", 1)
   is_removed = each(true, false)
   if is_removed {
     other.click("Remove")
@@ -149,8 +143,9 @@ test "if another tab removes or revises the first meanwhile, another is written 
   expect shown(tab, ".ticket h2") == ["No. 2 · Ada", "Yes"]
   expect not tab.screen().contains("has changed meanwhile")
   tab.click("Close")
-  expect listed(tab).join(", ")
-    == if is_removed { "2 Ada $14.00" } else { "2 Ada $14.00, 1 Ada $20.00" }
+  go_to(tab, "Tickets")
+  expect listed(tab, columns).join(", ")
+    == if is_removed { "2 | Ada | $14.00" } else { "2 | Ada | $14.00, 1 | Ada | $20.00" }
 }
 
 test "another is measured afresh before it's let out, whatever the first had inside" {
@@ -192,8 +187,11 @@ test "the tailor is asked afresh about another, and the first keeps its answer" 
 
   say_yes(tab, "Waist", "5")
   tab.click("Close")
-  expect listed(tab)
-    == ["2 No name $35.00", if is_yes { "1 No name $45.00" } else { "1 No name Not priced" }]
+  go_to(tab, "Tickets")
+  expect listed(tab, columns) == [
+    "2 | No name | $35.00",
+    if is_yes { "1 | No name | $45.00" } else { "1 | No name | Not priced" },
+  ]
 }
 
 fn saved(tab: BrowserTab, number: Int) -> Ticket {
@@ -209,25 +207,24 @@ test "writing another, and then revising or removing either, leaves the other as
 
   (changed, other) = each((1, 2), (2, 1))
   before = saved(tab, other)
-  open_adas(tab, changed)
+  open_ticket(tab, "Ada", changed)
   click_each(tab, ["Revise", "Turned-up cuffs", "Update ticket {changed}"])
   expect saved(tab, changed).total == some(20) and saved(tab, other) == before
   tab.click("Remove")
-  expect listed(tab) == ["{other} Ada $14.00"] and saved(tab, other) == before
+  go_to(tab, "Tickets")
+  expect listed(tab, columns) == ["{other} | Ada | $14.00"] and saved(tab, other) == before
 }
 
 test "a ticket from before pins were saved needn't be updated first, and isn't" {
   // Today's rules disagree with the second.
   total = each("14.00", "11.00")
-  job = json.encode(job_with([loose(:trouser_legs, 6)]))
-  head = `"written": "2026-05-04T09:00:00Z", "prices": {"own": []}, "verdicts": ["yes"]`
-  ada = `{"name": "Ada", "phone": "555 0142", "note": "Worn with boots"}`
-  ticket = "\{{head}, \"customer\": {ada}, \"job\": {job}, \"total\": {total}}"
+  ada = Customer { name: "Ada", phone: "555 0142", note: "Worn with boots" }
+  job = job_with([loose(:trouser_legs, 6)])
   tab = open_tab("/")
-  tab.store(:unsent, "tickets", "\{\"tickets\": [[1, {ticket}]], \"last_number\": 1}")
+  store_ticket(tab, old_ticket(ada, job, `"verdicts": ["yes"], "total": ` + total))
   first = saved(tab, 1)
 
-  open_adas(tab, 1)
+  open_ticket(tab, "Ada", 1)
   tab.click("Another like this")
   expect headline(tab) == "Yes" and customer(tab) == adas_details
   tab.click("Write the ticket")
@@ -238,11 +235,12 @@ test "a ticket from before pins were saved needn't be updated first, and isn't" 
 
 test "two clerks who each start another like the same ticket get a ticket each" {
   (tab, other) = (adas_trousers(), open_tab("/"))
-  open_adas(other, 1)
+  open_ticket(other, "Ada", 1)
   tab.click("Another like this")
   click_each(other, ["Another like this", "Turned-up cuffs", "Write the ticket"])
   click_each(tab, ["Write the ticket", "Close"])
-  expect listed(tab) == ["3 Ada $14.00", "2 Ada $20.00", "1 Ada $14.00"]
+  go_to(tab, "Tickets")
+  expect listed(tab, columns) == ["3 | Ada | $14.00", "2 | Ada | $20.00", "1 | Ada | $14.00"]
 }
 
 test "if another can't be saved, trying again files it once, and not over the first" {
@@ -256,7 +254,8 @@ test "if another can't be saved, trying again files it once, and not over the fi
   tab.press_in("Customer's name", "enter")
   tab.click("Close")
   tab.reload()
-  expect listed(tab) == ["2 Ada $20.00", "1 Ada $14.00"]
+  go_to(tab, "Tickets")
+  expect listed(tab, columns) == ["2 | Ada | $20.00", "1 | Ada | $14.00"]
 }
 
 test "another like a ticket that couldn't be saved doesn't take its place" {
@@ -267,7 +266,8 @@ test "another like a ticket that couldn't be saved doesn't take its place" {
   tab.set_storage_full(false)
   tab.click("Write the ticket")
   tab.reload()
-  expect listed(tab) == ["3 Ada $20.00", "2 Ada $14.00", "1 Ada $14.00"]
+  go_to(tab, "Tickets")
+  expect listed(tab, columns) == ["3 | Ada | $20.00", "2 | Ada | $14.00", "1 | Ada | $14.00"]
 }
 
 test "on a phone all five of a ticket's buttons show whole, and its printout has none" {

@@ -1,6 +1,6 @@
 // No claim says what the page shows, so these read it back. The figures were worked out by hand.
 import test_tabs { css, open_tab }
-import ../clerk { click_each, headline, let_out_waist, shown, take_in_waist }
+import ../clerk { click_each, headline, let_out_waist, shown, take_in_waist, wool }
 
 with test_tabs
 
@@ -59,7 +59,7 @@ fn tags_for(line: Str) -> List<Text> {
 
 test "each leg is let out by the whole change, and the leg with less cloth decides" {
   tab = open_tab("/")
-  click_each(tab, ["Trousers", "Thighs: Too tight", "Wool, cotton or a blend", "No lining"])
+  click_each(tab, ["Trousers", "Thighs: Too tight", wool, "No lining"])
   expect tab.screen().contains(`A seam has to keep 3/8", and a hem 1/2".`)
   tab.type("Thighs: Left side seam", `1/2"`)
   tab.type("Thighs: Right side seam", `1"`)

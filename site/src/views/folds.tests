@@ -1,12 +1,12 @@
 // Measuring the cloth that's folded inside.
 import test_tabs { open_tab }
-import ../clerk { click_each, headline, shown }
+import ../clerk { click_each, headline, shown, wool }
 
 with test_tabs
 
 test "measuring one more fold can find a cheaper seam" {
   tab = open_tab("/")
-  click_each(tab, ["Waist: Too tight", "Wool, cotton or a blend", "No lining"])
+  click_each(tab, ["Waist: Too tight", wool, "No lining"])
   for side in ["Left", "Right"] { tab.type("Waist: {side} side seam", `1"`) }
   expect headline(tab) == "Yes"
   expect shown(tab, ".pins li > :first-child, .total")

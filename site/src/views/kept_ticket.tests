@@ -1,12 +1,13 @@
 // A ticket goes on saying what it said, whatever would be worked out for it today.
 import json { Json }
 import test_tabs { BrowserTab, css, open_tab }
-import ../clerk { click_each, go_to, say_yes, shown, write_ticket }
+import ../clerk { click_each, go_to, listed, open_ticket, say_yes, shown, write_ticket }
 import ../rules/garment { Garment }
 import ../rules/job { Job }
 import ../rules/quote { Prices }
 import ../rules/samples { finished_interview }
 import ../rules/work { Work }
+import ../stored { store_interview }
 
 with test_tabs
 
@@ -35,15 +36,14 @@ fn change_grounds(tab: BrowserTab, seed: u32) {
 test "a ticket says what the counter said, and its total is the one in the list" {
   (garment, seed) = (each(Garment.all), u32(each(0..8)))
   tab = open_tab("/")
-  tab.store(:tab, "interview", json.fill(`{"job": ?}`, finished_interview(garment, seed)))
-  tab.reload()
+  store_interview(tab, finished_interview(garment, seed))
   said = shown(tab, ".result {promised}")
   offers = shown(tab, ".finding button").map(it => it.replace("Settle for", "Offered instead:"))
   click_each(tab, ["Write the ticket", "Close"])
   change_grounds(tab, seed + 100)
 
   go_to(tab, "Tickets")
-  listed_total = shown(tab, "tbody tr > :last-child")
+  listed_total = listed(tab, ["Quote"])
   tab.click("No name, ticket 1")
   expect shown(tab, ".ticket {promised}") == said and shown(tab, ".ticket .offer") == offers
   expect listed_total == [shown(tab, ".ticket .sum strong").first() else "Not priced"]
@@ -53,7 +53,7 @@ const promised_book: Str = embed "promised_book.json"
 
 fn expect_side_seams(tab: BrowserTab) {
   go_to(tab, "Tickets")
-  expect shown(tab, "tbody tr > :last-child") == ["$45.00"]
+  expect listed(tab, ["Quote"]) == ["$45.00"]
   tab.click("Ada, ticket 1")
   for is_printing in [true, false] {
     tab.set_printing(is_printing)
@@ -87,8 +87,7 @@ fn waiting_ticket(cloth: Str) -> BrowserTab {
   book = promised_book.replace(`"yes"`, `"ask"`).replace("everyday_cloth", cloth)
   tab = open_tab("/")
   tab.store(:unsent, "tickets", book.replace(`"reasons": []`, `"reasons": ["may_show_marks"]`))
-  go_to(tab, "Tickets")
-  tab.click("Ada, ticket 1")
+  open_ticket(tab, "Ada", 1)
   tab
 }
 

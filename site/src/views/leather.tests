@@ -1,11 +1,12 @@
 // Leather and suede keep a pin's holes.
 import json
 import test_tabs { BrowserTab, css, open_tab }
-import ../clerk { click_each, go_to, headline, say_yes, shown, ticket_head }
+import ../clerk { click_each, headline, open_ticket, say_yes, shown, ticket_head, wool }
 import ../rules/book { Customer, Ticket }
 import ../rules/garment { Garment }
 import ../rules/quote { Prices }
 import ../rules/samples { doubtful_interview, job_with, loose }
+import ../stored { store_interview, store_ticket }
 
 with test_tabs
 
@@ -47,10 +48,8 @@ test "nor is one whose ticket was saved earlier, with or without its pins" {
   with_pins = json.encode(Ticket(Moment.epoch(), Customer {}, job, Prices {}))
   without_pins = with_pins.cut_text(`,"promised"`).0 + "}"
   tab = open_tab("/")
-  ticket = each(with_pins, without_pins)
-  tab.store(:unsent, "tickets", "\{\"tickets\": [[1, {ticket}]], \"last_number\": 1}")
-  go_to(tab, "Tickets")
-  tab.click("No name, ticket 1")
+  store_ticket(tab, each(with_pins, without_pins))
+  open_ticket(tab, "No name", 1)
   expect ticket_head(tab) == "Ask the tailor Estimate $30.00"
   expect_clips(tab, ".ticket")
 }
@@ -78,7 +77,7 @@ test "a material of “Not sure” is pinned, with no warning" {
 
 test "a wool jacket is pinned" {
   tab = open_tab("/")
-  click_each(tab, ["Waist: Too loose", "Wool, cotton or a blend", "Lined"])
+  click_each(tab, ["Waist: Too loose", wool, "Lined"])
   for part in [".result", ".ticket"] {
     if part == ".ticket" { tab.click("Write the ticket") }
     expect shown(tab, "{part} .headline")
@@ -101,8 +100,7 @@ test "nothing says to pin any leather garment, and each that's marked has the wa
   var job = doubtful_interview(garment, seed)
   job.answers[:cloth] = :leather
   tab = open_tab("/")
-  tab.store(:tab, "interview", json.fill(`{"job": ?}`, job))
-  tab.reload()
+  store_interview(tab, job)
   expect_no_pinning(tab, "main")
   tab.click("Write the ticket")
   expect_no_pinning(tab, ".ticket")

@@ -1,10 +1,8 @@
 // Changes that go against each other, as the clerk sees them.
 import test_tabs { BrowserTab, open_tab }
-import ../clerk { click_each, headline, measure_all, shown }
+import ../clerk { click_each, headline, measure_all, shown, wool }
 
 with test_tabs
-
-const wool = "Wool, cotton or a blend"
 
 // Each answer from the top of the garment down, followed by its offer if it has one.
 fn answers(tab: BrowserTab) -> List<Text> { shown(tab, ".finding :is(.verdict, button)") }

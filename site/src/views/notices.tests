@@ -1,10 +1,9 @@
 // What the customer is told about a lining or a waistband.
 import test_tabs { open_tab }
-import ../clerk { click_each, headline, let_out_waist, measure_all, shown }
+import ../clerk { click_each, headline, let_out_waist, measure_all, shown, wool }
 
 with test_tabs
 
-const wool = "Wool, cotton or a blend"
 const lining = "The lining may need a piece of other cloth, at no extra charge."
 const waistband = "The waistband may need a piece of other cloth, at no extra charge."
 

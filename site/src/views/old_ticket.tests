@@ -1,25 +1,22 @@
 // Tickets that earlier versions of the page wrote, which saved no pins.
-import json
 import test_tabs { BrowserTab, open_tab }
-import ../clerk { click_each, go_to, headline, shown }
+import ../clerk { click_each, go_to, headline, listed, shown, ticket_head }
+import ../rules/book { Customer }
 import ../rules/job { Job }
 import ../rules/samples { job_with, loose, tight_body }
+import ../stored { old_ticket, store_ticket }
 
 with test_tabs
 
-// Opens the list of a book that has just this ticket. `saved` is the JSON of its answers and total.
-fn list_of(job: Job, saved: Str) -> BrowserTab {
-  head = `"written": "2027-03-01T09:00:00Z", "customer": {"name": "Ada"}, "prices": {"own": []}`
-  ticket = "\{{head}, \"job\": {json.encode(job)}, {saved}}"
+// Opens the list of a book that has just Ada's old ticket.
+fn list_of(job: Job, summary: Str) -> BrowserTab {
   tab = open_tab("/")
-  tab.store(:unsent, "tickets", "\{\"tickets\": [[1, {ticket}]], \"last_number\": 1}")
+  store_ticket(tab, old_ticket(Customer { name: "Ada" }, job, summary))
   go_to(tab, "Tickets")
   tab
 }
 
-fn listed(tab: BrowserTab) -> List<Text> { shown(tab, "tbody tr > :nth-last-child(-n+2)") }
-
-fn head(tab: BrowserTab) -> List<Text> { shown(tab, ".ticket .headline :is(h2, small, strong)") }
+const columns: List<Text> = ["Answers", "Quote"]
 
 fn warning(tab: BrowserTab) -> Text { shown(tab, ".outdated").join("") }
 
@@ -30,9 +27,9 @@ fn tight_jacket() -> Job {
 
 test "a ticket that was quoted under other rules opens with the total that's in the list" {
   tab = list_of(tight_jacket(), `"verdicts": ["yes"], "total": 45.00`)
-  expect listed(tab) == ["Yes", "$45.00"]
+  expect listed(tab, columns) == ["Yes | $45.00"]
   tab.click("Ada, ticket 1")
-  expect head(tab) == ["Yes", "Total", "$45.00"]
+  expect ticket_head(tab) == "Yes Total $45.00"
 }
 
 test "an old ticket that today's rules agree with has no warning" {
@@ -53,33 +50,33 @@ test "an old ticket is headed by what it saved, and says how today differs until
   )
   tab = list_of(tight_jacket(), saved)
   tab.click("Ada, ticket 1")
-  expect head(tab).join(" ") == heading
+  expect ticket_head(tab) == heading
   expect warning(tab).contains("The customer was told {told}. Today it's “Yes” at $35.00.")
   expect shown(tab, ".ticket :is(.tag, .total)") == [`1/2" out`, "Total by today's rules $35.00"]
 
   click_each(tab, ["Revise", "Update ticket 1"])
-  expect head(tab) == ["Yes", "Total", "$35.00"] and warning(tab) == ""
+  expect ticket_head(tab) == "Yes Total $35.00" and warning(tab) == ""
 }
 
 test "trousers that were a yes before the seat and thighs were neighbors still say so, in print too" {
   set_time_limit(120s)
   job = job_with([tight_body(:trouser_seat, 8, 16, 16, 16), loose(:trouser_thighs, 6)])
   tab = list_of(job, `"verdicts": ["yes"], "total": 71.00`)
-  expect listed(tab) == ["Yes", "$71.00"]
+  expect listed(tab, columns) == ["Yes | $71.00"]
   tab.click("Ada, ticket 1")
   for is_printing in [true, false] {
     tab.set_printing(is_printing)
-    expect head(tab) == ["Yes", "Total", "$71.00"]
+    expect ticket_head(tab) == "Yes Total $71.00"
     expect warning(tab).starts_with("Today's rules answer otherwise.")
   }
 
   tab.click("Revise")
   expect headline(tab) == "Ask the tailor"
   tab.click("Update ticket 1")
-  expect head(tab) == ["Ask the tailor", "Estimate", "$71.00"] and warning(tab) == ""
+  expect ticket_head(tab) == "Ask the tailor Estimate $71.00" and warning(tab) == ""
   tab.click("Close")
   go_to(tab, "Tickets")
-  expect listed(tab) == ["Ask the tailor", "$71.00"]
+  expect listed(tab, columns) == ["Ask the tailor | $71.00"]
 }
 
 test "an old ticket that waits has to be updated before the tailor can answer, and says so" {
@@ -90,5 +87,5 @@ test "an old ticket that waits has to be updated before the tailor can answer, a
   expect not tab.is_visible("Waist: Say no")
 
   click_each(tab, ["Revise", "Update ticket 1", "Waist: Say no"])
-  expect head(tab) == ["No"] and shown(tab, ".update-first") == []
+  expect ticket_head(tab) == "No" and shown(tab, ".update-first") == []
 }

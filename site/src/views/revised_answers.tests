@@ -1,6 +1,8 @@
 // What becomes of the tailor's answers when the clerk changes the ticket.
 import test_tabs { BrowserTab, css, open_tab }
-import ../clerk { click_each, go_to, headline, say_yes, shown, ticket_head, write_satin_dress }
+import ../clerk {
+  click_each, headline, listed, open_ticket, say_yes, shown, ticket_head, wool, write_satin_dress,
+}
 
 with test_tabs
 
@@ -12,11 +14,6 @@ fn approved_dress() -> BrowserTab {
   write_satin_dress(tab)
   say_yes(tab, "Bust", "15")
   tab
-}
-
-fn open_first(tab: BrowserTab) {
-  go_to(tab, "Tickets")
-  tab.click("No name, ticket 1")
 }
 
 test "a yes stands through a revision of something else, and is then what the clerk last saved" {
@@ -48,7 +45,7 @@ test "a yes lapses with its amount, but only once the ticket is updated, and the
   expect shown(tab, ".lapsed, .total") == ["Total $92.00"]
   click_each(tab, ["Bust: less", "Stop revising"])
   expect shown(tab, ".lapsed") == []
-  open_first(tab)
+  open_ticket(tab, "No name", 1)
   expect ticket_head(tab) == "Yes Total $92.00"
 
   click_each(tab, ["Revise", "Bust: less", "Update ticket 1"])
@@ -60,7 +57,7 @@ test "a yes lapses with its amount, but only once the ticket is updated, and the
 
 test "the counter says that an answer has lapsed even if its complaint no longer waits, or has gone" {
   tab = approved_dress()
-  click_each(tab, ["Revise", each("Wool, cotton or a blend", "Bust: Fits", "Skirt")])
+  click_each(tab, ["Revise", each(wool, "Bust: Fits", "Skirt")])
   expect shown(tab, ".result :is(.lapsed, .ruling)") == [lapse]
 }
 
@@ -75,15 +72,14 @@ test "if the tailor answers during a revision, both tickets are kept, and the cl
   (clerks, tailors) = (open_tab("/"), open_tab("/"))
   write_satin_dress(clerks)
   clerks.click("Revise")
-  open_first(tailors)
+  open_ticket(tailors, "No name", 1)
   say_yes(tailors, "Bust", "15")
   clerks.click("Update ticket 1")
   expect clerks.screen().contains("Ticket 1 has changed meanwhile, so this one is now ticket 2.")
   expect ticket_head(clerks) == "Ask the tailor Estimate $77.00"
 
   tailors.click("Close")
-  expect shown(tailors, "tbody tr > :is(:first-child, :last-child)")
-    == ["2", "$77.00", "1", "$92.00"]
+  expect listed(tailors, ["No.", "Quote"]) == ["2 | $77.00", "1 | $92.00"]
   tailors.click("No name, ticket 1")
   expect shown(tailors, ".ruling") == ["The tailor says yes."]
 }
@@ -91,7 +87,7 @@ test "if the tailor answers during a revision, both tickets are kept, and the cl
 test "what the tailor has typed is cleared if the clerk changes that complaint, and only then" {
   (clerks, tailors) = (open_tab("/"), open_tab("/"))
   write_satin_dress(clerks)
-  open_first(tailors)
+  open_ticket(tailors, "No name", 1)
   tailors.type("Bust: Extra price", "15")
   click_each(clerks, ["Revise", "Length: more", "Update ticket 1"])
   expect tailors.value("Bust: Extra price") == "15"
@@ -104,7 +100,7 @@ test "what the tailor has typed is cleared if the clerk changes that complaint, 
 test "two tabs that answer different complaints keep both answers" {
   (first, second) = (open_tab("/"), open_tab("/"))
   click_each(first, ["A bridesmaid's satin dress", "Beaded", "Write the ticket"])
-  open_first(second)
+  open_ticket(second, "No name", 1)
   second.type("Waist: Extra price", "5")
   say_yes(first, "Bust", "15")
   second.click("Waist: Say yes")
@@ -115,7 +111,7 @@ test "two tabs that answer different complaints keep both answers" {
 test "a removed ticket comes back with its answers" {
   tab = approved_dress()
   click_each(tab, ["Remove", "Undo"])
-  open_first(tab)
+  open_ticket(tab, "No name", 1)
   expect shown(tab, ".since p, .ruling") == ["The total was $77.00.", "The tailor says yes."]
 }
 
@@ -130,6 +126,6 @@ test "the tailor is told if an answer couldn't be saved" {
   click_each(tab, ["Bust: Change the answer", "Bust: Say yes"])
   expect not tab.has_text(css(".ticket"), "The latest tickets aren't saved")
   tab.reload()
-  open_first(tab)
+  open_ticket(tab, "No name", 1)
   expect ticket_head(tab) == "Yes Total $92.00"
 }

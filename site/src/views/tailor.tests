@@ -1,12 +1,10 @@
 import test_tabs { BrowserTab, css, open_tab }
 import ../clerk {
-  click_each, go_to, let_out_waist, measure_all, say_yes, set_price, shown, ticket_head,
-  write_satin_dress,
+  click_each, go_to, let_out_waist, listed, measure_all, open_ticket, say_yes, set_price, shown,
+  ticket_head, wool, write_satin_dress,
 }
 
 with test_tabs
-
-const wool = "Wool, cotton or a blend"
 
 // All that the ticket says, apart from its controls.
 fn sheet(tab: BrowserTab) -> List<Text> {
@@ -26,12 +24,7 @@ fn extras(tab: BrowserTab) -> List<Text> {
   lines.filter(line => line.starts_with("Tailor's work"))
 }
 
-// Closes the ticket, and gives the list's answers and quotes.
-fn listed(tab: BrowserTab) -> List<Text> {
-  tab.click("Close")
-  go_to(tab, "Tickets")
-  shown(tab, "tbody tr > :nth-last-child(-n+2)")
-}
+const columns: List<Text> = ["Answers", "Quote"]
 
 test "a yes without a proper price is refused with a reason, and saves nothing" {
   tab = open_tab("/")
@@ -58,12 +51,15 @@ test "a yes is quoted at the ticket's own prices, and withdrawing it gives the t
   expect extras(tab) == ["Tailor's work, For the bust, $15.00"]
   expect changes(tab) == ["The total was $77.00."]
   expect shown(tab, ".ticket :is(.ruling, .reason)") == ["The tailor says yes."]
-  expect listed(tab) == ["Yes", "$92.00"]
+  tab.click("Close")
+  go_to(tab, "Tickets")
+  expect listed(tab, columns) == ["Yes | $92.00"]
 
   tab.reload()
+  open_ticket(tab, "No name", 1)
+  tab.click("Close")
   go_to(tab, "Tickets")
-  tab.click("No name, ticket 1")
-  expect listed(tab) == ["Yes", "$92.00"]
+  expect listed(tab, columns) == ["Yes | $92.00"]
   click_each(tab, ["No name, ticket 1", "Bust: Withdraw"])
   expect sheet(tab) == written and tab.stored(:unsent, "tickets") == stored
 }
@@ -74,10 +70,12 @@ test "the list's filter leaves a ticket out once nothing waits" {
   say_yes(tab, "Bust", "15")
   tab.click("Close")
   write_satin_dress(tab)
-  expect listed(tab) == ["Yes Ask the tailor", "$77.00", "Yes", "$92.00"]
+  tab.click("Close")
+  go_to(tab, "Tickets")
+  expect listed(tab, columns) == ["Yes Ask the tailor | $77.00", "Yes | $92.00"]
   tab.click("Filter by Answers")
   tab.click(css("[role=menuitemcheckbox], [role=option], label", showing: "Ask the tailor"))
-  expect shown(tab, "tbody tr > :last-child") == ["$77.00"]
+  expect listed(tab, ["Quote"]) == ["$77.00"]
 }
 
 test "a no takes away its pins, its charges and its notice, and the rest is pinned afresh" {
@@ -134,7 +132,9 @@ test "a yes leaves its neighbor waiting, and a no frees it, though it can still 
   expect pins(tab) == [`Center back seam, 1/2" out`] and ticket_head(tab) == "No Total $23.00"
   click_each(tab, ["Seat: Answer anyway", "Seat: Say no"])
   expect changes(tab) == ["The total was $53.00.", "Pins removed at the seat and thighs."]
-  expect listed(tab) == ["No", "Not priced"]
+  tab.click("Close")
+  go_to(tab, "Tickets")
+  expect listed(tab, columns) == ["No | Not priced"]
 }
 
 fn long_loose_jacket(browser: Str) -> BrowserTab {

@@ -1,5 +1,5 @@
 import test_tabs { BrowserTab, css, open_blank_tab }
-import ../clerk { click_each, enter_adas_trousers, headline, shown }
+import ../clerk { enter_adas_trousers, headline, shown }
 
 with test_tabs
 

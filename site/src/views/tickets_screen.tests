@@ -1,5 +1,8 @@
 import test_tabs { BrowserTab, becomes_true, css, open_tab }
-import ../clerk { click_each, go_to, set_price, shown, take_in_waist, write_ticket }
+import ../clerk {
+  click_each, file_interview, go_to, listed, open_ticket, set_price, shown, take_in_waist,
+  write_ticket,
+}
 
 with test_tabs
 
@@ -13,11 +16,7 @@ fn two_tickets() -> BrowserTab {
   tab
 }
 
-// Each row, without its phone number and date.
-fn listed(tab: BrowserTab) -> List<Text> {
-  shown(tab, "tbody tr > :not(:nth-child(3), :nth-child(5))").chunks(5).map(row => row.join(" | "))
-}
-
+const columns: List<Text> = ["No.", "Customer", "Job", "Answers", "Quote"]
 const ada = "1 | Ada | Jacket: waist | Yes | $30.00"
 const bea = "2 | Bea | Dress: bust, waist and length | Yes Ask the tailor | $77.00"
 
@@ -31,16 +30,15 @@ test "tickets are kept, newest first, and can be searched" {
   tab = two_tickets()
   tab.reload()
   go_to(tab, "Tickets")
-  expect listed(tab) == [bea, ada]
+  expect listed(tab, columns) == [bea, ada]
   tab.type(css("input[type=search]"), "ada")
-  expect becomes_true(2s, () => listed(tab) == [ada])
+  expect becomes_true(2s, () => listed(tab, columns) == [ada])
 }
 
 test "a ticket keeps the prices that it was quoted at" {
   tab = two_tickets()
   set_price(tab, "Open and close the lining", "20")
-  go_to(tab, "Tickets")
-  tab.click("Ada, ticket 1")
+  open_ticket(tab, "Ada", 1)
   expect shown(tab, ".ticket .total") == ["Total $30.00"]
 }
 
@@ -49,23 +47,22 @@ const first_book: Str = embed "first_book.json"
 test "a book that the first version saved still has its pins, its prices and its last number" {
   tab = open_tab("/")
   tab.store(:unsent, "tickets", first_book)
-  go_to(tab, "Tickets")
-  tab.click("Ada, ticket 1")
+  open_ticket(tab, "Ada", 1)
   expect shown(tab, ".ticket :is(.tag, .total)") == [`1/2" out`, "Total $37.50"]
   click_each(tab, ["Revise", "Update ticket 1", "Close"])
   take_in_waist(tab)
   write_ticket(tab, "Cy")
   go_to(tab, "Tickets")
-  expect listed(tab)
+  expect listed(tab, columns)
     == ["3 | Cy | Jacket: waist | Yes | $30.00", "1 | Ada | Jacket: waist | Yes | $37.50"]
 }
 
 test "a removed ticket can be brought back" {
   tab = two_tickets()
   click_each(tab, ["Ada, ticket 1", "Remove"])
-  expect listed(tab) == [bea]
+  expect listed(tab, columns) == [bea]
   tab.click("Undo")
-  expect listed(tab) == [bea, ada]
+  expect listed(tab, columns) == [bea, ada]
 }
 
 test "a revised ticket keeps its number and its prices, and the next customer gets neither" {
@@ -76,7 +73,7 @@ test "a revised ticket keeps its number and its prices, and the next customer ge
   take_in_waist(tab)
   write_ticket(tab, "Cy")
   go_to(tab, "Tickets")
-  expect listed(tab) == [
+  expect listed(tab, columns) == [
     "3 | Cy | Jacket: waist | Yes | $38.00",
     bea,
     "1 | Ada | Jacket: chest and waist | Yes | $40.00",
@@ -95,7 +92,7 @@ test "if two tabs revise a ticket, both revisions are kept, and the later clerk 
   expect shown(first, ".ticket h2") == ["No. 4 · Ada", "Yes"]
   expect first.screen().contains("Ticket 1 has changed meanwhile, so this one is now ticket 4.")
   go_to(second, "Tickets")
-  expect listed(second) == [
+  expect listed(second, columns) == [
     "4 | Ada | Jacket: chest and waist | Yes | $40.00",
     "3 | Cy | Jacket: waist | Yes | $30.00",
     bea,
@@ -120,7 +117,7 @@ test "a revision that's given up leaves the ticket alone" {
   take_in_waist(tab)
   expect tab.is_visible("Write the ticket")
   go_to(tab, "Tickets")
-  expect listed(tab) == [bea, ada]
+  expect listed(tab, columns) == [bea, ada]
 }
 
 test "the tailor finds a question even on a ticket that's partly a no, and it doesn't look free" {
@@ -132,7 +129,7 @@ test "the tailor finds a question even on a ticket that's partly a no, and it do
   go_to(tab, "Tickets")
   tab.click("Filter by Answers")
   tab.click(css("[role=menuitemcheckbox], [role=option], label", showing: "Ask the tailor"))
-  expect listed(tab)
+  expect listed(tab, columns)
     == ["3 | Cy | Jacket: waist and upper arms | Ask the tailor No | Not priced", bea]
 }
 
@@ -146,7 +143,8 @@ test "undoing a removal doesn't erase a revision that was saved meanwhile" {
   go_to(tab, "Counter")
   click_each(tab, ["Update ticket 1", "Close", "Undo"])
   go_to(tab, "Tickets")
-  expect listed(tab) == ["3 | Ada | Jacket: waist | Yes | $30.00", bea, "1 | {revised_ada}"]
+  expect listed(tab, columns)
+    == ["3 | Ada | Jacket: waist | Yes | $30.00", bea, "1 | {revised_ada}"]
 }
 
 test "a revision doesn't erase another customer's ticket that has since been given its number" {
@@ -162,7 +160,7 @@ test "a revision doesn't erase another customer's ticket that has since been giv
   write_ticket(second, "Cy")
   first.click("Update ticket 1")
   go_to(second, "Tickets")
-  expect listed(second) == ["2 | {revised_ada}", "1 | Cy | Jacket: waist | Yes | $30.00"]
+  expect listed(second, columns) == ["2 | {revised_ada}", "1 | Cy | Jacket: waist | Yes | $30.00"]
 }
 
 type Sequel = nothing | another_try | reload | other_tab_saves
@@ -175,8 +173,11 @@ test "whatever follows a failed save, the work can be filed from the counter, an
   tab.click("Chest: Too loose")
   tab.type("Customer's name", "Ada")
   tab.set_storage_full(true)
-  file_ada(tab)
-  if sequel == :another_try { file_ada(tab) }
+  for _ in 0..if sequel == :another_try { 2 } else { 1 } {
+    file_interview(tab)
+    expect tab.value("Customer's name") == "Ada"
+  }
+
   tab.set_storage_full(false)
   if sequel == :other_tab_saves {
     other = open_tab("/")
@@ -185,7 +186,8 @@ test "whatever follows a failed save, the work can be filed from the counter, an
   }
 
   if sequel is :reload | :other_tab_saves { tab.reload() }
-  file_ada(tab)
+  expect tab.is_visible("Customer's name") and tab.value("Customer's name") == "Ada"
+  file_interview(tab)
   expect not tab.is_visible("Customer's name")
 
   tailor = open_tab("/")
@@ -197,11 +199,5 @@ test "whatever follows a failed save, the work can be filed from the counter, an
     else => ["1 | {revised_ada}"]
   }
 
-  expect listed(tailor) == expected
-}
-
-fn file_ada(tab: BrowserTab) {
-  expect tab.is_visible("Customer's name") and tab.value("Customer's name") == "Ada"
-  tab.press_in("Customer's name", "enter")
-  tab.click("Close")
+  expect listed(tailor, columns) == expected
 }

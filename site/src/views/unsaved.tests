@@ -3,8 +3,8 @@ import json
 import random
 import test_tabs { BrowserTab, css, open_tab, wait }
 import ../clerk {
-  click_each, enter_adas_trousers, go_to, say_yes, set_price, shown, take_in_waist, ticket_head,
-  write_satin_dress, write_ticket,
+  click_each, enter_adas_trousers, file_interview, go_to, listed, open_ticket, say_yes, set_price,
+  shown, take_in_waist, ticket_head, write_satin_dress, write_ticket,
 }
 import ../rules/book { Book, Customer, Ticket }
 import ../rules/quote { Prices }
@@ -12,10 +12,13 @@ import ../rules/samples { job_with, loose }
 
 with test_tabs
 
-// Each ticket's number, customer, phone and quote.
-fn listed(tab: BrowserTab) -> List<Text> {
+const columns: List<Text> = ["No.", "Customer", "Phone", "Quote"]
+
+// The list in a new tab, which has only what has really been saved.
+fn saved_tickets() -> List<Text> {
+  tab = open_tab("/")
   go_to(tab, "Tickets")
-  shown(tab, "tbody tr > :is(:nth-child(-n+3), :last-child)").chunks(4).map(row => row.join(" "))
+  listed(tab, columns)
 }
 
 // Ada's trousers are ticket 1, and an update that gives them cuffs has just failed.
@@ -28,18 +31,12 @@ fn failed_update() -> BrowserTab {
   tab
 }
 
-fn file_again(tab: BrowserTab) {
-  go_to(tab, "Counter")
-  tab.press_in("Customer's name", "enter")
-  tab.click("Close")
-}
-
 test "an update that's corrected and tried again leaves one ticket" {
   tab = failed_update()
   tab.set_storage_full(false)
   tab.type("Phone", "555 0199")
-  file_again(tab)
-  expect listed(open_tab("/")) == ["1 Ada 555 0199 $20.00"]
+  file_interview(tab)
+  expect saved_tickets() == ["1 | Ada | 555 0199 | $20.00"]
   expect not tab.screen().contains("changed meanwhile")
 }
 
@@ -60,12 +57,13 @@ test "however often it's corrected and tried again, a garment has one ticket, as
       tab.type("Phone", phone)
     }
 
-    file_again(tab)
+    file_interview(tab)
     expect not tab.screen().contains("changed meanwhile")
-    expect listed(tab).size == 1
+    go_to(tab, "Tickets")
+    expect listed(tab, columns).size == 1
   }
 
-  expect listed(open_tab("/")) == ["1 Ada {phone} $20.00"]
+  expect saved_tickets() == ["1 | Ada | {phone} | $20.00"]
 }
 
 test "trying again with nothing changed keeps an answer that the tailor has given since" {
@@ -76,8 +74,8 @@ test "trying again with nothing changed keeps an answer that the tailor has give
   say_yes(tab, "Bust", "15")
   tab.set_storage_full(false)
   tab.click("Close")
-  file_again(tab)
-  expect listed(open_tab("/")) == ["1 No name  $92.00"]
+  file_interview(tab)
+  expect saved_tickets() == ["1 | No name |  | $92.00"]
 }
 
 // `set_storage_full` also refuses a removal and what a tab keeps for itself, as no real browser
@@ -102,11 +100,6 @@ fn full_shop() -> BrowserTab {
   tab.store(:unsent, "tickets", json.encode(book))
   fill_browser(tab)
   tab
-}
-
-fn open_ticket(tab: BrowserTab, name: Str, number: Int) {
-  go_to(tab, "Tickets")
-  tab.click("{name}, ticket {number}")
 }
 
 fn remove_old_tickets(tab: BrowserTab) {
@@ -135,10 +128,11 @@ test "tickets that couldn't be saved outlast a reload, and are saved once there'
   tab.type("Leg length: by how much", "8")
   tab.click("Write the ticket")
   tab.reload()
-  expect listed(tab)[..3] == [
-    "2002 Ada Not saved 555 0142 $14.00",
-    "2001 Ada Not saved 555 0142 $14.00",
-    "2000 Old  $30.00",
+  go_to(tab, "Tickets")
+  expect listed(tab, columns)[..3] == [
+    "2002 | Ada Not saved | 555 0142 | $14.00",
+    "2001 | Ada Not saved | 555 0142 | $14.00",
+    "2000 | Old |  | $30.00",
   ]
   expect tab.has_text(css(".unsaved"), "Closing this tab loses a ticket")
   expect_adas_hems(tab)
@@ -146,7 +140,9 @@ test "tickets that couldn't be saved outlast a reload, and are saved once there'
   remove_old_tickets(tab)
   other = open_tab("/")
   for either in [tab, other] {
-    expect listed(either) == ["2002 Ada 555 0142 $14.00", "2001 Ada 555 0142 $14.00"]
+    go_to(either, "Tickets")
+    expect listed(either, columns)
+      == ["2002 | Ada | 555 0142 | $14.00", "2001 | Ada | 555 0142 | $14.00"]
     expect shown(either, "[role=alert]") == []
   }
 
@@ -167,8 +163,12 @@ test "once another tab has made room, the next save keeps every ticket, and undo
   told = first.screen()
   for tab in [first, second] {
     tab.reload()
-    expect listed(tab)
-      == ["2003 Ada 555 0142 $20.00", "2002 Ada 555 0142 $14.00", "2001 Bo  $30.00"]
+    go_to(tab, "Tickets")
+    expect listed(tab, columns) == [
+      "2003 | Ada | 555 0142 | $20.00",
+      "2002 | Ada | 555 0142 | $14.00",
+      "2001 | Bo |  | $30.00",
+    ]
   }
 
   expect told.contains("Number 2001 was taken meanwhile, so Ada's ticket is now ticket 2002.")
@@ -183,8 +183,9 @@ test "a failed update of a ticket that another tab then changes is kept once, un
   click_each(second, ["Update ticket 1", "Close"])
 
   first.type("Phone", "555 0199")
-  file_again(first)
-  expect listed(second) == ["2 Ada 555 0199 $20.00", "1 Ada 555 0142 $14.00"]
+  file_interview(first)
+  go_to(second, "Tickets")
+  expect listed(second, columns) == ["2 | Ada | 555 0199 | $20.00", "1 | Ada | 555 0142 | $14.00"]
   expect first.screen().contains("Ticket 1 has changed meanwhile, so your update is now ticket 2.")
   open_ticket(second, "Ada", 1)
   expect shown(second, ".ticket .note") == ["Worn with boots"]
@@ -217,7 +218,7 @@ test "the warning's button saves a ticket once there's room, and so does a chang
   tab.set_storage_full(false)
   tab.click("Close")
   if each(false, true) { tab.click("Save now") } else { set_price(tab, "Rehem both legs", "16") }
-  expect listed(open_tab("/")) == ["1 Ada 555 0142 $14.00"] and shown(tab, ".unsaved") == []
+  expect saved_tickets() == ["1 | Ada | 555 0142 | $14.00"] and shown(tab, ".unsaved") == []
 }
 
 test "an open ticket and its interview follow it to a new number, even from behind an Undo" {
@@ -233,7 +234,8 @@ test "an open ticket and its interview follow it to a new number, even from behi
   }
 
   click_each(tab, ["Turned-up cuffs", "Update ticket 2"])
-  expect listed(bos) == ["2 Ada 555 0142 $20.00", "1 Bo  $30.00"]
+  go_to(bos, "Tickets")
+  expect listed(bos, columns) == ["2 | Ada | 555 0142 | $20.00", "1 | Bo |  | $30.00"]
 }
 
 test "removing an unsaved ticket spares one that has its number, even if that wasn't heard of" {
@@ -242,9 +244,10 @@ test "removing an unsaved ticket spares one that has its number, even if that wa
   _ = book.add(jacket_for("Bo"))
   tab.store(:unsent, "tickets", json.encode(book), is_heard: false)
   tab.click("Remove")
-  expect listed(tab) == ["1 Bo  $30.00"] and shown(tab, ".unsaved") == []
+  go_to(tab, "Tickets")
+  expect listed(tab, columns) == ["1 | Bo |  | $30.00"] and shown(tab, ".unsaved") == []
   tab.click("Undo")
-  expect listed(open_tab("/")) == ["2 Ada 555 0142 $14.00", "1 Bo  $30.00"]
+  expect saved_tickets() == ["2 | Ada | 555 0142 | $14.00", "1 | Bo |  | $30.00"]
 }
 
 test "an answer that couldn't be saved joins another tab's update, on the one ticket" {
@@ -256,9 +259,10 @@ test "an answer that couldn't be saved joins another tab's update, on the one ti
   open_ticket(clerks, "No name", 1)
   clerks.click("Revise")
   clerks.type("Phone", "555 0199")
-  file_again(clerks)
+  file_interview(clerks)
   tailors.click(css(".ticket .unsaved button"))
-  expect listed(clerks) == ["1 No name 555 0199 $92.00"]
+  go_to(clerks, "Tickets")
+  expect listed(clerks, columns) == ["1 | No name | 555 0199 | $92.00"]
 }
 
 test "an answer that couldn't be saved is dropped if another tab changes its complaint" {
@@ -275,7 +279,8 @@ test "an answer that couldn't be saved is dropped if another tab changes its com
     .contains("Ticket 1 has changed meanwhile, so that answer wasn't saved. Check it again.")
   expect shown(tailors, ".unsaved") == []
   expect ticket_head(tailors) == "Ask the tailor Estimate $77.00"
-  expect listed(clerks) == ["1 No name  $77.00"]
+  go_to(clerks, "Tickets")
+  expect listed(clerks, columns) == ["1 | No name |  | $77.00"]
 }
 
 test "a failed update of a ticket that another tab then removes waits under a new number" {
@@ -287,7 +292,8 @@ test "a failed update of a ticket that another tab then removes waits under a ne
     .contains("Ticket 1 has changed meanwhile, so your update is now ticket 2. Check them both.")
   expect first.is_visible("Update ticket 2") and second.screen().contains("No tickets yet.")
   first.click("Save now")
-  expect listed(second) == ["2 Ada 555 0142 $20.00"]
+  go_to(second, "Tickets")
+  expect listed(second, columns) == ["2 | Ada | 555 0142 | $20.00"]
 }
 
 test "of two unsaved tickets, only the one whose number was taken gets a new one" {
@@ -306,7 +312,9 @@ test "of two unsaved tickets, only the one whose number was taken gets a new one
   first.click("Close")
   expect first.is_visible("Update ticket 2")
   first.click("Save now")
-  expect listed(second) == ["3 Ada 555 0142 $14.00", "2 Ada 555 0142 $20.00", "1 Bo  $30.00"]
+  go_to(second, "Tickets")
+  expect listed(second, columns)
+    == ["3 | Ada | 555 0142 | $14.00", "2 | Ada | 555 0142 | $20.00", "1 | Bo |  | $30.00"]
 }
 
 // These were taken from the storage of tabs that ran an earlier version of the page.
@@ -325,13 +333,17 @@ test "an earlier version's unsaved ticket is still marked, and its interview sti
   tab = open_tab("/")
   fill_browser(tab)
   reload_from(tab, adas_unsaved_tab)
-  expect listed(tab) == ["1 Ada Not saved 555 0142 $14.00"]
+  go_to(tab, "Tickets")
+  expect listed(tab, columns) == ["1 | Ada Not saved | 555 0142 | $14.00"]
 
   tab.store(:local, "filler", none)
   go_to(tab, "Counter")
   tab.type("Phone", "555 0199")
   click_each(tab, ["Update ticket 1", "Close"])
-  for either in [tab, open_tab("/")] { expect listed(either) == ["1 Ada 555 0199 $14.00"] }
+  for either in [tab, open_tab("/")] {
+    go_to(either, "Tickets")
+    expect listed(either, columns) == ["1 | Ada | 555 0199 | $14.00"]
+  }
 }
 
 // It has removed 1, updated 2, put back 3, answered 4, and written 5, whose number Flo then took.
@@ -340,17 +352,18 @@ test "every kind of change that an earlier version left unsaved is kept, and can
   reload_from(tab, busy_unsaved_tab)
   expect tab.is_visible("Update ticket 6")
   unsaved: List<Text> = [
-    "6 Ada Not saved 555 0142 $14.00",
-    "5 Flo 555 0142 $14.00",
-    "4 Ed Not saved  $45.00",
-    "3 Di Not saved 555 0142 $14.00",
-    "2 Cy Not saved 555 0142 $20.00",
+    "6 | Ada Not saved | 555 0142 | $14.00",
+    "5 | Flo | 555 0142 | $14.00",
+    "4 | Ed Not saved |  | $45.00",
+    "3 | Di Not saved | 555 0142 | $14.00",
+    "2 | Cy Not saved | 555 0142 | $20.00",
   ]
-  expect listed(tab) == unsaved
+  go_to(tab, "Tickets")
+  expect listed(tab, columns) == unsaved
   tab.click("Ed, ticket 4")
   expect shown(tab, ".since p, .ruling") == ["The total was $30.00.", "The tailor says yes."]
   click_each(tab, ["Waist: Change the answer", "Cancel", "Close", "Save now"])
-  expect listed(open_tab("/")) == unsaved.map(row => row.replace(" Not saved", ""))
+  expect saved_tickets() == unsaved.map(row => row.replace(" Not saved", ""))
 }
 
 test "tickets that can't be read are still warned of, and set aside, after a failed save" {
@@ -360,7 +373,8 @@ test "tickets that can't be read are still warned of, and set aside, after a fai
   expect tab.screen().contains("The saved tickets can't be read")
   tab.click("Save now")
   expect tab.stored(:unsent, "tickets.unread") == `{"tickets": [[1, {"writ`
-  expect listed(tab) == ["1 Ada 555 0142 $14.00"] and shown(tab, ".alert") == []
+  go_to(tab, "Tickets")
+  expect listed(tab, columns) == ["1 | Ada | 555 0142 | $14.00"] and shown(tab, ".alert") == []
 }
 
 test "a long name doesn't hide the mark" {
@@ -369,7 +383,7 @@ test "a long name doesn't hide the mark" {
   tab.click("Close")
   tab.type("Customer's name", "Adaeze Okafor-Williamson, of the Riverside Amateur Dramatic Society")
   tab.set_storage_full(true)
-  file_again(tab)
+  file_interview(tab)
   go_to(tab, "Tickets")
   (mark, cell) = (tab.bounding_box(css(".badge")), tab.bounding_box(css("tbody tr > :has(.badge)")))
   expect cell.x <= mark.x and mark.x + mark.width <= cell.x + cell.width
@@ -383,7 +397,7 @@ data Garment { tab: Int, name: Text, phone: Text = "0" }
 // Each listed ticket's customer and phone, apart from the old ones.
 fn customers(tab: BrowserTab) -> List<Text> {
   go_to(tab, "Tickets")
-  rows = shown(tab, "tbody :is(.row-link, tr > :nth-child(3))").chunks(2).map(it => it.join(" "))
+  rows = listed(tab, ["Customer", "Phone"]).map(it => it.replace(" Not saved", ""))
   rows.filter(it => not it.starts_with("Old")).sorted()
 }
 
@@ -421,7 +435,7 @@ test "whatever two tabs do as the browser fills and empties, each garment keeps 
         tab.click("Revise")
         tab.type("Phone", garments[index].phone)
         tab.paste("Note for the tailor", "x".repeat(300))
-        file_again(tab)
+        file_interview(tab)
       }
       else => {
         garments.push(Garment { tab: at, name: "C{count}" })
@@ -438,7 +452,7 @@ test "whatever two tabs do as the browser fills and empties, each garment keeps 
     names = customers(tab)
     for garment in garments.filter(it => it.tab == at) {
       expect names.filter(it => it.starts_with("{garment.name} "))
-        == ["{garment.name} {garment.phone}"]
+        == ["{garment.name} | {garment.phone}"]
     }
   }
 
@@ -448,7 +462,7 @@ test "whatever two tabs do as the browser fills and empties, each garment keeps 
     write_for(tab, garments[garments.size - 1])
   }
 
-  expected = garments.map(it => "{it.name} {it.phone}").sorted()
+  expected = garments.map(it => "{it.name} | {it.phone}").sorted()
   for tab in [tabs[0], tabs[1], open_tab("/")] {
     expect customers(tab) == expected and shown(tab, ".unsaved") == []
   }

@@ -1,0 +1,22 @@
+// What the page's tests put straight into the browser's storage.
+import json
+import test_tabs { BrowserTab }
+import ./rules/book { Customer }
+import ./rules/job { Job }
+
+pub fn store_interview(tab: BrowserTab, job: Job) {
+  tab.store(:tab, "interview", json.fill(`{"job": ?}`, job))
+  tab.reload()
+}
+
+// Saves a book whose only ticket, number 1, is this JSON.
+pub fn store_ticket(tab: BrowserTab, ticket: Str) {
+  tab.store(:unsent, "tickets", "\{\"tickets\": [[1, {ticket}]], \"last_number\": 1}")
+}
+
+// A ticket's JSON from before pins were saved. `summary` has the members for its verdicts and
+// total.
+pub fn old_ticket(customer: Customer, job: Job, summary: Str) -> Text {
+  head = `"written": "2026-05-04T09:00:00Z", "prices": {"own": []}`
+  "\{{head}, \"customer\": {json.encode(customer)}, \"job\": {json.encode(job)}, {summary}}"
+}

@@ -1,5 +1,5 @@
 // What a clerk does and sees, for the page's tests.
-import test_tabs { BrowserTab, css, role }
+import test_tabs { BrowserTab, css, open_tab, role }
 
 pub const wool = "Wool, cotton or a blend"
 
@@ -85,4 +85,13 @@ pub fn enter_adas_trousers(tab: BrowserTab) {
   click_each(tab, [wool, "No lining", "Plain hems"])
   tab.type("Customer's name", "Ada")
   tab.type("Phone", "555 0142")
+}
+
+// Opens a tab, writes Ada's trousers as ticket 1, and leaves it open.
+pub fn write_adas_trousers() -> BrowserTab {
+  tab = open_tab("/")
+  enter_adas_trousers(tab)
+  tab.type("Note for the tailor", "Worn with boots")
+  tab.click("Write the ticket")
+  tab
 }

@@ -40,13 +40,6 @@ test "undoing doesn't lose what was entered since" {
   expect shown(tab, ".finding h3") == [`Bust: take in 1"`]
 }
 
-test "the interview still works if the browser can't save it" {
-  tab = open_tab("/")
-  tab.set_storage_full(true)
-  take_in_waist(tab)
-  expect headline(tab) == "Yes"
-}
-
 test "a customer who leaves after a change of garment can be cleared from the counter" {
   tab = open_tab("/")
   take_in_waist(tab)

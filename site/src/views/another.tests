@@ -2,23 +2,14 @@
 import json
 import test_tabs { BrowserTab, css, open_tab, wait }
 import ../clerk {
-  click_each, enter_adas_trousers, go_to, headline, let_out_waist, listed, measure_all, open_ticket,
-  say_yes, set_price, shown, ticket_head, wool, write_satin_dress,
+  click_each, go_to, headline, let_out_waist, listed, measure_all, open_ticket, say_yes, set_price,
+  shown, ticket_head, wool, write_adas_trousers, write_satin_dress,
 }
 import ../rules/book { Book, Customer, Ticket }
 import ../rules/samples { job_with, loose }
 import ../stored { old_ticket, store_ticket }
 
 with test_tabs
-
-// Writes ticket 1, a yes at $14.00, and leaves it open.
-fn adas_trousers() -> BrowserTab {
-  tab = open_tab("/")
-  enter_adas_trousers(tab)
-  tab.type("Note for the tailor", "Worn with boots")
-  tab.click("Write the ticket")
-  tab
-}
 
 const columns: List<Text> = ["No.", "Customer", "Quote"]
 
@@ -32,7 +23,7 @@ const adas_details: List<Text> = ["Ada", "555 0142", "Worn with boots"]
 const adas_figures: List<Text> = [`1 1/2" up`, `1 1/2" up`, "Total $14.00"]
 
 test "another like a ticket is filled in from it, and only joins the list once it's written" {
-  tab = adas_trousers()
+  tab = write_adas_trousers()
   tab.click("Close")
   open_ticket(tab, "Ada", 1)
   tab.click("Another like this")
@@ -50,7 +41,7 @@ test "another like a ticket is filled in from it, and only joins the list once i
 }
 
 test "the clerk can change another before writing it, and the first stays as it was" {
-  tab = adas_trousers()
+  tab = write_adas_trousers()
   tab.click("Another like this")
   tab.type("Leg length: by how much", "8")
   click_each(tab, ["Turned-up cuffs", "Write the ticket"])
@@ -64,7 +55,7 @@ test "the clerk can change another before writing it, and the first stays as it 
 }
 
 test "another has today's prices and date, and the first keeps its own" {
-  tab = adas_trousers()
+  tab = write_adas_trousers()
   tab.click("Close")
   wait(24h)
   set_price(tab, "Rehem both legs", "16")
@@ -93,7 +84,7 @@ test "another jacket has the same pins, and pays for opening its own lining" {
 }
 
 test "Undo brings back the interview that was on the counter" {
-  tab = adas_trousers()
+  tab = write_adas_trousers()
   click_each(tab, ["Close", "Skirt", "Hips: Too tight", "Lined"])
   tab.type("Hips: Center back seam", `1"`)
   tab.type("Customer's name", "Bo")
@@ -107,7 +98,7 @@ test "Undo brings back the interview that was on the counter" {
 }
 
 test "another isn't the revision that was on the counter, which Undo brings back" {
-  tab = adas_trousers()
+  tab = write_adas_trousers()
   click_each(tab, ["Revise", "Turned-up cuffs"])
   open_ticket(tab, "Ada", 1)
   tab.click("Another like this")
@@ -117,7 +108,7 @@ test "another isn't the revision that was on the counter, which Undo brings back
 }
 
 test "another outlasts a reload, and giving it up uses no number and changes no ticket" {
-  tab = adas_trousers()
+  tab = write_adas_trousers()
   book = tab.stored(:unsent, "tickets")
   tab.click("Another like this")
   tab.reload()
@@ -129,7 +120,7 @@ test "another outlasts a reload, and giving it up uses no number and changes no 
 }
 
 test "if another tab removes or revises the first meanwhile, another is written with no warning" {
-  (tab, other) = (adas_trousers(), open_tab("/"))
+  (tab, other) = (write_adas_trousers(), open_tab("/"))
   tab.click("Another like this")
   open_ticket(other, "Ada", 1)
   is_removed = each(true, false)
@@ -200,7 +191,7 @@ fn saved(tab: BrowserTab, number: Int) -> Ticket {
 }
 
 test "writing another, and then revising or removing either, leaves the other as it was" {
-  tab = adas_trousers()
+  tab = write_adas_trousers()
   first = saved(tab, 1)
   click_each(tab, ["Another like this", "Write the ticket", "Close"])
   expect saved(tab, 1) == first
@@ -234,7 +225,7 @@ test "a ticket from before pins were saved needn't be updated first, and isn't" 
 }
 
 test "two clerks who each start another like the same ticket get a ticket each" {
-  (tab, other) = (adas_trousers(), open_tab("/"))
+  (tab, other) = (write_adas_trousers(), open_tab("/"))
   open_ticket(other, "Ada", 1)
   tab.click("Another like this")
   click_each(other, ["Another like this", "Turned-up cuffs", "Write the ticket"])
@@ -243,36 +234,9 @@ test "two clerks who each start another like the same ticket get a ticket each" 
   expect listed(tab, columns) == ["3 | Ada | $14.00", "2 | Ada | $20.00", "1 | Ada | $14.00"]
 }
 
-test "if another can't be saved, trying again files it once, and not over the first" {
-  tab = adas_trousers()
-  click_each(tab, ["Another like this", "Turned-up cuffs"])
-  tab.set_storage_full(true)
-  click_each(tab, ["Write the ticket", "Close"])
-  tab.set_storage_full(false)
-  is_reloaded = each(false, true)
-  if is_reloaded { tab.reload() }
-  tab.press_in("Customer's name", "enter")
-  tab.click("Close")
-  tab.reload()
-  go_to(tab, "Tickets")
-  expect listed(tab, columns) == ["2 | Ada | $20.00", "1 | Ada | $14.00"]
-}
-
-test "another like a ticket that couldn't be saved doesn't take its place" {
-  tab = adas_trousers()
-  tab.click("Another like this")
-  tab.set_storage_full(true)
-  click_each(tab, ["Write the ticket", "Another like this", "Turned-up cuffs"])
-  tab.set_storage_full(false)
-  tab.click("Write the ticket")
-  tab.reload()
-  go_to(tab, "Tickets")
-  expect listed(tab, columns) == ["3 | Ada | $20.00", "2 | Ada | $14.00", "1 | Ada | $14.00"]
-}
-
 test "on a phone all five of a ticket's buttons show whole, and its printout has none" {
   set_time_limit(120s)
-  tab = adas_trousers()
+  tab = write_adas_trousers()
   labels: List<Text> = ["Remove", "Revise", "Another like this", "Print", "Close"]
   for width in [390, 320] {
     tab.resize(width, 640)

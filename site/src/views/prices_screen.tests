@@ -23,11 +23,3 @@ test "what isn't a price is turned down" {
   set_price(tab, "Open and close the lining", each("-3", "ten", "", "10000"))
   expect shown(tab, ".total") == ["Total $30.00"]
 }
-
-test "a price that couldn't be saved is quoted all the same, and the clerk is told" {
-  tab = open_tab("/")
-  take_in_waist(tab)
-  tab.set_storage_full(true)
-  set_price(tab, "Open and close the lining", "14.50")
-  expect shown(tab, ".total") == ["Total $32.50"] and tab.screen().contains("couldn't be saved")
-}

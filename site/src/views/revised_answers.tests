@@ -114,18 +114,3 @@ test "a removed ticket comes back with its answers" {
   open_ticket(tab, "No name", 1)
   expect shown(tab, ".since p, .ruling") == ["The total was $77.00.", "The tailor says yes."]
 }
-
-test "the tailor is told if an answer couldn't be saved" {
-  tab = open_tab("/")
-  write_satin_dress(tab)
-  tab.set_storage_full(true)
-  say_yes(tab, "Bust", "15")
-  expect tab.has_text(css(".ticket"), "The latest tickets aren't saved")
-
-  tab.set_storage_full(false)
-  click_each(tab, ["Bust: Change the answer", "Bust: Say yes"])
-  expect not tab.has_text(css(".ticket"), "The latest tickets aren't saved")
-  tab.reload()
-  open_ticket(tab, "No name", 1)
-  expect ticket_head(tab) == "Yes Total $92.00"
-}

@@ -53,19 +53,6 @@ test "a removed ticket's number isn't given again, even after a reload" {
   expect shown(tab, ".ticket h2") == ["No. 2 · No name", "Yes"]
 }
 
-test "the clerk is told if a ticket couldn't be saved, and can still print it" {
-  tab = open_tab("/")
-  take_in_waist(tab)
-  tab.set_storage_full(true)
-  tab.click("Write the ticket")
-  expect tab.screen().contains("couldn't be saved") and tab.is_visible("Print")
-  expect tab.has_text(css(".ticket"), "The latest tickets aren't saved")
-
-  tab.set_storage_full(false)
-  click_each(tab, ["Close", "Update ticket 1"])
-  expect not tab.has_text(css(".ticket"), "The latest tickets aren't saved")
-}
-
 test "a printed ticket has neither its buttons nor the page behind it" {
   tab = open_tab("/")
   take_in_waist(tab)
@@ -86,14 +73,6 @@ test "a ticket that's revised days later keeps its date" {
   tab.click("Revise")
   tab.click("Update ticket 1")
   expect shown(tab, ".ticket .facts span") == facts
-}
-
-test "an interview stays on the counter if its ticket couldn't be saved" {
-  tab = open_tab("/")
-  take_in_waist(tab)
-  tab.set_storage_full(true)
-  write_ticket(tab, "Ada")
-  expect headline(tab) == "Yes"
 }
 
 test "a ticket says that there's more below just while its end is out of sight" {

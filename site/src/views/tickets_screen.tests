@@ -1,7 +1,6 @@
 import test_tabs { BrowserTab, becomes_true, css, open_tab }
 import ../clerk {
-  click_each, file_interview, go_to, listed, open_ticket, set_price, shown, take_in_waist,
-  write_ticket,
+  click_each, go_to, listed, open_ticket, set_price, shown, take_in_waist, write_ticket,
 }
 
 with test_tabs
@@ -145,59 +144,4 @@ test "undoing a removal doesn't erase a revision that was saved meanwhile" {
   go_to(tab, "Tickets")
   expect listed(tab, columns)
     == ["3 | Ada | Jacket: waist | Yes | $30.00", bea, "1 | {revised_ada}"]
-}
-
-test "a revision doesn't erase another customer's ticket that has since been given its number" {
-  (first, second) = (open_tab("/"), open_tab("/"))
-  take_in_waist(first)
-  first.type("Customer's name", "Ada")
-  first.set_storage_full(true)
-  click_each(first, ["Write the ticket", "Revise"])
-  first.set_storage_full(false)
-  first.click("Chest: Too loose")
-  first.reload()
-  take_in_waist(second)
-  write_ticket(second, "Cy")
-  first.click("Update ticket 1")
-  go_to(second, "Tickets")
-  expect listed(second, columns) == ["2 | {revised_ada}", "1 | Cy | Jacket: waist | Yes | $30.00"]
-}
-
-type Sequel = nothing | another_try | reload | other_tab_saves
-
-test "whatever follows a failed save, the work can be filed from the counter, and just once" {
-  (is_revision, sequel) = (each(false, true), each(Sequel.all))
-  tab = open_tab("/")
-  take_in_waist(tab)
-  if is_revision { click_each(tab, ["Write the ticket", "Revise"]) }
-  tab.click("Chest: Too loose")
-  tab.type("Customer's name", "Ada")
-  tab.set_storage_full(true)
-  for _ in 0..if sequel == :another_try { 2 } else { 1 } {
-    file_interview(tab)
-    expect tab.value("Customer's name") == "Ada"
-  }
-
-  tab.set_storage_full(false)
-  if sequel == :other_tab_saves {
-    other = open_tab("/")
-    take_in_waist(other)
-    write_ticket(other, "Cy")
-  }
-
-  if sequel is :reload | :other_tab_saves { tab.reload() }
-  expect tab.is_visible("Customer's name") and tab.value("Customer's name") == "Ada"
-  file_interview(tab)
-  expect not tab.is_visible("Customer's name")
-
-  tailor = open_tab("/")
-  go_to(tailor, "Tickets")
-  cy = "Cy | Jacket: waist | Yes | $30.00"
-  expected: List<Text> = match sequel {
-    :other_tab_saves if is_revision => ["2 | {cy}", "1 | {revised_ada}"]
-    :other_tab_saves => ["2 | {revised_ada}", "1 | {cy}"]
-    else => ["1 | {revised_ada}"]
-  }
-
-  expect listed(tailor, columns) == expected
 }

@@ -1,10 +1,15 @@
-// Tickets and updates that couldn't be saved.
+// All that happens when a save fails.
+//
+// Most of these tests call `set_storage_full`, which is quick. But it also refuses a removal and
+// what a tab keeps for itself, as no full browser does, so a reload loses the tab's unsaved
+// tickets. A test that needs those to work calls `fill_browser` instead.
 import json
 import random
 import test_tabs { BrowserTab, css, open_tab, wait }
 import ../clerk {
-  click_each, enter_adas_trousers, file_interview, go_to, listed, open_ticket, say_yes, set_price,
-  shown, take_in_waist, ticket_head, write_satin_dress, write_ticket,
+  click_each, enter_adas_trousers, file_interview, go_to, headline, listed, open_ticket, say_yes,
+  set_price, shown, take_in_waist, ticket_head, write_adas_trousers, write_satin_dress,
+  write_ticket,
 }
 import ../rules/book { Book, Customer, Ticket }
 import ../rules/quote { Prices }
@@ -13,12 +18,24 @@ import ../rules/samples { job_with, loose }
 with test_tabs
 
 const columns: List<Text> = ["No.", "Customer", "Phone", "Quote"]
+const job_columns: List<Text> = ["No.", "Customer", "Job", "Answers", "Quote"]
+const revised_ada = "Ada | Jacket: chest and waist | Yes | $40.00"
 
 // The list in a new tab, which has only what has really been saved.
 fn saved_tickets() -> List<Text> {
   tab = open_tab("/")
   go_to(tab, "Tickets")
   listed(tab, columns)
+}
+
+// Ada's trousers are ticket 1, which couldn't be saved and is still open. There's room now.
+fn failed_ticket() -> BrowserTab {
+  tab = open_tab("/")
+  enter_adas_trousers(tab)
+  tab.set_storage_full(true)
+  tab.click("Write the ticket")
+  tab.set_storage_full(false)
+  tab
 }
 
 // Ada's trousers are ticket 1, and an update that gives them cuffs has just failed.
@@ -30,6 +47,111 @@ fn failed_update() -> BrowserTab {
   click_each(tab, ["Update ticket 1", "Close"])
   tab
 }
+
+fn write_bos() -> BrowserTab {
+  tab = open_tab("/")
+  take_in_waist(tab)
+  write_ticket(tab, "Bo")
+  tab
+}
+
+// Fills Chromium's own storage, leaving less room than a ticket or a long note needs.
+fn fill_browser(tab: BrowserTab) {
+  _ = tab.bounding_box(css("main"))  // This moves the test to Chromium.
+  (quota, room_for_keys) = (5 * 1024 * 1024, 300)
+  tickets = tab.stored(:unsent, "tickets") else ""
+  tab.store(:local, "filler", "x".repeat(quota - room_for_keys - tickets.size))
+}
+
+fn jacket_for(name: Str) -> Ticket {
+  job = job_with([loose(:jacket_waist, 4)], features: [:lined])
+  Ticket(Moment.epoch(), Customer { name }, job, Prices {})
+}
+
+// The browser is full, and has tickets 1996 to 2000.
+fn full_shop() -> BrowserTab {
+  var book = Book()
+  for number in 1996..=2000 { _ = book.put(number, jacket_for("Old")) }
+  tab = open_tab("/")
+  tab.store(:unsent, "tickets", json.encode(book))
+  fill_browser(tab)
+  tab
+}
+
+fn remove_old_tickets(tab: BrowserTab) {
+  for number in 1996..=2000 {
+    open_ticket(tab, "Old", number)
+    tab.click("Remove")
+    wait(11s)  // Its Undo would cover the list.
+  }
+}
+
+// Being told
+
+test "the clerk is told if a ticket couldn't be saved, and can still print it" {
+  tab = open_tab("/")
+  take_in_waist(tab)
+  tab.set_storage_full(true)
+  tab.click("Write the ticket")
+  expect tab.screen().contains("couldn't be saved") and tab.is_visible("Print")
+  expect tab.has_text(css(".ticket"), "The latest tickets aren't saved")
+
+  tab.set_storage_full(false)
+  click_each(tab, ["Close", "Update ticket 1"])
+  expect not tab.has_text(css(".ticket"), "The latest tickets aren't saved")
+}
+
+test "an interview stays on the counter if its ticket couldn't be saved" {
+  tab = open_tab("/")
+  take_in_waist(tab)
+  tab.set_storage_full(true)
+  write_ticket(tab, "Ada")
+  expect headline(tab) == "Yes"
+}
+
+test "the tailor is told if an answer couldn't be saved" {
+  tab = open_tab("/")
+  write_satin_dress(tab)
+  tab.set_storage_full(true)
+  say_yes(tab, "Bust", "15")
+  expect tab.has_text(css(".ticket"), "The latest tickets aren't saved")
+
+  tab.set_storage_full(false)
+  click_each(tab, ["Bust: Change the answer", "Bust: Say yes"])
+  expect not tab.has_text(css(".ticket"), "The latest tickets aren't saved")
+  tab.reload()
+  open_ticket(tab, "No name", 1)
+  expect ticket_head(tab) == "Yes Total $92.00"
+}
+
+test "the interview still works if the browser can't save it" {
+  tab = open_tab("/")
+  tab.set_storage_full(true)
+  take_in_waist(tab)
+  expect headline(tab) == "Yes"
+}
+
+test "a price that couldn't be saved is quoted all the same, and the clerk is told" {
+  tab = open_tab("/")
+  take_in_waist(tab)
+  tab.set_storage_full(true)
+  set_price(tab, "Open and close the lining", "14.50")
+  expect shown(tab, ".total") == ["Total $32.50"] and tab.screen().contains("couldn't be saved")
+}
+
+test "a long name doesn't hide the mark" {
+  set_time_limit(120s)
+  tab = failed_ticket()
+  tab.click("Close")
+  tab.type("Customer's name", "Adaeze Okafor-Williamson, of the Riverside Amateur Dramatic Society")
+  tab.set_storage_full(true)
+  file_interview(tab)
+  go_to(tab, "Tickets")
+  (mark, cell) = (tab.bounding_box(css(".badge")), tab.bounding_box(css("tbody tr > :has(.badge)")))
+  expect cell.x <= mark.x and mark.x + mark.width <= cell.x + cell.width
+}
+
+// Trying again from the counter
 
 test "an update that's corrected and tried again leaves one ticket" {
   tab = failed_update()
@@ -78,36 +200,86 @@ test "trying again with nothing changed keeps an answer that the tailor has give
   expect saved_tickets() == ["1 | No name |  | $92.00"]
 }
 
-// `set_storage_full` also refuses a removal and what a tab keeps for itself, as no real browser
-// does. So this fills Chromium's own storage, leaving less room than a ticket or a long note needs.
-fn fill_browser(tab: BrowserTab) {
-  _ = tab.bounding_box(css("main"))  // This moves the test to Chromium.
-  (quota, room_for_keys) = (5 * 1024 * 1024, 300)
-  tickets = tab.stored(:unsent, "tickets") else ""
-  tab.store(:local, "filler", "x".repeat(quota - room_for_keys - tickets.size))
-}
+type Sequel = nothing | another_try | reload | other_tab_saves
 
-fn jacket_for(name: Str) -> Ticket {
-  job = job_with([loose(:jacket_waist, 4)], features: [:lined])
-  Ticket(Moment.epoch(), Customer { name }, job, Prices {})
-}
-
-// The browser is full, and has tickets 1996 to 2000.
-fn full_shop() -> BrowserTab {
-  var book = Book()
-  for number in 1996..=2000 { _ = book.put(number, jacket_for("Old")) }
+test "whatever follows a failed save, the work can be filed from the counter, and just once" {
+  (is_revision, sequel) = (each(false, true), each(Sequel.all))
   tab = open_tab("/")
-  tab.store(:unsent, "tickets", json.encode(book))
-  fill_browser(tab)
-  tab
+  take_in_waist(tab)
+  if is_revision { click_each(tab, ["Write the ticket", "Revise"]) }
+  tab.click("Chest: Too loose")
+  tab.type("Customer's name", "Ada")
+  tab.set_storage_full(true)
+  for _ in 0..if sequel == :another_try { 2 } else { 1 } {
+    file_interview(tab)
+    expect tab.value("Customer's name") == "Ada"
+  }
+
+  tab.set_storage_full(false)
+  if sequel == :other_tab_saves {
+    other = open_tab("/")
+    take_in_waist(other)
+    write_ticket(other, "Cy")
+  }
+
+  if sequel is :reload | :other_tab_saves { tab.reload() }
+  expect tab.is_visible("Customer's name") and tab.value("Customer's name") == "Ada"
+  file_interview(tab)
+  expect not tab.is_visible("Customer's name")
+
+  tailor = open_tab("/")
+  go_to(tailor, "Tickets")
+  cy = "Cy | Jacket: waist | Yes | $30.00"
+  expected: List<Text> = match sequel {
+    :other_tab_saves if is_revision => ["2 | {cy}", "1 | {revised_ada}"]
+    :other_tab_saves => ["2 | {revised_ada}", "1 | {cy}"]
+    else => ["1 | {revised_ada}"]
+  }
+
+  expect listed(tailor, job_columns) == expected
 }
 
-fn remove_old_tickets(tab: BrowserTab) {
-  for number in 1996..=2000 {
-    open_ticket(tab, "Old", number)
-    tab.click("Remove")
-    wait(11s)  // Its Undo would cover the list.
-  }
+test "if another can't be saved, trying again files it once, and not over the first" {
+  tab = write_adas_trousers()
+  click_each(tab, ["Another like this", "Turned-up cuffs"])
+  tab.set_storage_full(true)
+  click_each(tab, ["Write the ticket", "Close"])
+  tab.set_storage_full(false)
+  is_reloaded = each(false, true)
+  if is_reloaded { tab.reload() }
+  tab.press_in("Customer's name", "enter")
+  tab.click("Close")
+  tab.reload()
+  go_to(tab, "Tickets")
+  expect listed(tab, ["No.", "Customer", "Quote"]) == ["2 | Ada | $20.00", "1 | Ada | $14.00"]
+}
+
+test "another like a ticket that couldn't be saved doesn't take its place" {
+  tab = write_adas_trousers()
+  tab.click("Another like this")
+  tab.set_storage_full(true)
+  click_each(tab, ["Write the ticket", "Another like this", "Turned-up cuffs"])
+  tab.set_storage_full(false)
+  tab.click("Write the ticket")
+  tab.reload()
+  go_to(tab, "Tickets")
+  expect listed(tab, ["No.", "Customer", "Quote"])
+    == ["3 | Ada | $20.00", "2 | Ada | $14.00", "1 | Ada | $14.00"]
+}
+
+// Saving once there's room
+
+test "the warning's button saves a ticket once there's room, and so does a change of price" {
+  tab = failed_ticket()
+  tab.set_storage_full(true)
+  tab.click(css(".ticket .unsaved button"))
+  expect tab.is_visible("That didn't work. Make more room.")
+  expect tab.has_text(css(".ticket .unsaved"), "Reloading or closing this tab loses")
+
+  tab.set_storage_full(false)
+  tab.click("Close")
+  if each(false, true) { tab.click("Save now") } else { set_price(tab, "Rehem both legs", "16") }
+  expect saved_tickets() == ["1 | Ada | 555 0142 | $14.00"] and shown(tab, ".unsaved") == []
 }
 
 fn expect_adas_hems(tab: BrowserTab) {
@@ -149,6 +321,19 @@ test "tickets that couldn't be saved outlast a reload, and are saved once there'
   expect_adas_hems(other)
 }
 
+test "tickets that can't be read are still warned of, and set aside, after a failed save" {
+  tab = failed_ticket()
+  tab.store(:unsent, "tickets", `{"tickets": [[1, {"writ`)
+  tab.click("Close")
+  expect tab.screen().contains("The saved tickets can't be read")
+  tab.click("Save now")
+  expect tab.stored(:unsent, "tickets.unread") == `{"tickets": [[1, {"writ`
+  go_to(tab, "Tickets")
+  expect listed(tab, columns) == ["1 | Ada | 555 0142 | $14.00"] and shown(tab, ".alert") == []
+}
+
+// When another tab has saved meanwhile
+
 test "once another tab has made room, the next save keeps every ticket, and undoes nothing" {
   set_time_limit(5m)
   (first, second) = (full_shop(), open_tab("/"))
@@ -189,36 +374,6 @@ test "a failed update of a ticket that another tab then changes is kept once, un
   expect first.screen().contains("Ticket 1 has changed meanwhile, so your update is now ticket 2.")
   open_ticket(second, "Ada", 1)
   expect shown(second, ".ticket .note") == ["Worn with boots"]
-}
-
-// Ada's trousers are ticket 1, which couldn't be saved and is still open. There's room now.
-fn failed_ticket() -> BrowserTab {
-  tab = open_tab("/")
-  enter_adas_trousers(tab)
-  tab.set_storage_full(true)
-  tab.click("Write the ticket")
-  tab.set_storage_full(false)
-  tab
-}
-
-fn write_bos() -> BrowserTab {
-  tab = open_tab("/")
-  take_in_waist(tab)
-  write_ticket(tab, "Bo")
-  tab
-}
-
-test "the warning's button saves a ticket once there's room, and so does a change of price" {
-  tab = failed_ticket()
-  tab.set_storage_full(true)
-  tab.click(css(".ticket .unsaved button"))
-  expect tab.is_visible("That didn't work. Make more room.")
-  expect tab.has_text(css(".ticket .unsaved"), "Reloading or closing this tab loses")
-
-  tab.set_storage_full(false)
-  tab.click("Close")
-  if each(false, true) { tab.click("Save now") } else { set_price(tab, "Rehem both legs", "16") }
-  expect saved_tickets() == ["1 | Ada | 555 0142 | $14.00"] and shown(tab, ".unsaved") == []
 }
 
 test "an open ticket and its interview follow it to a new number, even from behind an Undo" {
@@ -317,6 +472,25 @@ test "of two unsaved tickets, only the one whose number was taken gets a new one
     == ["3 | Ada | 555 0142 | $14.00", "2 | Ada | 555 0142 | $20.00", "1 | Bo |  | $30.00"]
 }
 
+test "a revision doesn't erase another customer's ticket that has since been given its number" {
+  (first, second) = (open_tab("/"), open_tab("/"))
+  take_in_waist(first)
+  first.type("Customer's name", "Ada")
+  first.set_storage_full(true)
+  click_each(first, ["Write the ticket", "Revise"])
+  first.set_storage_full(false)
+  first.click("Chest: Too loose")
+  first.reload()
+  take_in_waist(second)
+  write_ticket(second, "Cy")
+  first.click("Update ticket 1")
+  go_to(second, "Tickets")
+  expect listed(second, job_columns)
+    == ["2 | {revised_ada}", "1 | Cy | Jacket: waist | Yes | $30.00"]
+}
+
+// What an earlier version left unsaved
+
 // These were taken from the storage of tabs that ran an earlier version of the page.
 const adas_unsaved_tab: Str = embed "adas_unsaved_tab.json"
 const busy_unsaved_tab: Str = embed "busy_unsaved_tab.json"
@@ -366,28 +540,7 @@ test "every kind of change that an earlier version left unsaved is kept, and can
   expect saved_tickets() == unsaved.map(row => row.replace(" Not saved", ""))
 }
 
-test "tickets that can't be read are still warned of, and set aside, after a failed save" {
-  tab = failed_ticket()
-  tab.store(:unsent, "tickets", `{"tickets": [[1, {"writ`)
-  tab.click("Close")
-  expect tab.screen().contains("The saved tickets can't be read")
-  tab.click("Save now")
-  expect tab.stored(:unsent, "tickets.unread") == `{"tickets": [[1, {"writ`
-  go_to(tab, "Tickets")
-  expect listed(tab, columns) == ["1 | Ada | 555 0142 | $14.00"] and shown(tab, ".alert") == []
-}
-
-test "a long name doesn't hide the mark" {
-  set_time_limit(120s)
-  tab = failed_ticket()
-  tab.click("Close")
-  tab.type("Customer's name", "Adaeze Okafor-Williamson, of the Riverside Amateur Dramatic Society")
-  tab.set_storage_full(true)
-  file_interview(tab)
-  go_to(tab, "Tickets")
-  (mark, cell) = (tab.bounding_box(css(".badge")), tab.bounding_box(css("tbody tr > :has(.badge)")))
-  expect cell.x <= mark.x and mark.x + mark.width <= cell.x + cell.width
-}
+// All of it at random
 
 type Step = write | revise | remove | reload | fill | make_room
 

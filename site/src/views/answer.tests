@@ -106,6 +106,17 @@ test "a clerk who isn't sure gets an estimate, and is told what the tailor has t
   expect shown(tab, ".reason") == ["The tailor needs to check the lining."]
 }
 
+test "working buttonholes send a sleeve to the tailor, unless the customer settles for less" {
+  tab = open_tab("/")
+  take_in_waist(tab)
+  click_each(tab, ["Sleeve length: Too long", "Working buttonholes"])
+  expect headline(tab) == "Ask the tailor"
+  expect shown(tab, ".finding .verdict") == ["Yes", "Ask the tailor"]
+  tab.click(`Settle for 1/2"`)
+  expect headline(tab) == "Yes"
+  expect shown(tab, ".finding h3") == [`Waist: take in 1"`, `Sleeve length: take up 1/2"`]
+}
+
 test "a seam that's out of reach isn't mistaken for a change that's too large" {
   tab = open_tab("/")
   let_out_waist(tab, `1/2"`, `2"`, "Can't get at it")

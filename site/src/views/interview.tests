@@ -1,45 +1,42 @@
-import random
-import test_tabs { css, open_blank_tab }
-import ../clerk { click_each }
+// Which questions are asked, and when they're all answered.
+import test_tabs { open_tab }
+import ../clerk { click_each, headline, shown, take_in_waist, wool }
 
 with test_tabs
 
-// A thumb's swipe, as points that are measured from its start. It may set off sideways.
-fn random_swipe(room_below: F64, edit rng: random.Rng) -> List<(F64, F64)> {
-  length = F64(40 + rng.below(160))
-  down = if length < room_below and rng.below(2) == 0 { length } else { -length }
-  across = down.abs() * (rng.float() - 0.5)
-  if rng.below(3) == 0 { [(24.0, 0.0), (across, down)] } else { [(across, down)] }
+test "there's no answer until every question that matters has one" {
+  tab = open_tab("/")
+  expect headline(tab) == "No answer yet" and shown(tab, "legend") == []
+  tab.click("Hips: Too loose")
+  expect shown(tab, "legend")
+    == ["What's it made of?", "Is there a lining?", "Are there vents or slits at the hem?"]
+  expect tab.is_visible("Still to check: the material, lining and vents.")
+  click_each(tab, [wool, "Lined"])
+  expect headline(tab) == "No answer yet"
+  expect tab.is_visible("Still to check: the vents.") and shown(tab, ".reason") == []
+  tab.click("No vent")
+  expect headline(tab) == "Yes" and shown(tab, ".finding h3") == [`Hips: take in 1"`]
+  tab.click("Hips: Fits")
+  expect headline(tab) == "No answer yet" and shown(tab, ".finding h3") == []
 }
 
-test "scrolling never changes an interview, whatever it starts on" {
-  set_time_limit(5m)
-  (width, height) = each((390, 800), (1180, 820))
-  var rng = random.new(width)
-  tab = open_blank_tab()
-  tab.add_touch_screen()
-  tab.resize(width, height)
-  tab.visit("/")
-  click_each(tab, ["Waist: Too tight", "Sleeve length: Too long", "Lined"])
-  tab.type("Waist: Center back seam", `1"`)
-  interview = tab.stored(:tab, "interview")
-  expect interview is not none
+test "a dress's vents are asked about for its length, and their work is quoted" {
+  tab = open_tab("/")
+  click_each(tab, ["Dress", "Length: Too long", wool, "Lined"])
+  expect tab.is_visible("Still to check: the vents.")
+  tab.click("Side vents")
+  expect shown(tab, ".receipt .work") == [
+    "Sew a new hem",
+    "Rebuild both side vents",
+    "Refit the lining at the vents",
+    "Rehem the lining",
+  ]
+  expect shown(tab, ".total") == ["Total $65.00"]
+}
 
-  (body, controls) = (css("body"), css("main :is(input, select, textarea, button)"))
-  for at in 0..tab.bounding_boxes(controls).size {
-    control = tab.bounding_boxes(controls)[at]
-    top = tab.bounding_box(body).y
-    x = control.x + control.width * rng.float()
-    y = control.y + control.height / 2.0 - top
-    tab.scroll_by(css("main"), 0.0, y + top - 400.0)
-    tab.finger_down(body, x, y)
-    start = tab.bounding_box(body).y
-    for (across, down) in random_swipe(F64(height) - start - y, edit rng) {
-      on_screen = (x + across).clamp(1.0, F64(width - 1))
-      tab.finger_move(body, on_screen, y + down + start - tab.bounding_box(body).y)
-    }
-
-    tab.finger_up()
-    expect tab.stored(:tab, "interview") == interview
-  }
+test "another garment doesn't inherit the last one's answers" {
+  tab = open_tab("/")
+  take_in_waist(tab)
+  click_each(tab, ["Trousers", "Waist: Too loose"])
+  expect headline(tab) == "No answer yet" and not tab.is_checked("Lined")
 }

@@ -95,3 +95,18 @@ pub fn write_adas_trousers() -> BrowserTab {
   tab.click("Write the ticket")
   tab
 }
+
+// Opens a tab, writes the two tickets whose rows are below, and shows the list.
+pub fn two_tickets() -> BrowserTab {
+  tab = open_tab("/")
+  take_in_waist(tab)
+  write_ticket(tab, "Ada")
+  tab.click("A bridesmaid's satin dress")
+  write_ticket(tab, "Bea")
+  go_to(tab, "Tickets")
+  tab
+}
+
+pub const job_columns: List<Text> = ["No.", "Customer", "Job", "Answers", "Quote"]
+pub const adas_row = "1 | Ada | Jacket: waist | Yes | $30.00"
+pub const beas_row = "2 | Bea | Dress: bust, waist and length | Yes Ask the tailor | $77.00"

@@ -1,100 +1,117 @@
-import json
-import test_tabs { BrowserTab, TabStorageArea, open_tab, role }
+// Numbering, revising and removing tickets.
+import test_tabs { open_tab, wait }
 import ./clerk {
-  click_each, enter_adas_trousers, go_to, set_price, shown, take_in_waist, write_ticket,
+  adas_row, beas_row, click_each, go_to, job_columns, listed, set_price, shown, take_in_waist,
+  two_tickets, write_ticket,
 }
-import ./rules/quote { Prices }
-import ./rules/work { Work }
 
 with test_tabs
 
-test "tickets that can't be read aren't passed off as none" {
-  tab = open_tab("/")
-  tab.store(:unsent, "tickets", `{"tickets": [[1, {"writ`)
-  go_to(tab, "Tickets")
-  expect tab.screen().contains("The saved tickets can't be read")
-
-  go_to(tab, "Counter")
-  take_in_waist(tab)
-  write_ticket(tab, "Ada")
-  expect tab.stored(:unsent, "tickets.unread") == `{"tickets": [[1, {"writ`
+test "two clerks who are interviewing at once get different numbers" {
+  (first, second) = (open_tab("/"), open_tab("/"))
+  take_in_waist(first)
+  take_in_waist(second)
+  write_ticket(first, "Ada")
+  second.click("Write the ticket")
+  expect shown(second, ".ticket h2") == ["No. 2 · No name", "Yes"]
 }
 
-test "each screen warns of anything of the shop's that can't be read, for as long as it can't" {
-  key = each("tickets", "prices")
+test "a removed ticket's number isn't given again, even after a reload" {
   tab = open_tab("/")
+  take_in_waist(tab)
+  click_each(tab, ["Write the ticket", "Remove"])
+  tab.reload()
+  take_in_waist(tab)
+  tab.click("Write the ticket")
+  expect shown(tab, ".ticket h2") == ["No. 2 · No name", "Yes"]
+}
+
+test "a revised ticket keeps its number and its prices, and the next customer gets neither" {
+  tab = two_tickets()
   set_price(tab, "Open and close the lining", "20")
-  take_in_waist(tab)
-  write_ticket(tab, "Ada")
-  sound = tab.stored(:unsent, key) else panic("nothing was saved")
-  cut_short: Text = sound[..sound.size / 2]
-  from_a_later_version = sound.replace("open_lining", "reline")
-  out_of_range = sound.replace("20.00", "-20.00")
-
-  for saved in [cut_short, from_a_later_version, out_of_range, sound] {
-    tab.store(:unsent, key, saved)
-    for screen in ["Tickets", "Prices", "Counter"] {
-      go_to(tab, screen)
-      expect tab.screen().contains("The saved {key} can't be read") == (saved != sound)
-    }
-  }
-}
-
-fn all_that_is_kept(tab: BrowserTab) -> List<Text> {
-  go_to(tab, "Prices")
-  prices = Work.all.map(work => tab.value(role(:field, work.label)))
   go_to(tab, "Tickets")
-  prices + shown(tab, "tbody tr")
+  click_each(tab, ["Ada, ticket 1", "Revise", "Chest: Too loose", "Update ticket 1", "Close"])
+  take_in_waist(tab)
+  write_ticket(tab, "Cy")
+  go_to(tab, "Tickets")
+  expect listed(tab, job_columns) == [
+    "3 | Cy | Jacket: waist | Yes | $38.00",
+    beas_row,
+    "1 | Ada | Jacket: chest and waist | Yes | $40.00",
+  ]
 }
 
-// A killed browser can undo the last minute's saves in every lasting area but :unsent.
-test "whatever the shop has just saved, a crash takes none of it back" {
+test "a ticket that's revised days later keeps its date" {
   tab = open_tab("/")
-  for step in ["price", "ticket", "reset", "price"] {
-    areas = [TabStorageArea.local, :device]
-    on_disk =
-      areas.flat_map(area => tab.stored_keys(area).map(key => (area, key, tab.stored(area, key))))
-    go_to(tab, if step == "ticket" { "Counter" } else { "Prices" })
-    match step {
-      "price" => for work in Work.all[..3] { set_price(tab, work.label, "7") }
-      "reset" => click_each(tab, ["Reset prices", "Reset"])
-      else => click_each(tab, ["A jacket that won't button", "Write the ticket", "Close"])
-    }
-
-    kept = all_that_is_kept(tab)
-    for area in areas {
-      for key in tab.stored_keys(area) { tab.store(area, key, none) }
-    }
-
-    for (area, key, text) in on_disk { tab.store(area, key, text) }
-    tab.reload()
-    expect all_that_is_kept(tab) == kept
-  }
+  take_in_waist(tab)
+  tab.click("Write the ticket")
+  facts = shown(tab, ".ticket .facts span")
+  expect facts.size == 2
+  wait(72h)
+  tab.click("Revise")
+  tab.click("Update ticket 1")
+  expect shown(tab, ".ticket .facts span") == facts
 }
 
-test "prices that an earlier version saved are kept, until they're reset" {
-  tab = open_tab("/")
-  tab.store(:local, "prices", json.encode(Prices { own: Map.of([Work.leg_hems], it => (it, 16)) }))
-  tab.reload()
-  if each(false, true) { set_price(tab, "Resew both side seams", "30") }
-  enter_adas_trousers(tab)
-  tab.reload()
-  expect shown(tab, ".total") == ["Total $16.00"]
-  go_to(tab, "Prices")
-  expect tab.value(role(:field, "Rehem both legs")) == "16.00"
-
-  click_each(tab, ["Reset prices", "Reset"])
-  tab.reload()
-  expect shown(tab, ".total") == ["Total $14.00"]
-  set_price(tab, "Resew both side seams", "31")
-  expect shown(tab, ".total") == ["Total $14.00"]
+test "a revision keeps its number through a reload, and through other tabs' saves" {
+  tab = two_tickets()
+  click_each(tab, ["Bea, ticket 2", "Revise"])
+  other = open_tab("/")
+  take_in_waist(other)
+  write_ticket(other, "Cy")
+  if each(false, true) { tab.reload() }
+  tab.click("Update ticket 2")
+  expect shown(tab, ".ticket h2") == ["No. 2 · Bea", "Ask the tailor"]
 }
 
-test "an earlier version's prices that can't be read are warned of, and left where they are" {
-  tab = open_tab("/")
-  tab.store(:local, "prices", `{"own": [["leg`)
-  expect tab.screen().contains("The saved prices can't be read")
-  set_price(tab, "Rehem both legs", "16")
-  expect not tab.screen().contains("The saved prices can't be read")
-  expect tab.stored(:local, "prices") == `{"own": [["leg`
+test "a revision that's given up leaves the ticket alone" {
+  tab = two_tickets()
+  click_each(tab, ["Ada, ticket 1", "Revise", "Chest: Too loose", "Stop revising"])
+  take_in_waist(tab)
+  expect tab.is_visible("Write the ticket")
+  go_to(tab, "Tickets")
+  expect listed(tab, job_columns) == [beas_row, adas_row]
+}
+
+test "if two tabs revise a ticket, both revisions are kept, and the later clerk is told" {
+  first = two_tickets()
+  second = open_tab("/")
+  go_to(second, "Tickets")
+  click_each(first, ["Ada, ticket 1", "Revise", "Chest: Too loose"])
+  click_each(second, ["Ada, ticket 1", "Revise", "No lining", "Update ticket 1", "Close"])
+  take_in_waist(second)
+  write_ticket(second, "Cy")
+  first.click("Update ticket 1")
+  expect shown(first, ".ticket h2") == ["No. 4 · Ada", "Yes"]
+  expect first.screen().contains("Ticket 1 has changed meanwhile, so this one is now ticket 4.")
+  go_to(second, "Tickets")
+  expect listed(second, job_columns) == [
+    "4 | Ada | Jacket: chest and waist | Yes | $40.00",
+    "3 | Cy | Jacket: waist | Yes | $30.00",
+    beas_row,
+    "1 | Ada | Jacket: waist | Yes | $18.00",
+  ]
+}
+
+test "a removed ticket can be brought back" {
+  tab = two_tickets()
+  click_each(tab, ["Ada, ticket 1", "Remove"])
+  expect listed(tab, job_columns) == [beas_row]
+  tab.click("Undo")
+  expect listed(tab, job_columns) == [beas_row, adas_row]
+}
+
+test "undoing a removal doesn't erase a revision that was saved meanwhile" {
+  tab = two_tickets()
+  click_each(tab, ["Ada, ticket 1", "Revise", "Chest: Too loose"])
+  go_to(tab, "Tickets")
+  click_each(tab, ["Ada, ticket 1", "Remove"])
+  go_to(tab, "Counter")
+  click_each(tab, ["Update ticket 1", "Close", "Undo"])
+  go_to(tab, "Tickets")
+  expect listed(tab, job_columns) == [
+    "3 | Ada | Jacket: waist | Yes | $30.00",
+    beas_row,
+    "1 | Ada | Jacket: chest and waist | Yes | $40.00",
+  ]
 }

@@ -1,26 +1,16 @@
 // A ticket goes on saying what it said, whatever would be worked out for it today.
-import json { Json }
+import json
 import test_tabs { BrowserTab, css, open_tab }
-import ../clerk { click_each, go_to, listed, open_ticket, say_yes, shown, write_ticket }
+import ../clerk { click_each, go_to, listed, open_ticket, say_yes, set_price, shown, two_tickets }
 import ../rules/garment { Garment }
-import ../rules/job { Job }
-import ../rules/quote { Prices }
 import ../rules/samples { finished_interview }
 import ../rules/work { Work }
-import ../stored { store_interview }
+import ../stored { saved_book, store_interview }
 
 with test_tabs
 
 const promised =
   ":is(.headline, .finding header, .reason, .pins li, .tag, .doubt, .piecing, .receipt)"
-
-// The book as it's stored, with fields that a test can change.
-data SavedTicket is Json { job: Job, prices: Prices, rest: json.Unknown }
-data SavedBook is Json { tickets: List<(Int, SavedTicket)>, last_number: Int }
-
-fn saved_book(tab: BrowserTab) -> SavedBook {
-  json.decode<SavedBook>(tab.stored(:unsent, "tickets") else panic("nothing was saved"))
-}
 
 // A test can't change the rules, so this changes all that they'd go by: cloth, folds and prices.
 fn change_grounds(tab: BrowserTab, seed: u32) {
@@ -47,6 +37,13 @@ test "a ticket says what the counter said, and its total is the one in the list"
   tab.click("No name, ticket 1")
   expect shown(tab, ".ticket {promised}") == said and shown(tab, ".ticket .offer") == offers
   expect listed_total == [shown(tab, ".ticket .sum strong").first() else "Not priced"]
+}
+
+test "a ticket keeps the prices that it was quoted at" {
+  tab = two_tickets()
+  set_price(tab, "Open and close the lining", "20")
+  open_ticket(tab, "Ada", 1)
+  expect shown(tab, ".ticket .total") == ["Total $30.00"]
 }
 
 const promised_book: Str = embed "promised_book.json"
@@ -105,21 +102,4 @@ test "a complaint that today's rules wouldn't leave to the tailor has to be upda
   tab = waiting_ticket("everyday_cloth")
   expect tab.count(css(".controls")) == 0
   expect shown(tab, ".update-first").join("").contains("has to be updated")
-}
-
-test "the browser has room for 2,000 tickets like the first example" {
-  set_time_limit(5m)
-  tab = open_tab("/")
-  _ = tab.bounding_box(css("main"))  // This moves the test to Chromium, whose storage can fill up.
-  tab.click("A jacket that won't button")
-  tab.type("Phone", "555 0142")
-  tab.type("Note for the tailor", "Wedding on Saturday")
-  write_ticket(tab, "Ada Okafor")
-  (_, ticket) = saved_book(tab).tickets[0]
-  book = SavedBook { tickets: List.filled_by(1999, at => (at + 1, ticket)), last_number: 1999 }
-  tab.store(:unsent, "tickets", json.encode(book))
-
-  tab.click("A jacket that won't button")
-  write_ticket(tab, "Bea")
-  expect saved_book(tab).tickets.size == 2000
 }

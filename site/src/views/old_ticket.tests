@@ -1,6 +1,9 @@
 // Tickets that earlier versions of the page wrote, which saved no pins.
 import test_tabs { BrowserTab, open_tab }
-import ../clerk { click_each, go_to, headline, listed, shown, ticket_head }
+import ../clerk {
+  click_each, go_to, headline, job_columns, listed, open_ticket, shown, take_in_waist, ticket_head,
+  write_ticket,
+}
 import ../rules/book { Customer }
 import ../rules/job { Job }
 import ../rules/samples { job_with, loose, tight_body }
@@ -88,4 +91,19 @@ test "an old ticket that waits has to be updated before the tailor can answer, a
 
   click_each(tab, ["Revise", "Update ticket 1", "Waist: Say no"])
   expect ticket_head(tab) == "No" and shown(tab, ".update-first") == []
+}
+
+const first_book: Str = embed "first_book.json"
+
+test "a book that the first version saved still has its pins, its prices and its last number" {
+  tab = open_tab("/")
+  tab.store(:unsent, "tickets", first_book)
+  open_ticket(tab, "Ada", 1)
+  expect shown(tab, ".ticket :is(.tag, .total)") == [`1/2" out`, "Total $37.50"]
+  click_each(tab, ["Revise", "Update ticket 1", "Close"])
+  take_in_waist(tab)
+  write_ticket(tab, "Cy")
+  go_to(tab, "Tickets")
+  expect listed(tab, job_columns)
+    == ["3 | Cy | Jacket: waist | Yes | $30.00", "1 | Ada | Jacket: waist | Yes | $37.50"]
 }

@@ -97,17 +97,6 @@ test "what the tailor has typed is cleared if the clerk changes that complaint, 
     and ticket_head(tailors) == "Ask the tailor Estimate $77.00"
 }
 
-test "two tabs that answer different complaints keep both answers" {
-  (first, second) = (open_tab("/"), open_tab("/"))
-  click_each(first, ["A bridesmaid's satin dress", "Beaded", "Write the ticket"])
-  open_ticket(second, "No name", 1)
-  second.type("Waist: Extra price", "5")
-  say_yes(first, "Bust", "15")
-  second.click("Waist: Say yes")
-  expect shown(first, ".ticket :is(.verdict, .total)")
-    == ["Yes", "Yes", "Ask the tailor", "Estimate $97.00"]
-}
-
 test "a removed ticket comes back with its answers" {
   tab = approved_dress()
   click_each(tab, ["Remove", "Undo"])

@@ -208,6 +208,17 @@ test "a yes waits for the folds to be measured, and for what's “Not sure”, b
   expect ticket_head(tab) == "Yes Total $35.00" and tab.count(css(".controls")) == 0
 }
 
+test "two tabs that answer different complaints keep both answers" {
+  (first, second) = (open_tab("/"), open_tab("/"))
+  click_each(first, ["A bridesmaid's satin dress", "Beaded", "Write the ticket"])
+  open_ticket(second, "No name", 1)
+  second.type("Waist: Extra price", "5")
+  say_yes(first, "Bust", "15")
+  second.click("Waist: Say yes")
+  expect shown(first, ".ticket :is(.verdict, .total)")
+    == ["Yes", "Yes", "Ask the tailor", "Estimate $97.00"]
+}
+
 test "the printout has the tailor's answer and what it changed, but none of the controls" {
   set_time_limit(120s)
   tab = open_tab("/")

@@ -1,5 +1,6 @@
-import test_tabs { css, open_tab, wait }
-import ../clerk { click_each, headline, let_out_waist, shown, take_in_waist, write_ticket }
+// Writing a ticket, and what it shows and prints.
+import test_tabs { css, open_tab }
+import ../clerk { click_each, headline, let_out_waist, shown, take_in_waist }
 
 with test_tabs
 
@@ -34,25 +35,6 @@ test "a ticket can't be written before there's an answer" {
   expect tab.is_disabled("Write the ticket") and shown(tab, ".ticket h2") == []
 }
 
-test "two clerks who are interviewing at once get different numbers" {
-  (first, second) = (open_tab("/"), open_tab("/"))
-  take_in_waist(first)
-  take_in_waist(second)
-  write_ticket(first, "Ada")
-  second.click("Write the ticket")
-  expect shown(second, ".ticket h2") == ["No. 2 · No name", "Yes"]
-}
-
-test "a removed ticket's number isn't given again, even after a reload" {
-  tab = open_tab("/")
-  take_in_waist(tab)
-  click_each(tab, ["Write the ticket", "Remove"])
-  tab.reload()
-  take_in_waist(tab)
-  tab.click("Write the ticket")
-  expect shown(tab, ".ticket h2") == ["No. 2 · No name", "Yes"]
-}
-
 test "a printed ticket has neither its buttons nor the page behind it" {
   tab = open_tab("/")
   take_in_waist(tab)
@@ -61,18 +43,6 @@ test "a printed ticket has neither its buttons nor the page behind it" {
   tab.set_printing(true)
   expect not tab.is_visible("Print") and not tab.is_visible(css(".interview"))
   expect shown(tab, ".ticket .total") == ["Total $30.00"]
-}
-
-test "a ticket that's revised days later keeps its date" {
-  tab = open_tab("/")
-  take_in_waist(tab)
-  tab.click("Write the ticket")
-  facts = shown(tab, ".ticket .facts span")
-  expect facts.size == 2
-  wait(72h)
-  tab.click("Revise")
-  tab.click("Update ticket 1")
-  expect shown(tab, ".ticket .facts span") == facts
 }
 
 test "a ticket says that there's more below just while its end is out of sight" {

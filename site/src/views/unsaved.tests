@@ -7,9 +7,9 @@ import json
 import random
 import test_tabs { BrowserTab, css, open_tab, wait }
 import ../clerk {
-  click_each, enter_adas_trousers, file_interview, go_to, headline, listed, open_ticket, say_yes,
-  set_price, shown, take_in_waist, ticket_head, write_adas_trousers, write_satin_dress,
-  write_ticket,
+  click_each, enter_adas_trousers, file_interview, go_to, headline, job_columns, listed,
+  open_ticket, say_yes, set_price, shown, take_in_waist, ticket_head, write_adas_trousers,
+  write_satin_dress, write_ticket,
 }
 import ../rules/book { Book, Customer, Ticket }
 import ../rules/quote { Prices }
@@ -18,7 +18,6 @@ import ../rules/samples { job_with, loose }
 with test_tabs
 
 const columns: List<Text> = ["No.", "Customer", "Phone", "Quote"]
-const job_columns: List<Text> = ["No.", "Customer", "Job", "Answers", "Quote"]
 const revised_ada = "Ada | Jacket: chest and waist | Yes | $40.00"
 
 // The list in a new tab, which has only what has really been saved.

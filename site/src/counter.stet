@@ -4,7 +4,6 @@ import storage
 import widgets/toasts
 import ./outbox
 import ./price_list
-import ./rules/book { Customer, Ticket }
 import ./rules/complaint { Reading }
 import ./rules/feature { Feature, Question }
 import ./rules/garment { Direction, Garment, Spot, Zone }
@@ -13,6 +12,7 @@ import ./rules/length { Quarters }
 import ./rules/original { Original }
 import ./rules/plan { Plan }
 import ./rules/promise { Promise }
+import ./rules/ticket { Customer, Ticket }
 import ./screens
 import ./shop
 

@@ -2,9 +2,9 @@
 import widgets/toasts
 import ./outbox
 import ./rules/backlog { Bookmark }
-import ./rules/book { Ticket }
 import ./rules/garment { Zone }
 import ./rules/ruling { Ruling }
+import ./rules/ticket { Ticket }
 import ./shelf
 import ./words/ticket_words { upset_label }
 

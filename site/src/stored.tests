@@ -1,9 +1,9 @@
 // What the page's tests put straight into the browser's storage, or read from it.
 import json { Json }
 import test_tabs { BrowserTab }
-import ./rules/book { Customer }
 import ./rules/job { Job }
 import ./rules/quote { Prices }
+import ./rules/ticket { Customer }
 
 pub fn store_interview(tab: BrowserTab, job: Job) {
   tab.store(:tab, "interview", json.fill(`{"job": ?}`, job))

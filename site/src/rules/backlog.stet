@@ -1,6 +1,7 @@
 // What one tab has done to the tickets and hasn't yet been able to save.
 import json { Json }
-import ./book { Book, Customer, Ticket, keeps_others }
+import ./book { Book, keeps_others }
+import ./ticket { Customer, Ticket }
 
 // What this tab has done under one number. `was` is what the saved book had there. It had nothing
 // for a `new` ticket, whose number it had yet to give, or a `restored` one, which had been removed.

@@ -1,9 +1,9 @@
 // What the counter keeps of a ticket that has been brought back to it.
 import json { Json }
 import ./backlog { Bookmark }
-import ./book { Ticket }
 import ./quote { Prices }
 import ./ruling { Ruling }
+import ./ticket { Ticket }
 
 // A ticket that's being revised keeps its number, its date and its prices.
 pub data Original { bookmark: Bookmark, written: Moment, prices: Prices, seen: Seen }

@@ -5,9 +5,10 @@ import ./feature { Answers, Feature, Question, choices }
 import ./garment { Garment, Seam, Side, Spot, Zone }
 import ./job { Entry, Job }
 import ./length { Quarters, max_quarters }
-import ./quote { Dollars }
+import ./quote { Dollars, Prices }
 import ./rulebook { is_hem }
 import ./ruling { Decision, Referral, Ruling }
+import ./ticket { Customer, Ticket }
 
 pub fn tight(zone: Zone, quarters: Quarters, folds: [(Seam, Side, Fold)]) -> Complaint {
   var readings = Map<Spot, Reading>()
@@ -135,4 +136,15 @@ pub fn random_rulings(job: Job, edit rng: random.Rng) -> List<Ruling> {
   }
 
   rulings
+}
+
+// The bust is for the tailor, and the length is a yes.
+pub fn satin(quarters: Quarters) -> Job {
+  job_with([tight_body(:dress_bust, quarters, 16, 16, 16), loose(:dress_length, 4)], features: [
+    :delicate_cloth,
+  ])
+}
+
+pub fn ticket_for(job: Job, rulings: [Ruling] = []) -> Ticket {
+  Ticket(Moment.epoch(), Customer {}, job, Prices {}, rulings: rulings)
 }

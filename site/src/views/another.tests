@@ -5,8 +5,9 @@ import ../clerk {
   click_each, go_to, headline, let_out_waist, listed, measure_all, open_ticket, say_yes, set_price,
   shown, ticket_head, wool, write_adas_trousers, write_satin_dress,
 }
-import ../rules/book { Book, Customer, Ticket }
+import ../rules/book { Book }
 import ../rules/samples { job_with, loose }
+import ../rules/ticket { Customer, Ticket }
 import ../stored { old_ticket, store_ticket }
 
 with test_tabs

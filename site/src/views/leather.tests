@@ -2,10 +2,10 @@
 import json
 import test_tabs { BrowserTab, css, open_tab }
 import ../clerk { click_each, headline, open_ticket, say_yes, shown, ticket_head, wool }
-import ../rules/book { Customer, Ticket }
 import ../rules/garment { Garment }
 import ../rules/quote { Prices }
 import ../rules/samples { doubtful_interview, job_with, loose }
+import ../rules/ticket { Customer, Ticket }
 import ../stored { store_interview, store_ticket }
 
 with test_tabs

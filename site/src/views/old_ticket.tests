@@ -4,9 +4,9 @@ import ../clerk {
   click_each, go_to, headline, job_columns, listed, open_ticket, shown, take_in_waist, ticket_head,
   write_ticket,
 }
-import ../rules/book { Customer }
 import ../rules/job { Job }
 import ../rules/samples { job_with, loose, tight_body }
+import ../rules/ticket { Customer }
 import ../stored { old_ticket, store_ticket }
 
 with test_tabs

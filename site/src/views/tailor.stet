@@ -1,11 +1,11 @@
 // Where the tailor answers what the page left to them.
 import json
 import ../outbox
-import ../rules/book { Ticket }
 import ../rules/garment { Zone }
 import ../rules/promise { Outcome, Promise }
 import ../rules/quote { Price }
 import ../rules/ruling { Decision, Referral, Ruling }
+import ../rules/ticket { Ticket }
 import ../shop
 import ../words/answer_words { explain }
 import ../words/pin_words { Fastener }

@@ -5,8 +5,8 @@ import widgets/dialog
 import ../counter
 import ../drawing/diagram { Diagram }
 import ../outbox
-import ../rules/book { Ticket }
 import ../rules/length { quarter_inches }
+import ../rules/ticket { Ticket }
 import ../screens
 import ../shop
 import ../words/pin_words { fastener_for }

@@ -1,6 +1,6 @@
 // The last step of an interview, which writes its ticket.
 import ../counter
-import ../rules/book { Customer }
+import ../rules/ticket { Customer }
 import ./answer { Lapses }
 
 pub view TicketForm() {

@@ -4,9 +4,9 @@ import locale
 import time
 import extra/data_table { DataTable, FilterOption, column }
 import ../outbox
-import ../rules/book { Ticket }
 import ../rules/concern { Verdict }
 import ../rules/quote { Dollars }
+import ../rules/ticket { Ticket }
 import ../screens
 import ../shop
 import ../words/answer_words { verdict_label }

@@ -11,9 +11,10 @@ import ../clerk {
   open_ticket, say_yes, set_price, shown, take_in_waist, ticket_head, write_adas_trousers,
   write_satin_dress, write_ticket,
 }
-import ../rules/book { Book, Customer, Ticket }
+import ../rules/book { Book }
 import ../rules/quote { Prices }
 import ../rules/samples { job_with, loose }
+import ../rules/ticket { Customer, Ticket }
 
 with test_tabs
 

@@ -1,10 +1,10 @@
 // What a ticket tells the tailor about the interview.
 import ../rules/backlog { Upset }
-import ../rules/book { Customer }
 import ../rules/complaint { Complaint, Reading }
 import ../rules/job { Job }
 import ../rules/length { inches }
 import ../rules/promise { Summary }
+import ../rules/ticket { Customer }
 import ./answer_words { subject, verdict_label }
 import ./interview_words { capitalized, listed, spot_label }
 import ./quote_words { money }

@@ -64,8 +64,8 @@ pub fn set_amount(zone: Zone, quarters: Quarters) {
   @saved.change(it => it.job.entry(zone).quarters = quarters)
 }
 
-pub fn answer(question: Question, feature: Feature) {
-  @saved.change(it => it.job.answers[question] = feature)
+pub fn set_feature(question: Question, feature: Feature) {
+  @saved.change(it => it.job.features[question] = feature)
 }
 
 pub fn set_reading(zone: Zone, spot: Spot, reading: Reading?) {
@@ -111,7 +111,7 @@ pub fn revise(number: Int, ticket: Ticket) {
   go_to_counter(Draft { job: ticket.job, customer: ticket.customer, original })
 }
 
-// With no `original`, it gets a number, a date and prices of its own, and no tailor's answers.
+// With no `original`, it gets a number, a date and prices of its own, and no tailor's rulings.
 pub fn begin_another(ticket: Ticket) {
   go_to_counter(Draft { job: ticket.job.unmeasured(), customer: ticket.customer })
 }

@@ -32,10 +32,10 @@ pub fn Example.job(self) -> Job {
   }
 }
 
-// The answers and the folds are given in the order in which the page asks for them.
-fn interview(entries: [(Zone, Entry)], answers: [Feature]) -> Job {
+// The features and the folds are given in the order in which the page asks for them.
+fn interview(entries: [(Zone, Entry)], features: [Feature]) -> Job {
   var job = Job { garment: entries[0].0.garment, entries: Map.of(entries, it => it) }
-  for at, question in job.questions() { job.answers[question] = answers[at] }
+  for at, question in job.questions() { job.features[question] = features[at] }
   job
 }
 

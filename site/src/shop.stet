@@ -48,14 +48,14 @@ pub fn retry_ticket(at: Bookmark, tried: Ticket) -> Int {
   put_ticket(at, tried)
 }
 
-pub fn answer_ticket(at: Bookmark, zone: Zone, ruling: Ruling?) {
+pub fn set_ruling(at: Bookmark, zone: Zone, ruling: Ruling?) {
   outbox.refresh()
   number = outbox.number_at(at)
   var book = outbox.book()
-  if book.answer(number, zone, ruling) {
+  if book.set_ruling(number, zone, ruling) {
     outbox.submit((backlog, saved) => backlog.note_ruling(number, book.tickets[number], saved))
   } else {
-    outbox.warn(upset_label(number, :answer_dropped))
+    outbox.warn(upset_label(number, :ruling_dropped))
   }
 }
 

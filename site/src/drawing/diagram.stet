@@ -14,7 +14,7 @@ pub view Diagram(job: Job, outcomes: [Outcome]) {
     >
       <text class="side" x="-218" y="24">"Their left"</text>
       <text class="side" x="218" y="24" text-anchor="end">"Their right"</text>
-      <Sketch garment={job.garment} features={job.answers.values()}/>
+      <Sketch garment={job.garment} features={job.features.values()}/>
       for outcome in outcomes { <Marks outcome={outcome}/> }
     </svg>
     <figcaption>

@@ -59,7 +59,7 @@ fn Change.fits(self, number: Int, saved: Book) -> Bool {
 pub type Upset =
   | number_taken(to: Int, customer: Customer)
   | updated_apart(to: Int)
-  | answer_dropped
+  | ruling_dropped
   | removal_dropped
 
 // An unsaved ticket's number can change, so whatever keeps track of a ticket holds one of these.
@@ -207,10 +207,10 @@ fn Backlog.settle(edit self, number: Int, saved: Book) -> Upset? {
       :number_taken(@renumber(number, ticket, saved), ticket.customer)
     :updated(_, ticket) => :updated_apart(@renumber(number, ticket, saved))
     :ruled(was, now) => {
-      var current = copy saved.tickets.get(number) else return :answer_dropped
-      are_all_given = give_answers(edit current, was, now)
+      var current = copy saved.tickets.get(number) else return :ruling_dropped
+      are_all_given = carry_rulings(edit current, was, now)
       @note_ruling(number, current, saved)
-      if are_all_given { none } else { :answer_dropped }
+      if are_all_given { none } else { :ruling_dropped }
     }
     :removed(_) => :removal_dropped
   }
@@ -233,13 +233,13 @@ spec fn is_kept(change: Change, backlog: Backlog, saved: Book) -> Bool {
     }
 }
 
-// Gives a ticket the answers that turned `was` into `now`, but not in place of someone else's.
-fn give_answers(edit ticket: Ticket, was: Ticket, now: Ticket) -> Bool {
+// Gives a ticket the rulings that turned `was` into `now`, but not in place of someone else's.
+fn carry_rulings(edit ticket: Ticket, was: Ticket, now: Ticket) -> Bool {
   var are_all_given = true
   for zone in now.job.garment.zones() {
     (before, wanted, found) = (was.ruling(zone), now.ruling(zone), ticket.ruling(zone))
     if wanted == before or wanted == found { continue }
-    if found != before or not ticket.answer(zone, wanted) { are_all_given = false }
+    if found != before or not ticket.set_ruling(zone, wanted) { are_all_given = false }
   }
 
   are_all_given

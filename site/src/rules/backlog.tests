@@ -14,7 +14,7 @@ fn ticket_for(name: Str) -> Ticket {
 }
 
 fn answered(take ticket: Ticket, zone: Zone, decision: Decision) -> Ticket {
-  expect ticket.answer(zone, ruled(beaded(), zone, decision))
+  expect ticket.set_ruling(zone, ruled(beaded(), zone, decision))
   ticket
 }
 
@@ -88,7 +88,7 @@ test "an answer joins what's saved meanwhile, or is dropped, and never makes a s
   var backlog = Backlog()
   backlog.note_ruling(1, answered(ada, :dress_bust, :yes(15)), book_of([ada]))
   saved = book_of([theirs])
-  expect backlog.catch_up(saved) == if is_given { [] } else { [(1, :answer_dropped)] }
+  expect backlog.catch_up(saved) == if is_given { [] } else { [(1, :ruling_dropped)] }
   expect backlog.over(saved)
     == book_of([if is_given { answered(theirs, :dress_bust, :yes(15)) } else { theirs }])
 }

@@ -9,7 +9,7 @@ pub type Book { pub readonly tickets: Map<Int, Ticket> = Map(), pub readonly las
   // It never forgets a number that it has given, even in a method that's added later.
   claim every method { @last_number >= old @last_number }
   // Only these can change a ticket or take one out, and each says which.
-  claim every method except [put, answer, remove] {
+  claim every method except [put, set_ruling, remove] {
     every number, ticket in old @tickets { identical(@tickets.get(number), some(ticket)) }
   }
 
@@ -53,14 +53,14 @@ pub fn Book.put(edit self, number: Int, ticket: Ticket, replacing: read Ticket? 
   number
 }
 
-// Answers the ticket as it is now, so that an answer given in another tab meanwhile is kept.
-pub fn Book.answer(edit self, number: Int, zone: Zone, ruling: Ruling?) -> Bool {
+// Rules on the ticket as it is now, so that a ruling given in another tab meanwhile is kept.
+pub fn Book.set_ruling(edit self, number: Int, zone: Zone, ruling: Ruling?) -> Bool {
   claim @last_number == old @last_number
   claim @tickets.has(number) == (old @tickets).has(number)
   claim keeps_others(number, old @tickets, @tickets)
   claim if not result { identical(@tickets.get(number), (old @tickets).get(number)) }
 
-  if edit @tickets.get(number) is some(ticket) { ticket.answer(zone, ruling) } else { false }
+  if edit @tickets.get(number) is some(ticket) { ticket.set_ruling(zone, ruling) } else { false }
 }
 
 pub fn Book.remove(edit self, number: Int) -> Ticket? {

@@ -15,9 +15,9 @@ test "an answer is refused if it's for another change, another zone or a ticket 
   var book = Book()
   number = book.add(ticket_for(satin(3)))
   before = copy book
-  expect not book.answer(number, :dress_bust, ruled(satin(4), :dress_bust, :yes(15)))
-  expect not book.answer(number, :dress_length, ruled(satin(3), :dress_bust, :no))
-  expect not book.answer(number + 1, :dress_bust, ruled(satin(3), :dress_bust, :no))
+  expect not book.set_ruling(number, :dress_bust, ruled(satin(4), :dress_bust, :yes(15)))
+  expect not book.set_ruling(number, :dress_length, ruled(satin(3), :dress_bust, :no))
+  expect not book.set_ruling(number + 1, :dress_bust, ruled(satin(3), :dress_bust, :no))
   expect book == before
-  expect book.answer(number, :dress_bust, ruled(satin(3), :dress_bust, :no)) and book != before
+  expect book.set_ruling(number, :dress_bust, ruled(satin(3), :dress_bust, :no)) and book != before
 }

@@ -87,11 +87,11 @@ fn about_features(complaint: Complaint, job: Job) -> List<Concern> {
   }
 
   var concerns = List<Concern>()
-  if about_cloth(job.answers.get(:cloth), complaint.direction) is some(concern) {
+  if about_cloth(job.features.get(:cloth), complaint.direction) is some(concern) {
     concerns.push(concern)
   }
 
-  has_buttonholes = matters(:cuffs, complaint.zone) and job.answers.get(:cuffs) == :buttonholes
+  has_buttonholes = matters(:cuffs, complaint.zone) and job.features.get(:cuffs) == :buttonholes
   if has_buttonholes and complaint.quarters > most_beside_buttonholes {
     concerns.push(:near_buttonholes)
   }
@@ -112,12 +112,12 @@ fn about_neighbors(complaint: Complaint, job: Job) -> List<Concern> {
   }
 
   job.complaints()
-    .filter(other => swings_too_far(complaint, other) and not is_refused(other, job))
+    .filter(other => swings_too_far(complaint, other) and not page_refuses(other, job))
     .map(other => Concern.swings_against(other.zone))
 }
 
 // A no never depends on a neighbor, so it can be found without looking at them.
-fn is_refused(complaint: Complaint, job: Job) -> Bool {
+fn page_refuses(complaint: Complaint, job: Job) -> Bool {
   claim result == deserved.deserves_no(complaint, job)
 
   concerns = about_room(complaint) + about_features(complaint, job)
@@ -146,6 +146,6 @@ fn about_gaps(complaint: Complaint, job: Job) -> List<Concern> {
 }
 
 fn about_gap(question: Question, job: Job) -> Concern? {
-  answer = job.answers.get(question) else return :unanswered(question)
-  if answer == :unsure { :unsure(question) } else { none }
+  feature = job.features.get(question) else return :unanswered(question)
+  if feature == :unsure { :unsure(question) } else { none }
 }

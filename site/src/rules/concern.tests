@@ -73,9 +73,9 @@ test "the waist and the thighs aren't neighbors, and arms and lengths have none"
 
 test "only the questions that matter to a zone hold it up" {
   waist = loose(:jacket_waist, 2)
-  var job = Job { ..job_with([waist]), answers: Map() }
-  job.answers[:lining] = :unsure
-  job.answers[:vents] = :unsure
+  var job = Job { ..job_with([waist]), features: Map() }
+  job.features[:lining] = :unsure
+  job.features[:vents] = :unsure
   expect concerns_about(waist, job) == [:unanswered(:cloth), :unsure(:lining)]
 }
 

@@ -60,8 +60,8 @@ pub spec fn is_referred(referral: Referral, complaint: Complaint, job: Job) -> B
     and referral.complaint == complaint
     and are_the_concerns(referral.reasons, complaint, job)
     and every question: Question {
-      given = if is_asked(question, complaint.zone) { job.answers.get(question) } else { none }
-      referral.answers.get(question) == given
+      given = if is_asked(question, complaint.zone) { job.features.get(question) } else { none }
+      referral.features.get(question) == given
     }
 }
 
@@ -197,21 +197,21 @@ spec fn spare_at(complaint: Complaint, seam: Seam, side: Side, unknown: Int) -> 
 }
 
 pub spec fn lets_out_leather(complaint: Complaint, job: Job) -> Bool {
-  complaint.direction == :let_out and job.answers.get(:cloth) == :leather
+  complaint.direction == :let_out and job.features.get(:cloth) == :leather
 }
 
 spec fn may_show_marks(complaint: Complaint, job: Job) -> Bool {
-  complaint.direction == :let_out and job.answers.get(:cloth) == :delicate_cloth
+  complaint.direction == :let_out and job.features.get(:cloth) == :delicate_cloth
 }
 
 spec fn is_special_work(complaint: Complaint, job: Job) -> Bool {
-  job.answers.get(:cloth) == :beaded_cloth
-    or (job.answers.get(:cloth) == :leather and complaint.direction == :take_in)
+  job.features.get(:cloth) == :beaded_cloth
+    or (job.features.get(:cloth) == :leather and complaint.direction == :take_in)
 }
 
 spec fn is_near_buttonholes(complaint: Complaint, job: Job) -> Bool {
   complaint.zone == :jacket_sleeves
-    and job.answers.get(:cuffs) == :buttonholes
+    and job.features.get(:cuffs) == :buttonholes
     and complaint.quarters > 2
 }
 
@@ -241,9 +241,9 @@ table zone_below(zone: Zone) -> Zone? {
 }
 
 pub spec fn is_open(question: Question, complaint: Complaint, job: Job) -> Bool {
-  is_asked(question, complaint.zone) and not job.answers.has(question)
+  is_asked(question, complaint.zone) and not job.features.has(question)
 }
 
 pub spec fn is_unsure(question: Question, complaint: Complaint, job: Job) -> Bool {
-  is_asked(question, complaint.zone) and job.answers.get(question) == :unsure
+  is_asked(question, complaint.zone) and job.features.get(question) == :unsure
 }

@@ -5,7 +5,7 @@ import ./garment { Zone }
 pub type Question = cloth | lining | vents | zipper | cuffs | leg_hems
 Question is Json
 
-// The answers.
+// The clerk's replies to them.
 pub table Feature | label: Str {
   everyday_cloth  | "Wool, cotton or a blend"
   delicate_cloth  | "Silk, satin or velvet"
@@ -29,8 +29,8 @@ pub table Feature | label: Str {
 
 Feature is Json
 
-// A question that's missing hasn't been answered yet.
-pub type Answers = Map<Question, Feature>
+// A question that's missing has had no reply yet.
+pub type Features = Map<Question, Feature>
 
 pub table choices(question: Question) -> List<Feature> {
   :cloth    => [:everyday_cloth, :delicate_cloth, :leather, :beaded_cloth, :unsure]
@@ -41,7 +41,7 @@ pub table choices(question: Question) -> List<Feature> {
   :leg_hems => [:plain_hems, :cuffed_hems, :unsure]
 }
 
-// A question is only asked if its answer could matter to a zone that's being altered.
+// A question is only asked if its reply could matter to a zone that's being altered.
 pub table matters(question: Question, zone: Zone) -> Bool {
   :cloth or :lining | _                              => true
   :vents            | :jacket_hips or :skirt_hips or :dress_hips => true
@@ -53,7 +53,7 @@ pub table matters(question: Question, zone: Zone) -> Bool {
   _                 | _                              => false
 }
 
-test "each answer belongs to one question, and a clerk can always be unsure" {
+test "each feature belongs to one question, and a clerk can always be unsure" {
   feature = each(Feature.all)
   offering = Question.all.count(question => choices(question).has(feature))
   expect offering == if feature == :unsure { Question.all.size } else { 1 }

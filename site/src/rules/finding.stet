@@ -61,7 +61,7 @@ pub fn Finding.ruled(complaint: Complaint, job: Job, preferred: [Seam], ruling: 
   Finding { complaint, concerns: [], verdict: :yes, spread, offer: none, ruling }
 }
 
-// A finding follows the tailor's answer if it has one, and otherwise the page's own rules.
+// A finding follows the tailor's ruling if it has one, and otherwise the page's own rules.
 pub spec fn is_answered(finding: Finding, job: Job) -> Bool {
   complaint = finding.complaint
   match finding.ruling?.decision {

@@ -1,7 +1,7 @@
 // All that the interview has found out about one garment.
 import json { Json }
 import ./complaint { Complaint, Reading }
-import ./feature { Answers, Question, matters }
+import ./feature { Features, Question, matters }
 import ./garment { Direction, Garment, Spot, Zone }
 import ./length { Quarters }
 import ./rulebook { garment_of, is_asked }
@@ -13,17 +13,19 @@ pub data Entry is Json {
   readings: Map<Spot, Reading> = Map(),
 }
 
-pub data Job is Json {
+pub data Job {
   garment: Garment = :jacket,
   entries: Map<Zone, Entry> = Map(),
-  answers: Answers = Map(),
+  features: Features = Map(),
 }
+
+pub Job is Json { features as "answers" }
 
 pub fn Job.entry(edit self, zone: Zone) -> edit Entry { @entries.get_or_insert(zone, Entry {}) }
 
 // The same job for another garment, which may have less cloth inside however alike they look.
 pub fn Job.unmeasured(self) -> Job {
-  claim result.garment == @garment and identical(result.answers, @answers)
+  claim result.garment == @garment and identical(result.features, @features)
   claim every zone: Zone {
     result.entries.get(zone)?.direction == @entries.get(zone)?.direction
       and result.entries.get(zone)?.quarters == @entries.get(zone)?.quarters

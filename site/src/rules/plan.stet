@@ -7,7 +7,7 @@ import ./garment { Seam, Zone }
 import ./job { Job }
 import ./notice { Notice, are_the_notices, notices_for }
 import ./quote { Prices, Quote, times_charged, times_due }
-import ./ruling { Ruling, ruling_on, without_refused }
+import ./ruling { Ruling, ruling_on, without_tailors_refusals }
 import ./spread { Spread, has_room }
 import ./work { Work }
 
@@ -24,14 +24,14 @@ pub fn Plan.new(job: Job, prices: Prices, rulings: [Ruling] = []) -> Plan {
   claim every at, finding in result.findings { identical(finding.complaint, job.complaints()[at]) }
   claim every work: Work {
     pinned = result.findings.filter_map(finding => finding.spread)
-    times_charged(work, result.quote.charges) == times_due(work, pinned, job.answers)
+    times_charged(work, result.quote.charges) == times_due(work, pinned, job.features)
   }
 
   claim every charge in result.quote.charges { charge.price == prices.price(charge.work) }
   claim are_the_notices(
     result.notices,
     result.findings.filter_map(finding => finding.spread),
-    job.answers,
+    job.features,
   )
 
   claim identical(result.quote.extras, result.findings.filter_map(finding => finding.extra()))
@@ -40,7 +40,7 @@ pub fn Plan.new(job: Job, prices: Prices, rulings: [Ruling] = []) -> Plan {
   // stands, and no complaint that the tailor has refused counts as a neighbor.
   claim every finding in result.findings {
     identical(finding.ruling, ruling_on(finding.complaint, job, rulings))
-      and is_answered(finding, without_refused(job, rulings))
+      and is_answered(finding, without_tailors_refusals(job, rulings))
   }
 
   // Only the tailor can take a seam past its limit.
@@ -49,7 +49,7 @@ pub fn Plan.new(job: Job, prices: Prices, rulings: [Ruling] = []) -> Plan {
   }
 
   cheapest = cheapest_spreads(job, prices, rulings)
-  counted = without_refused(job, rulings)
+  counted = without_tailors_refusals(job, rulings)
   findings = job.complaints().map(complaint => {
     preferred = seams_at(complaint.zone, cheapest)
     ruling = ruling_on(complaint, job, rulings) else return Finding(complaint, counted, preferred)
@@ -59,8 +59,8 @@ pub fn Plan.new(job: Job, prices: Prices, rulings: [Ruling] = []) -> Plan {
   spreads = findings.filter_map(finding => finding.spread)
   Plan {
     findings,
-    notices: notices_for(spreads, job.answers),
-    quote: Quote(spreads, job.answers, prices, extras: findings.filter_map(it => it.extra())),
+    notices: notices_for(spreads, job.features),
+    quote: Quote(spreads, job.features, prices, extras: findings.filter_map(it => it.extra())),
   }
 }
 
@@ -97,7 +97,7 @@ fn cheapest_spreads(job: Job, prices: Prices, rulings: [Ruling]) -> List<Spread>
   }
 
   combinations.min_by(
-    spreads => (Quote(spreads, job.answers, prices).total(), spreads.sum(longest_move))
+    spreads => (Quote(spreads, job.features, prices).total(), spreads.sum(longest_move))
   ) else panic("a complaint that can be pinned has at least one way")
 }
 

@@ -45,7 +45,7 @@ expect Plan(Job {}, Prices {}).verdict() == :unfinished
 fn random_job(garment: Garment, seed: u32) -> Job {
   var rng = random.new(seed), job = Job { garment }
   for question in Question.all {
-    job.answers[question] = choices(question)[rng.below(choices(question).size)]
+    job.features[question] = choices(question)[rng.below(choices(question).size)]
   }
 
   for zone in garment.zones() {
@@ -79,7 +79,7 @@ test "a finished interview has an answer, and any offer can be pinned" (
 test "no other choice of seams is cheaper" (garment: Garment, seed: u32, seams: List<Seam>) {
   job = random_job(garment, seed)
   others = job.complaints().filter_map(complaint => Finding(complaint, job, seams).spread)
-  expect Plan(job, Prices {}).quote.total() <= Quote(others, job.answers, Prices {}).total()
+  expect Plan(job, Prices {}).quote.total() <= Quote(others, job.features, Prices {}).total()
 }
 
 test "the rest of a job is answered as if its refused complaints had never been made" (seed: u32) {

@@ -1,6 +1,6 @@
 // Prices the work that a set of changes needs.
 import json { Json }
-import ./feature { Answers }
+import ./feature { Features }
 import ./garment { Zone }
 import ./rulebook { is_due }
 import ./spread { Spread }
@@ -58,7 +58,7 @@ pub type Quote { pub readonly charges: List<Charge>, pub readonly extras: List<E
 
 pub fn Quote.new(
   spreads: [Spread],
-  answers: Answers,
+  features: Features,
   prices: Prices,
   extras: [Extra] = [],
 ) -> Quote {
@@ -66,22 +66,22 @@ pub fn Quote.new(
 
   // Work is charged once however many changes need it, and not at all if none does.
   claim every work: Work {
-    times_charged(work, result.charges) == times_due(work, spreads, answers)
+    times_charged(work, result.charges) == times_due(work, spreads, features)
   }
 
   claim every charge in result.charges { charge.price == prices.price(charge.work) }
 
   // The reason that's given for a charge names just the zones that need it.
-  claim every charge in result.charges { names_its_causes(charge, spreads, answers) }
+  claim every charge in result.charges { names_its_causes(charge, spreads, features) }
 
   var charges = List<Charge>()
   for at, work in Work.all {
     invariant every other: Work {
       times_charged(other, charges)
-        == if Int(other) < at { times_due(other, spreads, answers) } else { 0 }
+        == if Int(other) < at { times_due(other, spreads, features) } else { 0 }
     }
 
-    causes = spreads.filter(spread => work.is_needed_for(spread, answers))
+    causes = spreads.filter(spread => work.is_needed_for(spread, features))
     if causes.is_empty() { continue }
     zones = causes.map(spread => spread.complaint.zone)
     charges.push(Charge { work, price: prices.price(work), zones })
@@ -94,12 +94,12 @@ pub spec fn times_charged(work: Work, charges: [Charge]) -> Int {
   charges.count(charge => charge.work == work)
 }
 
-pub spec fn times_due(work: Work, spreads: [Spread], answers: Answers) -> Int {
-  if spreads.any(spread => is_due(work, spread.complaint, spread.pins, answers)) { 1 } else { 0 }
+pub spec fn times_due(work: Work, spreads: [Spread], features: Features) -> Int {
+  if spreads.any(spread => is_due(work, spread.complaint, spread.pins, features)) { 1 } else { 0 }
 }
 
-spec fn names_its_causes(charge: Charge, spreads: [Spread], answers: Answers) -> Bool {
-  causes = spreads.filter(spread => is_due(charge.work, spread.complaint, spread.pins, answers))
+spec fn names_its_causes(charge: Charge, spreads: [Spread], features: Features) -> Bool {
+  causes = spreads.filter(spread => is_due(charge.work, spread.complaint, spread.pins, features))
   charge.zones == causes.map(spread => spread.complaint.zone)
 }
 

@@ -56,9 +56,9 @@ test "a zipper is only reset if its own seam moves" {
 
 test "a vent that's filed under the zipper isn't charged as one" {
   spread = Spread.over(loose(:skirt_hips, 1), [:center_back]) else panic("no room")
-  var answers = made_with([])
-  answers[:zipper] = :center_vent
-  expect Quote([spread], answers, Prices {}).charges.map(charge => charge.work) == [:center_back]
+  var features = made_with([])
+  features[:zipper] = :center_vent
+  expect Quote([spread], features, Prices {}).charges.map(charge => charge.work) == [:center_back]
 }
 
 test "a waist with a band needs it opened" {

@@ -3,7 +3,7 @@
 // This repeats the code's tables on purpose. It reads none of their columns, and the page calls
 // nothing here, so a rule can't change unless it's changed in both places.
 import ./complaint { Complaint }
-import ./feature { Answers, Feature, Question }
+import ./feature { Features, Feature, Question }
 import ./garment { Direction, Garment, Seam, Side, Zone }
 import ./notice { Notice }
 import ./spread { Pin }
@@ -70,11 +70,11 @@ pub fn is_asked(question: Question, zone: Zone) -> Bool {
 }
 
 // Whether a change that's pinned this way needs a piece of work.
-pub fn is_due(work: Work, complaint: Complaint, pins: [Pin], answers: Answers) -> Bool {
+pub fn is_due(work: Work, complaint: Complaint, pins: [Pin], features: Features) -> Bool {
   zone = complaint.zone
   is_let_out = complaint.direction == :let_out
-  is_lined = answers.get(:lining) == :lined
-  (vents, zipper) = (answer_for(zone, :vents, answers), answer_for(zone, :zipper, answers))
+  is_lined = features.get(:lining) == :lined
+  (vents, zipper) = (feature_for(zone, :vents, features), feature_for(zone, :zipper, features))
   meets_center_vent = vents == :center_vent and (moves(pins, :center_back) or moves(pins, :hem))
   meets_side_vents = vents == :side_vents and (moves(pins, :side) or moves(pins, :hem))
 
@@ -97,24 +97,24 @@ pub fn is_due(work: Work, complaint: Complaint, pins: [Pin], answers: Answers) -
     :center_vent => meets_center_vent
     :side_vents => meets_side_vents
     :vent_lining => is_lined and (meets_center_vent or meets_side_vents)
-    :cuff_buttons => answer_for(zone, :cuffs, answers) == :cuff_buttons
-    :buttonholes => answer_for(zone, :cuffs, answers) == :buttonholes
-    :leg_cuffs => answer_for(zone, :leg_hems, answers) == :cuffed_hems
+    :cuff_buttons => feature_for(zone, :cuffs, features) == :cuff_buttons
+    :buttonholes => feature_for(zone, :cuffs, features) == :buttonholes
+    :leg_cuffs => feature_for(zone, :leg_hems, features) == :cuffed_hems
     :press => is_let_out
   }
 }
 
 // Whether a pinned change calls for a notice.
-pub fn is_notice_due(notice: Notice, complaint: Complaint, answers: Answers) -> Bool {
+pub fn is_notice_due(notice: Notice, complaint: Complaint, features: Features) -> Bool {
   if complaint.direction == :take_in { return false }
   match notice {
-    :lining => answers.get(:lining) == :lined
+    :lining => features.get(:lining) == :lined
     :waistband => complaint.zone is :trouser_waist | :skirt_waist
   }
 }
 
-fn answer_for(zone: Zone, question: Question, answers: Answers) -> Feature? {
-  if is_asked(question, zone) { answers.get(question) } else { none }
+fn feature_for(zone: Zone, question: Question, features: Features) -> Feature? {
+  if is_asked(question, zone) { features.get(question) } else { none }
 }
 
 fn moves(pins: [Pin], seam: Seam) -> Bool { pins.any(pin => pin.spot.seam == seam) }

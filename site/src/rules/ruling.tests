@@ -39,11 +39,11 @@ test "the page's own answer isn't referred, and nor is an unfinished one" {
 
 test "a yes doesn't count without measured cloth, or beside a “Not sure” for its own zone" {
   var job = job_with([tight_body(:jacket_waist, 4, 16, 16, 16)], features: [:delicate_cloth])
-  job.answers[:cuffs] = :unsure
+  job.features[:cuffs] = :unsure
   expect answers(job, [ruled(job, :jacket_waist, :yes(0))]) == [(:yes, none)]
 
   if each(false, true) {
-    job.answers[:lining] = :unsure
+    job.features[:lining] = :unsure
   } else {
     for _, edit reading in job.entry(:jacket_waist).readings { reading = :hidden }
   }
@@ -70,8 +70,8 @@ test "an answer stands just while all that the tailor was asked is unchanged" {
     :direction => job.entry(:dress_bust).direction = :take_in
     :amount => job.entry(:dress_bust).quarters = 3
     :fold => job.entry(:dress_bust).readings[Spot { seam: :side, side: :left }] = :measured(18)
-    :own_question => job.answers[:zipper] = :side_zipper
-    :other_question => job.answers[:vents] = :side_vents
+    :own_question => job.features[:zipper] = :side_zipper
+    :other_question => job.features[:vents] = :side_vents
     :new_reason | :other_zone => {
       job.entry(:dress_waist).direction = :take_in
       job.entry(:dress_waist).quarters = if revision == :new_reason { 5 } else { 4 }

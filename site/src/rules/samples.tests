@@ -1,7 +1,7 @@
 // Complaints and jobs for the rules' tests.
 import random
 import ./complaint { Complaint, Fold, Reading }
-import ./feature { Answers, Feature, Question, choices }
+import ./feature { Features, Feature, Question, choices }
 import ./garment { Garment, Seam, Side, Spot, Zone }
 import ./job { Entry, Job }
 import ./length { Quarters, max_quarters }
@@ -36,7 +36,7 @@ pub fn loose(zone: Zone, quarters: Quarters) -> Complaint {
 }
 
 // Answers every question, with its first and plainest choice unless one of `features` answers it.
-pub fn made_with(features: [Feature]) -> Answers {
+pub fn made_with(features: [Feature]) -> Features {
   Map.of(Question.all, question => {
     offered = choices(question)
     (question, features.first_where(it => offered.has(it)) else offered[0])
@@ -51,7 +51,7 @@ pub fn job_with(complaints: [Complaint], features: [Feature] = []) -> Job {
       Entry { direction: it.direction, quarters: it.quarters, readings: it.readings },
     ),
   )
-  Job { garment: complaints[0].zone.garment, entries, answers: made_with(features) }
+  Job { garment: complaints[0].zone.garment, entries, features: made_with(features) }
 }
 
 // Any complaint that the page could take down, though it leans toward small changes and folds.
@@ -86,7 +86,7 @@ pub fn random_interview(garment: Garment, edit rng: random.Rng) -> Job {
   for zone in garment.zones() { complaints.push(random_complaint(zone, edit rng)) }
   var job = job_with(complaints)
   for question in Question.all {
-    job.answers[question] = choices(question)[rng.below(choices(question).size)]
+    job.features[question] = choices(question)[rng.below(choices(question).size)]
   }
 
   job
@@ -111,8 +111,8 @@ pub fn ruled(job: Job, zone: Zone, decision: Decision) -> Ruling {
 pub fn doubtful_interview(garment: Garment, seed: u32) -> Job {
   var rng = random.new(seed), job = finished_interview(garment, seed)
   for question in Question.all {
-    if job.answers[question] == :unsure and rng.below(4) > 0 {
-      job.answers[question] = choices(question)[0]
+    if job.features[question] == :unsure and rng.below(4) > 0 {
+      job.features[question] = choices(question)[0]
     }
   }
 

@@ -153,7 +153,7 @@ fn least_cents(complaints: [Complaint], job: Job, prices: Prices) -> Int? {
   for complaint in complaints {
     var longer = Set<List<Work>>()
     for pins in proper_ways(complaint) {
-      due = Work.all.filter(it => is_due(it, complaint, pins, job.answers))
+      due = Work.all.filter(it => is_due(it, complaint, pins, job.features))
       for bill in bills {
         _ = longer.add(Work.all.filter(it => bill.has(it) or due.has(it)))
       }

@@ -7,7 +7,7 @@ fn answer_all(edit ticket: Ticket, rulings: [Ruling], edit rng: random.Rng) {
   var zones = ticket.job.garment.zones().filter(zone => ticket.referral(zone) is not none)
   rng.shuffle(edit zones)
   for zone in zones {
-    expect ticket.answer(zone, rulings.first_where(it => it.zone() == zone))
+    expect ticket.set_ruling(zone, rulings.first_where(it => it.zone() == zone))
   }
 }
 
@@ -36,18 +36,18 @@ test "withdrawing gives back pins and charges that today's rules wouldn't choose
   var written = ticket_for(satin(2))
   written.prices.own[:center_back] = 500
   var ticket = copy written
-  expect ticket.answer(:dress_bust, ruled(satin(2), :dress_bust, :yes(0)))
+  expect ticket.set_ruling(:dress_bust, ruled(satin(2), :dress_bust, :yes(0)))
   expect (written.total, ticket.total) == (some(45), some(55))
-  expect ticket.answer(:dress_bust, none) and ticket == written
+  expect ticket.set_ruling(:dress_bust, none) and ticket == written
 }
 
 // A test can't change the rules, so this changes the cloth that they go by.
 test "a ticket can't be answered where today's rules say otherwise than it does" {
-  plain = Job { ..satin(4), answers: made_with([]) }
+  plain = Job { ..satin(4), features: made_with([]) }
   expect Ticket { ..ticket_for(plain), job: satin(4) }.referral(:dress_bust) is none
   expect Ticket { ..ticket_for(satin(4)), job: plain }.referral(:dress_bust) is none
 
-  beaded = Job { ..satin(4), answers: made_with([:beaded_cloth]) }
+  beaded = Job { ..satin(4), features: made_with([:beaded_cloth]) }
   answered = ticket_for(satin(4), rulings: [ruled(satin(4), :dress_bust, :no)])
   expect answered.referral(:dress_bust) is not none
   expect Ticket { ..answered, job: beaded }.referral(:dress_bust) is none

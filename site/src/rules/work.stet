@@ -1,7 +1,7 @@
 // The tailor's jobs, and which of them a pin sets off.
 import json { Json }
 import ./complaint { Complaint }
-import ./feature { Answers, Feature, Question, matters }
+import ./feature { Features, Feature, Question, matters }
 import ./garment { Seam, Zone }
 import ./length { inch }
 import ./rulebook { is_due, is_length }
@@ -38,27 +38,27 @@ pub table Work   | label: Str                      | is_extra: Bool | usual_doll
 
 Work is Json
 
-pub fn Work.is_needed_for(self, spread: Spread, answers: Answers) -> Bool {
-  claim result == is_due(self, spread.complaint, spread.pins, answers)
+pub fn Work.is_needed_for(self, spread: Spread, features: Features) -> Bool {
+  claim result == is_due(self, spread.complaint, spread.pins, features)
 
   // Nobody pays for a lining that isn't there, and the shop never opens one for nothing.
   claim if result and self is :open_lining | :vent_lining | :hem_lining {
-    answers.get(:lining) == :lined
+    features.get(:lining) == :lined
   }
 
-  claim if self == :open_lining and answers.get(:lining) == :lined {
+  claim if self == :open_lining and features.get(:lining) == :lined {
     result == not is_length(spread.complaint.zone)
   }
 
-  spread.pins.any(pin => sets_off(pin, self, spread.complaint, answers))
+  spread.pins.any(pin => sets_off(pin, self, spread.complaint, features))
 }
 
-fn sets_off(pin: Pin, work: Work, complaint: Complaint, answers: Answers) -> Bool {
+fn sets_off(pin: Pin, work: Work, complaint: Complaint, features: Features) -> Bool {
   (seam, zone) = (pin.spot.seam, complaint.zone)
   is_hem = zone.measure == :length
   is_let_out = complaint.direction == :let_out
-  is_lined = found_at(zone, :lining, answers) == :lined
-  vents = found_at(zone, :vents, answers)
+  is_lined = found_at(zone, :lining, features) == :lined
+  vents = found_at(zone, :vents, features)
   meets_vent = is_vent_in(vents, seam)
 
   match work {
@@ -75,20 +75,20 @@ fn sets_off(pin: Pin, work: Work, complaint: Complaint, answers: Answers) -> Boo
     :hem_lining => is_lined and is_hem
     :open_waistband => zone.has_waistband()
     :face_hem => is_hem and is_let_out and leaves_shallow_hem(pin, complaint)
-    :zipper => is_zipper_in(found_at(zone, :zipper, answers), seam)
+    :zipper => is_zipper_in(found_at(zone, :zipper, features), seam)
     :center_vent => meets_vent and vents == :center_vent
     :side_vents => meets_vent and vents == :side_vents
     :vent_lining => meets_vent and is_lined
-    :cuff_buttons => found_at(zone, :cuffs, answers) == :cuff_buttons
-    :buttonholes => found_at(zone, :cuffs, answers) == :buttonholes
-    :leg_cuffs => found_at(zone, :leg_hems, answers) == :cuffed_hems
+    :cuff_buttons => found_at(zone, :cuffs, features) == :cuff_buttons
+    :buttonholes => found_at(zone, :cuffs, features) == :buttonholes
+    :leg_cuffs => found_at(zone, :leg_hems, features) == :cuffed_hems
     :press => is_let_out
   }
 }
 
 // A vent that was asked about for the hips isn't in the way at the chest.
-fn found_at(zone: Zone, question: Question, answers: Answers) -> Feature? {
-  if matters(question, zone) { answers.get(question) } else { none }
+fn found_at(zone: Zone, question: Question, features: Features) -> Feature? {
+  if matters(question, zone) { features.get(question) } else { none }
 }
 
 table is_vent_in(vents: Feature?, seam: Seam) -> Bool {

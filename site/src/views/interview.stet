@@ -72,8 +72,8 @@ view FeatureQuestion(question: Question) {
         <Chip
           group="question-{question.name}"
           label={feature.label}
-          is_chosen={counter.job.answers.get(question) == feature}
-          on.choose={counter.answer(question, feature)}
+          is_chosen={counter.job.features.get(question) == feature}
+          on.choose={counter.set_feature(question, feature)}
         />
       }
     </div>

@@ -17,7 +17,7 @@ fn change_grounds(tab: BrowserTab, seed: u32) {
   var book = saved_book(tab)
   edit ticket = book.tickets[0].1
   other = finished_interview(ticket.job.garment, seed)
-  ticket.job.answers = other.answers
+  ticket.job.features = other.features
   for zone, entry in other.entries { ticket.job.entry(zone).readings = entry.readings }
   for work in Work.all { ticket.prices.own[work] = 1 }
   tab.store(:unsent, "tickets", json.encode(book))

@@ -98,7 +98,7 @@ fn expect_no_pinning(tab: BrowserTab, part: Str) {
 test "nothing says to pin any leather garment, and each that's marked has the warning once" {
   (garment, seed) = (each(Garment.all), u32(each(0..3)))
   var job = doubtful_interview(garment, seed)
-  job.answers[:cloth] = :leather
+  job.features[:cloth] = :leather
   tab = open_tab("/")
   store_interview(tab, job)
   expect_no_pinning(tab, "main")

@@ -1,4 +1,4 @@
-// Where the tailor answers what the page left to them.
+// Where the tailor rules on what the page left to them.
 import json
 import ../outbox
 import ../rules/garment { Zone }
@@ -21,9 +21,9 @@ pub view TailorsControls(number: Int, ticket: Ticket, outcome: Outcome) {
       key={json.encode(referral)}
       referral={referral}
       outcome={outcome}
-      on.answer={shop.answer_ticket(outbox.bookmark(number), outcome.zone, value)}
+      on.rule={shop.set_ruling(outbox.bookmark(number), outcome.zone, value)}
     />
-  } else if ticket.promised is not none
+  } else if not ticket.predates_saved_pins()
       and (outcome.verdict == :ask or outcome.ruling is not none) {
     <p class="update-first muted">
       "The rules have changed, so the ticket has to be updated before the tailor can answer this. "
@@ -39,8 +39,8 @@ pub view OldTicketNotice() {
   </p>
 }
 
-pub view ChangesSince(clerks: Promise, now: Promise, fastener: Fastener) {
-  live lines = changes_since(clerks, now, fastener)
+pub view ChangesSince(earlier: Promise, now: Promise, fastener: Fastener) {
+  live lines = changes_since(earlier, now, fastener)
 
   if not @lines.is_empty() {
     <div class="since" role="status">
@@ -50,35 +50,35 @@ pub view ChangesSince(clerks: Promise, now: Promise, fastener: Fastener) {
   }
 }
 
-view Controls(referral: Referral, outcome: Outcome, on.answer: Ruling?) {
+view Controls(referral: Referral, outcome: Outcome, on.rule: Ruling?) {
   var is_changing = false
   live zone = outcome.zone
 
-  fn answer(ruling: Ruling?) {
+  fn rule(ruling: Ruling?) {
     @is_changing = false
-    on.answer(ruling)
+    on.rule(ruling)
   }
 
   <div class="controls" role="group" aria-label="{@zone.label}: the tailor's answer" tabindex="-1">
     if outcome.verdict == :ask or @is_changing {
-      <AnswerForm referral={referral} outcome={outcome} on.answer={answer(value)}>
+      <RulingForm referral={referral} outcome={outcome} on.rule={rule(value)}>
         if outcome.verdict != :ask {
           <button type="button" class="ghost" on.click={@is_changing = false}>"Cancel"</button>
         }
-      </AnswerForm>
+      </RulingForm>
     } else {
       label = if outcome.ruling is none { "Answer anyway" } else { "Change the answer" }
       <div class="row">
         <button aria-label="{@zone.label}: {label}" on.click={@is_changing = true}>{label}</button>
         if outcome.ruling is not none {
-          <button aria-label="{@zone.label}: Withdraw" on.click={answer(none)}>"Withdraw"</button>
+          <button aria-label="{@zone.label}: Withdraw" on.click={rule(none)}>"Withdraw"</button>
         }
       </div>
     }
   </div>
 }
 
-view AnswerForm(referral: Referral, outcome: Outcome, on.answer: Ruling, children: view()) {
+view RulingForm(referral: Referral, outcome: Outcome, on.rule: Ruling, children: view()) {
   var remark = outcome.ruling?.remark else ""
   var extra: Price? = if outcome.ruling?.decision is some(:yes(price)) { price } else { none }
   var was_refused = false
@@ -86,7 +86,7 @@ view AnswerForm(referral: Referral, outcome: Outcome, on.answer: Ruling, childre
   live lacks_price = @was_refused and @extra is none
 
   fn say(decision: Decision) {
-    on.answer(Ruling { referral, decision, remark: @remark.trim() })
+    on.rule(Ruling { referral, decision, remark: @remark.trim() })
   }
 
   <form
@@ -95,7 +95,7 @@ view AnswerForm(referral: Referral, outcome: Outcome, on.answer: Ruling, childre
   >
     <h4>"The tailor's answer"</h4>
 
-    // A yes settles these too, though another answer has taken them off the ticket.
+    // A yes settles these too, though another ruling has taken them off the ticket.
     for at, reason in referral.reasons.filter(it => not outcome.reasons.has(it)) key at {
       <p class="asked muted">"First asked because: {explain(reason)}"</p>
     }

@@ -10,7 +10,7 @@ import ../rules/ticket { Ticket }
 import ../screens
 import ../shop
 import ../words/pin_words { fastener_for }
-import ../words/ticket_words { answers_given, customer_name, folds_found, what_has_changed }
+import ../words/ticket_words { customer_name, features_found, folds_found, what_has_changed }
 import ./answer { FindingCard, Headline, Notices }
 import ./receipt { Receipt }
 import ./tailor { ChangesSince, OldTicketNotice, TailorsControls }
@@ -62,18 +62,18 @@ view Sheet(number: Int, ticket: Ticket) {
       {what_has_changed(ticket.summary(), @details.summary())}
     </p>
   }
-  if ticket.promised is none and (ticket.verdicts + @details.summary().verdicts).has(:ask) {
+  if ticket.predates_saved_pins() and (ticket.verdicts + @details.summary().verdicts).has(:ask) {
     <OldTicketNotice/>
   }
-  if ticket.clerks is some(clerks) {
-    <ChangesSince clerks={clerks} now={@details} fastener={@fastener}/>
+  if ticket.promised_by_clerk is some(earlier) {
+    <ChangesSince earlier={earlier} now={@details} fastener={@fastener}/>
   }
   <div class="halves">
     <div>
       <Diagram job={ticket.job} outcomes={@details.outcomes}/>
       <div class="notes">
         <h3>"For the tailor"</h3>
-        for line in answers_given(ticket.job) { <p>{line}</p> }
+        for line in features_found(ticket.job) { <p>{line}</p> }
         if not ticket.customer.note.is_blank() { <p class="note">{ticket.customer.note}</p> }
       </div>
     </div>

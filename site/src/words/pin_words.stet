@@ -15,7 +15,7 @@ pub table Fastener | plural: Str | offer: Str                  | placing: Str {
 }
 
 pub fn fastener_for(job: Job) -> Fastener {
-  if job.answers.get(:cloth) == :leather { :clip } else { :pin }
+  if job.features.get(:cloth) == :leather { :clip } else { :pin }
 }
 
 // Such as `1/4" out`.

@@ -1,4 +1,4 @@
-// How the tailor's answers are put.
+// How the tailor's rulings are put.
 import ../rules/promise { PinChange, Promise }
 import ../rules/ruling { Decision, Referral }
 import ./answer_words { subject }
@@ -31,17 +31,17 @@ pub fn what_is_missing(referral: Referral) -> Text {
 }
 
 // What the clerk may have to ring the customer about, or pin again.
-pub fn changes_since(clerks: Promise, now: Promise, fastener: Fastener) -> List<Text> {
+pub fn changes_since(earlier: Promise, now: Promise, fastener: Fastener) -> List<Text> {
   var lines = List<Text>()
-  earlier = clerks.summary().total
-  if earlier != now.summary().total {
+  total_then = earlier.summary().total
+  if total_then != now.summary().total {
     lines.push(
-      if earlier is some(total) { "The total was {money(total)}." } else { "It wasn't priced." }
+      if total_then is some(total) { "The total was {money(total)}." } else { "It wasn't priced." }
     )
   }
 
   for change in PinChange.all {
-    zones = now.repinned(clerks, change)
+    zones = now.repinned(earlier, change)
     if not zones.is_empty() {
       lines.push("{fastener.plural} {change.name} at the {zone_list(zones)}.")
     }

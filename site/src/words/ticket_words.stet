@@ -19,15 +19,15 @@ pub fn upset_label(number: Int, upset: Upset) -> Text {
     :number_taken(to, customer) => "Number {number} was taken meanwhile, so {customer_name(customer)}'s ticket is now ticket {to}. "
       + "If it was printed, print it again."
     :updated_apart(to) => "{changed}, so your update is now ticket {to}. Check them both."
-    :answer_dropped => "{changed}, so that answer wasn't saved. Check it again."
+    :ruling_dropped => "{changed}, so that answer wasn't saved. Check it again."
     :removal_dropped => "{changed}, so it wasn't removed."
   }
 }
 
-pub fn answers_given(job: Job) -> List<Text> {
+pub fn features_found(job: Job) -> List<Text> {
   job.questions().filter_map(question => {
-    answer = try job.answers.get(question)
-    "{capitalized(subject(question))}: {answer.label}"
+    feature = try job.features.get(question)
+    "{capitalized(subject(question))}: {feature.label}"
   })
 }
 

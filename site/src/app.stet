@@ -11,6 +11,7 @@ import ./views/prices_screen { PricesScreen }
 import ./views/ticket { TicketDialog }
 import ./views/tickets_screen { TicketsScreen }
 import ./views/unsaved { UnsavedWarning }
+import ./words/saving_words { prices_are_unreadable, tickets_are_unreadable }
 
 view Page() {
   <header class="masthead">
@@ -27,16 +28,10 @@ view Page() {
   </header>
   <main>
     if shelf.is_unreadable {
-      <p class="alert danger" role="alert">
-        "The saved tickets can't be read. Try reloading the page. Writing a ticket now would set "
-        "them aside, and start again at No. 1."
-      </p>
+      <p class="alert danger" role="alert">{tickets_are_unreadable}</p>
     }
     if price_list.is_unreadable {
-      <p class="alert danger" role="alert">
-        "The saved prices can't be read, so new quotes use the sample prices. Try reloading the "
-        "page, or enter yours again."
-      </p>
+      <p class="alert danger" role="alert">{prices_are_unreadable}</p>
     }
     <UnsavedWarning/>
     <tabs.Panel id="screens">

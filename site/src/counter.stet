@@ -15,6 +15,7 @@ import ./rules/promise { Promise }
 import ./rules/ticket { Customer, Ticket }
 import ./screens
 import ./shop
+import ./words/saving_words { interview_was_cleared }
 
 data Draft is Json {
   job: Job = Job {},
@@ -131,7 +132,7 @@ action put_on_counter(next: Draft) {
     outgoing = @saved.value
     @saved.set(incoming)
     if outgoing.is_blank() { return }
-    if not await toasts.show_with_button("The last interview was cleared.", "Undo") { return }
+    if not await toasts.show_with_button(interview_was_cleared, "Undo") { return }
     incoming = outgoing
   }
 }

@@ -2,10 +2,10 @@
 // To make one, call `refresh`, work it out from `book`, and `submit` it.
 import storage
 import widgets/toasts
-import ./rules/backlog { Backlog, Bookmark }
+import ./rules/backlog { Backlog, Bookmark, Upset }
 import ./rules/book { Book }
 import ./shelf
-import ./words/ticket_words { upset_label }
+import ./words/saving_words { upset_label }
 
 // A tab's own storage outlasts a reload, and has room even when the shared storage is full.
 live backlog = storage.slot("backlog", Backlog(), area: :tab, shows_notice: false)
@@ -69,9 +69,11 @@ fn shelve(waiting: Backlog, numbers: [Int]) -> Bool {
 
 // Holds on to what the shelf still lacks, and says what another tab's saves have done to it.
 fn hold_unsaved(take waiting: Backlog) {
-  for (number, upset) in waiting.catch_up(shelf.book) { warn(upset_label(number, upset)) }
+  for (number, upset) in waiting.catch_up(shelf.book) { warn(number, upset) }
   if waiting != @backlog.value or @backlog.has_failed { @backlog.set(waiting) }
 }
 
 // It stays until it's dismissed, since a ticket may have to be checked or printed again.
-pub fn warn(text: Str) { toasts.show(text, kind: :warning, duration: 0s) }
+pub fn warn(number: Int, upset: Upset) {
+  toasts.show(upset_label(number, upset), kind: :warning, duration: 0s)
+}

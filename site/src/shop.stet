@@ -6,7 +6,7 @@ import ./rules/garment { Zone }
 import ./rules/ruling { Ruling }
 import ./rules/ticket { Ticket }
 import ./shelf
-import ./words/ticket_words { upset_label }
+import ./words/saving_words { ticket_was_removed }
 
 pub live tickets = if outbox.unsaved.is_empty() {
   shelf.book.tickets
@@ -29,12 +29,7 @@ pub fn put_ticket(at: Bookmark, ticket: Ticket, replacing: read Ticket? = none) 
   var book = outbox.book()
   given = book.put(number, ticket, replacing: replacing)
   outbox.submit((backlog, saved) => backlog.note_ticket(given, ticket, saved))
-  if given != number {
-    outbox.warn(
-      "Ticket {number} has changed meanwhile, so this one is now ticket {given}. Check them both."
-    )
-  }
-
+  if given != number { outbox.warn(number, :filed_apart(given)) }
   given
 }
 
@@ -55,7 +50,7 @@ pub fn set_ruling(at: Bookmark, zone: Zone, ruling: Ruling?) {
   if book.set_ruling(number, zone, ruling) {
     outbox.submit((backlog, saved) => backlog.note_ruling(number, book.tickets[number], saved))
   } else {
-    outbox.warn(upset_label(number, :ruling_dropped))
+    outbox.warn(number, :ruling_dropped)
   }
 }
 
@@ -66,7 +61,7 @@ pub action remove_ticket(at: Bookmark) {
   number = outbox.number_at(at)
   ticket = copy @tickets.get(number) else return
   outbox.submit((backlog, saved) => backlog.note_removal(number, saved))
-  if await toasts.show_with_button("Ticket {number} was removed.", "Undo") {
+  if await toasts.show_with_button(ticket_was_removed(number), "Undo") {
     _ = put_ticket(outbox.bookmark(number), ticket)
   }
 }

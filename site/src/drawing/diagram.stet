@@ -1,7 +1,7 @@
 // The pinning diagram.
 import ../rules/job { Job }
 import ../rules/promise { Outcome }
-import ../words/pin_words { fastener_for }
+import ../words/pin_words { fastener_for, how_to_place }
 import ./marks { Marks }
 import ./sketch { Sketch }
 
@@ -20,8 +20,7 @@ pub view Diagram(job: Job, outcomes: [Outcome]) {
     <figcaption>
       "Seen from behind, and not to scale. "
       if outcomes.any(it => not it.pins.is_empty() and it.zone.measure != :length) {
-        "{fastener_for(job).placing}, measuring from the old stitches. "
-        "“Out” is toward the cut edge."
+        {how_to_place(fastener_for(job))}
       }
     </figcaption>
   </figure>

@@ -55,10 +55,12 @@ fn Change.fits(self, number: Int, saved: Book) -> Bool {
   @was() == saved.tickets.get(number) and not (self is :new(_) and number <= saved.last_number)
 }
 
-// What became of a change that another tab's save had overtaken.
+// What became of a change that another had overtaken. `updated_apart` is for an update that was
+// waiting to be saved, and `filed_apart` for a ticket that was only just being filed.
 pub type Upset =
   | number_taken(to: Int, customer: Customer)
   | updated_apart(to: Int)
+  | filed_apart(to: Int)
   | ruling_dropped
   | removal_dropped
 

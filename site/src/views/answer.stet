@@ -7,9 +7,9 @@ import ../rules/notice { Notice }
 import ../rules/plan { overall }
 import ../rules/promise { Outcome, Summary }
 import ../words/answer_words { change_label, explain, notice_label, verdict_label, what_to_say }
-import ../words/pin_words { Fastener, effect_label, move_label, seams_label }
-import ../words/quote_words { money, total_label, zone_list }
-import ../words/ruling_words { decision_label }
+import ../words/pin_words { Fastener, effect_label, move_label, seams_label, warning_about }
+import ../words/quote_words { money, total_label }
+import ../words/ruling_words { decision_label, what_has_lapsed }
 
 pub view Headline(
   summary: Summary,
@@ -37,11 +37,8 @@ pub view Headline(
         </p>
       }
     </div>
-    if fastener == :clip and outcomes.any(it => not it.pins.is_empty()) {
-      <p class="clips" role="status">
-        <Icon name={icons.triangle_alert}/>
-        "Don't pin leather or suede, since the holes stay. Use clips."
-      </p>
+    if warning_about(fastener, outcomes) is some(warning) {
+      <p class="clips" role="status"><Icon name={icons.triangle_alert}/>{warning}</p>
     }
   </div>
 }
@@ -84,10 +81,7 @@ pub view Notices(notices: [Notice]) {
 
 pub view Lapses(zones: [Zone]) {
   for zone in zones {
-    <p class="lapsed alert warning" role="status">
-      "The tailor's answer for the {zone_list([zone])} no longer stands, and updating the ticket "
-      "will drop it."
-    </p>
+    <p class="lapsed alert warning" role="status">{what_has_lapsed(zone)}</p>
   }
 }
 

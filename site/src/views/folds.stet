@@ -4,7 +4,7 @@ import ../rules/complaint { Complaint, Fold, Reading, max_fold }
 import ../rules/finding { Finding }
 import ../rules/garment { Measure, Seam, Spot }
 import ../rules/length { inch, inches, quarter_inch }
-import ../words/interview_words { spot_label }
+import ../words/phrases { spot_label }
 
 const eighth_inch = 2
 

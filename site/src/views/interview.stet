@@ -4,7 +4,7 @@ import ../drawing/sketch { Thumbnail }
 import ../rules/feature { Question, choices }
 import ../rules/garment { Garment }
 import ../rules/job { Job }
-import ../words/interview_words { question_label }
+import ../words/interview_words { question_label, what_is_being_revised }
 import ./chips { Chip }
 import ./fit { FitRow }
 import ./folds { Folds, HowToMeasure }
@@ -16,7 +16,7 @@ pub view Interview() {
   <div class="interview">
     if counter.revised_number is some(number) {
       <div class="revising row">
-        <span>"You're revising ticket {number}, at the prices that it was quoted."</span>
+        <span>{what_is_being_revised(number)}</span>
         <button class="small end" on.click={counter.begin(Job {})}>"Stop revising"</button>
       </div>
     }

@@ -1,7 +1,8 @@
 // The quote, with the reason for each charge.
 import ../rules/promise { Promise }
 import ../rules/quote { Price }
-import ../words/quote_words { money, total_label, why_charged, zone_list }
+import ../words/phrases { zone_list }
+import ../words/quote_words { money, total_label, what_is_left_out, why_charged }
 
 // `is_reworked` keeps an outdated ticket's sum from being taken for the total that it promised.
 pub view Receipt(promised: Promise, is_reworked: Bool = false) {
@@ -25,7 +26,7 @@ pub view Receipt(promised: Promise, is_reworked: Bool = false) {
         <span>{money(total)}</span>
       </p>
       if not @left_out.is_empty() {
-        <p class="left-out muted">"This doesn't cover the {zone_list(@left_out)}."</p>
+        <p class="left-out muted">{what_is_left_out(@left_out)}</p>
       }
     </div>
   }

@@ -9,7 +9,9 @@ import ../rules/ticket { Ticket }
 import ../shop
 import ../words/answer_words { explain }
 import ../words/pin_words { Fastener }
-import ../words/ruling_words { changes_since, what_is_missing }
+import ../words/ruling_words {
+  changes_since, price_is_needed, rules_have_changed, ticket_is_too_old, what_is_missing,
+}
 
 pub view TailorsControls(number: Int, ticket: Ticket, outcome: Outcome) {
   live referral = ticket.referral(outcome.zone)
@@ -25,18 +27,12 @@ pub view TailorsControls(number: Int, ticket: Ticket, outcome: Outcome) {
     />
   } else if not ticket.predates_saved_pins()
       and (outcome.verdict == :ask or outcome.ruling is not none) {
-    <p class="update-first muted">
-      "The rules have changed, so the ticket has to be updated before the tailor can answer this. "
-      "Choose Revise, and then update it."
-    </p>
+    <p class="update-first muted">{rules_have_changed}</p>
   }
 }
 
 pub view OldTicketNotice() {
-  <p class="update-first alert">
-    "This ticket is from before pins were saved, so it has to be updated before the tailor can "
-    "answer. Choose Revise, and then update it."
-  </p>
+  <p class="update-first alert">{ticket_is_too_old}</p>
 }
 
 pub view ChangesSince(earlier: Promise, now: Promise, fastener: Fastener) {
@@ -118,7 +114,7 @@ view RulingForm(referral: Referral, outcome: Outcome, on.rule: Ruling, children:
         </span>
       </label>
       if @lacks_price {
-        <p class="no-price danger" role="alert">"A yes needs an extra price, from $0 to $9,999."</p>
+        <p class="no-price danger" role="alert">{price_is_needed}</p>
       }
     } else {
       <p class="missing">{what_is_missing(referral)}</p>

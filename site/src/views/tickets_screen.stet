@@ -10,7 +10,8 @@ import ../rules/ticket { Ticket }
 import ../screens
 import ../shop
 import ../words/answer_words { verdict_label }
-import ../words/quote_words { money, zone_list }
+import ../words/phrases { zone_list }
+import ../words/quote_words { money }
 import ../words/ticket_words { customer_name }
 import ./answer { VerdictBadge }
 

@@ -6,7 +6,7 @@ import ../rules/length { quarter_inches }
 import ../rules/notice { Notice }
 import ../rules/plan { Plan, overall }
 import ../rules/promise { Outcome }
-import ./interview_words { listed, zone_in_sentence }
+import ./phrases { listed, zone_in_sentence }
 import ./pin_words { Fastener }
 
 pub table verdict_label(verdict: Verdict) -> Str {
@@ -25,7 +25,7 @@ pub fn what_to_say(
   match overall(verdicts) {
     :unfinished if verdicts.is_empty() => "Start by asking where it pulls or sags."
     :unfinished => "Still to check: the {listed(to_check)}."
-    :yes => "“We can alter this. {fastener.offer}.”"
+    :yes => "“We can alter this. {fastener.clerk_says}.”"
     :ask => "“Our tailor needs to see this before we promise.”"
     :no if verdicts.has(:yes) => "“We can't do all of it, but we can do part.”"
     :no if verdicts.has(:ask) => "“We can't do all of it, and I'd have to ask about the rest.”"

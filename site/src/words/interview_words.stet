@@ -1,6 +1,6 @@
-// How the interview's questions are put.
+// How the interview is put.
 import ../rules/feature { Question }
-import ../rules/garment { Direction, Measure, Spot, Zone }
+import ../rules/garment { Direction, Measure }
 
 pub table complaint_label(measure: Measure, direction: Direction?) -> Str {
   _       | none           => "Fits"
@@ -28,19 +28,6 @@ pub table question_label(question: Question) -> Str {
   :leg_hems => "How do the legs end?"
 }
 
-pub fn spot_label(spot: Spot) -> Text {
-  capitalized(
-    if spot.side == :middle { "{spot.seam.label}" } else { "{spot.side.name} {spot.seam.label}" }
-  )
+pub fn what_is_being_revised(number: Int) -> Text {
+  "You're revising ticket {number}, at the prices that it was quoted."
 }
-
-pub fn zone_in_sentence(zone: Zone) -> Text { zone.label.lower_ascii() }
-
-pub fn listed(names: [Text]) -> Text {
-  if names.size < 2 { return names.join("") }
-  "{names[..names.size - 1].join(", ")} and {names[names.size - 1]}"
-}
-
-expect listed(["bust", "waist", "hips"]) == "bust, waist and hips"
-
-pub fn capitalized(text: Str) -> Text { text[..1].upper_ascii() + text[1..] }

@@ -4,7 +4,7 @@ import ../rules/concern { Verdict }
 import ../rules/garment { Zone }
 import ../rules/plan { overall }
 import ../rules/quote { Charge, Dollars }
-import ./interview_words { listed, zone_in_sentence }
+import ./phrases { zone_list }
 
 pub fn money(amount: Dollars) -> Text { locale.money(amount, "USD") }
 
@@ -24,4 +24,4 @@ pub fn why_charged(charge: Charge) -> Text {
   if charge.work.is_extra { "Follows from the {zones}" } else { "For the {zones}" }
 }
 
-pub fn zone_list(zones: [Zone]) -> Text { listed(zones.map(zone_in_sentence)) }
+pub fn what_is_left_out(zones: [Zone]) -> Text { "This doesn't cover the {zone_list(zones)}." }

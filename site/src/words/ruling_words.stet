@@ -1,10 +1,23 @@
 // How the tailor's rulings are put.
+import ../rules/garment { Zone }
 import ../rules/promise { PinChange, Promise }
 import ../rules/ruling { Decision, Referral }
 import ./answer_words { subject }
-import ./interview_words { listed, spot_label }
+import ./phrases { listed, spot_label, zone_in_sentence, zone_list }
 import ./pin_words { Fastener }
-import ./quote_words { money, zone_list }
+import ./quote_words { money }
+
+pub const rules_have_changed =
+  "The rules have changed, so the ticket has to be updated before the tailor can answer this. "
+    + how_to_update
+
+pub const ticket_is_too_old =
+  "This ticket is from before pins were saved, so it has to be updated before the tailor can "
+    + "answer. {how_to_update}"
+
+const how_to_update = "Choose Revise, and then update it."
+
+pub const price_is_needed = "A yes needs an extra price, from $0 to $9,999."
 
 pub table decision_label(decision: Decision) -> Str {
   :yes(_) => "The tailor says yes."
@@ -28,6 +41,11 @@ pub fn what_is_missing(referral: Referral) -> Text {
 
   sentences.push("Choose Revise to fill that in.")
   sentences.join(" ")
+}
+
+pub fn what_has_lapsed(zone: Zone) -> Text {
+  "The tailor's answer for the {zone_in_sentence(zone)} no longer stands, and updating the ticket "
+    + "will drop it."
 }
 
 // What the clerk may have to ring the customer about, or pin again.

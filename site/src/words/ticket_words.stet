@@ -1,27 +1,15 @@
-// What a ticket tells the tailor about the interview.
-import ../rules/backlog { Upset }
+// How a ticket is put: whose it is, what the interview found, and how today's rules differ.
 import ../rules/complaint { Complaint, Reading }
 import ../rules/job { Job }
 import ../rules/length { inches }
 import ../rules/promise { Summary }
 import ../rules/ticket { Customer }
 import ./answer_words { subject, verdict_label }
-import ./interview_words { capitalized, listed, spot_label }
+import ./phrases { capitalized, listed, spot_label }
 import ./quote_words { money }
 
 pub fn customer_name(customer: Customer) -> Text {
   if customer.name.is_blank() { "No name" } else { customer.name.trim() }
-}
-
-pub fn upset_label(number: Int, upset: Upset) -> Text {
-  changed = "Ticket {number} has changed meanwhile"
-  match upset {
-    :number_taken(to, customer) => "Number {number} was taken meanwhile, so {customer_name(customer)}'s ticket is now ticket {to}. "
-      + "If it was printed, print it again."
-    :updated_apart(to) => "{changed}, so your update is now ticket {to}. Check them both."
-    :ruling_dropped => "{changed}, so that answer wasn't saved. Check it again."
-    :removal_dropped => "{changed}, so it wasn't removed."
-  }
 }
 
 pub fn features_found(job: Job) -> List<Text> {

@@ -1,8 +1,25 @@
-// What holds on every screen.
+// The page as a whole.
 import test_tabs { css, open_tab }
-import ./clerk { go_to, let_out_waist, shown }
+import ./clerk { click_each, go_to, headline, let_out_waist, listed, shown, wool }
 
 with test_tabs
+
+test "README.md's example runs as shown" {
+  tab = open_tab("/")
+  click_each(tab, ["Trousers", "Leg length: Too long", "Leg length: more", "Leg length: more"])
+  expect shown(tab, "output") == [`1 1/2"`]
+  click_each(tab, [wool, "No lining", "Plain hems"])
+  expect headline(tab) == "Yes"
+  expect shown(tab, ".pins li > :first-child, .total")
+    == [`Each leg hem, 1 1/2" up`, "Total $14.00"]
+
+  tab.type("Customer's name", "Ada")
+  tab.click("Write the ticket")
+  expect shown(tab, ".ticket h2") == ["No. 1 · Ada", "Yes"] and tab.is_visible("Print")
+  tab.click("Close")
+  go_to(tab, "Tickets")
+  expect listed(tab, ["No.", "Customer", "Quote"]) == ["1 | Ada | $14.00"]
+}
 
 test "on a phone, the answer stays in sight and nothing runs off the side" {
   set_time_limit(120s)
